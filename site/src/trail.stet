@@ -1,0 +1,99 @@
+// Where the cargo settles. A light piece sinks slowly, so the current carries it further.
+import random { Rng }
+import ./cargo { Cargo }
+
+type Percent = Int where -100 <= it <= 100
+
+// The way that the current runs, as an arrow about 100 long.
+pub data Current { east: Percent, south: Percent } where east != 0 or south != 0
+
+// What chance does to one piece: it goes a little further, and off to one side. Both are percents
+// of its drift.
+type Further = Int where 0 <= it <= 8
+type Aside = Int where -36 <= it <= 36
+data Scatter { further: Further, aside: Aside }
+
+// A piece of cargo, and how many millimeters from the sinking point it lies.
+pub data Piece { cargo: Cargo, east: Int, south: Int }
+
+// The square of an arrow's length.
+spec fn squared(x: Int, y: Int) -> Int { x * x + y * y }
+
+spec fn distance_squared(piece: Piece) -> Int { squared(piece.east, piece.south) }
+
+spec fn is_downstream(piece: Piece, current: Current) -> Bool {
+  piece.east * current.east + piece.south * current.south > 0
+}
+
+// How many decimeters the current carries a piece before it reaches the bottom.
+pub fn drift(cargo: Cargo) -> Int { 460_000 / (cargo.weight + 320) }
+
+// Each kind of cargo lands in a ring of its own around the sinking point. This is the square of the
+// ring's inner radius.
+spec fn ring(cargo: Cargo, current: Current) -> Int {
+  squared(drift(cargo), 0) * squared(current.east, current.south)
+}
+
+spec fn is_in_ring(piece: Piece, current: Current) -> Bool {
+  inner = ring(piece.cargo, current)
+  inner <= distance_squared(piece) and 2 * distance_squared(piece) <= 3 * inner
+}
+
+fn settle(cargo: Cargo, current: Current, scatter: Scatter) -> Piece {
+  claim result.cargo == cargo and is_in_ring(result, current) and is_downstream(result, current)
+
+  along = drift(cargo) * (100 + scatter.further) / 100
+  across = drift(cargo) * scatter.aside / 100
+  piece = Piece {
+    cargo,
+    east: along * current.east - across * current.south,
+    south: along * current.south + across * current.east,
+  }
+
+  prove along > 0
+  prove squared(drift(cargo), 0) <= squared(along, across)
+  prove 2 * squared(along, across) <= 3 * squared(drift(cargo), 0)
+  prove distance_squared(piece) == squared(along, across) * squared(current.east, current.south)
+  piece
+}
+
+// Each piece of a kind has a lane of the trail to itself, so that no two land on each other.
+fn scatter_in_lane(lane: Size, lanes: Size, edit rng: Rng) -> Scatter {
+  require lane < lanes
+
+  middle = 36 * (2 * lane + 1 - lanes) / lanes
+  Scatter { further: rng.below(9), aside: middle + rng.below(5) - 2 }
+}
+
+// Scatters the whole cargo.
+pub fn lay(current: Current, edit rng: Rng) -> List<Piece> {
+  // Of any two pieces, the heavier is nearer the sinking point.
+  claim every one in result {
+    every other in result {
+      one.cargo.weight <= other.cargo.weight or distance_squared(one) < distance_squared(other)
+    }
+  }
+
+  // Someone who follows the current from the wreck is never heading away from a piece.
+  claim every piece in result { is_downstream(piece, current) }
+
+  var pieces = List<Piece>()
+  for cargo in Cargo.all {
+    invariant every piece in pieces { is_in_ring(piece, current) }
+
+    for lane in 0..cargo.count {
+      invariant every piece in pieces { is_in_ring(piece, current) }
+
+      pieces.push(settle(cargo, current, scatter_in_lane(lane, cargo.count, edit rng)))
+    }
+  }
+
+  // The rings never meet.
+  prove every heavier: Cargo {
+    every lighter: Cargo {
+      heavier.weight <= lighter.weight or 3 * ring(heavier, current) < 2 * ring(lighter, current)
+    }
+  }
+
+  pieces
+}
