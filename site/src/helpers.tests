@@ -1,0 +1,20 @@
+// Small seabeds and passes, for the tests of the rules.
+import ./pass { Pass, Tow }
+import ./plane { point }
+import ./seabed { Seabed, Thing }
+import ./shapes { Shape }
+
+// A seabed with just these things on it, each at (x, y) and lying from west to east.
+pub fn seabed_with(things: [(Shape, F64, F64)]) -> Seabed {
+  east = point(1.0, 0.0)
+  Seabed {
+    site: 1,
+    sinking_point: point(0.0, 0.0),
+    current: east,
+    things: things.map(((shape, x, y)) => Thing { shape, at: point(x, y), facing: east }),
+  }
+}
+
+pub fn line(x1: F64, y1: F64, x2: F64, y2: F64, tow: Tow = :low) -> Pass {
+  Pass.between(point(x1, y1), point(x2, y2), tow) else panic("a line needs two ends")
+}

@@ -1,0 +1,57 @@
+// A pass is one straight tow of the sonar.
+import json { Json }
+import ./plane { Point, point }
+
+// In meters, how far above the mean level of the sand the sonar flies, how far it reaches to each
+// side, and the finest detail that it shows.
+pub table Tow | label: Str      | altitude: F64 | reach: F64 | detail: F64 {
+  low         | "Low and sharp" | 5.0           | 28.0       | 0.05
+  high        | "High and wide" | 8.0           | 44.0       | 0.2
+}
+
+pub Tow is Json
+
+// A side-scan sonar can't see the strip beneath it, which is this wide on each side.
+pub fn Tow.blind_range(self) -> F64 { @altitude * 0.2 }
+
+// A place in the search area, in whole meters.
+pub data Waypoint { x: Int, y: Int } where 0 <= x <= 240 and 0 <= y <= 160
+pub Waypoint is Json
+
+pub fn Waypoint.nearest(spot: Point) -> Waypoint {
+  Waypoint { x: spot.x.round().to_int_clamped(0, 240), y: spot.y.round().to_int_clamped(0, 160) }
+}
+
+pub fn Waypoint.point(self) -> Point { point(F64(@x), F64(@y)) }
+
+pub data Pass { from: Waypoint, to: Waypoint, tow: Tow } where from != to
+pub Pass is Json
+
+// This is none if the two ends are nearest to the same waypoint.
+pub fn Pass.between(start: Point, end: Point, tow: Tow) -> Pass? {
+  (from, to) = (Waypoint.nearest(start), Waypoint.nearest(end))
+  if from == to { none } else { Pass { from, to, tow } }
+}
+
+pub fn Pass.length(self) -> F64 { (@to.point() - @from.point()).length() }
+
+// The length to the nearest meter, which is what the pass costs.
+pub fn Pass.meters(self) -> Size { @length().round().to_int_clamped(0, 1000) }
+
+// These two are arrows 1 long.
+pub fn Pass.ahead(self) -> Point { (@to.point() - @from.point()) / @length() }
+pub fn Pass.starboard(self) -> Point { @ahead().perpendicular() }
+
+// The place that's `along` meters down the track, and `aside` meters to starboard of it.
+pub fn Pass.place(self, along: F64, aside: F64 = 0.0) -> Point {
+  @from.point() + @ahead() * along + @starboard() * aside
+}
+
+test "heading east, starboard is south" {
+  pass = Pass.between(point(10.2, 20.0), point(300.0, 19.8), :low) else panic("the ends differ")
+  expect pass.meters() == 230
+  expect pass.place(5.0, aside: 3.0) == point(15.0, 23.0)
+}
+
+expect Pass.between(point(0.0, 0.0), point(30.0, 40.0), :low)?.meters() == 50
+expect Pass.between(point(-9.0, 5.0), point(-2.0, 5.0), :low) is none
