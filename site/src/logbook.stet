@@ -1,0 +1,90 @@
+// All that the player has done on one site. Everything on the page is worked out from this.
+import json { Json }
+import ./pass { Pass }
+import ./seabed { SiteNumber }
+
+pub const tow_allowance = 1200
+pub const dive_allowance = 5
+
+// Where the player put the ruler on one pass's picture, in centimeters from beneath the sonar.
+pub data Reading { pass: Size, start: u16, tip: u16 } where start <= tip
+pub Reading is Json
+
+// `thing` is a place in the seabed's list of things.
+pub data Contact { thing: Size, reading: Reading? = none }
+pub Contact is Json
+
+pub type Logbook {
+  pub readonly site: SiteNumber,
+  pub readonly passes: List<Pass> = [],
+  pub readonly contacts: List<Contact> = [],
+  // The things that have been dived on, in order.
+  pub readonly dives: List<Size> = [],
+  pub readonly is_closed: Bool = false,
+}
+  // A thing is one contact, however often it's seen or marked.
+  claim every later in 0..@contacts.size {
+    every earlier in 0..later { @contacts[earlier].thing != @contacts[later].thing }
+  }
+  // Nothing is raised twice.
+  claim every later in 0..@dives.size {
+    every earlier in 0..later { @dives[earlier] != @dives[later] }
+  }
+  // Neither allowance is ever overspent.
+  claim @dives.size <= dive_allowance
+  claim @passes.sum(pass => pass.meters()) <= tow_allowance
+
+pub Logbook is Json
+
+pub fn Logbook.new(site: SiteNumber) -> Logbook { Logbook { site } }
+
+pub fn Logbook.meters_left(self) -> Int { tow_allowance - @passes.sum(pass => pass.meters()) }
+
+pub fn Logbook.dives_left(self) -> Int { dive_allowance - @dives.size }
+
+pub fn Logbook.has_contact(self, thing: Size) -> Bool { @contacts.any(it => it.thing == thing) }
+
+// Returns false if the pass is refused.
+pub fn Logbook.tow(edit self, pass: Pass) -> Bool {
+  claim result == (not old @is_closed and pass.meters() <= old @meters_left())
+  claim if result { @passes == old @passes + [pass] } else { identical(self, old self) }
+  claim identical(@contacts, old @contacts) and @dives == old @dives
+
+  if @is_closed or pass.meters() > @meters_left() { return false }
+  @passes.push(pass)
+  true
+}
+
+// Makes a thing a contact, unless it's one already.
+pub fn Logbook.mark(edit self, thing: Size) {
+  claim @is_closed or @has_contact(thing)
+  claim if old @has_contact(thing) { identical(self, old self) }
+  claim @dives == old @dives
+
+  if not @is_closed and not @has_contact(thing) { @contacts.push(Contact { thing }) }
+}
+
+pub fn Logbook.measure(edit self, thing: Size, reading: Reading) {
+  claim @dives == old @dives
+
+  index = @contacts.find_where(it => it.thing == thing) else return
+  @contacts[index].reading = reading
+}
+
+// Returns false if the dive is refused, and then it costs nothing.
+pub fn Logbook.dive(edit self, thing: Size) -> Bool {
+  spec is_new = old @has_contact(thing) and not old @dives.has(thing)
+  claim result == (is_new and old @dives_left() > 0 and not old @is_closed)
+  claim if result { @dives == old @dives + [thing] } else { identical(self, old self) }
+
+  if @is_closed or @dives_left() == 0 { return false }
+  if not @has_contact(thing) or @dives.has(thing) { return false }
+  @dives.push(thing)
+  true
+}
+
+pub fn Logbook.close(edit self) {
+  claim @is_closed and @dives == old @dives
+
+  @is_closed = true
+}

@@ -1,0 +1,43 @@
+import ./helpers { line }
+
+test "the allowance can be towed to its last meter, and no further" {
+  var log = Logbook(1)
+  for _ in 0..5 { expect log.tow(line(0.0, 9.0, 230.0, 9.0)) }
+  expect log.meters_left() == 50
+  expect not log.tow(line(0.0, 9.0, 51.0, 9.0))
+  expect log.tow(line(0.0, 0.0, 30.0, 40.0))
+  expect log.meters_left() == 0
+}
+
+test "a thing that's marked twice is one contact, and is raised once" {
+  var log = Logbook(1)
+  for thing in [8, 3, 8] { log.mark(thing) }
+  expect log.contacts.map(it => it.thing) == [8, 3]
+  expect log.dive(8) and not log.dive(8)
+  expect not log.dive(4)
+  expect log.dives_left() == 4
+}
+
+test "there's no sixth dive" {
+  var log = Logbook(1)
+  for thing in 1..=6 {
+    log.mark(thing)
+    expect log.dive(thing) == (thing <= 5)
+  }
+}
+
+test "once the chart has given the answers away, there's no more towing or diving" {
+  var log = Logbook(1)
+  log.mark(8)
+  log.close()
+  expect not log.dive(8) and not log.tow(line(0.0, 0.0, 9.0, 9.0))
+}
+
+fn with_dives(dives: Str) -> Logbook? {
+  json.try_decode<Logbook>(`{"site": 1, "contacts": [{"thing": 8}], "dives": ` + dives + `}`)
+}
+
+test "a saved logbook that raises one thing twice isn't read" {
+  expect with_dives("[8]") is not none
+  expect with_dives("[8, 8]") is none
+}
