@@ -23,10 +23,12 @@ pub type Logbook {
   pub readonly is_closed: Bool = false,
 }
   // A thing is one contact, however often it's seen or marked.
+  // allow(slow-guard): A site has fewer than a hundred things.
   claim every later in 0..@contacts.size {
     every earlier in 0..later { @contacts[earlier].thing != @contacts[later].thing }
   }
   // Nothing is raised twice.
+  // allow(slow-guard): There are only a few dives.
   claim every later in 0..@dives.size {
     every earlier in 0..later { @dives[earlier] != @dives[later] }
   }

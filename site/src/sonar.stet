@@ -76,4 +76,7 @@ fn profile(seabed: Seabed, beam: Beam) -> List<Ground> {
 }
 
 // Sound scatters unevenly, which gives a sonar picture its grain. This is about 1.
-pub fn speckle(seed: Int) -> F64 { 0.72 + 0.56 * F64(shading.random(seed)) }
+pub fn speckle(place: Point) -> F64 {
+  seed = (place.x * 7919.0 + place.y * 1_299_709.0).to_int_clamped(-1_000_000_000, 1_000_000_000)
+  0.72 + 0.56 * F64(shading.random(seed))
+}

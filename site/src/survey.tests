@@ -1,0 +1,57 @@
+import ./helpers { Shade, line, seabed_with, shade_at }
+import ./shapes
+
+fn crate_and_cannon() -> Seabed {
+  seabed_with([(:cargo(:crate), 100.0, 80.0), (:cargo(:cannon), 100.0, 120.0)])
+}
+
+fn surveyed(seabed: Seabed, passes: [Pass]) -> Survey {
+  var survey = Survey()
+  survey.advance(seabed, passes, 1000.0)
+  survey
+}
+
+fn shades(take survey: Survey, x: Int, ys: [Int]) -> List<Shade> {
+  patch = survey.take_changes() else panic("nothing was swept")
+  ys.map(y => shade_at(patch.picture, x * 5 - patch.left, y * 5 - patch.top))
+}
+
+test "a pass paints both sides but not its track, with the shadow on the far side of a thing" {
+  survey = surveyed(crate_and_cannon(), [line(90.0, 65.0, 110.0, 65.0)])
+  expect shades(survey, 100, [55, 65, 77, 83, 88]) == [:bright, :clear, :bright, :black, :bright]
+}
+
+test "passes on both sides leave both shadows in the mosaic, and are two sightings of one thing" {
+  passes = [line(90.0, 65.0, 110.0, 65.0), line(110.0, 91.0, 90.0, 91.0)]
+  survey = surveyed(crate_and_cannon(), passes)
+  expect survey.sightings == [Sighting { thing: 0, pass: 0 }, Sighting { thing: 0, pass: 1 }]
+  expect shades(survey, 100, [72, 77, 83, 88]) == [:bright, :dim, :dim, :bright]
+}
+
+test "a thing isn't sighted if it's out of reach, under the track or still ahead" {
+  seabed = crate_and_cannon()
+  expect surveyed(seabed, [line(90.0, 80.0, 110.0, 80.0)]).sightings.is_empty()
+  expect surveyed(seabed, [line(90.0, 80.0, 110.0, 80.0, :high)]).sightings.map(it => it.thing)
+    == [1]
+
+  var survey = Survey()
+  passes = [line(90.0, 65.0, 110.0, 65.0)]
+  survey.advance(seabed, passes, 8.0)
+  expect survey.sightings.is_empty()
+  survey.advance(seabed, passes, 2.0)
+  expect survey.sightings.size == 1 and survey.passes_done == 0
+}
+
+test "a thing that's wholly in another's shadow isn't sighted" {
+  rock = shapes.Stone { length: 4.0, width: 1.0, height: 2.0, grain: 0.0 }
+  seabed = seabed_with([(:block(rock), 100.0, 80.0), (:cargo(:gold), 100.0, 83.0)])
+  expect surveyed(seabed, [line(90.0, 65.0, 110.0, 65.0)]).sightings.map(it => it.thing) == [0]
+}
+
+test "passes along the edges and into the corners stay inside the mosaic" {
+  var survey =
+    surveyed(Seabed(1), [line(0.0, 0.0, 240.0, 160.0, :high), line(240.0, 0.0, 0.0, 0.0)])
+  patch = survey.take_changes() else panic("nothing was swept")
+  expect (patch.left, patch.top, patch.picture.width, patch.picture.height) == (0, 0, 1200, 800)
+  expect survey.take_changes() is none
+}
