@@ -16,7 +16,7 @@ pub data Echo { strength: F64, thing: Size? }
 data Ground { height: F64, thing: Size? }
 
 // Rock, wood and metal all echo this strongly, so brightness gives nothing away.
-const solid_hardness = 1.3
+const solid_hardness = 1.25
 
 pub fn Beam.place(self, index: Int) -> Point { @sonar + @outward * (F64(index) * @step) }
 
@@ -50,7 +50,8 @@ fn to_millimeters(meters: F64) -> Millimeters {
 // How much louder than level ground a slope is. Far out the sound only grazes the bottom, and small
 // slopes count for more.
 fn facing(slope: F64, range: F64, tow: Tow) -> F64 {
-  (1.0 + slope * (0.5 + 0.5 * range / tow.altitude)).clamp(0.25, 3.0)
+  tilt = slope * (0.5 + 0.5 * range / tow.altitude)
+  1.0 + 0.9 * tilt / (0.8 + tilt.abs())
 }
 
 fn profile(seabed: Seabed, beam: Beam) -> List<Ground> {

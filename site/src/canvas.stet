@@ -1,0 +1,27 @@
+// What the page's canvases have in common.
+import browser
+import math { tau }
+import ./picture { Picture }
+import ./plane { Point }
+
+pub type Pen = CanvasRenderingContext2D
+
+pub fn image_of(pixels: Picture) -> ImageData {
+  ImageData(Uint8ClampedArray(pixels.bytes), pixels.width)
+}
+
+// Begins a path through the points.
+pub fn trace_path(pen: Pen, points: [Point]) {
+  pen.begin_path()
+  for spot in points { pen.line_to(spot.x, spot.y) }
+}
+
+pub fn stroke_line(pen: Pen, from: Point, to: Point) {
+  trace_path(pen, [from, to])
+  pen.stroke()
+}
+
+pub fn trace_circle(pen: Pen, middle: Point, radius: F64) {
+  pen.begin_path()
+  pen.arc(middle.x, middle.y, radius, 0, tau)
+}

@@ -1,0 +1,20 @@
+// The expedition that's under way. Its logbook is kept in the browser, and shared by every tab.
+import storage
+import ./logbook { Logbook }
+import ./pass { Pass, Waypoint }
+import ./seabed { Seabed, SiteNumber }
+
+// The boat tows one pass as it arrives, so there's something to read from the start.
+const arrival = Pass { from: Waypoint { x: 15, y: 115 }, to: Waypoint { x: 135, y: 25 }, tow: :low }
+
+live saved = storage.slot("logbook", arrive_at(1))
+
+pub live log = @saved.value
+pub live site = @log.site
+pub live bottom = Seabed(@site)
+
+fn arrive_at(number: SiteNumber) -> Logbook {
+  var book = Logbook(number)
+  _ = book.tow(arrival)
+  book
+}

@@ -1,0 +1,3 @@
+.map { position: relative; overflow: hidden; border-radius: 0.5rem; outline: 1px solid var(--rule) }
+
+canvas { display: block; width: 100%; aspect-ratio: 3 / 2 }

@@ -1,0 +1,98 @@
+// Draws the map: the mosaic on a gridded sea, and the boat over it.
+import browser
+import ./canvas { Pen, stroke_line, trace_circle, trace_path }
+import ./lens { Lens }
+import ./plane { point }
+import ./sweep { Towing }
+
+const sea = "#0a1e2b"
+const signal = "#7fe7dc"
+const label_font = "600 12px system-ui, sans-serif"
+
+pub data Scene { lens: Lens, towing: Towing? }
+
+pub fn draw(pen: Pen, scene: Scene, mosaic: OffscreenCanvas?) {
+  lens = scene.lens
+  draw_sea(pen, lens)
+  if mosaic is some(sheet) {
+    (corner, scale) = (lens.pixel(point(0.0, 0.0)), lens.pixels_per_meter())
+    pen.image_smoothing_quality = :high
+    pen.draw_image(sheet, corner.x, corner.y, plane.width * scale, plane.height * scale)
+  }
+
+  if scene.towing is some(towing) {
+    draw_beams(pen, lens, towing)
+    draw_boat(pen, lens, towing)
+  }
+
+  draw_scale_bar(pen, lens)
+}
+
+fn draw_sea(pen: Pen, lens: Lens) {
+  pen.fill_style = sea
+  pen.fill_rect(0, 0, lens.width, lens.height())
+  pen.line_width = 1
+  pen.stroke_style = "#16384a"
+  for step in 1..12 {
+    meters = F64(step) * 20.0
+    stroke_line(pen, lens.pixel(point(meters, 0.0)), lens.pixel(point(meters, plane.height)))
+    stroke_line(pen, lens.pixel(point(0.0, meters)), lens.pixel(point(plane.width, meters)))
+  }
+}
+
+// The newest pings glow, and fade astern.
+fn draw_beams(pen: Pen, lens: Lens, towing: Towing) {
+  Towing { pass, along } = towing
+  (reach, astern) = (pass.tow.reach, max(along - 7.0, 0.0))
+  (front, back) = (lens.pixel(pass.place(along)), lens.pixel(pass.place(along - 7.0)))
+  glow = pen.create_linear_gradient(front.x, front.y, back.x, back.y)
+  glow.add_color_stop(0, "rgb(255 244 200 / 0.55)")
+  glow.add_color_stop(1, "rgb(255 244 200 / 0)")
+  corners = [(along, -reach), (along, reach), (astern, reach), (astern, -reach)].map(
+    ((ahead, aside)) => lens.pixel(pass.place(ahead, aside))
+  )
+  pen.fill_style = glow
+  trace_path(pen, corners)
+  pen.fill()
+  pen.stroke_style = signal
+  pen.line_width = 2
+  stroke_line(pen, corners[0], corners[1])
+}
+
+// The boat's outlines, in meters ahead of the sonar and to starboard of it.
+const deck = [
+  (9.0, -1.5), (15.0, -1.7), (17.5, -1.1), (19.5, 0.0), (17.5, 1.1), (15.0, 1.7), (9.0, 1.5),
+]
+
+const wheelhouse = [(12.5, -1.0), (15.8, -0.9), (15.8, 0.9), (12.5, 1.0)]
+
+fn draw_boat(pen: Pen, lens: Lens, towing: Towing) {
+  Towing { pass, along } = towing
+  pen.stroke_style = "#dcecf2"
+  pen.line_width = 1
+  stroke_line(pen, lens.pixel(pass.place(along)), lens.pixel(pass.place(along + deck[0].0)))
+  pen.fill_style = signal
+  trace_circle(pen, lens.pixel(pass.place(along)), 3.5)
+  pen.fill()
+  for (outline, color) in [(deck[..], "#f2f6f7"), (wheelhouse[..], "#e2593c")] {
+    pen.fill_style = color
+    trace_path(pen, outline.map(((ahead, aside)) => lens.pixel(pass.place(along + ahead, aside))))
+    pen.fill()
+  }
+}
+
+fn draw_scale_bar(pen: Pen, lens: Lens) {
+  meters = if lens.zoom.scale > 2.0 { 5 } else { 20 }
+  start = point(16.0, lens.height() - 18.0)
+  end = start + point(F64(meters) * lens.pixels_per_meter(), 0.0)
+  pen.fill_style = "rgb(6 18 27 / 0.75)"
+  pen.fill_rect(start.x - 8.0, start.y - 10.0, end.x - start.x + 54.0, 20)
+  pen.stroke_style = "#cfe3ea"
+  pen.line_width = 3
+  stroke_line(pen, start, end)
+  pen.fill_style = "#cfe3ea"
+  pen.font = label_font
+  pen.text_align = :left
+  pen.text_baseline = :middle
+  pen.fill_text("{meters} m", end.x + 7.0, end.y)
+}

@@ -1,0 +1,27 @@
+// The steps that page tests share. Places on the map are in meters.
+import test_tabs { BrowserTab, TestColor, css, open_blank_tab, wait }
+
+pub const map_canvas: Text = css("#map")
+
+// Opens the page at a low frame rate, so that whole passes are quick to sweep.
+pub fn open_game() -> BrowserTab {
+  tab = open_blank_tab()
+  tab.set_frame_rate(10)
+  tab.visit("/")
+  tab
+}
+
+// No pass takes longer than this.
+pub fn finish_towing() { wait(6s) }
+
+fn pixels_per_meter(tab: BrowserTab) -> F64 { tab.bounding_box(map_canvas).width / 240.0 }
+
+pub fn map_color(tab: BrowserTab, x: F64, y: F64) -> TestColor {
+  tab.color_at(map_canvas, x * pixels_per_meter(tab), y * pixels_per_meter(tab))
+}
+
+// The sea is blue until the sonar paints it amber.
+pub fn is_swept(tab: BrowserTab, x: F64, y: F64) -> Bool {
+  color = map_color(tab, x, y)
+  color.r > color.b
+}

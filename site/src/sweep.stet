@@ -1,0 +1,54 @@
+// Plays the logbook's passes out over time. The mosaic is never saved: after a reload, it's simply
+// swept again.
+import browser
+import ./canvas
+import ./expedition
+import ./mosaic
+import ./pass { Pass }
+import ./survey { Sighting, Survey }
+
+// In meters a second. The boat hurries while another pass is waiting.
+const towing_speed = 55.0
+const hurried_speed = 500.0
+
+pub data Towing { pass: Pass, along: F64 }
+
+pub var towing: Towing? = none
+pub var sightings: List<Sighting> = []
+pub var sheet: OffscreenCanvas? = none
+
+task follow_logbook {
+  restart on expedition.site
+
+  loop { await sweep_afresh() }
+}
+
+// This returns only if a pass that it has begun leaves the logbook, as when the storage is cleared.
+fn sweep_afresh() {
+  blank = OffscreenCanvas(mosaic.columns, mosaic.rows)
+  pen = blank.get_context("2d") else panic("a new canvas has a 2D context")
+  (@sheet, @sightings) = (blank, [])
+  var work = Survey(), passes = List<Pass>()
+  var last_frame = await Window.next_frame()
+  loop {
+    now = await Window.next_frame()
+    if not expedition.log.passes.starts_with(passes) { return }
+    passes = expedition.log.passes
+
+    // A hidden tab gets no frames, so a long gap counts as a short one.
+    seconds = min(now - last_frame, 100.0) / 1000.0
+    last_frame = now
+    speed = if work.passes_done + 1 < passes.size { hurried_speed } else { towing_speed }
+    work.advance(expedition.bottom, passes, speed * seconds)
+    if work.take_changes() is some(patch) {
+      pen.put_image_data(canvas.image_of(patch.picture), patch.left, patch.top)
+    }
+
+    @sightings = work.sightings
+    @towing = passes.get(work.passes_done).map(pass => Towing { pass, along: work.along() })
+    if @towing is none {
+      await until expedition.log.passes != passes
+      last_frame = await Window.next_frame()
+    }
+  }
+}
