@@ -16,3 +16,23 @@ html, body, .page { background: var(--deep) }
 .page { max-width: 110rem; margin-inline: auto; padding: 0.6rem 1rem 1rem }
 
 h1 { font: 600 1.6rem/1.15 var(--serif); color: var(--amber) }
+
+.masthead { display: flex; flex-wrap: wrap; align-items: center; gap: 0.5rem 1.5rem; margin-bottom: 0.6rem }
+
+.gauges { display: flex; gap: 1.75rem; margin: 0 0 0 auto }
+.gauges dt { font-size: 0.72rem; letter-spacing: 0.06em; text-transform: uppercase; color: var(--muted-foreground) }
+.gauges dd { margin: 0; font-size: 1.1rem; font-weight: 600; font-variant-numeric: tabular-nums }
+
+/* The map is as wide as it can be while the manifest beneath it stays in the window. */
+.survey {
+  display: grid;
+  grid-template-columns: minmax(0, max(40rem, (100dvh - 15.5rem) * 1.5)) minmax(22rem, 1fr);
+  gap: 1rem;
+}
+
+.sea { display: flex; flex-direction: column; gap: 0.5rem }
+
+@media (width < 60rem) {
+  .survey { grid-template-columns: minmax(0, 1fr) }
+  .gauges { margin: 0 }
+}

@@ -1,14 +1,33 @@
 // A game in which the player sweeps a seabed with a side-scan sonar, and reads the shadows to tell
 // a wreck's cargo from rocks.
-import ./map { SeaMap }
+import widgets/toasts
+import widgets/tooltips
+import ./expedition
+import ./helm
+import ./map { MapTools, SeaMap }
 
 view Page() {
-  <div class="page dark">
-    <header>
-      <h1>"Shadows on the Seabed"</h1>
-    </header>
+  <div class="page dark" on.keydown.escape={helm.drop_gesture()}>
+    <Masthead/>
     <main class="survey">
-      <SeaMap/>
+      <div class="sea">
+        <MapTools/>
+        <SeaMap/>
+      </div>
     </main>
+    <toasts.ToastList/>
+    <tooltips.Tooltips/>
   </div>
+}
+
+view Masthead() {
+  <header class="masthead">
+    <h1>"Shadows on the Seabed"</h1>
+    <dl class="gauges">
+      <div>
+        <dt>"Towing left"</dt>
+        <dd id="towing-left">"{expedition.log.meters_left().with_commas()} m"</dd>
+      </div>
+    </dl>
+  </header>
 }

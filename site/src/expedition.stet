@@ -18,3 +18,5 @@ fn arrive_at(number: SiteNumber) -> Logbook {
   _ = book.tow(arrival)
   book
 }
+
+pub fn tow(line: Pass) { _ = @saved.change(book => book.tow(line)) }

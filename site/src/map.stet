@@ -1,32 +1,79 @@
 // The map of the search area.
 import browser
-import ./lens { Lens }
+import icons { Icon }
+import extra/gestures
+import extra/zoomable/buttons
+import ./expedition
+import ./helm
 import ./map_drawing { Scene }
+import ./pass { Tow }
 import ./sweep
 
 pub view SeaMap() {
-  var lens = Lens { width: 960.0 }
-  live scene = Scene { lens: @lens, towing: sweep.towing }
+  live scene = Scene { lens: helm.camera, towing: sweep.towing, plotted: helm.plotted }
 
   task repaint {
     restart on @scene
 
     await next_draw()
-    surface = document.element("canvas#map")
-    paint(surface, @scene)
+    paint(document.element("canvas#map"), @scene)
   }
 
   <div class="map">
     <canvas
       id="map"
       role="img"
-      aria-label="Sonar mosaic"
-      on.mount={
-        ResizeObserver(_ => @lens.width = max(element.get_bounding_client_rect().width, 1.0))
-          .observe(element)
-      }
+      aria-label="Sonar mosaic of {expedition.log.passes.size.with_noun("pass", "passes")}"
+      class.panning={helm.tool == :pan}
+      on.mount={follow_size(element)}
+      on.pointerdown={helm.press(event)}
+      on.pointermove={helm.move(event)}
+      on.pointerup={helm.lift(event)}
+      on.pointercancel={helm.cancel(event)}
+      on.wheel.prevent={helm.follow(gestures.wheel(event, always_zooms: true))}
+      on.contextmenu={event.prevent_default()}
     ></canvas>
+    <buttons.Buttons
+      can_zoom_in={helm.camera.zoom.scale < helm.closest_zoom}
+      can_zoom_out={helm.camera.zoom.scale > 1.0}
+      on.zoom={helm.zoom_by(value)}
+    />
   </div>
+}
+
+pub view MapTools() {
+  <div class="row tools">
+    <div class="segmented" role="group" aria-label="What a drag does">
+      for tool in helm.Tool.all {
+        <button aria-pressed={helm.tool == tool} on.click={helm.choose_tool(tool)}>
+          {tool.label}
+        </button>
+      }
+    </div>
+    <div class="segmented" role="group" aria-label="Height of the sonar">
+      for tow in Tow.all {
+        <button
+          aria-pressed={helm.tow == tow}
+          data-tip="Flies {tow.altitude} m up, and sees {tow.reach} m to each side"
+          on.click={helm.choose_tow(tow)}
+        >
+          {tow.label}
+        </button>
+      }
+    </div>
+    <button
+      class="end"
+      disabled={helm.search_line is none}
+      on.click={if helm.search_line is some(line) { expedition.tow(line) }}
+    >
+      <Icon name={icons.route}/>
+      "Tow a search line"
+    </button>
+  </div>
+}
+
+fn follow_size(surface: HTMLCanvasElement) {
+  ResizeObserver(_ => helm.resize(surface.get_bounding_client_rect().width)).observe(surface)
 }
 
 // Gives the canvas a pixel for each of the screen's, and draws on it in the page's own.

@@ -1,5 +1,5 @@
 import test_tabs { wait }
-import ./playing { finish_towing, is_swept, open_game }
+import ./playing { finish_towing, is_swept, map_canvas, open_game, plot, text_of, tow }
 
 with test_tabs
 
@@ -11,4 +11,72 @@ test "the boat paints a strip on each side as it arrives" {
   finish_towing()
   expect is_swept(tab, 110.0, 75.0) and is_swept(tab, 80.0, 35.0)
   expect not is_swept(tab, 113.0, 79.0) and not is_swept(tab, 77.0, 31.0)
+}
+
+test "a drag tows a pass, which costs its length and is still there after a reload" {
+  tab = open_game()
+  expect text_of(tab, "#towing-left") == "1,050 m"
+  tow(tab, 180.0, 100.0, 220.0, 100.0)
+  tab.reload()
+  finish_towing()
+  expect text_of(tab, "#towing-left") == "1,010 m"
+  expect is_swept(tab, 200.0, 124.0) and not is_swept(tab, 200.0, 132.0)
+}
+
+test "a high tow sweeps a wider strip" {
+  tab = open_game()
+  tab.click("High and wide")
+  tow(tab, 180.0, 100.0, 220.0, 100.0)
+  expect is_swept(tab, 200.0, 141.0) and not is_swept(tab, 200.0, 147.0)
+}
+
+test "Escape, a slip of the hand, a pan, a pinch and an interrupted touch all cost nothing" {
+  tab = open_game()
+  plot(tab, 180.0, 100.0, 220.0, 100.0)
+  tab.press("escape")
+  tab.pointer_up()
+  tow(tab, 180.0, 100.0, 183.0, 100.0)
+
+  tab.finger_down(map_canvas, 100.0, 100.0)
+  tab.finger_move(map_canvas, 300.0, 100.0)
+  tab.cancel_touch()
+
+  tab.finger_down(map_canvas, 100.0, 100.0)
+  tab.finger_move(map_canvas, 200.0, 100.0)
+  tab.finger_down(map_canvas, 300.0, 100.0, finger: 2)
+  tab.finger_move(map_canvas, 400.0, 100.0, finger: 2)
+  tab.finger_up(finger: 2)
+  tab.finger_up()
+
+  tab.click("Pan")
+  tow(tab, 100.0, 100.0, 150.0, 100.0)
+  expect text_of(tab, "#towing-left") == "1,050 m"
+}
+
+test "zoomed in twice, the same drag tows half as far" {
+  tab = open_game()
+  tab.click("Zoom in")
+  tow(tab, 100.0, 80.0, 200.0, 80.0)
+  expect text_of(tab, "#towing-left") == "1,000 m"
+}
+
+test "the last pass is cut short where the towing runs out, and then there are no more" {
+  tab = open_game()
+  for _ in 0..4 { tab.click("Tow a search line") }
+  expect text_of(tab, "#towing-left") == "170 m"
+  plot(tab, 10.0, 10.0, 230.0, 10.0)
+  tab.pointer_up()
+  expect text_of(tab, "#towing-left") == "0 m" and tab.is_disabled("Tow a search line")
+  plot(tab, 10.0, 20.0, 230.0, 20.0)
+  tab.pointer_up()
+  expect tab.is_visible("There's no towing left. Choose your dives from what you've seen.")
+  expect tab.name_of(map_canvas) == "Sonar mosaic of 6 passes"
+}
+
+test "if the saved logbook is cleared, its passes leave the mosaic" {
+  tab = open_game()
+  tow(tab, 180.0, 100.0, 220.0, 100.0)
+  tab.store(:local, "logbook", none)
+  finish_towing()
+  expect is_swept(tab, 110.0, 75.0) and not is_swept(tab, 200.0, 124.0)
 }

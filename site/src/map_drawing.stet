@@ -2,21 +2,22 @@
 import browser
 import ./canvas { Pen, stroke_line, trace_circle, trace_path }
 import ./lens { Lens }
-import ./plane { point }
+import ./pass { Pass }
+import ./plane { Point, point }
 import ./sweep { Towing }
 
 const sea = "#0a1e2b"
 const signal = "#7fe7dc"
 const label_font = "600 12px system-ui, sans-serif"
 
-pub data Scene { lens: Lens, towing: Towing? }
+pub data Scene { lens: Lens, towing: Towing?, plotted: Pass? }
 
 pub fn draw(pen: Pen, scene: Scene, mosaic: OffscreenCanvas?) {
   lens = scene.lens
   draw_sea(pen, lens)
   if mosaic is some(sheet) {
     (corner, scale) = (lens.pixel(point(0.0, 0.0)), lens.pixels_per_meter())
-    pen.image_smoothing_quality = :high
+    pen.image_smoothing_quality = :medium
     pen.draw_image(sheet, corner.x, corner.y, plane.width * scale, plane.height * scale)
   }
 
@@ -25,6 +26,7 @@ pub fn draw(pen: Pen, scene: Scene, mosaic: OffscreenCanvas?) {
     draw_boat(pen, lens, towing)
   }
 
+  if scene.plotted is some(pass) { draw_plotted(pen, lens, pass) }
   draw_scale_bar(pen, lens)
 }
 
@@ -40,17 +42,50 @@ fn draw_sea(pen: Pen, lens: Lens) {
   }
 }
 
+// The corners of what a pass sweeps between two distances along it, with the leading pair first.
+fn strip(lens: Lens, pass: Pass, start: F64, end: F64) -> List<Point> {
+  reach = pass.tow.reach
+  corners = [(end, -reach), (end, reach), (start, reach), (start, -reach)]
+  corners.map(((along, aside)) => lens.pixel(pass.place(along, aside)))
+}
+
+fn draw_plotted(pen: Pen, lens: Lens, pass: Pass) {
+  pen.fill_style = "rgb(127 231 220 / 0.16)"
+  pen.stroke_style = signal
+  pen.line_width = 1
+  trace_path(pen, strip(lens, pass, 0.0, pass.length()))
+  pen.close_path()
+  pen.fill()
+  pen.stroke()
+  pen.line_width = 2
+  pen.set_line_dash([7, 6])
+  stroke_line(pen, lens.pixel(pass.from.point()), lens.pixel(pass.to.point()))
+  pen.set_line_dash([])
+  middle = lens.pixel(pass.place(pass.length() / 2.0))
+  draw_tag(pen, "{pass.meters()} m · {plane.bearing(pass.ahead())}", middle, signal)
+}
+
+fn draw_tag(pen: Pen, text: Str, middle: Point, color: Str) {
+  pen.font = label_font
+  width = pen.measure_text(text).width + 10.0
+  pen.fill_style = color
+  pen.begin_path()
+  pen.round_rect(middle.x - width / 2.0, middle.y - 8.5, width, 17, 4)
+  pen.fill()
+  pen.fill_style = sea
+  pen.text_align = :center
+  pen.text_baseline = :middle
+  pen.fill_text(text, middle.x, middle.y + 0.5)
+}
+
 // The newest pings glow, and fade astern.
 fn draw_beams(pen: Pen, lens: Lens, towing: Towing) {
   Towing { pass, along } = towing
-  (reach, astern) = (pass.tow.reach, max(along - 7.0, 0.0))
   (front, back) = (lens.pixel(pass.place(along)), lens.pixel(pass.place(along - 7.0)))
   glow = pen.create_linear_gradient(front.x, front.y, back.x, back.y)
   glow.add_color_stop(0, "rgb(255 244 200 / 0.55)")
   glow.add_color_stop(1, "rgb(255 244 200 / 0)")
-  corners = [(along, -reach), (along, reach), (astern, reach), (astern, -reach)].map(
-    ((ahead, aside)) => lens.pixel(pass.place(ahead, aside))
-  )
+  corners = strip(lens, pass, max(along - 7.0, 0.0), along)
   pen.fill_style = glow
   trace_path(pen, corners)
   pen.fill()

@@ -47,6 +47,21 @@ pub fn Pass.place(self, along: F64, aside: F64 = 0.0) -> Point {
   @from.point() + @ahead() * along + @starboard() * aside
 }
 
+// As much of the pass as this many meters pay for, or none if that's nothing.
+pub fn Pass.limited_to(self, meters: Int) -> Pass? {
+  claim if result is some(kept) { kept.meters() <= meters }
+
+  if @meters() <= meters { return self }
+
+  // The end moves to a waypoint, which may be a little further than was asked for.
+  for length in reverse 1..=meters {
+    shorter = Pass.between(@from.point(), @place(F64(length)), @tow) else continue
+    if shorter.meters() <= meters { return shorter }
+  }
+
+  none
+}
+
 test "heading east, starboard is south" {
   pass = Pass.between(point(10.2, 20.0), point(300.0, 19.8), :low) else panic("the ends differ")
   expect pass.meters() == 230

@@ -25,3 +25,22 @@ pub fn is_swept(tab: BrowserTab, x: F64, y: F64) -> Bool {
   color = map_color(tab, x, y)
   color.r > color.b
 }
+
+pub fn point_at(tab: BrowserTab, x: F64, y: F64) {
+  tab.point_at(map_canvas, x * pixels_per_meter(tab), y * pixels_per_meter(tab))
+}
+
+// Drags across the map, and leaves the button held down.
+pub fn plot(tab: BrowserTab, x1: F64, y1: F64, x2: F64, y2: F64) {
+  point_at(tab, x1, y1)
+  tab.pointer_down()
+  point_at(tab, x2, y2)
+}
+
+pub fn tow(tab: BrowserTab, x1: F64, y1: F64, x2: F64, y2: F64) {
+  plot(tab, x1, y1, x2, y2)
+  tab.pointer_up()
+  finish_towing()
+}
+
+pub fn text_of(tab: BrowserTab, selector: Str) -> Text { tab.texts(css(selector)).join(" | ") }

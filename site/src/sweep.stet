@@ -9,7 +9,7 @@ import ./survey { Sighting, Survey }
 
 // In meters a second. The boat hurries while another pass is waiting.
 const towing_speed = 55.0
-const hurried_speed = 500.0
+const hurried_speed = 300.0
 
 pub data Towing { pass: Pass, along: F64 }
 
