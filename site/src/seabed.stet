@@ -91,7 +91,7 @@ fn add_rock(edit things: List<Thing>, shape: Shape, near: Point, spread: F64, ed
 
 // A block is always clearly lower or taller than a gold chest, so a careful reader is never fooled.
 fn random_block(edit rng: Rng) -> Shape {
-  height = if rng.chance(0.5) { between(0.3, 0.6, edit rng) } else { between(1.25, 1.7, edit rng) }
+  height = if rng.chance(0.5) { between(0.3, 0.55, edit rng) } else { between(1.25, 1.7, edit rng) }
   (length, width) = (between(1.5, 2.0, edit rng), between(1.0, 1.3, edit rng))
   :block(Stone { length, width, height, grain: between(0.0, 99.0, edit rng) })
 }
@@ -115,7 +115,7 @@ fn Seabed.patches(self, spot: Point, size: F64) -> F64 {
 }
 
 // The height of the sand, without its ripples. It rolls gently about 0.
-pub fn Seabed.level_at(self, spot: Point) -> F64 { 0.5 * (@patches(spot, 60.0) - 0.5) }
+pub fn Seabed.level_at(self, spot: Point) -> F64 { 0.3 * (@patches(spot, 60.0) - 0.5) }
 
 // The height of the sand. In places the current has rippled it, at right angles to its flow.
 pub fn Seabed.sand_at(self, spot: Point) -> F64 {

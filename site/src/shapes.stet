@@ -40,7 +40,7 @@ fn cargo_form(cargo: Cargo, x: F64, y: F64) -> F64 {
     :anchor => anchor(x, y.abs())
     :cannon => cannon(x, y.abs())
     :silver => if y.abs() > 0.5 { 0.0 } else if y.abs() > 0.34 { 0.6 } else { 1.0 }
-    :gold => if y.abs() > 0.5 { 0.0 } else { 0.75 + 0.25 * dome(y / 0.5) }
+    :gold => if y.abs() > 0.5 { 0.0 } else { 0.91 + 0.09 * dome(y / 0.5) }
     :bell => bell(span(x, y) / half)
     :crate => if y.abs() > 0.5 { 0.0 } else { 1.0 }
     :jar => jar(span(x, y) / half)
@@ -63,9 +63,9 @@ fn anchor(x: F64, aside: F64) -> F64 {
 fn cannon(x: F64, aside: F64) -> F64 {
   if x < -1.3 { return 0.6 * dome(aside / 0.1) }
   is_ring = x > 1.32 or (x + 1.3).floor_mod(0.8) < 0.1
-  radius = 0.26 - 0.035 * (x + 1.3) + (if is_ring { 0.04 } else { 0.0 })
+  radius = 0.275 - 0.016 * (x + 1.3) + (if is_ring { 0.025 } else { 0.0 })
   trunnion = if aside < 0.45 { 0.5 * dome((x + 0.1) / 0.09) } else { 0.0 }
-  max(trunnion, radius / 0.3 * dome(aside / radius))
+  if aside > radius { trunnion } else { (0.3 + radius * dome(aside / radius)) / 0.6 }
 }
 
 fn bell(out: F64) -> F64 {

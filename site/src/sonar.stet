@@ -43,7 +43,7 @@ pub fn ping(seabed: Seabed, beam: Beam) -> List<Echo?> {
   echoes
 }
 
-fn to_millimeters(meters: F64) -> Millimeters {
+pub fn to_millimeters(meters: F64) -> Millimeters {
   (meters * 1000.0).round().to_int_clamped(-1_000_000, 1_000_000)
 }
 
