@@ -16,6 +16,7 @@ html, body, .page { background: var(--deep) }
 .page { max-width: 110rem; margin-inline: auto; padding: 0.6rem 1rem 1rem }
 
 h1 { font: 600 1.6rem/1.15 var(--serif); color: var(--amber) }
+h2 { font: 600 1.25rem/1.2 var(--serif) }
 
 .masthead { display: flex; flex-wrap: wrap; align-items: center; gap: 0.5rem 1.5rem; margin-bottom: 0.6rem }
 
@@ -30,7 +31,19 @@ h1 { font: 600 1.6rem/1.15 var(--serif); color: var(--amber) }
   gap: 1rem;
 }
 
-.sea { display: flex; flex-direction: column; gap: 0.5rem }
+.sea, .desk { display: flex; flex-direction: column; gap: 0.5rem; min-width: 0 }
+
+.panel {
+  display: flex;
+  flex-direction: column;
+  gap: 0.5rem;
+  padding: 0.6rem 0.85rem 0.85rem;
+  border: 1px solid var(--rule);
+  border-radius: 0.5rem;
+  background: var(--panel);
+}
+
+.panel [role="tabpanel"] { margin: 0; padding: 0 }
 
 @media (width < 60rem) {
   .survey { grid-template-columns: minmax(0, 1fr) }

@@ -4,6 +4,7 @@ import widgets/toasts
 import widgets/tooltips
 import ./expedition
 import ./helm
+import ./inspector { Inspector }
 import ./map { MapTools, SeaMap }
 
 view Page() {
@@ -13,6 +14,9 @@ view Page() {
       <div class="sea">
         <MapTools/>
         <SeaMap/>
+      </div>
+      <div class="desk">
+        <Inspector/>
       </div>
     </main>
     <toasts.ToastList/>

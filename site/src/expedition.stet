@@ -20,3 +20,4 @@ fn arrive_at(number: SiteNumber) -> Logbook {
 }
 
 pub fn tow(line: Pass) { _ = @saved.change(book => book.tow(line)) }
+pub fn mark(thing: Size) { @saved.change(book => book.mark(thing)) }

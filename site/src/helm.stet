@@ -2,6 +2,7 @@
 import extra/gestures { Motion }
 import extra/zoomable/zoom { Extent }
 import widgets/toasts
+import ./desk
 import ./expedition
 import ./lens { Lens }
 import ./pass { Pass, Tow }
@@ -12,6 +13,9 @@ pub const closest_zoom = 4.0
 
 // A drag that's shorter than this many pixels is a slip of the hand, and costs nothing.
 const shortest_drag = 20.0
+
+// A click may miss a thing by this many pixels.
+const pointing_slack = 14.0
 
 // What a drag with one finger or the main button does.
 pub table Tool | label: Str {
@@ -62,8 +66,11 @@ pub fn move(event: PointerEvent) {
 }
 
 pub fn lift(event: PointerEvent) {
-  @pointers.lift(event)
-  if @plotted is some(line) {
+  if @pointers.lift(event) {
+    if @gesture != :idle and event.button == 0 {
+      desk.point_at(@camera.place(event.x, event.y), pointing_slack / @camera.pixels_per_meter())
+    }
+  } else if @plotted is some(line) {
     expedition.tow(line)
   } else if @gesture is :plotting(from, to)
       and is_deliberate(from, to)

@@ -1,8 +1,9 @@
 // The map of the search area.
 import browser
-import icons { Icon }
 import extra/gestures
 import extra/zoomable/buttons
+import icons { Icon }
+import ./desk
 import ./expedition
 import ./helm
 import ./map_drawing { Scene }
@@ -10,7 +11,7 @@ import ./pass { Tow }
 import ./sweep
 
 pub view SeaMap() {
-  live scene = Scene { lens: helm.camera, towing: sweep.towing, plotted: helm.plotted }
+  live scene = Scene { lens: helm.camera, towing: sweep.towing, plotted: helm.plotted, entries: desk.entries, studied: desk.studied?.number, wreck: desk.wreck }
 
   task repaint {
     restart on @scene

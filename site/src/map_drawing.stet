@@ -1,6 +1,7 @@
-// Draws the map: the mosaic on a gridded sea, and the boat over it.
+// Draws the map: the mosaic on a gridded sea, with the contacts and the boat over it.
 import browser
 import ./canvas { Pen, stroke_line, trace_circle, trace_path }
+import ./contacts { Entry }
 import ./lens { Lens }
 import ./pass { Pass }
 import ./plane { Point, point }
@@ -10,7 +11,7 @@ const sea = "#0a1e2b"
 const signal = "#7fe7dc"
 const label_font = "600 12px system-ui, sans-serif"
 
-pub data Scene { lens: Lens, towing: Towing?, plotted: Pass? }
+pub data Scene { lens: Lens, towing: Towing?, plotted: Pass?, entries: List<Entry>, studied: Int?, wreck: Point? }
 
 pub fn draw(pen: Pen, scene: Scene, mosaic: OffscreenCanvas?) {
   lens = scene.lens
@@ -21,6 +22,11 @@ pub fn draw(pen: Pen, scene: Scene, mosaic: OffscreenCanvas?) {
     pen.draw_image(sheet, corner.x, corner.y, plane.width * scale, plane.height * scale)
   }
 
+  if scene.wreck is some(wreck) {
+    draw_tag(pen, "The wreck", lens.pixel(wreck + point(0.0, 15.0)), "#f2f6f7")
+  }
+
+  for entry in scene.entries { draw_contact(pen, lens, entry, entry.number == scene.studied) }
   if scene.towing is some(towing) {
     draw_beams(pen, lens, towing)
     draw_boat(pen, lens, towing)
@@ -40,6 +46,19 @@ fn draw_sea(pen: Pen, lens: Lens) {
     stroke_line(pen, lens.pixel(point(meters, 0.0)), lens.pixel(point(meters, plane.height)))
     stroke_line(pen, lens.pixel(point(0.0, meters)), lens.pixel(point(plane.width, meters)))
   }
+}
+
+fn draw_contact(pen: Pen, lens: Lens, entry: Entry, is_studied: Bool) {
+  color = if is_studied { "#ffffff" } else { signal }
+  (middle, radius) = (lens.pixel(entry.at), max(2.6 * lens.pixels_per_meter(), 6.0))
+  pen.stroke_style = color
+  pen.line_width = if is_studied { 3.0 } else { 1.5 }
+  trace_circle(pen, middle, radius)
+  pen.stroke()
+
+  // The number goes below a contact that's at the top of the area.
+  lift = if entry.at.y < 14.0 { -radius - 9.0 } else { radius + 9.0 }
+  draw_tag(pen, "{entry.number}", middle - point(0.0, lift), color)
 }
 
 // The corners of what a pass sweeps between two distances along it, with the leading pair first.

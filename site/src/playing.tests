@@ -44,3 +44,9 @@ pub fn tow(tab: BrowserTab, x1: F64, y1: F64, x2: F64, y2: F64) {
 }
 
 pub fn text_of(tab: BrowserTab, selector: Str) -> Text { tab.texts(css(selector)).join(" | ") }
+
+pub fn pick(tab: BrowserTab, x: F64, y: F64) {
+  point_at(tab, x, y)
+  tab.pointer_down()
+  tab.pointer_up()
+}

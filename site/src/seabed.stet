@@ -14,6 +14,9 @@ pub data Thing { shape: Shape, at: Point, facing: Point }
 // A thing's place in `things` is its identity, however many passes see it.
 pub data Seabed { site: SiteNumber, sinking_point: Point, current: Point, things: List<Thing> }
 
+// The hull is always the first thing.
+pub const hull = 0
+
 pub fn Thing.height_at(self, spot: Point) -> F64 {
   offset = spot - @at
   @shape.height_at(offset.dot(@facing), @facing.cross(offset))

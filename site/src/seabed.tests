@@ -7,8 +7,8 @@ test "a site is the same each time, and differs from the next" {
 
 // Each piece of cargo, nearest to the hull first.
 fn cargo_outward(seabed: Seabed) -> List<Cargo> {
-  hull = seabed.things.first_where(it => it.shape is :hull) else panic("every site has a hull")
-  seabed.things.sorted_by(it => (it.at - hull.at).length()).filter_map(it => {
+  expect seabed.things[hull].shape is :hull and seabed.things[hull].at == seabed.sinking_point
+  seabed.things.sorted_by(it => (it.at - seabed.sinking_point).length()).filter_map(it => {
     if it.shape is :cargo(cargo) { some(cargo) } else { none }
   })
 }

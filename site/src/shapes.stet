@@ -12,6 +12,9 @@ pub type Shape = cargo(Cargo) | boulder(Stone) | block(Stone) | reef(Stone) | hu
 
 const hull_length = 24.0
 
+// Whether it could be taken for a piece of cargo.
+pub fn Shape.is_small(self) -> Bool { self is not (:hull | :reef(_)) }
+
 // No part of the shape is further than this from its middle.
 pub fn Shape.radius(self) -> F64 {
   match self {

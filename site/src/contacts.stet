@@ -1,0 +1,60 @@
+// Brings together what's known of each contact, from every pass that has seen it.
+import ./logbook { Logbook, Reading }
+import ./look { Estimate, Look }
+import ./plane { Point }
+import ./seabed { Seabed }
+import ./survey { Sighting }
+
+// `looks` has a close-up for each pass that has seen it, by the pass's place in the logbook.
+pub data Entry { key number: Int, thing: Size, at: Point, looks: Map<Size, Look>, reading: Reading? }
+
+// Contacts are numbered in the order that they were marked.
+pub fn entries(log: Logbook, seabed: Seabed, sightings: [Sighting]) -> List<Entry> {
+  var all = List<Entry>()
+  for index, contact in log.contacts {
+    // A saved logbook may have been edited by hand.
+    thing = seabed.things.get(contact.thing) else continue
+    var looks = Map<Size, Look>()
+    for sighting in sightings {
+      if sighting.thing == contact.thing and log.passes.get(sighting.pass) is some(pass) {
+        looks[sighting.pass] = Look(seabed, pass, thing.at)
+      }
+    }
+
+    all.push(Entry { number: index + 1, thing: contact.thing, at: thing.at, looks, reading: contact.reading })
+  }
+
+  all
+}
+
+// The height that the player's latest reading gives.
+pub fn Entry.estimate(self) -> Estimate? {
+  reading = try @reading
+  (try @looks.get(reading.pass)).estimate(reading)
+}
+
+// The thing that's meant by pointing at a place, give or take `slack` meters.
+pub fn pick(seabed: Seabed, sightings: [Sighting], place: Point, slack: F64) -> Size? {
+  // Pointing never gives away a thing that the sonar hasn't heard.
+  claim if result is some(picked) { sightings.any(it => it.thing == picked) }
+
+  var nearest: Size? = none, least = F64.infinity()
+  for sighting in sightings {
+    thing = seabed.things.get(sighting.thing) else continue
+    distance = (thing.at - place).length()
+    if distance <= thing.shape.radius() + slack and distance < least {
+      (nearest, least) = (sighting.thing, distance)
+    }
+  }
+
+  nearest
+}
+
+// The echo nearest to a place that could be a contact, and isn't one yet.
+pub fn next_echo(log: Logbook, seabed: Seabed, sightings: [Sighting], place: Point) -> Size? {
+  unmarked = sightings.filter(it => {
+    not log.has_contact(it.thing) and seabed.things.get(it.thing)?.shape.is_small() == true
+  })
+
+  pick(seabed, unmarked, place, F64.infinity())
+}

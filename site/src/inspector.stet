@@ -1,0 +1,56 @@
+// The panel in which one contact is studied.
+import icons { Icon }
+import widgets/tabs
+import ./close_up { CloseUp }
+import ./contacts { Entry }
+import ./desk
+import ./plane
+
+pub view Inspector() {
+  <section class="panel" aria-label="The contact">
+    <header class="row">
+      <h2 id="studied">
+        if desk.studied is some(entry) { "Contact {entry.number}" } else { "Find the gold" }
+      </h2>
+      <button
+        class="ghost small end"
+        disabled={desk.next_echo is none}
+        data-tip="Mark the nearest echo that isn't a contact yet"
+        on.click={if desk.next_echo is some(thing) { desk.study(thing) }}
+      >
+        "Next echo"
+        <Icon name={icons.chevron_right}/>
+      </button>
+    </header>
+    if desk.studied is some(entry) { <Looks key={entry.thing} entry={entry}/> }
+  </section>
+}
+
+// A tab for each pass that has seen the contact.
+view Looks(entry: Entry) {
+  var chosen: Size? = entry.reading?.pass
+
+  passes = entry.looks.keys()
+
+  if passes.is_empty() { <p class="muted">"The sonar hasn't reached it yet."</p> }
+
+  latest = passes.last() else return
+  shown = passes.first_where(it => it == @chosen) else latest
+
+  <tabs.Tabs
+    id="looks"
+    aria-label="Passes that saw it"
+    items={passes}
+    selected={shown}
+    on.select={@chosen = value}
+  >
+    view label(pass) {
+      if entry.looks.get(pass) is some(look) {
+        "Pass {pass + 1} · {plane.bearing(look.pass.ahead())}"
+      }
+    }
+  </tabs.Tabs>
+  <tabs.Panel id="looks">
+    if entry.looks.get(shown) is some(look) { <CloseUp key={shown} sight={look}/> }
+  </tabs.Panel>
+}
