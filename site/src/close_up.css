@@ -4,6 +4,8 @@
   overflow: hidden;
   border-radius: 0.35rem;
   background: repeating-linear-gradient(135deg, #0a1e2b 0 6px, #12303f 6px 8px);
+  cursor: col-resize;
+  touch-action: pan-y;
   user-select: none;
 }
 
@@ -18,3 +20,20 @@
   font-size: 0.75rem;
   pointer-events: none;
 }
+
+.guide, .ruler { position: absolute; pointer-events: none }
+.guide { inset: 50% 0 auto; border-top: 1px dotted rgb(255 255 255 / 0.65) }
+
+.ruler {
+  inset-block: 42%;
+  border-inline: 2px solid var(--signal);
+  background: linear-gradient(var(--signal) 0 0) center / 100% 2px no-repeat;
+}
+
+/* A thumb's inner edge points at its value, so the slider overhangs the picture by a thumb. */
+.study { padding-inline: 0.35rem }
+.thumbs { box-sizing: content-box; margin-inline: -16px; padding-right: 32px }
+.thumbs > :global(*) { width: calc(100% + 32px); accent-color: var(--signal) }
+
+p { min-height: 2.6rem; align-content: center; font-size: 0.875rem; line-height: 1.3 }
+strong { color: var(--signal); font-size: 1.15rem; white-space: nowrap }

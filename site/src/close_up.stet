@@ -1,13 +1,102 @@
-// One pass's picture of a contact.
+// One pass's picture of a contact, with a ruler to lay over its shadow.
+import widgets/range_slider { Range, Slider }
 import ./expedition
+import ./logbook { Reading }
 import ./look { Look }
 import ./pixels { Pixels }
+import ./side_view { SideView }
 
-pub view CloseUp(sight: Look) {
+// `saved` is the contact's reading, if it was taken from this pass.
+pub view CloseUp(thing: Size, pass: Size, sight: Look, saved: Reading?) {
+  // These are in centimeters from beneath the sonar. The anchor is where a drag began.
+  var ruler = resting_ruler(sight, saved)
+  var anchor: Int? = none
+
   live echoes = sight.picture(expedition.bottom)
+  live reading: Reading? = if @ruler.low == @ruler.high {
+    none
+  } else {
+    Reading { pass, start: u16(@ruler.low), tip: u16(@ruler.high) }
+  }
 
-  <div class="close-up">
-    <Pixels pixels={@echoes} label="Close-up, with the sonar to the left"/>
-    <span class="sonar">"◂ sonar, {sight.range.to_fixed(0)} m"</span>
+  // Another tab may take a reading too.
+  task follow_saved {
+    restart on saved
+
+    put_back()
+  }
+
+  fn drag(event: PointerEvent) {
+    from = @anchor else return
+    to = range_under(sight, event)
+    @ruler = Range { low: min(from, to), high: max(from, to) }
+  }
+
+  fn keep() {
+    @anchor = none
+    if @reading is some(taken) { expedition.measure(thing, taken) } else { put_back() }
+  }
+
+  fn put_back() { (@anchor, @ruler) = (none, resting_ruler(sight, saved)) }
+
+  <div class="study">
+    <div
+      class="close-up"
+      on.pointerdown={if event.button == 0 { @anchor = range_under(sight, event) }}
+      on.pointermove={drag(event)}
+      on.pointerup={keep()}
+      on.pointercancel={put_back()}
+    >
+      <Pixels pixels={@echoes} label="Close-up, with the sonar to the left"/>
+      <span class="sonar">"◂ sonar, {sight.range.to_fixed(0)} m"</span>
+      <div class="guide"></div>
+      if @reading is not none {
+        <div
+          class="ruler"
+          style.left="{percent(sight, @ruler.low)}%"
+          style.right="{100.0 - percent(sight, @ruler.high)}%"
+        ></div>
+      }
+    </div>
+    <div class="thumbs" style.width="{percent(sight, centimeters(sight.far()))}%">
+      <Slider
+        aria-label="Ruler"
+        low_label="Start of the shadow"
+        high_label="Tip of the shadow"
+        min={centimeters(sight.near())}
+        max={centimeters(sight.far())}
+        step={10}
+        value={edit @ruler}
+        on.change={keep()}
+      />
+    </div>
+    <SideView sight={sight} reading={@reading}/>
+    <p id="reading" role="status">
+      if @reading is some(taken) {
+        "A shadow of {(F64(taken.tip - taken.start) / 100.0).to_fixed(1)} m, so it stands "
+        <strong>"{sight.estimate(taken).label()} tall"</strong>
+      } else {
+        "Drag along the dotted line, from the start of the shadow to its tip."
+      }
+    </p>
   </div>
 }
+
+fn resting_ruler(sight: Look, saved: Reading?) -> Range {
+  middle = centimeters(min(sight.range, sight.far()))
+  if saved is some(taken) {
+    Range { low: taken.start, high: taken.tip }
+  } else {
+    Range { low: middle, high: middle }
+  }
+}
+
+// The ruler moves in steps of 10 cm.
+fn centimeters(meters: F64) -> Int { (meters * 10.0).round().to_int_clamped(0, 6000) * 10 }
+
+fn range_under(sight: Look, event: PointerEvent) -> Int {
+  centimeters((sight.near() + event.x / event.width * look.width).clamp(sight.near(), sight.far()))
+}
+
+// How far across the picture a range is.
+fn percent(sight: Look, range: Int) -> F64 { (F64(range) - sight.near() * 100.0) / look.width }

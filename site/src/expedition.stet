@@ -1,6 +1,6 @@
 // The expedition that's under way. Its logbook is kept in the browser, and shared by every tab.
 import storage
-import ./logbook { Logbook }
+import ./logbook { Logbook, Reading }
 import ./pass { Pass, Waypoint }
 import ./seabed { Seabed, SiteNumber }
 
@@ -21,3 +21,4 @@ fn arrive_at(number: SiteNumber) -> Logbook {
 
 pub fn tow(line: Pass) { _ = @saved.change(book => book.tow(line)) }
 pub fn mark(thing: Size) { @saved.change(book => book.mark(thing)) }
+pub fn measure(thing: Size, reading: Reading) { @saved.change(book => book.measure(thing, reading)) }

@@ -4,6 +4,7 @@ import widgets/tabs
 import ./close_up { CloseUp }
 import ./contacts { Entry }
 import ./desk
+import ./logbook { Reading }
 import ./plane
 
 pub view Inspector() {
@@ -51,6 +52,9 @@ view Looks(entry: Entry) {
     }
   </tabs.Tabs>
   <tabs.Panel id="looks">
-    if entry.looks.get(shown) is some(look) { <CloseUp key={shown} sight={look}/> }
+    if entry.looks.get(shown) is some(look) { 
+      saved: Reading? = if entry.reading?.pass == shown { entry.reading } else { none }
+      <CloseUp key={shown} thing={entry.thing} pass={shown} sight={look} saved={saved}/>
+    }
   </tabs.Panel>
 }

@@ -50,3 +50,12 @@ pub fn pick(tab: BrowserTab, x: F64, y: F64) {
   tab.pointer_down()
   tab.pointer_up()
 }
+
+// Drags the ruler between two places, in meters from the left of the close-up, which is 14 m wide.
+pub fn measure(tab: BrowserTab, from: F64, to: F64) {
+  box = tab.bounding_box(css(".close-up"))
+  tab.point_at(css(".close-up"), from / 14.0 * box.width, box.height / 2.0)
+  tab.pointer_down()
+  tab.point_at(css(".close-up"), to / 14.0 * box.width, box.height / 2.0)
+  tab.pointer_up()
+}

@@ -1,0 +1,62 @@
+import test_tabs { BrowserTab, css }
+import ./playing { finish_towing, measure, open_game, pick, text_of, tow }
+
+with test_tabs
+
+const invitation = "Drag along the dotted line, from the start of the shadow to its tip."
+
+// This studies a gold chest from 15 m off, so the picture begins 12 m from the sonar.
+fn open_chest() -> BrowserTab {
+  tab = open_game()
+  tow(tab, 125.0, 95.0, 155.0, 95.0)
+  pick(tab, 139.0, 80.0)
+  tab
+}
+
+fn is_dark(tab: BrowserTab, meters: F64) -> Bool {
+  box = tab.bounding_box(css(".close-up"))
+  tab.color_at(css(".close-up canvas"), meters / 14.0 * box.width, box.height / 2.0).r < 15
+}
+
+// 4.9 m × 3.6 ÷ 19.6 is 0.9 m.
+test "the ruler, laid over the shadow that's drawn, gives the chest's height" {
+  tab = open_chest()
+  expect text_of(tab, "#reading") == invitation
+  expect [3.8, 4.2, 7.3, 7.9].map(meters => is_dark(tab, meters)) == [false, true, true, false]
+  measure(tab, 7.6, 4.0)
+  expect text_of(tab, "#reading") == "A shadow of 3.6 m, so it stands 0.9 m tall"
+  expect text_of(tab, "#altitude, #tip") == "4.9 m up | 19.6 m out"
+}
+
+test "a reading outlasts a stray click, an interrupted drag and a look at another contact" {
+  tab = open_chest()
+  measure(tab, 4.0, 7.6)
+  measure(tab, 9.0, 9.0)
+  tab.finger_down(css(".close-up"), 20.0, 60.0)
+  tab.finger_move(css(".close-up"), 200.0, 60.0)
+  tab.cancel_touch()
+  expect text_of(tab, "#reading strong") == "0.9 m tall"
+  pick(tab, 132.0, 100.0)
+  expect text_of(tab, "#reading") == invitation
+  pick(tab, 139.0, 80.0)
+  expect text_of(tab, "#reading strong") == "0.9 m tall"
+}
+
+test "the ruler can be set by its sliders, and is kept after a reload" {
+  tab = open_chest()
+  tab.type("Tip of the shadow", "2000")
+  tab.type("Start of the shadow", "1500")
+  tab.reload()
+  finish_towing()
+  pick(tab, 139.0, 80.0)
+  expect text_of(tab, "#reading") == "A shadow of 5.0 m, so it stands 1.2 m tall"
+}
+
+// This picture begins at 22 m, and the sonar reaches 28.
+test "the ruler stops at the edge of the sonar's reach, and then gives only a least height" {
+  tab = open_game()
+  tow(tab, 125.0, 105.0, 155.0, 105.0)
+  pick(tab, 139.0, 80.0)
+  measure(tab, 4.0, 12.0)
+  expect text_of(tab, "#reading") == "A shadow of 2.0 m, so it stands at least 0.4 m tall"
+}
