@@ -8,6 +8,13 @@
   --rule: #1d3849;
   --signal: #7fe7dc;
   --amber: #f4c063;
+  --background: var(--deep);
+  --card: var(--panel);
+  --popover: #102635;
+  --muted: #142c3c;
+  --secondary: #17324a;
+  --accent: #1d3849;
+  --border: var(--rule);
   --serif: "Iowan Old Style", "Palatino Linotype", Georgia, "Liberation Serif", serif;
 }
 

@@ -5,6 +5,7 @@ import widgets/tooltips
 import ./expedition
 import ./helm
 import ./inspector { Inspector }
+import ./manifest { Manifest }
 import ./map { MapTools, SeaMap }
 
 view Page() {
@@ -14,6 +15,7 @@ view Page() {
       <div class="sea">
         <MapTools/>
         <SeaMap/>
+        <Manifest/>
       </div>
       <div class="desk">
         <Inspector/>
