@@ -22,6 +22,7 @@ html, body, .page { background: var(--deep) }
 
 .page { max-width: 110rem; margin-inline: auto; padding: 0.6rem 1rem 1rem }
 
+h1, h2, h3, p { margin: 0 }
 h1 { font: 600 1.6rem/1.15 var(--serif); color: var(--amber) }
 h2 { font: 600 1.25rem/1.2 var(--serif) }
 

@@ -2,9 +2,11 @@
 // a wreck's cargo from rocks.
 import widgets/toasts
 import widgets/tooltips
+import ./diving { DiveDialog }
 import ./expedition
 import ./helm
 import ./inspector { Inspector }
+import ./logbook { dive_allowance }
 import ./manifest { Manifest }
 import ./map { MapTools, SeaMap }
 
@@ -21,6 +23,7 @@ view Page() {
         <Inspector/>
       </div>
     </main>
+    <DiveDialog/>
     <toasts.ToastList/>
     <tooltips.Tooltips/>
   </div>
@@ -34,6 +37,8 @@ view Masthead() {
         <dt>"Towing left"</dt>
         <dd id="towing-left">"{expedition.log.meters_left().with_commas()} m"</dd>
       </div>
+      <div><dt>"Dives left"</dt><dd id="dives-left">"{expedition.log.dives_left()} of {dive_allowance}"</dd></div>
+      <div><dt>"Doubloons"</dt><dd id="haul">{expedition.haul.with_commas()}</dd></div>
     </dl>
   </header>
 }

@@ -3,10 +3,13 @@ import ./logbook { Logbook, Reading }
 import ./look { Estimate, Look }
 import ./plane { Point }
 import ./seabed { Seabed }
+import ./shapes { Shape }
 import ./survey { Sighting }
 
-// `looks` has a close-up for each pass that has seen it, by the pass's place in the logbook.
-pub data Entry { key number: Int, thing: Size, at: Point, looks: Map<Size, Look>, reading: Reading? }
+// `looks` has a close-up for each pass that has seen it, by the pass's place in the logbook. What
+// the thing really is stays out of `found` until there's been a dive on it.
+pub data Entry { key number: Int, thing: Size, at: Point, looks: Map<Size, Look>, reading: Reading?,
+  found: Shape?, }
 
 // Contacts are numbered in the order that they were marked.
 pub fn entries(log: Logbook, seabed: Seabed, sightings: [Sighting]) -> List<Entry> {
@@ -21,7 +24,8 @@ pub fn entries(log: Logbook, seabed: Seabed, sightings: [Sighting]) -> List<Entr
       }
     }
 
-    all.push(Entry { number: index + 1, thing: contact.thing, at: thing.at, looks, reading: contact.reading })
+    all.push(Entry { number: index + 1, thing: contact.thing, at: thing.at, looks, reading: contact.reading,
+      found: if log.dives.has(contact.thing) { thing.shape } else { none }, })
   }
 
   all

@@ -1,5 +1,6 @@
 // The expedition that's under way. Its logbook is kept in the browser, and shared by every tab.
 import storage
+import ./finds
 import ./logbook { Logbook, Reading }
 import ./pass { Pass, Waypoint }
 import ./seabed { Seabed, SiteNumber }
@@ -12,6 +13,8 @@ live saved = storage.slot("logbook", arrive_at(1))
 pub live log = @saved.value
 pub live site = @log.site
 pub live bottom = Seabed(@site)
+pub live raised = finds.raised(@log, @bottom)
+pub live haul = @raised.sum(finds.worth)
 
 fn arrive_at(number: SiteNumber) -> Logbook {
   var book = Logbook(number)
@@ -22,3 +25,6 @@ fn arrive_at(number: SiteNumber) -> Logbook {
 pub fn tow(line: Pass) { _ = @saved.change(book => book.tow(line)) }
 pub fn mark(thing: Size) { @saved.change(book => book.mark(thing)) }
 pub fn measure(thing: Size, reading: Reading) { @saved.change(book => book.measure(thing, reading)) }
+
+// Returns false if the dive is refused.
+pub fn dive(thing: Size) -> Bool { @saved.change(book => book.dive(thing)) }

@@ -4,11 +4,13 @@ import widgets/tabs
 import ./close_up { CloseUp }
 import ./contacts { Entry }
 import ./desk
+import ./diving
+import ./expedition
 import ./logbook { Reading }
 import ./plane
 
 pub view Inspector() {
-  <section class="panel" aria-label="The contact">
+  <section class="panel" aria-label="The contact" tabindex="-1">
     <header class="row">
       <h2 id="studied">
         if desk.studied is some(entry) { "Contact {entry.number}" } else { "Find the gold" }
@@ -23,8 +25,21 @@ pub view Inspector() {
         <Icon name={icons.chevron_right}/>
       </button>
     </header>
-    if desk.studied is some(entry) { <Looks key={entry.thing} entry={entry}/> }
+    if desk.studied is some(entry) { 
+      <Looks key={entry.thing} entry={entry}/>
+      <Outcome entry={entry}/>
+    }
   </section>
+}
+
+view Outcome(entry: Entry) {
+  match entry.found {
+    some(:cargo(cargo)) => <p id="outcome">"Raised: {cargo.label}, {cargo.worth.with_commas()} doubloons"</p>
+    some(_) => <p id="outcome">"The diver found only rock."</p>
+    none => if expedition.log.dives_left() > 0 {
+      <button class="primary" on.click={diving.dive(entry)}>"Dive on it"</button>
+    }
+  }
 }
 
 // A tab for each pass that has seen the contact.

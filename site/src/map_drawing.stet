@@ -2,6 +2,7 @@
 import browser
 import ./canvas { Pen, stroke_line, trace_circle, trace_path }
 import ./contacts { Entry }
+import ./finds
 import ./lens { Lens }
 import ./pass { Pass }
 import ./plane { Point, point }
@@ -49,7 +50,12 @@ fn draw_sea(pen: Pen, lens: Lens) {
 }
 
 fn draw_contact(pen: Pen, lens: Lens, entry: Entry, is_studied: Bool) {
-  color = if is_studied { "#ffffff" } else { signal }
+  color = match entry.found {
+    some(:cargo(_)) => "#ffd95e"
+    some(_) => "#aab6bd"
+    none => if is_studied { "#ffffff" } else { signal }
+  }
+
   (middle, radius) = (lens.pixel(entry.at), max(2.6 * lens.pixels_per_meter(), 6.0))
   pen.stroke_style = color
   pen.line_width = if is_studied { 3.0 } else { 1.5 }
@@ -58,7 +64,8 @@ fn draw_contact(pen: Pen, lens: Lens, entry: Entry, is_studied: Bool) {
 
   // The number goes below a contact that's at the top of the area.
   lift = if entry.at.y < 14.0 { -radius - 9.0 } else { radius + 9.0 }
-  draw_tag(pen, "{entry.number}", middle - point(0.0, lift), color)
+  name = if entry.found is some(shape) and is_studied { " {finds.name(shape)}" } else { "" }
+  draw_tag(pen, "{entry.number}{name}", middle - point(0.0, lift), color)
 }
 
 // The corners of what a pass sweeps between two distances along it, with the leading pair first.

@@ -59,3 +59,10 @@ pub fn measure(tab: BrowserTab, from: F64, to: F64) {
   tab.point_at(css(".close-up"), to / 14.0 * box.width, box.height / 2.0)
   tab.pointer_up()
 }
+
+pub fn dive(tab: BrowserTab, x: F64, y: F64) {
+  pick(tab, x, y)
+  tab.click("Dive on it")
+  wait(2s)
+  tab.click("Back aboard")
+}

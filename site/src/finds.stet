@@ -1,0 +1,32 @@
+// What the divers have found, and what it's worth.
+import ./cargo { Cargo }
+import ./logbook { Logbook }
+import ./seabed { Seabed }
+import ./shapes { Shape }
+
+pub fn worth(shape: Shape) -> Size { if shape is :cargo(cargo) { cargo.worth } else { 0 } }
+
+pub fn name(shape: Shape) -> Str { if shape is :cargo(cargo) { cargo.label } else { "Rock" } }
+
+// What each dive found, in order.
+pub fn raised(log: Logbook, seabed: Seabed) -> List<Shape> {
+  log.dives.filter_map(thing => seabed.things.get(thing)?.shape)
+}
+
+pub fn report(shape: Shape) -> Text {
+  match shape {
+    :cargo(cargo) => remark(cargo)
+    :block(_) => "It's split as square as a chest, but it stands {shape.height_at(0.0, 0.0).to_fixed(1)} m tall."
+    else => "Only a boulder, furred with weed. Cargo has straight edges, or is perfectly round."
+  }
+}
+
+table remark(cargo: Cargo) -> Str {
+  :anchor => "Nothing aboard was heavier, so she sank very near here."
+  :cannon => "It sank fast. The gold is lighter, and lies further down the current."
+  :silver => "Still stacked, and still bright. The gold lies a little further down the current."
+  :gold => "The lock has held. Chests of one weight drift about equally far."
+  :bell => "Her name can still be read on it. The gold lies a little way back up the current."
+  :crate => "It looks like a chest from above, but it's far taller. Try further up the current."
+  :jar => "These drifted furthest of all. The rest of the trail is up the current from here."
+}
