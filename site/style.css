@@ -53,6 +53,9 @@ h2 { font: 600 1.25rem/1.2 var(--serif) }
 
 .panel [role="tabpanel"] { margin: 0; padding: 0 }
 
+.contacts { max-height: max(11rem, 100dvh - 33rem); font-size: 0.82rem }
+.contacts :is(th, td) { padding-inline: 0.4rem }
+
 @media (width < 60rem) {
   .survey { grid-template-columns: minmax(0, 1fr) }
   .gauges { margin: 0 }

@@ -2,6 +2,8 @@
 // a wreck's cargo from rocks.
 import widgets/toasts
 import widgets/tooltips
+import ./contact_list { ContactList }
+import ./desk
 import ./diving { DiveDialog }
 import ./expedition
 import ./helm
@@ -21,6 +23,7 @@ view Page() {
       </div>
       <div class="desk">
         <Inspector/>
+        if not desk.entries.is_empty() { <ContactList/> }
       </div>
     </main>
     <DiveDialog/>

@@ -1,0 +1,61 @@
+// The table of contacts, for comparing them before a dive.
+import fields
+import extra/data_table { column }
+import ./contacts { Entry }
+import ./desk
+import ./finds
+import ./plane { Point }
+
+data Row {
+  number: Int,
+  thing: Size,
+  height: F64?,
+  height_label: Text,
+  passes: Int,
+  distance: F64?,
+  found: Text,
+}
+
+Row is fields.Fields
+
+fn row_for(entry: Entry, wreck: Point?) -> Row {
+  Row {
+    number: entry.number,
+    thing: entry.thing,
+    height: entry.estimate()?.height,
+    height_label: entry.estimate()?.label() else "–",
+    passes: entry.looks.size,
+    distance: wreck.map(hull => (entry.at - hull).length()),
+    found: if entry.found is some(shape) { finds.name(shape) } else { "–" },
+  }
+}
+
+pub view ContactList() {
+  live rows = desk.entries.map(entry => row_for(entry, desk.wreck))
+  live columns = [
+    column("number", "No."),
+    column("height", "Height", numeric: true),
+    column("passes", "Passes", sortable: false, numeric: true),
+    column("distance", "To wreck", numeric: true),
+    column("found", "Found", sortable: false),
+  ]
+  live listing = data_table.table(@rows, row => "{row.number}", @columns, is_paged: false)
+
+  <data_table.Table table={@listing} label="Contacts" class="contacts" cards={false}>
+    view cell(row, field) {
+      match field {
+        "number" => <button
+          class="link row-link"
+          aria-label="Study contact {row.number}"
+          aria-current={row.number == desk.studied?.number}
+          on.click={desk.study(row.thing)}
+        >
+          "{row.number}"
+        </button>
+        "height" => "{row.height_label}"
+        "distance" => if row.distance is some(meters) { "{meters.to_fixed(0)} m" } else { "–" }
+        else => "{@listing.cell_text(row, field)}"
+      }
+    }
+  </data_table.Table>
+}

@@ -1,0 +1,20 @@
+import test_tabs
+import ./playing { dive, measure, open_game, pick, text_of, tow }
+
+with test_tabs
+
+// The hull is at (143.5, 132.9), the chest at (139, 79.8) and the rock at (131.7, 99.7).
+test "the table gathers what's known of each contact, and sorts by it" {
+  tab = open_game()
+  tow(tab, 125.0, 95.0, 155.0, 95.0)
+  pick(tab, 139.0, 80.0)
+  measure(tab, 4.0, 7.6)
+  dive(tab, 132.0, 100.0)
+  expect text_of(tab, ".contacts tbody tr") == "1 0.9 m 1 – – | 2 – 1 – Rock"
+
+  tow(tab, 152.0, 95.0, 152.0, 135.0)
+  tab.click("To wreck")
+  expect text_of(tab, ".contacts tbody tr") == "2 – 2 35 m Rock | 1 0.9 m 1 53 m –"
+  tab.click("Study contact 1")
+  expect text_of(tab, "#studied") == "Contact 1"
+}
