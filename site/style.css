@@ -27,6 +27,9 @@ h1 { font: 600 1.6rem/1.15 var(--serif); color: var(--amber) }
 h2 { font: 600 1.25rem/1.2 var(--serif) }
 
 .masthead { display: flex; flex-wrap: wrap; align-items: center; gap: 0.5rem 1.5rem; margin-bottom: 0.6rem }
+.masthead hgroup { display: block }
+.masthead hgroup p { font-size: 0.8rem; line-height: 1.2 }
+.masthead .row { --gap: 0.4rem }
 
 .gauges { display: flex; gap: 1.75rem; margin: 0 0 0 auto }
 .gauges dt { font-size: 0.72rem; letter-spacing: 0.06em; text-transform: uppercase; color: var(--muted-foreground) }

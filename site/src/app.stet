@@ -2,6 +2,7 @@
 // a wreck's cargo from rocks.
 import widgets/toasts
 import widgets/tooltips
+import ./briefing { Help }
 import ./contact_list { ContactList }
 import ./desk
 import ./diving { DiveDialog }
@@ -11,6 +12,7 @@ import ./inspector { Inspector }
 import ./logbook { dive_allowance }
 import ./manifest { Manifest }
 import ./map { MapTools, SeaMap }
+import ./ship
 
 view Page() {
   <div class="page dark" on.keydown.escape={helm.drop_gesture()}>
@@ -34,7 +36,10 @@ view Page() {
 
 view Masthead() {
   <header class="masthead">
-    <h1>"Shadows on the Seabed"</h1>
+    <hgroup>
+      <h1>"Shadows on the Seabed"</h1>
+      <p id="ship">"Wreck {expedition.site}: the {ship.name(expedition.site)}, lost in {ship.year_lost(expedition.site)}"</p>
+    </hgroup>
     <dl class="gauges">
       <div>
         <dt>"Towing left"</dt>
@@ -43,5 +48,8 @@ view Masthead() {
       <div><dt>"Dives left"</dt><dd id="dives-left">"{expedition.log.dives_left()} of {dive_allowance}"</dd></div>
       <div><dt>"Doubloons"</dt><dd id="haul">{expedition.haul.with_commas()}</dd></div>
     </dl>
+    <div class="row">
+      <Help/>
+    </div>
   </header>
 }

@@ -25,3 +25,10 @@ pub fn trace_circle(pen: Pen, middle: Point, radius: F64) {
   pen.begin_path()
   pen.arc(middle.x, middle.y, radius, 0, tau)
 }
+
+pub fn stroke_arrow(pen: Pen, from: Point, to: Point, head: F64) {
+  back = (from - to).normalize_or_zero() * head
+  stroke_line(pen, from, to)
+  trace_path(pen, [to + back + back.perpendicular() * 0.6, to, to + back - back.perpendicular() * 0.6])
+  pen.stroke()
+}

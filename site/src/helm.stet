@@ -88,6 +88,12 @@ pub fn cancel(event: PointerEvent) {
 
 pub fn drop_gesture() { @gesture = :idle }
 
+pub fn press_key(event: KeyEvent) {
+  motion = gestures.key(event, @camera.width, @camera.height()) else return
+  event.prevent_default()
+  follow(motion)
+}
+
 pub fn follow(motion: Motion) {
   (width, height) = (@camera.width, @camera.height())
   @camera.zoom.follow(motion, Extent(width, width), Extent(height, height), closest_zoom)

@@ -1,6 +1,7 @@
 // The panel in which one contact is studied.
 import icons { Icon }
 import widgets/tabs
+import ./briefing { Briefing }
 import ./close_up { CloseUp }
 import ./contacts { Entry }
 import ./desk
@@ -28,6 +29,8 @@ pub view Inspector() {
     if desk.studied is some(entry) { 
       <Looks key={entry.thing} entry={entry}/>
       <Outcome entry={entry}/>
+    } else {
+      <Briefing/>
     }
   </section>
 }

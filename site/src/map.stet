@@ -1,8 +1,8 @@
 // The map of the search area.
 import browser
+import icons { Icon }
 import extra/gestures
 import extra/zoomable/buttons
-import icons { Icon }
 import ./desk
 import ./expedition
 import ./helm
@@ -11,7 +11,15 @@ import ./pass { Tow }
 import ./sweep
 
 pub view SeaMap() {
-  live scene = Scene { lens: helm.camera, towing: sweep.towing, plotted: helm.plotted, entries: desk.entries, studied: desk.studied?.number, wreck: desk.wreck }
+  live scene = Scene {
+    lens: helm.camera,
+    towing: sweep.towing,
+    plotted: helm.plotted,
+    entries: desk.entries,
+    studied: desk.studied?.number,
+    wreck: desk.wreck,
+    current: expedition.bottom.current,
+  }
 
   task repaint {
     restart on @scene
@@ -26,6 +34,8 @@ pub view SeaMap() {
       role="img"
       aria-label="Sonar mosaic of {expedition.log.passes.size.with_noun("pass", "passes")}"
       class.panning={helm.tool == :pan}
+      tabindex="0"
+      on.keydown={helm.press_key(event)}
       on.mount={follow_size(element)}
       on.pointerdown={helm.press(event)}
       on.pointermove={helm.move(event)}

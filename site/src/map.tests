@@ -80,3 +80,12 @@ test "if the saved logbook is cleared, its passes leave the mosaic" {
   finish_towing()
   expect is_swept(tab, 110.0, 75.0) and not is_swept(tab, 200.0, 124.0)
 }
+
+test "the keys zoom and pan the map" {
+  tab = open_game()
+  finish_towing()
+  expect not is_swept(tab, 175.0, 50.0)
+  tab.press_in(map_canvas, "+")
+  for _ in 0..3 { tab.press("left") }
+  expect is_swept(tab, 175.0, 50.0)
+}

@@ -1,6 +1,6 @@
 // Draws the map: the mosaic on a gridded sea, with the contacts and the boat over it.
 import browser
-import ./canvas { Pen, stroke_line, trace_circle, trace_path }
+import ./canvas { Pen, stroke_arrow, stroke_line, trace_circle, trace_path }
 import ./contacts { Entry }
 import ./finds
 import ./lens { Lens }
@@ -10,12 +10,24 @@ import ./sweep { Towing }
 
 const sea = "#0a1e2b"
 const signal = "#7fe7dc"
+const chalk = "#cfe3ea"
+const backing = "rgb(6 18 27 / 0.75)"
 const label_font = "600 12px system-ui, sans-serif"
 
-pub data Scene { lens: Lens, towing: Towing?, plotted: Pass?, entries: List<Entry>, studied: Int?, wreck: Point? }
+pub data Scene {
+  lens: Lens,
+  towing: Towing?,
+  plotted: Pass?,
+  entries: List<Entry>,
+  studied: Int?,
+  wreck: Point?,
+  current: Point,
+}
 
 pub fn draw(pen: Pen, scene: Scene, mosaic: OffscreenCanvas?) {
   lens = scene.lens
+  pen.font = label_font
+  pen.text_baseline = :middle
   draw_sea(pen, lens)
   if mosaic is some(sheet) {
     (corner, scale) = (lens.pixel(point(0.0, 0.0)), lens.pixels_per_meter())
@@ -23,10 +35,7 @@ pub fn draw(pen: Pen, scene: Scene, mosaic: OffscreenCanvas?) {
     pen.draw_image(sheet, corner.x, corner.y, plane.width * scale, plane.height * scale)
   }
 
-  if scene.wreck is some(wreck) {
-    draw_tag(pen, "The wreck", lens.pixel(wreck + point(0.0, 15.0)), "#f2f6f7")
-  }
-
+  if scene.wreck is some(wreck) { draw_wreck(pen, lens, wreck, scene.current) }
   for entry in scene.entries { draw_contact(pen, lens, entry, entry.number == scene.studied) }
   if scene.towing is some(towing) {
     draw_beams(pen, lens, towing)
@@ -35,6 +44,7 @@ pub fn draw(pen: Pen, scene: Scene, mosaic: OffscreenCanvas?) {
 
   if scene.plotted is some(pass) { draw_plotted(pen, lens, pass) }
   draw_scale_bar(pen, lens)
+  draw_current(pen, scene.current)
 }
 
 fn draw_sea(pen: Pen, lens: Lens) {
@@ -47,6 +57,27 @@ fn draw_sea(pen: Pen, lens: Lens) {
     stroke_line(pen, lens.pixel(point(meters, 0.0)), lens.pixel(point(meters, plane.height)))
     stroke_line(pen, lens.pixel(point(0.0, meters)), lens.pixel(point(plane.width, meters)))
   }
+}
+
+// Arcs show how far down the current from the wreck a place is.
+fn draw_wreck(pen: Pen, lens: Lens, wreck: Point, current: Point) {
+  (middle, angle) = (lens.pixel(wreck), current.y.atan2(current.x))
+  pen.stroke_style = "rgb(255 255 255 / 0.55)"
+  pen.fill_style = "#ffffff"
+  pen.line_width = 1
+  pen.text_align = :center
+  pen.set_line_dash([2, 5])
+  for meters in [30.0, 60.0, 90.0, 120.0] {
+    radius = meters * lens.pixels_per_meter()
+    pen.begin_path()
+    pen.arc(middle.x, middle.y, radius, angle - 0.42, angle + 0.42)
+    pen.stroke()
+    label = middle + plane.direction(angle + 0.42 + 20.0 / radius) * radius
+    pen.fill_text("{meters} m", label.x, label.y)
+  }
+
+  pen.set_line_dash([])
+  draw_tag(pen, "The wreck", lens.pixel(wreck - current * 14.0), "#f2f6f7")
 }
 
 fn draw_contact(pen: Pen, lens: Lens, entry: Entry, is_studied: Bool) {
@@ -92,7 +123,6 @@ fn draw_plotted(pen: Pen, lens: Lens, pass: Pass) {
 }
 
 fn draw_tag(pen: Pen, text: Str, middle: Point, color: Str) {
-  pen.font = label_font
   width = pen.measure_text(text).width + 10.0
   pen.fill_style = color
   pen.begin_path()
@@ -100,7 +130,6 @@ fn draw_tag(pen: Pen, text: Str, middle: Point, color: Str) {
   pen.fill()
   pen.fill_style = sea
   pen.text_align = :center
-  pen.text_baseline = :middle
   pen.fill_text(text, middle.x, middle.y + 0.5)
 }
 
@@ -146,14 +175,26 @@ fn draw_scale_bar(pen: Pen, lens: Lens) {
   meters = if lens.zoom.scale > 2.0 { 5 } else { 20 }
   start = point(16.0, lens.height() - 18.0)
   end = start + point(F64(meters) * lens.pixels_per_meter(), 0.0)
-  pen.fill_style = "rgb(6 18 27 / 0.75)"
+  pen.fill_style = backing
   pen.fill_rect(start.x - 8.0, start.y - 10.0, end.x - start.x + 54.0, 20)
-  pen.stroke_style = "#cfe3ea"
+  pen.stroke_style = chalk
   pen.line_width = 3
   stroke_line(pen, start, end)
-  pen.fill_style = "#cfe3ea"
-  pen.font = label_font
+  write_beside(pen, "{meters} m", end)
+}
+
+fn draw_current(pen: Pen, current: Point) {
+  middle = point(21.0, 21.0)
+  pen.fill_style = backing
+  pen.fill_rect(8, 8, 90, 26)
+  pen.stroke_style = signal
+  pen.line_width = 2
+  stroke_arrow(pen, middle - current * 8.0, middle + current * 8.0, 6.0)
+  write_beside(pen, "Current", middle + point(8.0, 0.0))
+}
+
+fn write_beside(pen: Pen, text: Str, spot: Point) {
+  pen.fill_style = chalk
   pen.text_align = :left
-  pen.text_baseline = :middle
-  pen.fill_text("{meters} m", end.x + 7.0, end.y)
+  pen.fill_text(text, spot.x + 7.0, spot.y)
 }

@@ -16,7 +16,7 @@ pub data Echo { strength: F64, thing: Size? }
 data Ground { height: F64, thing: Size? }
 
 // Rock, wood and metal all echo this strongly, so brightness gives nothing away.
-const solid_hardness = 1.25
+const solid_hardness = 1.4
 
 pub fn Beam.place(self, index: Int) -> Point { @sonar + @outward * (F64(index) * @step) }
 
