@@ -1,11 +1,13 @@
 // A game in which the player sweeps a seabed with a side-scan sonar, and reads the shadows to tell
 // a wreck's cargo from rocks.
+import widgets/dialog
 import widgets/toasts
 import widgets/tooltips
 import ./briefing { Help }
 import ./contact_list { ContactList }
 import ./desk
 import ./diving { DiveDialog }
+import ./ending { Ending }
 import ./expedition
 import ./helm
 import ./inspector { Inspector }
@@ -17,21 +19,26 @@ import ./ship
 view Page() {
   <div class="page dark" on.keydown.escape={helm.drop_gesture()}>
     <Masthead/>
-    <main class="survey">
-      <div class="sea">
-        <MapTools/>
-        <SeaMap/>
-        <Manifest/>
-      </div>
-      <div class="desk">
-        <Inspector/>
-        if not desk.entries.is_empty() { <ContactList/> }
-      </div>
-    </main>
+    if expedition.log.is_closed { <Ending key={expedition.site}/> } else { <Search/> }
+    <dialog.ConfirmDialog/>
     <DiveDialog/>
     <toasts.ToastList/>
     <tooltips.Tooltips/>
   </div>
+}
+
+view Search() {
+  <main class="survey">
+    <div class="sea">
+      <MapTools/>
+      <SeaMap/>
+      <Manifest/>
+    </div>
+    <div class="desk">
+      <Inspector/>
+      if not desk.entries.is_empty() { <ContactList/> }
+    </div>
+  </main>
 }
 
 view Masthead() {
@@ -50,6 +57,7 @@ view Masthead() {
     </dl>
     <div class="row">
       <Help/>
+      if not expedition.log.is_closed { <button on.click={ending.finish()}>"Draw the chart"</button> }
     </div>
   </header>
 }

@@ -3,7 +3,7 @@ import storage
 import ./finds
 import ./logbook { Logbook, Reading }
 import ./pass { Pass, Waypoint }
-import ./seabed { Seabed, SiteNumber }
+import ./seabed { Seabed, SiteNumber, site_count }
 
 // The boat tows one pass as it arrives, so there's something to read from the start.
 const arrival = Pass { from: Waypoint { x: 15, y: 115 }, to: Waypoint { x: 135, y: 25 }, tow: :low }
@@ -28,3 +28,10 @@ pub fn measure(thing: Size, reading: Reading) { @saved.change(book => book.measu
 
 // Returns false if the dive is refused.
 pub fn dive(thing: Size) -> Bool { @saved.change(book => book.dive(thing)) }
+
+// These two do nothing if another tab has already moved on to the next site.
+pub fn close(number: SiteNumber) { @saved.change(book => if book.site == number { book.close() }) }
+
+pub fn sail_on() {
+  @saved.change(book => if book.is_closed { book = arrive_at(book.site % site_count + 1) })
+}

@@ -1,6 +1,6 @@
 // What the divers have found, and what it's worth.
 import ./cargo { Cargo }
-import ./logbook { Logbook }
+import ./logbook { Logbook, dive_allowance }
 import ./seabed { Seabed }
 import ./shapes { Shape }
 
@@ -12,6 +12,23 @@ pub fn name(shape: Shape) -> Str { if shape is :cargo(cargo) { cargo.label } els
 pub fn raised(log: Logbook, seabed: Seabed) -> List<Shape> {
   log.dives.filter_map(thing => seabed.things.get(thing)?.shape)
 }
+
+// The most that the dives could raise.
+pub fn best_haul() -> Int {
+  worths = Cargo.all.flat_map(cargo => List.filled(cargo.count, cargo.worth)).sorted().reversed()
+  worths[..dive_allowance].sum()
+}
+
+pub fn verdict(shapes: [Shape]) -> Text {
+  chests = shapes.count(shape => shape is :cargo(:gold))
+  if chests == 0 { return "The sea keeps her gold" }
+  if chests < Cargo.gold.count { return "{chests} of the {Cargo.gold.count} chests came up" }
+  if shapes.sum(worth) == best_haul() { "A perfect survey" } else { "All the gold came up" }
+}
+
+const all_gold: List<Shape> = List.filled(3, Shape.cargo(:gold))
+expect verdict(all_gold + [:cargo(:bell), :cargo(:cannon)]) == "All the gold came up"
+expect verdict(all_gold + [:cargo(:bell), :cargo(:silver)]) == "A perfect survey"
 
 pub fn report(shape: Shape) -> Text {
   match shape {

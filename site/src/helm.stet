@@ -41,6 +41,12 @@ pub live plotted: Pass? = match @gesture {
 
 pub live search_line = search.next_line(expedition.log.passes, @tow, expedition.log.meters_left())
 
+task show_whole_site {
+  restart on expedition.site
+
+  zoom_by(0.0)
+}
+
 fn is_deliberate(from: Point, to: Point) -> Bool {
   (to - from).length() * @camera.pixels_per_meter() >= shortest_drag
 }

@@ -6,6 +6,7 @@ import ./close_up { CloseUp }
 import ./contacts { Entry }
 import ./desk
 import ./diving
+import ./ending
 import ./expedition
 import ./logbook { Reading }
 import ./plane
@@ -42,6 +43,9 @@ view Outcome(entry: Entry) {
     none => if expedition.log.dives_left() > 0 {
       <button class="primary" on.click={diving.dive(entry)}>"Dive on it"</button>
     }
+  }
+  if expedition.log.dives_left() == 0 {
+    <button class="primary" on.click={ending.finish()}>"No dives left: draw the chart"</button>
   }
 }
 

@@ -1,0 +1,45 @@
+// The end of an expedition.
+import widgets/dialog
+import ./expedition
+import ./finds
+
+// The chart gives the answers away, so this asks first if there are dives to lose.
+pub action finish() {
+  skip if running
+
+  (site, left) = (expedition.site, expedition.log.dives_left())
+  if left > 0 {
+    is_sure = await dialog.confirm(
+      "Give up {left.with_noun("dive", "dives")}?",
+      detail: "The chart shows where everything lay, so drawing it ends the search.",
+      accept: "End the search",
+      decline: "Keep searching",
+    )
+
+    if not is_sure { return }
+  }
+
+  expedition.close(site)
+}
+
+pub view Ending() {
+  <main class="ending">
+    <section class="panel" aria-labelledby="verdict" tabindex="-1" autofocus>
+      <h2 id="verdict">{finds.verdict(expedition.raised)}</h2>
+      if expedition.raised.is_empty() { <p class="muted">"You made no dives."</p> }
+      <ul class="list" id="finds">
+        for index, shape in expedition.raised key index {
+          <li>
+            <div>{finds.name(shape)}</div>
+            <div class="worth">{finds.worth(shape).with_commas()}</div>
+          </li>
+        }
+      </ul>
+      <p id="total">
+        <strong>"{expedition.haul.with_commas()} doubloons"</strong>
+        " of a possible {finds.best_haul().with_commas()}"
+      </p>
+      <button class="primary" on.click={expedition.sail_on()}>"Sail to the next wreck"</button>
+    </section>
+  </main>
+}

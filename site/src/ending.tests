@@ -1,0 +1,63 @@
+import test_tabs { BrowserTab }
+import ./playing { dive, finish_towing, is_swept, open_game, pick, text_of, tow }
+
+with test_tabs
+
+// This raises two chests, some silver and the bell, and wastes a dive on a rock.
+fn play_five_dives() -> BrowserTab {
+  tab = open_game()
+  tow(tab, 133.0, 104.0, 133.0, 66.0)
+  for (x, y) in [(139.0, 80.0), (139.0, 92.0), (121.0, 85.0), (125.0, 72.0), (127.0, 81.0)] {
+    dive(tab, x, y)
+  }
+
+  tab
+}
+
+test "after five dives there are no more, and the finds are added up" {
+  set_time_limit(120s)
+  tab = play_five_dives()
+  pick(tab, 117.0, 85.0)
+  expect text_of(tab, "#studied") == "Contact 6" and not tab.is_visible("Dive on it")
+  tab.click("No dives left: draw the chart")
+  expect text_of(tab, "#finds li")
+    == "Gold chest 10,000 | Silver bars 3,000 | Rock 0 | Ship's bell 5,000 | Gold chest 10,000"
+  expect text_of(tab, "#total") == "28,000 doubloons of a possible 38,000"
+  expect text_of(tab, "#verdict") == "2 of the 3 chests came up"
+}
+
+test "ending early asks first, and a reload doesn't bring the dives back" {
+  tab = open_game()
+  tab.click("Draw the chart")
+  expect tab.is_visible("Give up 5 dives?")
+  tab.click("Keep searching")
+  expect tab.is_visible("Tow a search line")
+  tab.click("Draw the chart")
+  tab.click("End the search")
+  tab.reload()
+  expect not tab.is_visible("Tow a search line") and tab.is_visible("You made no dives.")
+  expect text_of(tab, "#verdict") == "The sea keeps her gold"
+}
+
+test "the next wreck starts with a clean map and full allowances" {
+  set_time_limit(120s)
+  tab = play_five_dives()
+  expect is_swept(tab, 150.0, 90.0)
+  tab.click("Draw the chart")
+  tab.click("Sail to the next wreck")
+  finish_towing()
+  expect text_of(tab, "#ship") == "Wreck 2: the Golden Plover, lost in 1756"
+  expect text_of(tab, ".gauges dd, #studied") == "1,050 m | 5 of 5 | 0 | Find the gold"
+  expect is_swept(tab, 110.0, 75.0) and not is_swept(tab, 150.0, 90.0)
+}
+
+test "a question that's left open doesn't end a search that another tab has begun since" {
+  (first, second) = (open_game(), open_game())
+  first.click("Draw the chart")
+  for label in ["Draw the chart", "End the search", "Sail to the next wreck"] {
+    second.click(label)
+  }
+
+  first.click("End the search")
+  expect first.is_visible("Tow a search line")
+}
