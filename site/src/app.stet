@@ -45,19 +45,26 @@ view Masthead() {
   <header class="masthead">
     <hgroup>
       <h1>"Shadows on the Seabed"</h1>
-      <p id="ship">"Wreck {expedition.site}: the {ship.name(expedition.site)}, lost in {ship.year_lost(expedition.site)}"</p>
+      <p id="ship">
+        "Wreck {expedition.site}: the {ship.name(expedition.site)}, lost in {ship.year_lost(expedition.site)}"
+      </p>
     </hgroup>
     <dl class="gauges">
       <div>
         <dt>"Towing left"</dt>
         <dd id="towing-left">"{expedition.log.meters_left().with_commas()} m"</dd>
       </div>
-      <div><dt>"Dives left"</dt><dd id="dives-left">"{expedition.log.dives_left()} of {dive_allowance}"</dd></div>
+      <div>
+        <dt>"Dives left"</dt>
+        <dd id="dives-left">"{expedition.log.dives_left()} of {dive_allowance}"</dd>
+      </div>
       <div><dt>"Doubloons"</dt><dd id="haul">{expedition.haul.with_commas()}</dd></div>
     </dl>
     <div class="row">
       <Help/>
-      if not expedition.log.is_closed { <button on.click={ending.finish()}>"Draw the chart"</button> }
+      if not expedition.log.is_closed {
+        <button on.click={ending.finish()}>"Draw the chart"</button>
+      }
     </div>
   </header>
 }

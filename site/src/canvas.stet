@@ -10,6 +10,13 @@ pub fn image_of(pixels: Picture) -> ImageData {
   ImageData(Uint8ClampedArray(pixels.bytes), pixels.width)
 }
 
+// A picture on a canvas of its own, from which it can be scaled and blended.
+pub fn sheet_of(pixels: Picture) -> OffscreenCanvas {
+  sheet = OffscreenCanvas(pixels.width, pixels.height)
+  sheet.get_context("2d")?.put_image_data(image_of(pixels), 0, 0)
+  sheet
+}
+
 // Begins a path through the points.
 pub fn trace_path(pen: Pen, points: [Point]) {
   pen.begin_path()
@@ -29,6 +36,10 @@ pub fn trace_circle(pen: Pen, middle: Point, radius: F64) {
 pub fn stroke_arrow(pen: Pen, from: Point, to: Point, head: F64) {
   back = (from - to).normalize_or_zero() * head
   stroke_line(pen, from, to)
-  trace_path(pen, [to + back + back.perpendicular() * 0.6, to, to + back - back.perpendicular() * 0.6])
+  trace_path(pen, [
+    to + back + back.perpendicular() * 0.6,
+    to,
+    to + back - back.perpendicular() * 0.6,
+  ])
   pen.stroke()
 }

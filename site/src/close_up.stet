@@ -1,6 +1,7 @@
 // One pass's picture of a contact, with a ruler to lay over its shadow.
 import widgets/range_slider { Range, Slider }
 import ./expedition
+import ./finds
 import ./logbook { Reading }
 import ./look { Look }
 import ./pixels { Pixels }
@@ -12,7 +13,8 @@ pub view CloseUp(thing: Size, pass: Size, sight: Look, saved: Reading?) {
   var ruler = resting_ruler(sight, saved)
   var anchor: Int? = none
 
-  live echoes = sight.picture(expedition.bottom)
+  live bottom = finds.seabed_during(pass, expedition.log, expedition.bottom)
+  live echoes = sight.picture(@bottom)
   live reading: Reading? = if @ruler.low == @ruler.high {
     none
   } else {

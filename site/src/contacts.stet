@@ -8,8 +8,14 @@ import ./survey { Sighting }
 
 // `looks` has a close-up for each pass that has seen it, by the pass's place in the logbook. What
 // the thing really is stays out of `found` until there's been a dive on it.
-pub data Entry { key number: Int, thing: Size, at: Point, looks: Map<Size, Look>, reading: Reading?,
-  found: Shape?, }
+pub data Entry {
+  key number: Int,
+  thing: Size,
+  at: Point,
+  looks: Map<Size, Look>,
+  reading: Reading?,
+  found: Shape?,
+}
 
 // Contacts are numbered in the order that they were marked.
 pub fn entries(log: Logbook, seabed: Seabed, sightings: [Sighting]) -> List<Entry> {
@@ -24,8 +30,14 @@ pub fn entries(log: Logbook, seabed: Seabed, sightings: [Sighting]) -> List<Entr
       }
     }
 
-    all.push(Entry { number: index + 1, thing: contact.thing, at: thing.at, looks, reading: contact.reading,
-      found: if log.dives.has(contact.thing) { thing.shape } else { none }, })
+    all.push(Entry {
+      number: index + 1,
+      thing: contact.thing,
+      at: thing.at,
+      looks,
+      reading: contact.reading,
+      found: if log.has_dived_on(contact.thing) { thing.shape } else { none },
+    })
   }
 
   all

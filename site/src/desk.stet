@@ -2,7 +2,7 @@
 import widgets/toasts
 import ./contacts { Entry }
 import ./expedition
-import ./plane { Point, point }
+import ./plane { Point }
 import ./seabed
 import ./sweep
 
@@ -15,7 +15,7 @@ pub live next_echo = contacts.next_echo(
   expedition.log,
   expedition.bottom,
   sweep.sightings,
-  @studied?.at else point(plane.width / 2.0, plane.height / 2.0),
+  @studied?.at else plane.middle,
 )
 
 // Where the hull is, once the sonar has heard it.

@@ -5,9 +5,10 @@ with test_tabs
 
 const gauges = "#dives-left, #haul"
 
-test "a chest is raised once, though another pass sees it afterward" {
+test "a chest is raised once, though two passes saw it, and a third finds it gone" {
   tab = open_game()
   tow(tab, 125.0, 95.0, 155.0, 95.0)
+  tow(tab, 149.0, 90.0, 149.0, 70.0)
   pick(tab, 139.0, 80.0)
   tab.click("Dive on it")
   expect text_of(tab, gauges) == "5 of 5 | 0"
@@ -17,6 +18,7 @@ test "a chest is raised once, though another pass sees it afterward" {
 
   tow(tab, 149.0, 90.0, 149.0, 70.0)
   pick(tab, 139.0, 80.0)
+  expect text_of(tab, "[role=tab]") == "Pass 2 · 090° | Pass 3 · 000°"
   expect not tab.is_visible("Dive on it")
   expect text_of(tab, "#outcome") == "Raised: Gold chest, 10,000 doubloons"
   expect text_of(tab, gauges) == "4 of 5 | 10,000"

@@ -24,13 +24,18 @@ fn arrive_at(number: SiteNumber) -> Logbook {
 
 pub fn tow(line: Pass) { _ = @saved.change(book => book.tow(line)) }
 pub fn mark(thing: Size) { @saved.change(book => book.mark(thing)) }
-pub fn measure(thing: Size, reading: Reading) { @saved.change(book => book.measure(thing, reading)) }
+
+pub fn measure(thing: Size, reading: Reading) {
+  @saved.change(book => book.measure(thing, reading))
+}
 
 // Returns false if the dive is refused.
 pub fn dive(thing: Size) -> Bool { @saved.change(book => book.dive(thing)) }
 
 // These two do nothing if another tab has already moved on to the next site.
-pub fn close(number: SiteNumber) { @saved.change(book => if book.site == number { book.close() }) }
+pub fn close(number: SiteNumber) {
+  @saved.change(book => if book.site == number { book.close() })
+}
 
 pub fn sail_on() {
   @saved.change(book => if book.is_closed { book = arrive_at(book.site % site_count + 1) })

@@ -4,13 +4,28 @@ import ./logbook { Logbook, dive_allowance }
 import ./seabed { Seabed }
 import ./shapes { Shape }
 
-pub fn worth(shape: Shape) -> Size { if shape is :cargo(cargo) { cargo.worth } else { 0 } }
+pub fn worth(shape: Shape) -> Size {
+  if shape is :cargo(cargo) { cargo.worth } else { 0 }
+}
 
-pub fn name(shape: Shape) -> Str { if shape is :cargo(cargo) { cargo.label } else { "Rock" } }
+pub fn name(shape: Shape) -> Str {
+  if shape is :cargo(cargo) { cargo.label } else { "Rock" }
+}
 
 // What each dive found, in order.
 pub fn raised(log: Logbook, seabed: Seabed) -> List<Shape> {
-  log.dives.filter_map(thing => seabed.things.get(thing)?.shape)
+  log.dives.filter_map(dive => seabed.things.get(dive.thing)?.shape)
+}
+
+// The seabed as one of the logbook's passes found it, without the cargo that had been raised by then.
+pub fn seabed_during(pass: Size, log: Logbook, take seabed: Seabed) -> Seabed {
+  for dive in log.dives {
+    if dive.passes_before <= pass and seabed.things.get(dive.thing)?.shape is some(:cargo(_)) {
+      seabed.things[dive.thing].is_raised = true
+    }
+  }
+
+  seabed
 }
 
 // The most that the dives could raise.
@@ -42,8 +57,8 @@ table remark(cargo: Cargo) -> Str {
   :anchor => "Nothing aboard was heavier, so she sank very near here."
   :cannon => "It sank fast. The gold is lighter, and lies further down the current."
   :silver => "Still stacked, and still bright. The gold lies a little further down the current."
-  :gold => "The lock has held. Chests of one weight drift about equally far."
-  :bell => "Her name can still be read on it. The gold lies a little way back up the current."
-  :crate => "It looks like a chest from above, but it's far taller. Try further up the current."
-  :jar => "These drifted furthest of all. The rest of the trail is up the current from here."
+  :gold   => "The lock has held. Chests of one weight drift about equally far."
+  :bell   => "Her name can still be read on it. The gold lies a little way back up the current."
+  :crate  => "It looks like a chest from above, but it's far taller. Try further up the current."
+  :jar    => "These drifted furthest of all. The rest of the trail is up the current from here."
 }

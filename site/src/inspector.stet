@@ -27,7 +27,7 @@ pub view Inspector() {
         <Icon name={icons.chevron_right}/>
       </button>
     </header>
-    if desk.studied is some(entry) { 
+    if desk.studied is some(entry) {
       <Looks key={entry.thing} entry={entry}/>
       <Outcome entry={entry}/>
     } else {
@@ -38,7 +38,9 @@ pub view Inspector() {
 
 view Outcome(entry: Entry) {
   match entry.found {
-    some(:cargo(cargo)) => <p id="outcome">"Raised: {cargo.label}, {cargo.worth.with_commas()} doubloons"</p>
+    some(:cargo(cargo)) => <p id="outcome">
+      "Raised: {cargo.label}, {cargo.worth.with_commas()} doubloons"
+    </p>
     some(_) => <p id="outcome">"The diver found only rock."</p>
     none => if expedition.log.dives_left() > 0 {
       <button class="primary" on.click={diving.dive(entry)}>"Dive on it"</button>
@@ -74,7 +76,7 @@ view Looks(entry: Entry) {
     }
   </tabs.Tabs>
   <tabs.Panel id="looks">
-    if entry.looks.get(shown) is some(look) { 
+    if entry.looks.get(shown) is some(look) {
       saved: Reading? = if entry.reading?.pass == shown { entry.reading } else { none }
       <CloseUp key={shown} thing={entry.thing} pass={shown} sight={look} saved={saved}/>
     }

@@ -14,12 +14,15 @@ pub Reading is Json
 pub data Contact { thing: Size, reading: Reading? = none }
 pub Contact is Json
 
+// `passes_before` is how many passes had been towed when the diver went down.
+pub data Dive { thing: Size, passes_before: Size }
+pub Dive is Json
+
 pub type Logbook {
   pub readonly site: SiteNumber,
   pub readonly passes: List<Pass> = [],
   pub readonly contacts: List<Contact> = [],
-  // The things that have been dived on, in order.
-  pub readonly dives: List<Size> = [],
+  pub readonly dives: List<Dive> = [],
   pub readonly is_closed: Bool = false,
 }
   // A thing is one contact, however often it's seen or marked.
@@ -30,7 +33,7 @@ pub type Logbook {
   // Nothing is raised twice.
   // allow(slow-guard): There are only a few dives.
   claim every later in 0..@dives.size {
-    every earlier in 0..later { @dives[earlier] != @dives[later] }
+    every earlier in 0..later { @dives[earlier].thing != @dives[later].thing }
   }
   // Neither allowance is ever overspent.
   claim @dives.size <= dive_allowance
@@ -45,6 +48,8 @@ pub fn Logbook.meters_left(self) -> Int { tow_allowance - @passes.sum(pass => pa
 pub fn Logbook.dives_left(self) -> Int { dive_allowance - @dives.size }
 
 pub fn Logbook.has_contact(self, thing: Size) -> Bool { @contacts.any(it => it.thing == thing) }
+
+pub fn Logbook.has_dived_on(self, thing: Size) -> Bool { @dives.any(it => it.thing == thing) }
 
 // Returns false if the pass is refused.
 pub fn Logbook.tow(edit self, pass: Pass) -> Bool {
@@ -75,13 +80,17 @@ pub fn Logbook.measure(edit self, thing: Size, reading: Reading) {
 
 // Returns false if the dive is refused, and then it costs nothing.
 pub fn Logbook.dive(edit self, thing: Size) -> Bool {
-  spec is_new = old @has_contact(thing) and not old @dives.has(thing)
+  spec is_new = old @has_contact(thing) and not old @has_dived_on(thing)
   claim result == (is_new and old @dives_left() > 0 and not old @is_closed)
-  claim if result { @dives == old @dives + [thing] } else { identical(self, old self) }
+  claim if result {
+    @dives == old @dives + [Dive { thing, passes_before: @passes.size }]
+  } else {
+    identical(self, old self)
+  }
 
   if @is_closed or @dives_left() == 0 { return false }
-  if not @has_contact(thing) or @dives.has(thing) { return false }
-  @dives.push(thing)
+  if not @has_contact(thing) or @has_dived_on(thing) { return false }
+  @dives.push(Dive { thing, passes_before: @passes.size })
   true
 }
 

@@ -33,11 +33,12 @@ test "once the chart has given the answers away, there's no more towing or divin
   expect not log.dive(8) and not log.tow(line(0.0, 0.0, 9.0, 9.0))
 }
 
-fn with_dives(dives: Str) -> Logbook? {
-  json.try_decode<Logbook>(`{"site": 1, "contacts": [{"thing": 8}], "dives": ` + dives + `}`)
+fn saved_with_dives(things: [Int]) -> Logbook? {
+  dives = json.encode(things.map(thing => Dive { thing, passes_before: 0 }))
+  json.try_decode<Logbook>(`{"site": 1, "dives": ` + dives + `}`)
 }
 
 test "a saved logbook that raises one thing twice isn't read" {
-  expect with_dives("[8]") is not none
-  expect with_dives("[8, 8]") is none
+  expect saved_with_dives([8, 9]) is not none
+  expect saved_with_dives([8, 8]) is none
 }

@@ -36,7 +36,10 @@ pub fn draw(pen: Pen, scene: Scene, mosaic: OffscreenCanvas?) {
   }
 
   if scene.wreck is some(wreck) { draw_wreck(pen, lens, wreck, scene.current) }
-  for entry in scene.entries { draw_contact(pen, lens, entry, entry.number == scene.studied) }
+  for entry in scene.entries {
+    draw_contact(pen, lens, entry, entry.number == scene.studied)
+  }
+
   if scene.towing is some(towing) {
     draw_beams(pen, lens, towing)
     draw_boat(pen, lens, towing)
@@ -99,18 +102,11 @@ fn draw_contact(pen: Pen, lens: Lens, entry: Entry, is_studied: Bool) {
   draw_tag(pen, "{entry.number}{name}", middle - point(0.0, lift), color)
 }
 
-// The corners of what a pass sweeps between two distances along it, with the leading pair first.
-fn strip(lens: Lens, pass: Pass, start: F64, end: F64) -> List<Point> {
-  reach = pass.tow.reach
-  corners = [(end, -reach), (end, reach), (start, reach), (start, -reach)]
-  corners.map(((along, aside)) => lens.pixel(pass.place(along, aside)))
-}
-
 fn draw_plotted(pen: Pen, lens: Lens, pass: Pass) {
   pen.fill_style = "rgb(127 231 220 / 0.16)"
   pen.stroke_style = signal
   pen.line_width = 1
-  trace_path(pen, strip(lens, pass, 0.0, pass.length()))
+  trace_path(pen, pass.strip(0.0, pass.length()).map(corner => lens.pixel(corner)))
   pen.close_path()
   pen.fill()
   pen.stroke()
@@ -140,7 +136,7 @@ fn draw_beams(pen: Pen, lens: Lens, towing: Towing) {
   glow = pen.create_linear_gradient(front.x, front.y, back.x, back.y)
   glow.add_color_stop(0, "rgb(255 244 200 / 0.55)")
   glow.add_color_stop(1, "rgb(255 244 200 / 0)")
-  corners = strip(lens, pass, max(along - 7.0, 0.0), along)
+  corners = pass.strip(max(along - 7.0, 0.0), along).map(corner => lens.pixel(corner))
   pen.fill_style = glow
   trace_path(pen, corners)
   pen.fill()

@@ -47,6 +47,12 @@ pub fn Pass.place(self, along: F64, aside: F64 = 0.0) -> Point {
   @from.point() + @ahead() * along + @starboard() * aside
 }
 
+// The corners of what's swept between two distances down the track, with the leading pair first.
+pub fn Pass.strip(self, start: F64, end: F64) -> List<Point> {
+  reach = @tow.reach
+  [@place(end, -reach), @place(end, reach), @place(start, reach), @place(start, -reach)]
+}
+
 // As much of the pass as this many meters pay for, or none if that's nothing.
 pub fn Pass.limited_to(self, meters: Int) -> Pass? {
   claim if result is some(kept) { kept.meters() <= meters }

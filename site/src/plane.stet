@@ -7,6 +7,8 @@ pub const height = 160.0
 
 pub type Point = vectors.Vec2<F64>
 
+pub const middle: Point = point(width / 2.0, height / 2.0)
+
 pub fn point(x: F64, y: F64) -> Point { vectors.vec2(x, y) }
 
 // An arrow 1 long, turned this many radians clockwise from east.

@@ -12,7 +12,7 @@ const turn = 0.6
 // The picture is three quarters as high as it's wide, and is clear around a patch of sand.
 pub fn draw(shape: Shape, width: Size) -> Picture {
   var pixels = Picture(width, width * 3 / 4)
-  reach = max(shape.radius(), 1.5)
+  reach = max(max(shape.radius(), 1.5), shape.height_at(0.0, 0.0) + 0.5)
   scale = F64(width) / (2.0 * reach)
   (forward, up, turned) = (tilt.sin() * scale, tilt.cos() * scale, direction(turn))
   for column in 0..width {

@@ -1,7 +1,7 @@
 // A site: the sand, and everything that lies on it. The same number always gives the same site.
 import math { tau }
 import random { Rng }
-import ./plane { Point, direction, ease, noise, point }
+import ./plane { Point, direction, ease, middle, noise, point }
 import ./shapes { Shape, Stone }
 import ./trail { Current, Piece }
 
@@ -9,7 +9,7 @@ pub const site_count = 9999
 pub type SiteNumber = Int where 1 <= it <= site_count
 
 // `facing` is an arrow 1 long, along the thing's length.
-pub data Thing { shape: Shape, at: Point, facing: Point }
+pub data Thing { shape: Shape, at: Point, facing: Point, is_raised: Bool = false }
 
 // A thing's place in `things` is its identity, however many passes see it.
 pub data Seabed { site: SiteNumber, sinking_point: Point, current: Point, things: List<Thing> }
@@ -18,6 +18,7 @@ pub data Seabed { site: SiteNumber, sinking_point: Point, current: Point, things
 pub const hull = 0
 
 pub fn Thing.height_at(self, spot: Point) -> F64 {
+  if @is_raised { return 0.0 }
   offset = spot - @at
   @shape.height_at(offset.dot(@facing), @facing.cross(offset))
 }
@@ -40,7 +41,6 @@ pub fn Seabed.new(site: SiteNumber) -> Seabed {
     add_rock(edit things, random_block(edit rng), goldfield, 22.0, edit rng)
   }
 
-  middle = point(plane.width, plane.height) / 2.0
   for _ in 0..7 {
     add_rock(edit things, random_reef(edit rng), middle, middle.x, edit rng)
   }

@@ -2,7 +2,8 @@
 import ./seabed { SiteNumber }
 
 const names: List<Text> = [
-  "Santa Marisol", "Golden Plover", "Estrella del Sur", "Vrouw Aleida", "Belle Hirondelle", "São Telmo", "Merry Tern",
+  "Santa Marisol", "Golden Plover", "Estrella del Sur", "Vrouw Aleida", "Belle Hirondelle",
+  "São Telmo", "Merry Tern",
 ]
 
 pub fn name(site: SiteNumber) -> Text { names[(site - 1) % names.size] }

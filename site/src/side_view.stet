@@ -27,7 +27,14 @@ pub view SideView(sight: Look, reading: Reading?) {
         "{(F64(taken.tip) / 100.0).to_fixed(1)} m out"
       </text>
     } else {
-      <text class="unknown" x={left + min(sight.range, sight.far()) * across} y={floor - 5.0} text-anchor="middle">"?"</text>
+      <text
+        class="unknown"
+        x={left + min(sight.range, sight.far()) * across}
+        y={floor - 5.0}
+        text-anchor="middle"
+      >
+        "?"
+      </text>
     }
     <circle class="fish" cx={left} cy={top} r="4"/>
   </svg>

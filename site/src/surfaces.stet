@@ -5,7 +5,8 @@ import ./shapes { Shape }
 
 // The color at `x` along a thing, `y` across it and `z` above the sand, in meters.
 pub fn color(shape: Shape, x: F64, y: F64, z: F64) -> Color {
-  stains = 0.6 * noise(x * 4.0 + y * 3.0, z * 5.0 + y * 3.0) + 0.4 * noise((x - y) * 17.0, (z + y) * 17.0)
+  stains =
+    0.6 * noise(x * 4.0 + y * 3.0, z * 5.0 + y * 3.0) + 0.4 * noise((x - y) * 17.0, (z + y) * 17.0)
   clean = match shape {
     :cargo(:anchor) => rgb(128.0, 66.0, 40.0)
     :cargo(:cannon) => rgb(70.0, 132.0, 118.0)

@@ -1,6 +1,7 @@
 // Tows the sonar along the passes, a ping at a time, and gathers what it hears.
+import ./finds
+import ./logbook { Logbook }
 import ./mosaic { Mosaic, Patch }
-import ./pass { Pass }
 import ./plane { ease }
 import ./seabed { Seabed }
 import ./sonar { Beam }
@@ -23,19 +24,20 @@ pub fn Survey.new() -> Survey { Survey { mosaic: Mosaic() } }
 pub fn Survey.along(self) -> F64 { F64(@pings_done) * ping_spacing }
 
 // Tows the sonar on by about this many meters, or to the end of the last pass.
-pub fn Survey.advance(edit self, seabed: Seabed, passes: [Pass], meters: F64) {
-  for _ in 0..(meters / ping_spacing).ceil().to_int_clamped() {
-    pass = passes.get(@passes_done) else return
-    for outward in [pass.starboard(), -pass.starboard()] {
-      @listen(seabed, Beam {
-        sonar: pass.place(@along()),
-        outward,
-        tow: pass.tow,
-        step: ping_spacing,
-      })
+pub fn Survey.advance(edit self, seabed: Seabed, log: Logbook, meters: F64) {
+  var pings = (meters / ping_spacing).ceil().to_int_clamped()
+  while pings > 0 and log.passes.get(@passes_done) is some(pass) {
+    bottom = finds.seabed_during(@passes_done, log, copy seabed)
+    while pings > 0 and @along() <= pass.length() {
+      place = pass.place(@along())
+      for outward in [pass.starboard(), -pass.starboard()] {
+        @listen(bottom, Beam { sonar: place, outward, tow: pass.tow, step: ping_spacing })
+      }
+
+      @pings_done += 1
+      pings -= 1
     }
 
-    @pings_done += 1
     if @along() > pass.length() { (@passes_done, @pings_done) = (@passes_done + 1, 0) }
   }
 }

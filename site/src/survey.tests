@@ -1,13 +1,20 @@
 import ./helpers { Shade, line, seabed_with, shade_at }
+import ./pass { Pass }
 import ./shapes
 
 fn crate_and_cannon() -> Seabed {
   seabed_with([(:cargo(:crate), 100.0, 80.0), (:cargo(:cannon), 100.0, 120.0)])
 }
 
+fn logged(passes: [Pass]) -> Logbook {
+  var log = Logbook(1)
+  for pass in passes { _ = log.tow(pass) }
+  log
+}
+
 fn surveyed(seabed: Seabed, passes: [Pass]) -> Survey {
   var survey = Survey()
-  survey.advance(seabed, passes, 1000.0)
+  survey.advance(seabed, logged(passes), 1000.0)
   survey
 }
 
@@ -36,9 +43,9 @@ test "a thing isn't sighted if it's out of reach, under the track or still ahead
 
   var survey = Survey()
   passes = [line(90.0, 65.0, 110.0, 65.0)]
-  survey.advance(seabed, passes, 8.0)
+  survey.advance(seabed, logged(passes), 8.0)
   expect survey.sightings.is_empty()
-  survey.advance(seabed, passes, 2.0)
+  survey.advance(seabed, logged(passes), 2.0)
   expect survey.sightings.size == 1 and survey.passes_done == 0
 }
 
@@ -54,4 +61,18 @@ test "passes along the edges and into the corners stay inside the mosaic" {
   patch = survey.take_changes() else panic("nothing was swept")
   expect (patch.left, patch.top, patch.picture.width, patch.picture.height) == (0, 0, 1200, 800)
   expect survey.take_changes() is none
+}
+
+test "raised cargo is gone from later passes but not from earlier ones, and a rock stays" {
+  rock = shapes.Stone { length: 2.0, width: 1.0, height: 1.0, grain: 0.0 }
+  seabed = seabed_with([(:cargo(:gold), 95.0, 80.0), (:block(rock), 105.0, 80.0)])
+  var log = logged([line(90.0, 65.0, 110.0, 65.0)]), survey = Survey()
+  for thing in [0, 1] {
+    log.mark(thing)
+    expect log.dive(thing)
+  }
+
+  expect log.tow(line(90.0, 65.0, 110.0, 65.0))
+  survey.advance(seabed, log, 100.0)
+  expect survey.sightings.map(it => (it.pass, it.thing)) == [(0, 0), (0, 1), (1, 1)]
 }

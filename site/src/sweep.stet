@@ -39,7 +39,7 @@ fn sweep_afresh() {
     seconds = min(now - last_frame, 100.0) / 1000.0
     last_frame = now
     speed = if work.passes_done + 1 < passes.size { hurried_speed } else { towing_speed }
-    work.advance(expedition.bottom, passes, speed * seconds)
+    work.advance(expedition.bottom, expedition.log, speed * seconds)
     if work.take_changes() is some(patch) {
       pen.put_image_data(canvas.image_of(patch.picture), patch.left, patch.top)
     }
