@@ -9,16 +9,18 @@
   --signal: #7fe7dc;
   --amber: #f4c063;
   --background: var(--deep);
+  --serif: "Iowan Old Style", "Palatino Linotype", Georgia, "Liberation Serif", serif;
+}
+
+/* The page is always dark, and the look's grays become the sea's blues. */
+.page.dark {
   --card: var(--panel);
   --popover: #102635;
   --muted: #142c3c;
   --secondary: #17324a;
   --accent: #1d3849;
   --border: var(--rule);
-  --serif: "Iowan Old Style", "Palatino Linotype", Georgia, "Liberation Serif", serif;
 }
-
-html, body, .page { background: var(--deep) }
 
 .page { max-width: 110rem; margin-inline: auto; padding: 0.6rem 1rem 1rem }
 
@@ -39,8 +41,11 @@ h2 { font: 600 1.25rem/1.2 var(--serif) }
 .survey {
   display: grid;
   grid-template-columns: minmax(0, max(40rem, (100dvh - 15.5rem) * 1.5)) minmax(22rem, 1fr);
-  gap: 1rem;
+  grid-template-rows: auto 1fr;
+  gap: 0.5rem 1rem;
 }
+
+.desk { grid-row: span 2 }
 
 .sea, .desk { display: flex; flex-direction: column; gap: 0.5rem; min-width: 0 }
 
@@ -56,10 +61,15 @@ h2 { font: 600 1.25rem/1.2 var(--serif) }
 
 .panel [role="tabpanel"] { margin: 0; padding: 0 }
 
-.contacts { max-height: max(11rem, 100dvh - 33rem); font-size: 0.82rem }
-.contacts :is(th, td) { padding-inline: 0.4rem }
+.contacts { max-height: max(12rem, 100dvh - 33rem); margin-inline: 0; font-size: 0.82rem }
+.contacts :is(th, td) { height: 2rem; padding: 0 0.3rem; vertical-align: middle }
+.contacts :is(th, td):last-child { padding-left: 1.25rem }
+
+/* The table would make its columns wider than this narrow panel. */
+.contacts table { table-layout: auto; width: 100% !important; min-width: 0 !important }
 
 @media (width < 60rem) {
   .survey { grid-template-columns: minmax(0, 1fr) }
   .gauges { margin: 0 }
+  .desk { grid-row: auto }
 }

@@ -32,12 +32,12 @@ view Search() {
     <div class="sea">
       <MapTools/>
       <SeaMap/>
-      <Manifest/>
     </div>
     <div class="desk">
       <Inspector/>
       if not desk.entries.is_empty() { <ContactList/> }
     </div>
+    <Manifest/>
   </main>
 }
 

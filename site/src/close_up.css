@@ -21,7 +21,15 @@
   pointer-events: none;
 }
 
-.guide, .ruler { position: absolute; pointer-events: none }
+.scale {
+  inset: auto auto 0.3rem 0.3rem;
+  border-top: 2px solid white;
+  background: rgb(6 18 27 / 0.75);
+  font-size: 0.7rem;
+  text-align: center;
+}
+
+.scale, .guide, .ruler { position: absolute; pointer-events: none }
 .guide { inset: 50% 0 auto; border-top: 1px dotted rgb(255 255 255 / 0.65) }
 
 .ruler {

@@ -51,6 +51,7 @@ pub view CloseUp(thing: Size, pass: Size, sight: Look, saved: Reading?) {
     >
       <Pixels pixels={@echoes} label="Close-up, with the sonar to the left"/>
       <span class="sonar">"◂ sonar, {sight.range.to_fixed(0)} m"</span>
+      <span class="scale" style.width="{200.0 / look.width}%">"2 m"</span>
       <div class="guide"></div>
       if @reading is not none {
         <div

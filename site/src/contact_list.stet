@@ -6,15 +6,7 @@ import ./desk
 import ./finds
 import ./plane { Point }
 
-data Row {
-  number: Int,
-  thing: Size,
-  height: F64?,
-  height_label: Text,
-  passes: Int,
-  distance: F64?,
-  found: Text,
-}
+data Row { number: Int, thing: Size, height: F64?, height_label: Text, distance: F64?, found: Text }
 
 Row is fields.Fields
 
@@ -24,7 +16,6 @@ fn row_for(entry: Entry, wreck: Point?) -> Row {
     thing: entry.thing,
     height: entry.estimate()?.height,
     height_label: entry.estimate()?.label() else "–",
-    passes: entry.looks.size,
     distance: wreck.map(hull => (entry.at - hull).length()),
     found: if entry.found is some(shape) { finds.name(shape) } else { "–" },
   }
@@ -34,10 +25,9 @@ pub view ContactList() {
   live rows = desk.entries.map(entry => row_for(entry, desk.wreck))
   live columns = [
     column("number", "No."),
-    column("height", "Height", numeric: true),
-    column("passes", "Passes", sortable: false, numeric: true),
-    column("distance", "To wreck", numeric: true),
-    column("found", "Found", sortable: false),
+    column("height", "Height"),
+    column("distance", "To wreck"),
+    column("found", "Found"),
   ]
   live listing = data_table.table(@rows, row => "{row.number}", @columns, is_paged: false)
 

@@ -10,11 +10,11 @@ test "the table gathers what's known of each contact, and sorts by it" {
   pick(tab, 139.0, 80.0)
   measure(tab, 4.0, 7.6)
   dive(tab, 132.0, 100.0)
-  expect text_of(tab, ".contacts tbody tr") == "1 0.9 m 1 – – | 2 – 1 – Rock"
+  expect text_of(tab, ".contacts tbody tr") == "1 0.9 m – – | 2 – – Rock"
 
   tow(tab, 152.0, 95.0, 152.0, 135.0)
   tab.click("To wreck")
-  expect text_of(tab, ".contacts tbody tr") == "2 – 2 35 m Rock | 1 0.9 m 1 53 m –"
+  expect text_of(tab, ".contacts tbody tr") == "2 – 35 m Rock | 1 0.9 m 53 m –"
   tab.click("Study contact 1")
   expect text_of(tab, "#studied") == "Contact 1"
 }

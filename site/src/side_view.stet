@@ -14,7 +14,7 @@ pub view SideView(sight: Look, reading: Reading?) {
   <svg viewBox="0 0 360 70" role="img" aria-label="The sonar and the shadow, from the side">
     <path class="sand" d="M 4 {floor} H {right}"/>
     <path class="plumb" d="M {left} {top} V {floor}"/>
-    <text id="altitude" x={left + 6.0} y={floor - 8.0}>"{sight.altitude.to_fixed(1)} m up"</text>
+    <text id="altitude" x={left + 6.0} y={floor - 22.0}>"{sight.altitude.to_fixed(1)} m up"</text>
     if reading is some(taken) {
       start = left + F64(taken.start) / 100.0 * across
       tip = left + F64(taken.tip) / 100.0 * across
