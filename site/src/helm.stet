@@ -55,6 +55,11 @@ pub fn choose_tool(chosen: Tool) { @tool = chosen }
 pub fn choose_tow(chosen: Tow) { @tow = chosen }
 pub fn resize(width: F64) { @camera.width = max(width, 1.0) }
 
+// The second half of a double click would spend a fifth of the allowance.
+pub fn tow_search_line(event: PointerEvent) {
+  if event.click_count < 2 and @search_line is some(line) { expedition.tow(line) }
+}
+
 pub fn press(event: PointerEvent) {
   @pointers.press(event)
   place = @camera.place(event.x, event.y)

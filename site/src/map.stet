@@ -72,11 +72,7 @@ pub view MapTools() {
         </button>
       }
     </div>
-    <button
-      class="end"
-      disabled={helm.search_line is none}
-      on.click={if helm.search_line is some(line) { expedition.tow(line) }}
-    >
+    <button class="end" disabled={helm.search_line is none} on.click={helm.tow_search_line(event)}>
       <Icon name={icons.route}/>
       "Tow a search line"
     </button>

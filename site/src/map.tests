@@ -89,3 +89,9 @@ test "the keys zoom and pan the map" {
   for _ in 0..3 { tab.press("left") }
   expect is_swept(tab, 175.0, 50.0)
 }
+
+test "a double click tows one search line" {
+  tab = open_game()
+  tab.double_click("Tow a search line")
+  expect text_of(tab, "#towing-left") == "810 m"
+}
