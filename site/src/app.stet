@@ -46,7 +46,8 @@ view Masthead() {
     <hgroup>
       <h1>"Shadows on the Seabed"</h1>
       <p id="ship">
-        "Wreck {expedition.site}: the {ship.name(expedition.site)}, lost in {ship.year_lost(expedition.site)}"
+        "Wreck {expedition.site}: the {ship.name(expedition.site)}, "
+        "lost in {ship.year_lost(expedition.site)}"
       </p>
     </hgroup>
     <dl class="gauges">

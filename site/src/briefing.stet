@@ -11,7 +11,8 @@ pub view Briefing() {
     "The "
     <i>{ship.name(expedition.site)}</i>
     " sank somewhere below, with {Cargo.gold.count} chests of gold. "
-    "The current runs toward {plane.bearing(expedition.bottom.current)}, and it strewed her cargo among the rocks."
+    "The current runs toward {plane.bearing(expedition.bottom.current)}, "
+    "and it strewed her cargo among the rocks."
   </p>
   <ol>
     <li>
@@ -24,7 +25,8 @@ pub view Briefing() {
     </li>
     <li>
       <b>"Pick a bright spot"</b>
-      " and measure its shadow. Many things look like a gold chest from above, but a chest is square and about {Cargo.gold.height} m tall."
+      " and measure its shadow. Many things look like a gold chest from above, "
+      "but a chest is square and about {Cargo.gold.height} m tall."
     </li>
     <li>
       <b>"Dive on your best {dive_allowance},"</b>
@@ -43,8 +45,10 @@ pub view Help() {
         <h2>"How to play"</h2>
         <Briefing/>
         <p class="muted">
-          "Tow high to search, and low to identify. A shadow reads best about halfway out to the edge of the strip. "
-          "Scroll or pinch to zoom, and drag with Shift to pan. Escape drops a line that you're plotting."
+          "Tow high to search, and low to identify. "
+          "A shadow reads best about halfway out to the edge of the strip. "
+          "Scroll or pinch to zoom, and drag with Shift to pan. "
+          "Escape drops a line that you're plotting."
         </p>
         <button class="primary" on.click={@is_open = false}>"Close"</button>
       </div>

@@ -17,7 +17,8 @@ pub fn raised(log: Logbook, seabed: Seabed) -> List<Shape> {
   log.dives.filter_map(dive => seabed.things.get(dive.thing)?.shape)
 }
 
-// The seabed as one of the logbook's passes found it, without the cargo that had been raised by then.
+// The seabed as one of the logbook's passes found it, without the cargo that had been raised by
+// then.
 pub fn seabed_during(pass: Size, log: Logbook, take seabed: Seabed) -> Seabed {
   for dive in log.dives {
     if dive.passes_before <= pass and seabed.things.get(dive.thing)?.shape is some(:cargo(_)) {
@@ -48,7 +49,10 @@ expect verdict(all_gold + [:cargo(:bell), :cargo(:silver)]) == "A perfect survey
 pub fn report(shape: Shape) -> Text {
   match shape {
     :cargo(cargo) => remark(cargo)
-    :block(_) => "It's split as square as a chest, but it stands {shape.height_at(0.0, 0.0).to_fixed(1)} m tall."
+    :block(_) => {
+      height = shape.height_at(0.0, 0.0)
+      "It's split as square as a chest, but it stands {height.to_fixed(1)} m tall."
+    }
     else => "Only a boulder, furred with weed. Cargo has straight edges, or is perfectly round."
   }
 }

@@ -1,4 +1,4 @@
-// What the pointer does on the map: it plots passes, and it pans and zooms.
+// What the pointer does on the map: it plots passes, picks echoes, and pans and zooms.
 import extra/gestures { Motion }
 import extra/zoomable/zoom { Extent }
 import widgets/toasts

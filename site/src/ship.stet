@@ -3,6 +3,7 @@ import ./seabed { SiteNumber }
 
 const names: List<Text> = [
   "Santa Marisol", "Golden Plover", "Estrella del Sur", "Vrouw Aleida", "Belle Hirondelle",
+
   "São Telmo", "Merry Tern",
 ]
 
