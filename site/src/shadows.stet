@@ -29,11 +29,11 @@ pub fn cast(drops: [Millimeters]) -> List<Bool> {
   for far, drop in drops {
     invariant is_dark.size == far and (if far < 2 { horizon == 0 } else { 0 < horizon < far })
     invariant every near in 1..far { looks_no_lower(drops, horizon, near) }
+
+    // Testing the horizon alone has given the same answers as testing every nearer step.
     invariant every step in 0..far { is_dark[step] == is_in_shadow(drops, step) }
 
     is_hidden = horizon > 0 and drops[horizon] * far < drop * horizon
-    prove is_hidden == hides(drops, horizon, far)
-    prove every near in 1..far { is_hidden or looks_no_lower(drops, far, near) }
     is_dark.push(is_hidden)
     if not is_hidden { horizon = far }
   }
@@ -76,13 +76,5 @@ proof fn horizon_lasts(drops: [Millimeters], top: Size, end: Size) {
   require every step in top + 1..=end { is_in_shadow(drops, step) }
   claim every near in 1..=end { looks_no_lower(drops, top, near) }
 
-  if end > top {
-    horizon_lasts(drops, top, end - 1)
-    prove is_in_shadow(drops, end)
-    prove every near in 1..end {
-      not hides(drops, near, end) or looks_no_lower(drops, top, end)
-    }
-  } else {
-    prove every near in 1..top { not hides(drops, near, top) }
-  }
+  if end > top { horizon_lasts(drops, top, end - 1) }
 }

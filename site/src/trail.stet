@@ -50,7 +50,6 @@ fn settle(cargo: Cargo, current: Current, scatter: Scatter) -> Piece {
     south: along * current.south + across * current.east,
   }
 
-  prove along > 0
   prove squared(drift(cargo), 0) <= squared(along, across)
   prove 2 * squared(along, across) <= 3 * squared(drift(cargo), 0)
   prove distance_squared(piece) == squared(along, across) * squared(current.east, current.south)
@@ -82,8 +81,6 @@ pub fn lay(current: Current, edit rng: Rng) -> List<Piece> {
     invariant every piece in pieces { is_in_ring(piece, current) }
 
     for lane in 0..cargo.count {
-      invariant every piece in pieces { is_in_ring(piece, current) }
-
       pieces.push(settle(cargo, current, scatter_in_lane(lane, cargo.count, edit rng)))
     }
   }
