@@ -61,7 +61,7 @@ h2 { font: 600 1.25rem/1.2 var(--serif) }
 
 .panel [role="tabpanel"] { margin: 0; padding: 0 }
 
-.contacts { max-height: max(12rem, 100dvh - 33rem); margin-inline: 0; font-size: 0.82rem }
+.contacts { flex: 1 0 12rem; contain: size; margin-inline: 0; font-size: 0.82rem }
 .contacts :is(th, td) { height: 2rem; padding: 0 0.3rem; vertical-align: middle }
 .contacts :is(th, td):last-child { padding-left: 1.25rem }
 

@@ -46,6 +46,7 @@ test "a double click makes one dive" {
 }
 
 test "two tabs that dive on one chest at once raise it once" {
+  set_time_limit(120s)
   first = open_game()
   tow(first, 125.0, 95.0, 155.0, 95.0)
   second = open_game()

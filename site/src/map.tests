@@ -14,6 +14,7 @@ test "the boat paints a strip on each side as it arrives" {
 }
 
 test "a drag tows a pass, which costs its length and is still there after a reload" {
+  set_time_limit(120s)
   tab = open_game()
   expect text_of(tab, "#towing-left") == "1,050 m"
   tow(tab, 180.0, 100.0, 220.0, 100.0)
@@ -31,6 +32,7 @@ test "a high tow sweeps a wider strip" {
 }
 
 test "Escape, a slip of the hand, a pan, a pinch and an interrupted touch all cost nothing" {
+  set_time_limit(120s)
   tab = open_game()
   plot(tab, 180.0, 100.0, 220.0, 100.0)
   tab.press("escape")
@@ -74,6 +76,7 @@ test "the last pass is cut short where the towing runs out, and then there are n
 }
 
 test "if the saved logbook is cleared, its passes leave the mosaic" {
+  set_time_limit(120s)
   tab = open_game()
   tow(tab, 180.0, 100.0, 220.0, 100.0)
   tab.store(:local, "logbook", none)

@@ -65,11 +65,11 @@ fn draw_sea(pen: Pen, lens: Lens) {
 // Arcs show how far down the current from the wreck a place is.
 fn draw_wreck(pen: Pen, lens: Lens, wreck: Point, current: Point) {
   (middle, angle) = (lens.pixel(wreck), current.y.atan2(current.x))
-  pen.stroke_style = "rgb(255 255 255 / 0.55)"
+  pen.stroke_style = "rgb(255 255 255 / 0.7)"
   pen.fill_style = "#ffffff"
-  pen.line_width = 1
+  pen.line_width = 1.3
   pen.text_align = :center
-  pen.set_line_dash([2, 5])
+  pen.set_line_dash([4, 5])
   for meters in [30.0, 60.0, 90.0, 120.0] {
     radius = meters * lens.pixels_per_meter()
     pen.begin_path()
@@ -95,6 +95,9 @@ fn draw_contact(pen: Pen, lens: Lens, entry: Entry, is_studied: Bool) {
   pen.line_width = if is_studied { 3.0 } else { 1.5 }
   trace_circle(pen, middle, radius)
   pen.stroke()
+
+  // On a small map, numbers would cover the neighboring echoes.
+  if not is_studied and lens.pixels_per_meter() < 6.0 { return }
 
   // The number goes below a contact that's at the top of the area.
   lift = if entry.at.y < 14.0 { -radius - 9.0 } else { radius + 9.0 }
