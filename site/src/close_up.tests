@@ -60,3 +60,13 @@ test "the ruler stops at the edge of the sonar's reach, and then gives only a le
   measure(tab, 4.0, 12.0)
   expect text_of(tab, "#reading") == "A shadow of 2.0 m, so it stands at least 0.4 m tall"
 }
+
+test "a reading belongs to the pass that it was taken from" {
+  tab = open_chest()
+  measure(tab, 4.0, 7.6)
+  tow(tab, 149.0, 90.0, 149.0, 70.0)
+  expect text_of(tab, "#reading") == invitation
+  expect text_of(tab, ".contacts tbody tr") == "1 0.9 m – –"
+  tab.click("Pass 2 · 090°")
+  expect text_of(tab, "#reading strong") == "0.9 m tall"
+}

@@ -98,3 +98,13 @@ test "a double click tows one search line" {
   tab.double_click("Tow a search line")
   expect text_of(tab, "#towing-left") == "810 m"
 }
+
+test "a drag with Shift pans, as the help says" {
+  tab = open_game()
+  finish_towing()
+  tab.click("Zoom in")
+  expect not is_swept(tab, 210.0, 70.0)
+  tab.key_down("shift")
+  tow(tab, 60.0, 80.0, 180.0, 80.0)
+  expect is_swept(tab, 210.0, 70.0) and text_of(tab, "#towing-left") == "1,050 m"
+}
