@@ -38,10 +38,35 @@ pub type Logbook {
   // Neither allowance is ever overspent.
   claim @dives.size <= dive_allowance
   claim @passes.sum(pass => pass.meters()) <= tow_allowance
+  // Whatever is done to a logbook, even by a method that's added later, nothing is struck out of it
+  // and neither allowance is given back.
+  claim every method { carries_on(old self, self) }
+  claim every method {
+    @meters_left() <= old @meters_left() and @dives_left() <= old @dives_left()
+  }
+  // The chart gives the answers away, so there's no towing or diving after it.
+  claim every method {
+    if old @is_closed {
+      @is_closed and @passes == old @passes and @dives == old @dives
+    }
+  }
 
 pub Logbook is Json
 
-pub fn Logbook.new(site: SiteNumber) -> Logbook { Logbook { site } }
+// Every pass, dive and contact is still in its place, which is how the page numbers them.
+spec fn carries_on(before: Logbook, after: Logbook) -> Bool {
+  after.site == before.site
+    and after.passes.starts_with(before.passes)
+    and after.dives.starts_with(before.dives)
+    and every at, contact in before.contacts { after.contacts.get(at)?.thing == contact.thing }
+}
+
+pub fn Logbook.new(site: SiteNumber) -> Logbook {
+  claim result.site == site and result.contacts.is_empty() and not result.is_closed
+  claim result.meters_left() == tow_allowance and result.dives_left() == dive_allowance
+
+  Logbook { site }
+}
 
 pub fn Logbook.meters_left(self) -> Int { tow_allowance - @passes.sum(pass => pass.meters()) }
 
@@ -55,7 +80,7 @@ pub fn Logbook.has_dived_on(self, thing: Size) -> Bool { @dives.any(it => it.thi
 pub fn Logbook.tow(edit self, pass: Pass) -> Bool {
   claim result == (not old @is_closed and pass.meters() <= old @meters_left())
   claim if result { @passes == old @passes + [pass] } else { identical(self, old self) }
-  claim identical(@contacts, old @contacts) and @dives == old @dives
+  claim @contacts == old @contacts and @dives == old @dives and @is_closed == old @is_closed
 
   if @is_closed or pass.meters() > @meters_left() { return false }
   @passes.push(pass)
@@ -65,14 +90,25 @@ pub fn Logbook.tow(edit self, pass: Pass) -> Bool {
 // Makes a thing a contact, unless it's one already.
 pub fn Logbook.mark(edit self, thing: Size) {
   claim @is_closed or @has_contact(thing)
-  claim if old @has_contact(thing) { identical(self, old self) }
-  claim @dives == old @dives
+  claim if old @is_closed or old @has_contact(thing) {
+    identical(self, old self)
+  } else {
+    @contacts == old @contacts + [Contact { thing, reading: none }]
+  }
+
+  claim @passes == old @passes and @dives == old @dives and @is_closed == old @is_closed
 
   if not @is_closed and not @has_contact(thing) { @contacts.push(Contact { thing }) }
 }
 
+// Keeps a reading on this thing's contact, in place of any earlier one.
 pub fn Logbook.measure(edit self, thing: Size, reading: Reading) {
-  claim @dives == old @dives
+  claim @contacts.size == old @contacts.size
+  claim every at, was in old @contacts {
+    @contacts[at] == if was.thing == thing { Contact { thing, reading } } else { was }
+  }
+
+  claim @passes == old @passes and @dives == old @dives and @is_closed == old @is_closed
 
   index = @contacts.find_where(it => it.thing == thing) else return
   @contacts[index].reading = reading
@@ -88,6 +124,8 @@ pub fn Logbook.dive(edit self, thing: Size) -> Bool {
     identical(self, old self)
   }
 
+  claim @passes == old @passes and @contacts == old @contacts and @is_closed == old @is_closed
+
   if @is_closed or @dives_left() == 0 { return false }
   if not @has_contact(thing) or @has_dived_on(thing) { return false }
   @dives.push(Dive { thing, passes_before: @passes.size })
@@ -95,7 +133,8 @@ pub fn Logbook.dive(edit self, thing: Size) -> Bool {
 }
 
 pub fn Logbook.close(edit self) {
-  claim @is_closed and @dives == old @dives
+  claim @is_closed
+  claim @passes == old @passes and @contacts == old @contacts and @dives == old @dives
 
   @is_closed = true
 }

@@ -42,3 +42,16 @@ test "a saved logbook that raises one thing twice isn't read" {
   expect saved_with_dives([8, 9]) is not none
   expect saved_with_dives([8, 8]) is none
 }
+
+test "a saved logbook that has a sixth dive, or two contacts for one thing, isn't read" {
+  expect saved_with_dives([1, 2, 3, 4, 5]) is not none
+  expect saved_with_dives([1, 2, 3, 4, 5, 6]) is none
+  expect json.try_decode<Logbook>(`{"site":1,"contacts":[{"thing":8},{"thing":9}]}`) is not none
+  expect json.try_decode<Logbook>(`{"site":1,"contacts":[{"thing":8},{"thing":8}]}`) is none
+}
+
+test "a saved logbook that has towed a meter too far isn't read" {
+  (last, is_read) = each((50.0, true), (51.0, false))
+  passes = json.encode(List.filled(5, line(0.0, 9.0, 230.0, 9.0)) + [line(0.0, 9.0, last, 9.0)])
+  expect (json.try_decode<Logbook>(`{"site": 1, "passes": ` + passes + `}`) is not none) == is_read
+}
