@@ -49,13 +49,40 @@ pub fn Entry.estimate(self) -> Estimate? {
   (try @looks.get(reading.pass)).estimate(reading)
 }
 
+// How far a place is from the middle of a thing.
+spec fn distance_to(seabed: Seabed, id: Size, place: Point) -> F64 {
+  if id < seabed.things.size { (seabed.things[id].at - place).length() } else { F64.infinity() }
+}
+
+spec fn is_under(seabed: Seabed, id: Size, place: Point, slack: F64) -> Bool {
+  distance = distance_to(seabed, id, place)
+  distance < F64.infinity() and distance <= seabed.things[id].shape.radius() + slack
+}
+
 // The thing that's meant by pointing at a place, give or take `slack` meters.
 pub fn pick(seabed: Seabed, sightings: [Sighting], place: Point, slack: F64) -> Size? {
   // Pointing never gives away a thing that the sonar hasn't heard.
   claim if result is some(picked) { sightings.any(it => it.thing == picked) }
 
+  // It picks the nearest of the heard things that are under the pointer, if there are any.
+  claim if result is some(picked) { is_under(seabed, picked, place, slack) }
+  claim every heard in sightings {
+    if is_under(seabed, heard.thing, place, slack) {
+      result is some(picked)
+        and distance_to(seabed, picked, place) <= distance_to(seabed, heard.thing, place)
+    }
+  }
+
   var nearest: Size? = none, least = F64.infinity()
-  for sighting in sightings {
+  for at, sighting in sightings {
+    invariant least
+      == if nearest is some(id) { distance_to(seabed, id, place) } else { F64.infinity() }
+    invariant every heard in sightings[..at] {
+      if is_under(seabed, heard.thing, place, slack) {
+        least <= distance_to(seabed, heard.thing, place)
+      }
+    }
+
     thing = seabed.things.get(sighting.thing) else continue
     distance = (thing.at - place).length()
     if distance <= thing.shape.radius() + slack and distance < least {
@@ -66,11 +93,30 @@ pub fn pick(seabed: Seabed, sightings: [Sighting], place: Point, slack: F64) -> 
   nearest
 }
 
+const any_distance = F64.infinity()
+
+spec fn could_be_marked(log: Logbook, seabed: Seabed, id: Size) -> Bool {
+  id < seabed.things.size and seabed.things[id].shape.is_small() and not log.has_contact(id)
+}
+
 // The echo nearest to a place that could be a contact, and isn't one yet.
 pub fn next_echo(log: Logbook, seabed: Seabed, sightings: [Sighting], place: Point) -> Size? {
+  claim if result is some(next) {
+    sightings.any(it => it.thing == next) and could_be_marked(log, seabed, next)
+  }
+
+  // Someone who has no pointer can still reach every echo.
+  claim every heard in sightings {
+    if could_be_marked(log, seabed, heard.thing)
+        and is_under(seabed, heard.thing, place, any_distance) {
+      result is some(next)
+        and distance_to(seabed, next, place) <= distance_to(seabed, heard.thing, place)
+    }
+  }
+
   unmarked = sightings.filter(it => {
     not log.has_contact(it.thing) and seabed.things.get(it.thing)?.shape.is_small() == true
   })
 
-  pick(seabed, unmarked, place, F64.infinity())
+  pick(seabed, unmarked, place, any_distance)
 }
