@@ -64,8 +64,13 @@ fn scatter_in_lane(lane: Size, lanes: Size, edit rng: Rng) -> Scatter {
   Scatter { further: rng.below(9), aside: middle + rng.below(5) - 2 }
 }
 
+spec fn how_many(kind: Cargo, pieces: [Piece]) -> Int { pieces.count(piece => piece.cargo == kind) }
+
 // Scatters the whole cargo.
 pub fn lay(current: Current, edit rng: Rng) -> List<Piece> {
+  // All that's on the manifest is laid, and nothing else.
+  claim every kind: Cargo { how_many(kind, result) == kind.count }
+
   // Of any two pieces, the heavier is nearer the sinking point.
   claim every one in result {
     every other in result {
@@ -77,10 +82,18 @@ pub fn lay(current: Current, edit rng: Rng) -> List<Piece> {
   claim every piece in result { is_downstream(piece, current) }
 
   var pieces = List<Piece>()
-  for cargo in Cargo.all {
+  for done, cargo in Cargo.all {
     invariant every piece in pieces { is_in_ring(piece, current) }
+    invariant every kind: Cargo {
+      how_many(kind, pieces) == if Int(kind) < done { kind.count } else { 0 }
+    }
 
+    spec before = pieces
     for lane in 0..cargo.count {
+      invariant every kind: Cargo {
+        how_many(kind, pieces) == how_many(kind, before) + if kind == cargo { lane } else { 0 }
+      }
+
       pieces.push(settle(cargo, current, scatter_in_lane(lane, cargo.count, edit rng)))
     }
   }
