@@ -38,7 +38,7 @@ pub fn draw(pen: Pen, log: Logbook, seabed: Seabed) {
 
 fn draw_title(pen: Pen, log: Logbook, seabed: Seabed) {
   middle = chart_paper.width / 2.0
-  haul = finds.raised(log, seabed).sum(finds.worth)
+  haul = finds.haul(log, seabed)
   facts: List<Text> = [
     "Lost in {ship.year_lost(log.site)}",
     "surveyed in {log.passes.size.with_noun("pass", "passes")}",

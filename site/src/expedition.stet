@@ -14,7 +14,7 @@ pub live log = @saved.value
 pub live site = @log.site
 pub live bottom = Seabed(@site)
 pub live raised = finds.raised(@log, @bottom)
-pub live haul = @raised.sum(finds.worth)
+pub live haul = finds.haul(@log, @bottom)
 
 fn arrive_at(number: SiteNumber) -> Logbook {
   var book = Logbook(number)

@@ -1,7 +1,8 @@
 // What the divers have found, and what it's worth.
 import ./cargo { Cargo }
-import ./logbook { Logbook, dive_allowance }
-import ./seabed { Seabed }
+import ./logbook { Dive, Logbook, dive_allowance }
+import ./plane { Point }
+import ./seabed { Seabed, Thing }
 import ./shapes { Shape }
 
 pub fn worth(shape: Shape) -> Size {
@@ -17,16 +18,113 @@ pub fn raised(log: Logbook, seabed: Seabed) -> List<Shape> {
   log.dives.filter_map(dive => seabed.things.get(dive.thing)?.shape)
 }
 
+// This goes over the seabed and not over the dives, so it can't count a thing twice.
+spec fn worth_of_dived(dives: [Dive], seabed: Seabed) -> Int {
+  range_list(0, seabed.things.size).sum(id => worth_if_dived(dives, seabed, id))
+}
+
+spec fn worth_if_dived(dives: [Dive], seabed: Seabed, id: Int) -> Int {
+  thing = seabed.things.get(id) else return 0
+  if dives.any(dive => dive.thing == id) { worth(thing.shape) } else { 0 }
+}
+
+pub fn haul(log: Logbook, seabed: Seabed) -> Int {
+  // Each thing that has had a dive counts once, and nothing else counts.
+  claim result == worth_of_dived(log.dives, seabed)
+
+  // It's also the total of the finds that are listed.
+  claim result == raised(log, seabed).sum(worth)
+
+  var total = 0
+  for at, dive in log.dives {
+    invariant total == worth_of_dived(log.dives[..at], seabed)
+
+    proof first_dive_adds_worth(log.dives[..at], dive, seabed)
+    if seabed.things.get(dive.thing) is some(thing) { total += worth(thing.shape) }
+  }
+
+  total
+}
+
+proof fn first_dive_adds_worth(dives: [Dive], dive: Dive, seabed: Seabed) {
+  require every earlier in dives { earlier.thing != dive.thing }
+  claim worth_of_dived(dives + [dive], seabed)
+    == worth_of_dived(dives, seabed) + worth_if_dived([dive], seabed, dive.thing)
+
+  ids = range_list(0, seabed.things.size)
+  if dive.thing < seabed.things.size {
+    sum_differs_at(
+      ids,
+      dive.thing,
+      id => worth_if_dived(dives, seabed, id),
+      id => worth_if_dived(dives + [dive], seabed, id),
+    )
+  } else {
+    sum_same(
+      ids,
+      id => worth_if_dived(dives, seabed, id),
+      id => worth_if_dived(dives + [dive], seabed, id),
+    )
+  }
+}
+
+// Whether a diver had been down to a thing by the time that a pass was towed.
+spec fn was_dived_before(pass: Size, dives: [Dive], id: Int) -> Bool {
+  any dive in dives { dive.thing == id and dive.passes_before <= pass }
+}
+
+spec fn as_found_by(pass: Size, dives: [Dive], id: Int, thing: Thing) -> Thing {
+  is_gone = thing.shape is :cargo(_) and was_dived_before(pass, dives, id)
+  if is_gone { Thing { ..thing, is_raised: true } } else { thing }
+}
+
 // The seabed as one of the logbook's passes found it, without the cargo that had been raised by
 // then.
 pub fn seabed_during(pass: Size, log: Logbook, take seabed: Seabed) -> Seabed {
-  for dive in log.dives {
+  claim result.things.size == (old seabed).things.size
+  claim every id, thing in (old seabed).things {
+    identical(result.things[id], as_found_by(pass, log.dives, id, thing))
+  }
+
+  claim identical(result, Seabed { ..old seabed, things: result.things })
+
+  for at, dive in log.dives {
+    invariant seabed.things.size == (old seabed).things.size
+    invariant every id, thing in (old seabed).things {
+      identical(seabed.things[id], as_found_by(pass, log.dives[..at], id, thing))
+    }
+
     if dive.passes_before <= pass and seabed.things.get(dive.thing)?.shape is some(:cargo(_)) {
       seabed.things[dive.thing].is_raised = true
     }
   }
 
   seabed
+}
+
+fn after_dive(take log: Logbook, id: Size) -> Logbook? {
+  if log.dive(id) { log } else { none }
+}
+
+// A dive changes nothing for a pass that was already in the logbook. For every later pass, the
+// cargo that it raised no longer stands above the sand, and all else is as it would have been.
+pub proof fn raising_changes_only_later_passes(
+  log: Logbook,
+  seabed: Seabed,
+  raised_id: Size,
+  pass: Size,
+  spot: Point,
+) {
+  claim if after_dive(log, raised_id) returns some(later) {
+    every id, was in seabed_during(pass, log, seabed).things {
+      now = seabed_during(pass, later, seabed).things[id]
+      if pass >= log.passes.size and id == raised_id and was.shape is :cargo(_) {
+        now.height_at(spot) == 0.0
+      } else {
+        identical(now, was)
+      }
+    }
+  }
 }
 
 // The most that the dives could raise.

@@ -1,0 +1,30 @@
+import ./helpers { seabed_with }
+import ./seabed { SiteNumber }
+import ./shapes { Stone }
+
+fn dived_on(things: [Size]) -> Logbook {
+  var log = Logbook(1)
+  for thing in things {
+    log.mark(thing)
+    _ = log.dive(thing)
+  }
+
+  log
+}
+
+test "a second dive on a chest, a rock and a thing that isn't there add nothing to the haul" {
+  rock = Stone { length: 2.0, width: 1.0, height: 1.0, grain: 0.0 }
+  seabed =
+    seabed_with([(:cargo(:gold), 9.0, 9.0), (:block(rock), 19.0, 9.0), (:cargo(:bell), 29.0, 9.0)])
+  log = dived_on([2, 0, 0, 1, 77])
+  expect raised(log, seabed).map(name) == ["Ship's bell", "Gold chest", "Rock"]
+  expect haul(log, seabed) == 15_000
+  expect haul(dived_on([]), seabed) == 0
+}
+
+test "the best haul is what diving on a site's most valuable things raises" (site: SiteNumber) {
+  seabed = Seabed(site)
+  ids: List<Size> = List.filled_by(seabed.things.size, id => id)
+  best_first = ids.sorted_by(id => -worth(seabed.things[id].shape))
+  expect haul(dived_on(best_first), seabed) == best_haul()
+}
