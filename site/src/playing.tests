@@ -3,9 +3,11 @@ import test_tabs { BrowserTab, TestColor, css, open_blank_tab, wait }
 
 pub const map_canvas: Text = css("#map")
 
-// Opens the page at a low frame rate, so that whole passes are quick to sweep.
-pub fn open_game() -> BrowserTab {
+// Opens the page at a low frame rate, so that whole passes are quick to sweep. `saved` is a logbook
+// that an earlier visit left.
+pub fn open_game(saved: Str? = none) -> BrowserTab {
   tab = open_blank_tab()
+  if saved is not none { tab.store(:local, "logbook", saved) }
   tab.set_frame_rate(10)
   tab.visit("/")
   tab

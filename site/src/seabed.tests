@@ -1,3 +1,4 @@
+import crc
 import ./cargo { Cargo }
 
 test "a site is the same each time, and differs from the next" {
@@ -34,4 +35,39 @@ test "no squared block is within a quarter of a meter of a gold chest's height" 
   for block in blocks {
     expect (block.height_at(block.at) - Cargo.gold.height).abs() > 0.25
   }
+}
+
+// All that a saved logbook relies on: which thing has each place in the list, where it lies, and
+// the heights that its readings were taken from. Lengths are rounded to the millimeter.
+fn layout(seabed: Seabed) -> List<u8> {
+  var bytes = List<u8>()
+  for thing in seabed.things {
+    (kind, stone): (Str, Stone?) = match thing.shape {
+      :cargo(cargo) => (cargo.name, none)
+      :boulder(stone) => ("boulder", stone)
+      :block(stone) => ("block", stone)
+      :reef(stone) => ("reef", stone)
+      :hull => ("hull", none)
+    }
+
+    bytes.extend(kind)
+    off_middle = thing.at + point(0.3, 0.2)
+    var lengths: List<F64> = [thing.at.x, thing.at.y, thing.facing.x, thing.facing.y]
+    lengths += [thing.shape.radius(), thing.height_at(off_middle), seabed.sand_at(off_middle)]
+    if stone is some(it) { lengths += [it.length, it.width, it.height, it.grain] }
+    for meters in lengths {
+      bytes.put_le32(u32.wrap((meters * 1000.0).round().to_int_clamped()))
+    }
+  }
+
+  bytes
+}
+
+// If this fails, people's saved logbooks would name other things than they did. Either undo the
+// change, or give the logbook a new storage key in expedition.stet before changing this checksum.
+test "all the sites are as they were when logbooks were first saved under the present key" {
+  set_time_limit(120s)
+  var checksum: u32 = 0
+  for site in 1..=site_count { checksum = crc.crc32(checksum, layout(Seabed(site))) }
+  expect checksum == 2_929_185_671
 }

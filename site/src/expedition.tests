@@ -1,0 +1,26 @@
+import test_tabs
+import ./playing { finish_towing, open_game, pick, text_of }
+
+with test_tabs
+
+// This is written out, since it has to go on being read as it is. On wreck 4242, thing 8 is a gold
+// chest at (82, 86.5), thing 10 is the bell and thing 20 is a rock.
+const earlier_visit = `{"site":4242,"is_closed":false,`
+  + `"passes":[{"from":{"x":75,"y":71},"to":{"x":105,"y":71},"tow":"low"}],`
+  + `"contacts":[{"thing":10},{"thing":8,"reading":{"pass":0,"start":1620,"tip":1980}},`
+  + `{"thing":20}],"dives":[{"thing":10,"passes_before":1},{"thing":20,"passes_before":1}]}`
+
+test "a logbook from an earlier visit still names the same things" {
+  tab = open_game(saved: earlier_visit)
+  finish_towing()
+  expect text_of(tab, ".gauges dd") == "1,170 m | 3 of 5 | 5,000"
+  expect text_of(tab, ".contacts tbody tr") == "1 – – Ship's bell | 2 0.9 m – – | 3 – – Rock"
+  pick(tab, 82.0, 86.5)
+  expect text_of(tab, "#studied") == "Contact 2"
+}
+
+test "the first wreck follows the last" {
+  tab = open_game(saved: `{"site":9999,"is_closed":true}`)
+  tab.click("Sail to the next wreck")
+  expect text_of(tab, "#ship") == "Wreck 1: the Santa Marisol, lost in 1683"
+}
