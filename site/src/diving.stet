@@ -17,9 +17,10 @@ var stage = Stage.aboard
 pub action dive(entry: Entry) {
   skip if running
 
+  site = expedition.site
   @stage = :descending(entry.number)
   await sleep(descent)
-  if expedition.dive(entry.thing) {
+  if expedition.dive(site, entry.thing) {
     @stage = :surfaced(expedition.bottom.things[entry.thing].shape)
   } else {
     @stage = :aboard

@@ -22,21 +22,30 @@ fn arrive_at(number: SiteNumber) -> Logbook {
   book
 }
 
-pub fn tow(line: Pass) { _ = @saved.change(book => book.tow(line)) }
-pub fn mark(thing: Size) { @saved.change(book => book.mark(thing)) }
+// Another tab may have moved on to the next site, where a thing's number means something else. So
+// each change names the site that it was meant for, and does nothing on any other.
+fn change_on(number: SiteNumber, change: fn(edit Logbook)) {
+  @saved.change(book => if book.site == number { change(edit book) })
+}
+
+pub fn tow(line: Pass) {
+  change_on(@site, (edit book) => { _ = book.tow(line) })
+}
+
+pub fn mark(thing: Size) { change_on(@site, (edit book) => book.mark(thing)) }
 
 pub fn measure(thing: Size, reading: Reading) {
-  @saved.change(book => book.measure(thing, reading))
+  change_on(@site, (edit book) => book.measure(thing, reading))
 }
 
 // Returns false if the dive is refused.
-pub fn dive(thing: Size) -> Bool { @saved.change(book => book.dive(thing)) }
-
-// These two do nothing if another tab has already moved on to the next site.
-pub fn close(number: SiteNumber) {
-  @saved.change(book => if book.site == number { book.close() })
+pub fn dive(number: SiteNumber, thing: Size) -> Bool {
+  @saved.change(book => book.site == number and book.dive(thing))
 }
 
+pub fn close(number: SiteNumber) { change_on(number, (edit book) => book.close()) }
+
+// This does nothing if another tab has already begun the next search.
 pub fn sail_on() {
   @saved.change(book => if book.is_closed { book = arrive_at(book.site % site_count + 1) })
 }

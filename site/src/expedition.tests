@@ -1,4 +1,4 @@
-import test_tabs
+import test_tabs { wait }
 import ./playing { finish_towing, open_game, pick, text_of }
 
 with test_tabs
@@ -23,4 +23,26 @@ test "the first wreck follows the last" {
   tab = open_game(saved: `{"site":9999,"is_closed":true}`)
   tab.click("Sail to the next wreck")
   expect text_of(tab, "#ship") == "Wreck 1: the Santa Marisol, lost in 1683"
+}
+
+// A browser may freeze a hidden tab in the middle of a descent, for as long as it likes.
+test "a dive that's under way isn't made on a wreck that another tab has sailed to since" {
+  tab = open_game(saved: earlier_visit)
+  finish_towing()
+  pick(tab, 82.0, 86.5)
+  tab.click("Dive on it")
+  tab.store(:local, "logbook", `{"site":4243,"contacts":[{"thing":8}]}`)
+  wait(2s)
+  expect text_of(tab, "#dives-left, #haul") == "5 of 5 | 0"
+  expect tab.is_visible("That dive is off, because of what's been done in another tab.")
+}
+
+test "a tab that missed the news of the next wreck marks and tows nothing on it" {
+  tab = open_game(saved: earlier_visit)
+  finish_towing()
+  tab.store(:local, "logbook", `{"site":4243}`, is_heard: false)
+  each(pick(tab, 82.0, 86.5), tab.click("Tow a search line"))
+  tab.reload()
+  expect text_of(tab, "#ship").starts_with("Wreck 4243")
+  expect text_of(tab, "#towing-left, .contacts tbody tr") == "1,200 m"
 }
