@@ -5,6 +5,7 @@ import ./finds
 import ./logbook { Reading }
 import ./look { Look }
 import ./pixels { Pixels }
+import ./ruler { notch, snap }
 import ./side_view { SideView }
 
 // `saved` is the contact's reading, if it was taken from this pass.
@@ -61,14 +62,14 @@ pub view CloseUp(thing: Size, pass: Size, sight: Look, saved: Reading?) {
         ></div>
       }
     </div>
-    <div class="thumbs" style.width="{percent(sight, centimeters(sight.far()))}%">
+    <div class="thumbs" style.width="{percent(sight, snap(sight.far()))}%">
       <Slider
         aria-label="Ruler"
         low_label="Start of the shadow"
         high_label="Tip of the shadow"
-        min={centimeters(sight.near())}
-        max={centimeters(sight.far())}
-        step={10}
+        min={snap(sight.near())}
+        max={snap(sight.far())}
+        step={notch}
         value={edit @ruler}
         on.change={keep()}
       />
@@ -86,7 +87,7 @@ pub view CloseUp(thing: Size, pass: Size, sight: Look, saved: Reading?) {
 }
 
 fn resting_ruler(sight: Look, saved: Reading?) -> Range {
-  middle = centimeters(min(sight.range, sight.far()))
+  middle = snap(min(sight.range, sight.far()))
   if saved is some(taken) {
     Range { low: taken.start, high: taken.tip }
   } else {
@@ -94,11 +95,8 @@ fn resting_ruler(sight: Look, saved: Reading?) -> Range {
   }
 }
 
-// The ruler moves in steps of 10 cm.
-fn centimeters(meters: F64) -> Int { (meters * 10.0).round().to_int_clamped(0, 6000) * 10 }
-
 fn range_under(sight: Look, event: PointerEvent) -> Int {
-  centimeters((sight.near() + event.x / event.width * look.width).clamp(sight.near(), sight.far()))
+  snap((sight.near() + event.x / event.width * look.width).clamp(sight.near(), sight.far()))
 }
 
 // How far across the picture a range is.

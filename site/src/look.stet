@@ -36,7 +36,7 @@ pub fn Look.far(self) -> F64 { min(@near() + width, @pass.tow.reach) }
 
 // The picture is clear wherever the pass didn't sweep.
 pub fn Look.picture(self, seabed: Seabed) -> Picture {
-  step = @pass.tow.detail
+  step = @pass.tow.detail_in_meters()
   var pixels = Picture(count_steps(width, step), count_steps(height, step))
   first = count_steps(@near(), step)
   downward = @outward.perpendicular().dot(@pass.ahead())

@@ -8,7 +8,6 @@ import ./seabed { SiteNumber }
 // longest shadow there.
 fn read_shadow(look: Look, seabed: Seabed) -> Reading {
   pixels = look.picture(seabed)
-  step = look.pass.tow.detail
   is_dark = List.filled_by(pixels.width, x => shade_at(pixels, x, pixels.height / 2) == :black)
   var start = 0, tip = 0, run_start = 0
   for x, dark in is_dark {
@@ -20,7 +19,7 @@ fn read_shadow(look: Look, seabed: Seabed) -> Reading {
 }
 
 fn centimeters(look: Look, column: Int) -> u16 {
-  u16(count_steps(look.near() + F64(column) * look.pass.tow.detail, 0.01))
+  u16(count_steps(look.near() + F64(column) * look.pass.tow.detail_in_meters(), 0.01))
 }
 
 type Range = Int where 8 <= it <= 17

@@ -2,14 +2,16 @@
 import json { Json }
 import ./plane { Point, point }
 
-// In meters, how far above the mean level of the sand the sonar flies, how far it reaches to each
-// side, and the finest detail that it shows.
-pub table Tow | label: Str      | altitude: F64 | reach: F64 | detail: F64 {
-  low         | "Low and sharp" | 5.0           | 28.0       | 0.05
-  high        | "High and wide" | 8.0           | 44.0       | 0.2
+// In meters, how far above the mean level of the sand the sonar flies, and how far it reaches to
+// each side. The finest detail that it shows is in centimeters.
+pub table Tow | label: Str      | altitude: F64 | reach: F64 | detail: Size {
+  low         | "Low and sharp" | 5.0           | 28.0       | 5
+  high        | "High and wide" | 8.0           | 44.0       | 20
 }
 
 pub Tow is Json
+
+pub fn Tow.detail_in_meters(self) -> F64 { F64(@detail) / 100.0 }
 
 // A side-scan sonar can't see the strip beneath it, which is this wide on each side.
 pub fn Tow.blind_range(self) -> F64 { @altitude * 0.2 }

@@ -6,11 +6,11 @@
 pub type Millimeters = Int where -1_000_000 <= it <= 1_000_000
 
 // Whether the bottom at `near` rises above the straight line from the sonar to the bottom at `far`.
-spec fn hides(drops: [Millimeters], near: Int, far: Int) -> Bool {
+pub spec fn hides(drops: [Millimeters], near: Int, far: Int) -> Bool {
   0 < near < far < drops.size and drops[near] * far < drops[far] * near
 }
 
-spec fn is_in_shadow(drops: [Millimeters], far: Int) -> Bool {
+pub spec fn is_in_shadow(drops: [Millimeters], far: Int) -> Bool {
   any near in 0..far { hides(drops, near, far) }
 }
 
@@ -48,6 +48,9 @@ pub fn height(altitude: Millimeters, start: Int, tip: Int) -> Int {
 
   // Nothing is ever read as a hole, or as standing higher than the sonar.
   claim 0 <= result <= altitude
+  claim if tip > 0 {
+    result * tip <= altitude * (tip - start) < (result + 1) * tip
+  }
 
   if tip == 0 { 0 } else { altitude * (tip - start) / tip }
 }
@@ -71,7 +74,7 @@ pub proof fn shadow_gives_height(
 }
 
 // All through a shadow, it's the last bright step that casts it.
-proof fn horizon_lasts(drops: [Millimeters], top: Size, end: Size) {
+pub proof fn horizon_lasts(drops: [Millimeters], top: Size, end: Size) {
   require 0 < top <= end < drops.size and not is_in_shadow(drops, top)
   require every step in top + 1..=end { is_in_shadow(drops, step) }
   claim every near in 1..=end { looks_no_lower(drops, top, near) }

@@ -1,0 +1,128 @@
+// The ruler that a player lays over a shadow, and how far its reading can be from the truth. Ranges
+// are in centimeters from beneath the sonar, and heights are in millimeters.
+import ./logbook { Reading }
+import ./pass { Tow }
+import ./shadows { Millimeters, height }
+
+// The ruler's ends move by this many centimeters at a time.
+pub const notch = 10
+
+// The notch that's nearest to a range in meters.
+pub fn snap(meters: F64) -> Int {
+  claim 0 <= result <= 60_000 and result % notch == 0
+  claim if 0.0 <= meters <= 500.0 { (F64(result) - meters * 100.0).abs() <= 5.001 }
+
+  (meters * 10.0).round().to_int_clamped(0, 6000) * notch
+}
+
+// A close-up draws each step of a beam as a pixel that runs out to the next step. This says that an
+// end of the ruler is on a notch that's nearest to the far side of a step's pixel.
+spec fn is_just_past(range: Int, step: Int, tow: Tow) -> Bool {
+  range % notch == 0 and -notch <= 2 * (range - (step + 1) * tow.detail) <= notch
+}
+
+// The step `top` is bright, those from there to `end` are dark, and the ruler lies over the dark
+// ones as well as it can.
+spec fn lies_on_shadow(
+  reading: Reading,
+  drops: [Millimeters],
+  top: Int,
+  end: Int,
+  tow: Tow,
+) -> Bool {
+  0 < top < end < drops.size
+    and is_just_past(reading.start, top, tow)
+    and is_just_past(reading.tip, end, tow)
+    and not shadows.is_in_shadow(drops, top)
+    and every step in top + 1..=end { shadows.is_in_shadow(drops, step) }
+}
+
+// How many centimeters of a shadow's length a well-laid ruler can lose, and how many it can add.
+// The picture loses up to a pixel. A low tow's pixels may also end halfway between two notches.
+pub table most_lost(tow: Tow) -> Int {
+  :low  => 15
+  :high => 20
+}
+
+table most_added(tow: Tow) -> Int {
+  :low  => 10
+  :high => 0
+}
+
+// Only the notches can make a reading too tall. That's so even if the shadow is cut short at `end`,
+// by the edge of the picture or by a neighbor, as long as it doesn't fall in a hollow there.
+pub proof fn reading_is_not_too_tall(
+  reading: Reading,
+  drops: [Millimeters],
+  top: Size,
+  end: Size,
+  tow: Tow,
+  altitude: Millimeters,
+) {
+  require lies_on_shadow(reading, drops, top, end, tow)
+  require altitude > 0 and drops[end] <= altitude
+
+  spec excess = height(altitude, reading.start, reading.tip) - (altitude - drops[top])
+  claim excess * reading.tip <= altitude * most_added(tow)
+
+  shadows.horizon_lasts(drops, top, end)
+  prove shadows.hides(drops, top, end)
+
+  // The ray over the top is still above level ground at `end`. That stays true when both steps are
+  // drawn a pixel further out, and nearly so when they're moved to notches.
+  prove drops[top] * end <= altitude * top
+  prove drops[top] <= altitude
+  prove drops[top] * (end + 1) <= altitude * (top + 1)
+  spec slip = most_added(tow) / 2
+  spec drawn_start = (top + 1) * tow.detail
+  spec drawn_tip = (end + 1) * tow.detail
+  prove drawn_start <= reading.start + slip and reading.tip <= drawn_tip + slip
+  prove drops[top] * drawn_tip <= altitude * drawn_start
+  ends_may_slip(drops[top], altitude, drawn_start, drawn_tip, reading, slip)
+}
+
+proof fn ends_may_slip(
+  drop: Int,
+  altitude: Int,
+  start: Int,
+  tip: Int,
+  reading: Reading,
+  slip: Int,
+) {
+  require altitude > 0 and drop <= altitude and drop * tip <= altitude * start
+  require slip >= 0 and start <= reading.start + slip and reading.tip <= tip + slip
+  claim drop * reading.tip <= altitude * (reading.start + 2 * slip)
+}
+
+// If the whole shadow shows, and ends on level ground, a reading is too short by no more than the
+// length that was lost accounts for. That's more, the nearer the tip is to the track.
+pub proof fn reading_is_not_too_short(
+  reading: Reading,
+  drops: [Millimeters],
+  top: Size,
+  end: Size,
+  tow: Tow,
+  altitude: Millimeters,
+) {
+  require lies_on_shadow(reading, drops, top, end, tow)
+  require altitude > 0
+    and drops.get(end + 1) == altitude
+    and not shadows.is_in_shadow(drops, end + 1)
+
+  spec shortfall = (altitude - drops[top]) - height(altitude, reading.start, reading.tip)
+
+  // A reading is rounded down, which loses up to another millimeter.
+  claim (shortfall - 1) * reading.tip < altitude * most_lost(tow)
+
+  // The ray over the top has reached level ground by the first bright step.
+  prove not shadows.hides(drops, top, end + 1)
+  prove altitude * top <= drops[top] * (end + 1)
+  prove altitude * (reading.start - most_lost(tow)) <= drops[top] * reading.tip
+}
+
+test snap {
+  0.0   => 0
+  15.94 => 1590
+  15.96 => 1600
+  -3.0  => 0
+}
