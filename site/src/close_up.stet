@@ -22,6 +22,8 @@ pub view CloseUp(thing: Size, pass: Size, sight: Look, saved: Reading?) {
     Reading { pass, start: u16(@ruler.low), tip: u16(@ruler.high) }
   }
 
+  live estimate = @reading.map(taken => sight.estimate(taken, @bottom))
+
   // Another tab may take a reading too.
   task follow_saved {
     restart on saved
@@ -74,11 +76,11 @@ pub view CloseUp(thing: Size, pass: Size, sight: Look, saved: Reading?) {
         on.change={keep()}
       />
     </div>
-    <SideView sight={sight} reading={@reading}/>
+    <SideView sight={sight} reading={@reading} estimate={@estimate}/>
     <p id="reading" role="status">
-      if @reading is some(taken) {
+      if @reading is some(taken) and @estimate is some(given) {
         "A shadow of {(F64(taken.tip - taken.start) / 100.0).to_fixed(1)} m, so it stands "
-        <strong>"{sight.estimate(taken).label()} tall"</strong>
+        <strong>"{given.label()} tall"</strong>
       } else {
         "Drag along the dotted line, from the start of the shadow to its tip."
       }

@@ -70,3 +70,15 @@ test "a reading belongs to the pass that it was taken from" {
   tab.click("Pass 2 · 090°")
   expect text_of(tab, "#reading strong") == "0.9 m tall"
 }
+
+// The bell is 9 m off, so this picture begins at 6 m.
+test "close to a high tow's track, the close-up and the table both give only a least height" {
+  tab = open_game()
+  tab.click("High and wide")
+  tow(tab, 110.0, 81.0, 140.0, 81.0)
+  pick(tab, 125.0, 72.0)
+  expect [3.7, 3.9, 4.9, 5.1].map(meters => is_dark(tab, meters)) == [false, true, true, false]
+  measure(tab, 3.8, 5.0)
+  expect text_of(tab, "#reading") == "A shadow of 1.2 m, so it stands at least 0.9 m tall"
+  expect text_of(tab, ".contacts tbody tr") == "1 at least 0.9 m – –"
+}

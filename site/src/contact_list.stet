@@ -3,6 +3,7 @@ import fields
 import extra/data_table { column }
 import ./contacts { Entry }
 import ./desk
+import ./expedition
 import ./finds
 import ./plane { Point }
 
@@ -11,11 +12,12 @@ data Row { number: Int, thing: Size, height: F64?, height_label: Text, distance:
 Row is fields.Fields
 
 fn row_for(entry: Entry, wreck: Point?) -> Row {
+  estimate = entry.estimate(expedition.log, expedition.bottom)
   Row {
     number: entry.number,
     thing: entry.thing,
-    height: entry.estimate()?.height,
-    height_label: entry.estimate()?.label() else "–",
+    height: estimate?.meters(),
+    height_label: estimate?.label() else "–",
     distance: wreck.map(hull => (entry.at - hull).length()),
     found: if entry.found is some(shape) { finds.name(shape) } else { "–" },
   }

@@ -1,7 +1,9 @@
 // Brings together what's known of each contact, from every pass that has seen it.
+import ./finds
 import ./logbook { Logbook, Reading }
-import ./look { Estimate, Look }
+import ./look { Look }
 import ./plane { Point }
+import ./ruler { Estimate }
 import ./seabed { Seabed }
 import ./shapes { Shape }
 import ./survey { Sighting }
@@ -44,9 +46,10 @@ pub fn entries(log: Logbook, seabed: Seabed, sightings: [Sighting]) -> List<Entr
 }
 
 // The height that the player's latest reading gives.
-pub fn Entry.estimate(self) -> Estimate? {
+pub fn Entry.estimate(self, log: Logbook, seabed: Seabed) -> Estimate? {
   reading = try @reading
-  (try @looks.get(reading.pass)).estimate(reading)
+  look = try @looks.get(reading.pass)
+  look.estimate(reading, finds.seabed_during(reading.pass, log, seabed))
 }
 
 // How far a place is from the middle of a thing.

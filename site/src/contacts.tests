@@ -1,4 +1,4 @@
-import ./helpers { seabed_with }
+import ./helpers { line, seabed_with }
 import ./plane { direction, point }
 import ./seabed { SiteNumber }
 
@@ -47,4 +47,18 @@ test "the next echo goes through all the cargo and small rocks, once each" (site
   for id, thing in seabed.things {
     expect log.has_contact(id) == (thing.shape is :cargo(_) | :block(_) | :boulder(_))
   }
+}
+
+// The crate's shadow ends on the chest's face, 22.5 m out.
+test "a reading is judged by the seabed as its own pass found it" {
+  seabed = seabed_with([(:cargo(:crate), 100.0, 80.0), (:cargo(:gold), 100.0, 85.0)])
+  var log = Logbook(1)
+  for thing in [0, 1] { log.mark(thing) }
+  track = line(80.0, 62.0, 120.0, 62.0)
+  expect log.tow(track) and log.dive(1) and log.tow(track)
+
+  (pass, is_chest_there) = each((0, true), (1, false))
+  log.measure(0, Reading { pass, start: 1850, tip: 2250 })
+  crate = entries(log, seabed, heard([0, 1]) + heard([0], pass: 1))[0]
+  expect crate.estimate(log, seabed)?.may_be_taller == is_chest_there
 }

@@ -4,13 +4,16 @@ import ./logbook { Reading }
 import ./pass { Pass }
 import ./picture { Picture, echo_color }
 import ./plane { Point }
+import ./ruler { Estimate }
 import ./seabed { Seabed }
-import ./shadows
 import ./sonar { Beam }
 
 // The size of a close-up, in meters.
 pub const width = 14.0
 pub const height = 6.0
+
+// A ruler that ends within this many meters of something is taken to end on it.
+const leeway = 0.25
 
 // `along` is how far down the track the thing was abeam, and `range` is how far off it lay.
 // `altitude` is the sonar's, above the sand that the thing is on.
@@ -34,16 +37,22 @@ pub fn Look.near(self) -> F64 { max(@range - 2.5, 0.0).floor() }
 // The range at which the picture or the sonar's reach ends.
 pub fn Look.far(self) -> F64 { min(@near() + width, @pass.tow.reach) }
 
+// The beam that draws a row of the picture, or none if that's beyond an end of the pass.
+fn Look.beam(self, row: Int) -> Beam? {
+  step = @pass.tow.detail_in_meters()
+  downward = @outward.perpendicular().dot(@pass.ahead())
+  along = @along + downward * ((F64(row) + 0.5) * step - height / 2.0)
+  if not (0.0 <= along <= @pass.length()) { return none }
+  Beam { sonar: @pass.place(along), outward: @outward, tow: @pass.tow, step }
+}
+
 // The picture is clear wherever the pass didn't sweep.
 pub fn Look.picture(self, seabed: Seabed) -> Picture {
   step = @pass.tow.detail_in_meters()
   var pixels = Picture(count_steps(width, step), count_steps(height, step))
   first = count_steps(@near(), step)
-  downward = @outward.perpendicular().dot(@pass.ahead())
   for row in 0..pixels.height {
-    along = @along + downward * ((F64(row) + 0.5) * step - height / 2.0)
-    if not (0.0 <= along <= @pass.length()) { continue }
-    beam = Beam { sonar: @pass.place(along), outward: @outward, tow: @pass.tow, step }
+    beam = @beam(row) else continue
     for index, echo in sonar.ping(seabed, beam) {
       if beam.is_blind_at(index) or not (first <= index < first + pixels.width) { continue }
       strength = (echo?.strength else 0.0) * sonar.speckle(beam.place(index))
@@ -56,17 +65,27 @@ pub fn Look.picture(self, seabed: Seabed) -> Picture {
 
 fn count_steps(meters: F64, step: F64) -> Size { (meters / step).round().to_int_clamped(0, 10_000) }
 
-// A height in meters. If the shadow ran out of the sonar's reach, the thing may be taller.
-pub data Estimate { height: F64, is_cut_off: Bool }
-
-pub fn Look.estimate(self, reading: Reading) -> Estimate {
-  millimeters = shadows.height(sonar.to_millimeters(@altitude), reading.start, reading.tip)
-  Estimate {
-    height: F64(millimeters) / 1000.0,
-    is_cut_off: F64(reading.tip) / 100.0 > @pass.tow.reach - 0.25,
-  }
+// The height that a reading gives. `seabed` is as this pass found it.
+pub fn Look.estimate(self, reading: Reading, seabed: Seabed) -> Estimate {
+  tip = F64(reading.tip) / 100.0
+  is_cut_short = tip > @far() - leeway or @ends_on_thing(tip, seabed)
+  ruler.estimate(reading, @pass.tow, sonar.to_millimeters(@altitude), is_cut_short)
 }
 
-pub fn Estimate.label(self) -> Text {
-  "{if @is_cut_off { "at least " } else { "" }}{@height.to_fixed(1)} m"
+// Whether a shadow along the middle of the picture ends at about this range, on anything but sand.
+// It goes by the echoes, so a thing that lies in the dark isn't given away.
+fn Look.ends_on_thing(self, range: F64, seabed: Seabed) -> Bool {
+  beam = @beam(count_steps(height / 2.0, @pass.tow.detail_in_meters())) else return false
+
+  // A ping is slow, and most shadows end far from everything.
+  tip = beam.sonar + beam.outward * range
+  if seabed.things.all(it => (it.at - tip).length() > it.shape.radius() + leeway) { return false }
+
+  echoes = sonar.ping(seabed, beam)
+  for index in 1..echoes.size {
+    is_tip = echoes[index - 1] is none and (F64(index) * beam.step - range).abs() < leeway
+    if is_tip and echoes[index] is some(echo) and echo.thing is not none { return true }
+  }
+
+  false
 }

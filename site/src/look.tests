@@ -3,6 +3,7 @@ import ./helpers { line, seabed_with, shade_at }
 import ./pass { Tow }
 import ./plane { direction, point }
 import ./seabed { SiteNumber }
+import ./shapes { Shape, Stone }
 
 // Does what a careful player would: lays the ruler along the middle of the picture, over the
 // longest shadow there.
@@ -36,7 +37,7 @@ test "from a low tow on any heading, the picture gives a piece's height to withi
   pass = Pass.between(abeam - ahead * 30.0, abeam + ahead * 30.0, :low) else panic("it's 60 m long")
   look = Look(seabed, pass, point(100.0, 80.0))
   reading = read_shadow(look, seabed)
-  estimate = look.estimate(reading)
+  estimate = look.estimate(reading, seabed)
   row = pass.place(look.along) + look.outward.perpendicular() * 0.025
 
   // The last lit step may fall just on an edge, so this looks a hair to each side of it.
@@ -47,11 +48,11 @@ test "from a low tow on any heading, the picture gives a piece's height to withi
   // Seen end on, an anchor's stock may throw its shadow on its own shank, and not on the sand.
   tip = row + look.outward * (F64(reading.tip) / 100.0)
   if cargo == :anchor and seabed.things[0].height_at(tip) > 0.0 { return }
-  expect true_heights.any(it => estimate.height.is_near(it, 0.15))
-  expect not estimate.is_cut_off
+  expect true_heights.any(it => estimate.meters().is_near(it, 0.15))
+  expect not estimate.may_be_taller
 
   // On an anchor or a cannon, the edge that casts the shadow needn't be the tallest part.
-  if cargo is not (:anchor | :cannon) { expect estimate.height.is_near(cargo.height, 0.15) }
+  if cargo is not (:anchor | :cannon) { expect estimate.meters().is_near(cargo.height, 0.15) }
 }
 
 // The lid is rounded, so the shadow is cast by its shoulder, about 2 cm below its top. The rest of
@@ -61,14 +62,14 @@ test "a gold chest reads the same from either side, and from either height" {
   seabed = seabed_with([(:cargo(:gold), 100.0, 80.0)])
   (y, tow, error) = each((65.0, Tow.low, 0.06), (100.0, Tow.low, 0.06), (50.0, Tow.high, 0.11))
   look = Look(seabed, line(80.0, y, 120.0, y, tow), point(100.0, 80.0))
-  expect look.estimate(read_shadow(look, seabed)).height.is_near(0.88, error)
+  expect look.estimate(read_shadow(look, seabed), seabed).meters().is_near(0.88, error)
 }
 
 // The shadow shows from 25.5 m to 28 m, and 5 × 2.5 ÷ 28 is 0.45.
 test "a shadow that runs out of reach gives only a least height" {
   seabed = seabed_with([(:cargo(:crate), 100.0, 80.0)])
   look = Look(seabed, line(80.0, 55.0, 120.0, 55.0), point(100.0, 80.0))
-  expect look.estimate(read_shadow(look, seabed)).label() == "at least 0.4 m"
+  expect look.estimate(read_shadow(look, seabed), seabed).label() == "at least 0.4 m"
 }
 
 test "a close-up shows nothing past the end of its pass, and isn't mirrored" {
@@ -77,4 +78,155 @@ test "a close-up shows nothing past the end of its pass, and isn't mirrored" {
 
   // With south to the right, the unswept east is at the top.
   expect shade_at(pixels, 20, 10) == :clear and shade_at(pixels, 20, 110) == :bright
+}
+
+fn label_of(seabed: Seabed, id: Size, pass: Pass) -> Text {
+  look = Look(seabed, pass, seabed.things[id].at)
+  look.estimate(read_shadow(look, seabed), seabed).label()
+}
+
+test "near a high tow's track, the first wreck's bell isn't said to be a chest's height" {
+  seabed = Seabed(1)
+  expect seabed.things[10].shape is :cargo(:bell)
+  expect label_of(seabed, 10, line(110.0, 81.0, 140.0, 81.0, :high)) == "at least 0.9 m"
+  expect label_of(seabed, 10, line(110.0, 57.0, 140.0, 57.0, :low)) == "1.1 m"
+}
+
+// The crate's shadow would run from 18.5 m to 25.7 m, but the rock's face is at 22.5 m, and
+// 5 × 4 ÷ 22.5 is 0.89.
+test "a crate whose shadow ends on a rock isn't said to be a chest's height" {
+  rock = Stone { length: 2.0, width: 1.0, height: 0.7, grain: 0.0 }
+  (rock_x, label) = each((100.0, "at least 0.9 m"), (102.0, "1.4 m"))
+  seabed = seabed_with([(:cargo(:crate), 100.0, 80.0), (:block(rock), rock_x, 85.0)])
+  expect label_of(seabed, 0, line(80.0, 62.0, 120.0, 62.0)) == label
+}
+
+// The shadow runs from 13.5 m to about 26.5 m, which is within reach, but the picture ends at 24 m.
+test "a shadow that runs out of the picture gives only a least height" {
+  rock = Stone { length: 2.0, width: 1.0, height: 2.5, grain: 0.0 }
+  seabed = seabed_with([(:block(rock), 100.0, 80.0)])
+  expect label_of(seabed, 0, line(80.0, 67.0, 120.0, 67.0)) == "at least 2.2 m"
+}
+
+test "the ruler doesn't give away a thing that's hidden in the shadow" {
+  alone = seabed_with([(:cargo(:crate), 100.0, 80.0)])
+  hiding = seabed_with([(:cargo(:crate), 100.0, 80.0), (:cargo(:silver), 100.0, 82.5)])
+  look = Look(alone, line(80.0, 62.0, 120.0, 62.0), point(100.0, 80.0))
+  for tip in 1850..=2800 by ruler.notch {
+    reading = Reading { pass: 0, start: 1850, tip: u16(tip) }
+    expect look.estimate(reading, hiding) == look.estimate(reading, alone)
+  }
+}
+
+type Percent = Int where 0 <= it <= 100
+
+// A look at a place from this far out toward the edge of the strip. Near the edge of the area, the
+// pass may be cut short or bent.
+fn look_from(seabed: Seabed, place: Point, angle: F64, out: Percent, tow: Tow) -> Look? {
+  ahead = direction(angle)
+  abeam = place + ahead.perpendicular() * (tow.reach * F64(out) / 100.0)
+  Look(seabed, try Pass.between(abeam - ahead * 15.0, abeam + ahead * 15.0, tow), place)
+}
+
+// The proofs in ruler.stet take this for granted.
+test "along the dotted line, each pixel begins at its step, and is black just if that's dark" (
+  site: SiteNumber,
+  choice: u8,
+  angle: u8,
+  out: Percent,
+  tow: Tow,
+) {
+  seabed = Seabed(site)
+  place = seabed.things[Int(choice) % seabed.things.size].at
+  look = look_from(seabed, place, F64(angle), out, tow) else return
+  pixels = look.picture(seabed)
+  beam = look.beam(pixels.height / 2) else return
+  expect (place - beam.sonar).cross(beam.outward).abs().is_near(beam.step / 2.0, 1e-6)
+  expect (place - beam.sonar).dot(beam.outward).is_near(look.range, 1e-6)
+  expect F64(pixels.width * tow.detail) == width * 100.0
+
+  echoes = sonar.ping(seabed, beam)
+  for x in 0..pixels.width {
+    range = Int(centimeters(look, x))
+    expect range % tow.detail == 0
+    shade = shade_at(pixels, x, pixels.height / 2)
+    expect (shade != :clear) == (tow.blind_range() <= F64(range) / 100.0 < tow.reach)
+    if shade != :clear {
+      expect (shade == :black) == (echoes[range / tow.detail] is none)
+    }
+  }
+}
+
+// Each way to lay the ruler well over the longest shadow that's seen to start from a thing. An edge
+// that's halfway between two notches may go to either.
+fn rulers_on(id: Size, look: Look, seabed: Seabed) -> List<Reading> {
+  beam = look.beam(300 / look.pass.tow.detail) else return []
+  var start = 0, tip = 0, own_start: Int? = none
+  for index, echo in sonar.ping(seabed, beam)[..count_steps(look.far(), beam.step)] {
+    if echo is some(heard) {
+      own_start = if heard.thing == id and not beam.is_blind_at(index) { index + 1 } else { none }
+    } else if own_start is some(from) and index + 1 - from > tip - start {
+      (start, tip) = (from, index + 1)
+    }
+  }
+
+  var readings = List<Reading>()
+  for (slip, tip_slip) in [(-0.02, -0.02), (-0.02, 0.02), (0.02, -0.02), (0.02, 0.02)] {
+    low = ruler.snap(F64(start) * beam.step + slip)
+    high = ruler.snap(F64(tip) * beam.step + tip_slip)
+    if low < high {
+      readings.push(Reading { pass: 0, start: u16(low), tip: u16(high) })
+    }
+  }
+
+  readings
+}
+
+// The dotted line may miss the tallest part of the shapes that are left out.
+fn height_of(shape: Shape) -> F64? {
+  match shape {
+    :cargo(:anchor) | :cargo(:cannon) | :boulder(_) | :reef(_) | :hull => none
+    :cargo(cargo) => cargo.height
+    :block(stone) => stone.height
+  }
+}
+
+test "on a real site, from either tow at any range, a careful player isn't misled" (
+  site: SiteNumber,
+  angle: u8,
+  out: Percent,
+  tow: Tow,
+) {
+  seabed = Seabed(site)
+  for id, thing in seabed.things {
+    tall = height_of(thing.shape) else continue
+
+    // Each thing is seen from a range of its own, so every run covers the whole strip.
+    look = look_from(seabed, thing.at, F64(angle), (out + 7 * id) % 101, tow) else continue
+    for reading in rulers_on(id, look, seabed) {
+      estimate = look.estimate(reading, seabed)
+      expect estimate.meters() < tall + 0.15
+      if estimate.may_be_taller { continue }
+
+      // The shadow of a stack of silver may be cast by its lower tier.
+      expect estimate.meters() > tall - (if thing.shape is :cargo(:silver) { 0.35 } else { 0.25 })
+
+      // Of all that looks like a chest from above, only a chest reads like one.
+      if thing.shape is :cargo(:gold) | :cargo(:silver) | :cargo(:crate) | :block(_) {
+        reads_as_chest = estimate.label() is "0.7 m" | "0.8 m" | "0.9 m" | "1.0 m"
+        expect reads_as_chest == (thing.shape is :cargo(:gold))
+      }
+    }
+  }
+}
+
+// This rock's shadow is drawn from 1.65 m to 1.85 m. With each end on the notch outside that, the
+// formula alone gives 5 × 0.3 ÷ 1.9, or 0.8 m.
+test "right beside a low tow's track, the notches don't make a low rock as tall as a chest" {
+  rock = Stone { length: 2.0, width: 1.2, height: 0.62, grain: 0.0 }
+  seabed = seabed_with([(:block(rock), 100.0, 80.07)])
+  look = Look(seabed, line(80.0, 79.0, 120.0, 79.0), seabed.things[0].at)
+  widest = Reading { pass: 0, start: 160, tip: 190 }
+  expect rulers_on(0, look, seabed).has(widest)
+  expect look.estimate(widest, seabed).label() == "at least 0.5 m"
 }

@@ -37,9 +37,13 @@ spec fn lies_on_shadow(
     and every step in top + 1..=end { shadows.is_in_shadow(drops, step) }
 }
 
+spec fn ends_on_level_ground(drops: [Millimeters], end: Int, altitude: Millimeters) -> Bool {
+  altitude > 0 and drops.get(end + 1) == altitude and not shadows.is_in_shadow(drops, end + 1)
+}
+
 // How many centimeters of a shadow's length a well-laid ruler can lose, and how many it can add.
 // The picture loses up to a pixel. A low tow's pixels may also end halfway between two notches.
-pub table most_lost(tow: Tow) -> Int {
+table most_lost(tow: Tow) -> Int {
   :low  => 15
   :high => 20
 }
@@ -64,6 +68,8 @@ pub proof fn reading_is_not_too_tall(
 
   spec excess = height(altitude, reading.start, reading.tip) - (altitude - drops[top])
   claim excess * reading.tip <= altitude * most_added(tow)
+  claim drops[top] <= altitude
+    and drops[top] * reading.tip <= altitude * (reading.start + most_added(tow))
 
   shadows.horizon_lasts(drops, top, end)
   prove shadows.hides(drops, top, end)
@@ -105,9 +111,7 @@ pub proof fn reading_is_not_too_short(
   altitude: Millimeters,
 ) {
   require lies_on_shadow(reading, drops, top, end, tow)
-  require altitude > 0
-    and drops.get(end + 1) == altitude
-    and not shadows.is_in_shadow(drops, end + 1)
+  require ends_on_level_ground(drops, end, altitude)
 
   spec shortfall = (altitude - drops[top]) - height(altitude, reading.start, reading.tip)
 
@@ -117,7 +121,105 @@ pub proof fn reading_is_not_too_short(
   // The ray over the top has reached level ground by the first bright step.
   prove not shadows.hides(drops, top, end + 1)
   prove altitude * top <= drops[top] * (end + 1)
+  spec slip = most_added(tow) / 2
+  spec edge = top * tow.detail
+  spec drawn_tip = (end + 1) * tow.detail
+  prove altitude * edge <= drops[top] * drawn_tip
+  tip_may_slip(drops[top], altitude, edge, drawn_tip, reading.tip, slip)
+  prove reading.start - most_lost(tow) <= edge - slip
   prove altitude * (reading.start - most_lost(tow)) <= drops[top] * reading.tip
+}
+
+proof fn tip_may_slip(drop: Int, altitude: Int, edge: Int, tip: Int, moved: Int, slip: Int) {
+  require altitude > 0 and 0 < edge <= tip and altitude * edge <= drop * tip
+  require 0 <= slip <= tip and tip - slip <= moved
+  claim altitude * (edge - slip) <= drop * moved
+
+  prove drop > 0
+
+  if drop <= altitude {
+    prove drop * slip <= altitude * slip
+  } else {
+    prove altitude * (tip - slip) <= drop * (tip - slip)
+  }
+
+  prove altitude * (edge - slip) <= drop * (tip - slip)
+}
+
+// A height is stated plainly only if the picture and the ruler can't have put it out by more than
+// this. It's half of what separates the bell from a gold chest.
+const tolerance = 100
+
+pub data Estimate { height: Int, may_be_taller: Bool }
+
+// `is_cut_short` says that the shadow may have been longer than the part that shows.
+pub fn estimate(reading: Reading, tow: Tow, altitude: Millimeters, is_cut_short: Bool) -> Estimate {
+  require altitude > 0
+
+  // The height is the reading's, less at most what a notch of shadow is worth.
+  claim height(altitude, min(reading.start + notch, reading.tip), reading.tip) <= result.height
+  claim result.height <= height(altitude, reading.start, reading.tip)
+  claim if is_cut_short { result.may_be_taller }
+
+  // Away from the track, a whole shadow does get a plain height. The sand rolls by up to 15 cm.
+  spec is_well_out = match tow {
+    :low => altitude <= 5150 and reading.tip >= 800
+    :high => altitude <= 8150 and reading.tip >= 1700
+  }
+
+  claim if is_well_out and not is_cut_short { not result.may_be_taller }
+
+  is_coarse = altitude * most_lost(tow) > tolerance * Int(reading.tip)
+
+  // Near the track a notch is worth so much that a least height has to leave it out.
+  start = min(Int(reading.start) + if is_coarse { most_added(tow) } else { 0 }, Int(reading.tip))
+  Estimate {
+    height: height(altitude, start, reading.tip),
+    may_be_taller: is_cut_short or is_coarse,
+  }
+}
+
+// At any range, and even if the shadow is cut short, no height that's given is over 7 cm too tall.
+pub proof fn height_is_never_overstated(
+  reading: Reading,
+  drops: [Millimeters],
+  top: Size,
+  end: Size,
+  tow: Tow,
+  altitude: Millimeters,
+  is_cut_short: Bool,
+) {
+  require lies_on_shadow(reading, drops, top, end, tow)
+  require altitude > 0 and drops[end] <= altitude
+  claim estimate(reading, tow, altitude, is_cut_short).height <= altitude - drops[top] + 70
+
+  reading_is_not_too_tall(reading, drops, top, end, tow, altitude)
+}
+
+// If a shadow ends on level ground, a height that's stated plainly is within 10 cm of that of the
+// point that casts it.
+pub proof fn plain_height_is_close(
+  reading: Reading,
+  drops: [Millimeters],
+  top: Size,
+  end: Size,
+  tow: Tow,
+  altitude: Millimeters,
+) {
+  require lies_on_shadow(reading, drops, top, end, tow)
+  require ends_on_level_ground(drops, end, altitude) and drops[end] <= altitude
+
+  spec given = estimate(reading, tow, altitude, false)
+  claim given.may_be_taller or -100 <= given.height - (altitude - drops[top]) <= 100
+
+  reading_is_not_too_tall(reading, drops, top, end, tow, altitude)
+  reading_is_not_too_short(reading, drops, top, end, tow, altitude)
+}
+
+pub fn Estimate.meters(self) -> F64 { F64(@height) / 1000.0 }
+
+pub fn Estimate.label(self) -> Text {
+  "{if @may_be_taller { "at least " } else { "" }}{@meters().to_fixed(1)} m"
 }
 
 test snap {
