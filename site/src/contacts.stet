@@ -1,6 +1,6 @@
 // Brings together what's known of each contact, from every pass that has seen it.
 import ./finds
-import ./logbook { Logbook, Reading }
+import ./logbook { Contact, Logbook, Reading }
 import ./look { Look }
 import ./plane { Point }
 import ./ruler { Estimate }
@@ -21,6 +21,15 @@ pub data Entry {
 
 // Contacts are numbered in the order that they were marked.
 pub fn entries(log: Logbook, seabed: Seabed, sightings: [Sighting]) -> List<Entry> {
+  // Each contact that's on the seabed is listed just once, however many passes have seen it.
+  claim result.map(it => it.thing) == log.contacts.map(it => it.thing).filter(id => id < seabed.things.size)
+
+  // It has its own number and reading, and only a dive gives away what it is.
+  claim every entry in result {
+    log.contacts.get(entry.number - 1) == Contact { thing: entry.thing, reading: entry.reading }
+      and (entry.found is not none) == log.has_dived_on(entry.thing)
+  }
+
   var all = List<Entry>()
   for index, contact in log.contacts {
     // A saved logbook may have been edited by hand.

@@ -58,6 +58,8 @@ pub fn Pass.strip(self, start: F64, end: F64) -> List<Point> {
 // As much of the pass as this many meters pay for, or none if that's nothing.
 pub fn Pass.limited_to(self, meters: Int) -> Pass? {
   claim if result is some(kept) { kept.meters() <= meters }
+  claim if result is some(kept) { kept.from == @from and kept.tow == @tow }
+  claim if @meters() <= meters { result == self }
 
   if @meters() <= meters { return self }
 
@@ -74,6 +76,23 @@ test "heading east, starboard is south" {
   pass = Pass.between(point(10.2, 20.0), point(300.0, 19.8), :low) else panic("the ends differ")
   expect pass.meters() == 230
   expect pass.place(5.0, aside: 3.0) == point(15.0, 23.0)
+}
+
+// The logbook's claims on towing rest on this.
+test "a pass costs its length, to the nearest meter" (pass: Pass) {
+  squared = (pass.to.x - pass.from.x).pow(2) + (pass.to.y - pass.from.y).pow(2)
+  expect (2 * pass.meters() - 1).pow(2) < 4 * squared < (2 * pass.meters() + 1).pow(2)
+}
+
+test "a pass that's cut short keeps its heading, and uses nearly all that's left" (
+  pass: Pass,
+  left: u8,
+) {
+  kept = pass.limited_to(left)
+  expect (kept?.meters() else 0) >= min(pass.meters(), Int(left)) - 2
+  if kept is some(shorter) {
+    expect (shorter.to.point() - pass.from.point()).dot(pass.starboard()).abs() < 0.71
+  }
 }
 
 expect Pass.between(point(0.0, 0.0), point(30.0, 40.0), :low)?.meters() == 50
