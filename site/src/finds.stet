@@ -59,12 +59,6 @@ proof fn first_dive_adds_worth(dives: [Dive], dive: Dive, seabed: Seabed) {
       id => worth_if_dived(dives, seabed, id),
       id => worth_if_dived(dives + [dive], seabed, id),
     )
-  } else {
-    sum_same(
-      ids,
-      id => worth_if_dived(dives, seabed, id),
-      id => worth_if_dived(dives + [dive], seabed, id),
-    )
   }
 }
 
@@ -88,12 +82,7 @@ pub fn seabed_during(pass: Size, log: Logbook, take seabed: Seabed) -> Seabed {
 
   claim identical(result, Seabed { ..old seabed, things: result.things })
 
-  for at, dive in log.dives {
-    invariant seabed.things.size == (old seabed).things.size
-    invariant every id, thing in (old seabed).things {
-      identical(seabed.things[id], as_found_by(pass, log.dives[..at], id, thing))
-    }
-
+  for dive in log.dives {
     if dive.passes_before <= pass and seabed.things.get(dive.thing)?.shape is some(:cargo(_)) {
       seabed.things[dive.thing].is_raised = true
     }

@@ -72,32 +72,16 @@ pub proof fn reading_is_not_too_tall(
     and drops[top] * reading.tip <= altitude * (reading.start + most_added(tow))
 
   shadows.horizon_lasts(drops, top, end)
-  prove shadows.hides(drops, top, end)
 
   // The ray over the top is still above level ground at `end`. That stays true when both steps are
   // drawn a pixel further out, and nearly so when they're moved to notches.
   prove drops[top] * end <= altitude * top
   prove drops[top] <= altitude
-  prove drops[top] * (end + 1) <= altitude * (top + 1)
   spec slip = most_added(tow) / 2
   spec drawn_start = (top + 1) * tow.detail
   spec drawn_tip = (end + 1) * tow.detail
   prove drawn_start <= reading.start + slip and reading.tip <= drawn_tip + slip
   prove drops[top] * drawn_tip <= altitude * drawn_start
-  ends_may_slip(drops[top], altitude, drawn_start, drawn_tip, reading, slip)
-}
-
-proof fn ends_may_slip(
-  drop: Int,
-  altitude: Int,
-  start: Int,
-  tip: Int,
-  reading: Reading,
-  slip: Int,
-) {
-  require altitude > 0 and drop <= altitude and drop * tip <= altitude * start
-  require slip >= 0 and start <= reading.start + slip and reading.tip <= tip + slip
-  claim drop * reading.tip <= altitude * (reading.start + 2 * slip)
 }
 
 // If the whole shadow shows, and ends on level ground, a reading is too short by no more than the
@@ -121,29 +105,9 @@ pub proof fn reading_is_not_too_short(
   // The ray over the top has reached level ground by the first bright step.
   prove not shadows.hides(drops, top, end + 1)
   prove altitude * top <= drops[top] * (end + 1)
-  spec slip = most_added(tow) / 2
   spec edge = top * tow.detail
   spec drawn_tip = (end + 1) * tow.detail
   prove altitude * edge <= drops[top] * drawn_tip
-  tip_may_slip(drops[top], altitude, edge, drawn_tip, reading.tip, slip)
-  prove reading.start - most_lost(tow) <= edge - slip
-  prove altitude * (reading.start - most_lost(tow)) <= drops[top] * reading.tip
-}
-
-proof fn tip_may_slip(drop: Int, altitude: Int, edge: Int, tip: Int, moved: Int, slip: Int) {
-  require altitude > 0 and 0 < edge <= tip and altitude * edge <= drop * tip
-  require 0 <= slip <= tip and tip - slip <= moved
-  claim altitude * (edge - slip) <= drop * moved
-
-  prove drop > 0
-
-  if drop <= altitude {
-    prove drop * slip <= altitude * slip
-  } else {
-    prove altitude * (tip - slip) <= drop * (tip - slip)
-  }
-
-  prove altitude * (edge - slip) <= drop * (tip - slip)
 }
 
 // A height is stated plainly only if the picture and the ruler can't have put it out by more than

@@ -70,7 +70,6 @@ pub proof fn shadow_gives_height(
   claim height(altitude, top, tip) <= altitude - drops[top] <= height(altitude, top, tip + 1)
 
   horizon_lasts(drops, top, tip)
-  prove not hides(drops, top, tip + 1)
 }
 
 // All through a shadow, it's the last bright step that casts it.
