@@ -23,7 +23,7 @@ Scroll or pinch to zoom. Without a pointer, use the search lines, "Next echo" an
 - Proved (ruler.stet), for a ruler whose ends are on the 10 cm notches nearest to the ends of the drawn shadow. Each is about the point that casts the shadow, and its height above the level that the sonar's altitude is measured from:
   - No height that's given is more than 7 cm too tall, even if the shadow is cut short, unless it ends below that level.
   - If the shadow ends on that level, a height that's given without "at least" is within 10 cm.
-  - A shadow that's known to be cut short always gets "at least". A whole one never does if its tip is 8 m or more from a low tow, or 17 m from a high one.
+  - A shadow that's known to be cut short always gets "at least". A whole one never does if its tip is 8 m or more from a low tow, or 17 m from a high one, given that the sand rolls by at most 15 cm.
 - Only tested: that the profile is the true bottom's, against a slow ray tracer; that the mosaic and the close-ups draw those shadows in the right place; finding the altitude; and noticing that a shadow is cut short, by the edge of the picture or by ending on something.
 - Only tested, since real sand has ripples and a rounded thing casts its shadow from its shoulder: how a well-laid ruler compares with a thing's full height.
   - From a low tow 8 to 17 m off, a lone piece reads within 15 cm.

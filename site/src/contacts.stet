@@ -22,7 +22,8 @@ pub data Entry {
 // Contacts are numbered in the order that they were marked.
 pub fn entries(log: Logbook, seabed: Seabed, sightings: [Sighting]) -> List<Entry> {
   // Each contact that's on the seabed is listed just once, however many passes have seen it.
-  claim result.map(it => it.thing) == log.contacts.map(it => it.thing).filter(id => id < seabed.things.size)
+  claim result.map(it => it.thing)
+    == log.contacts.map(it => it.thing).filter(id => id < seabed.things.size)
 
   // It has its own number and reading, and only a dive gives away what it is.
   claim every entry in result {
