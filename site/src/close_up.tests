@@ -90,3 +90,34 @@ test "a click that slips by a pixel doesn't replace a reading" {
   measure(tab, 9.03, 9.07)
   expect text_of(tab, "#reading strong") == "0.9 m tall"
 }
+
+test "no click, tap or pinch on a close-up changes the logbook, wherever it lands" {
+  set_time_limit(120s)
+  tab = open_chest()
+  measure(tab, 4.0, 7.6)
+  (picture, logged) = (css(".close-up"), tab.stored(:local, "logbook"))
+  gesture = each("click", "tap", "pinch")
+  for x in [10.0, 110.0, 190.0, 280.0] {
+    for slip in [-3.0, 1.0, 3.0] {
+      if gesture == "click" {
+        tab.point_at(picture, x, 60.0)
+        tab.pointer_down()
+        tab.point_at(picture, x + slip, 60.0)
+        tab.pointer_up()
+      } else {
+        tab.finger_down(picture, x, 60.0)
+        if gesture == "pinch" {
+          tab.finger_down(picture, x + 20.0, 60.0, finger: 2)
+          tab.finger_move(picture, x + 60.0, 60.0, finger: 2)
+          tab.finger_up(finger: 2)
+        }
+
+        tab.finger_move(picture, x + 2.0 * slip, 60.0)
+        tab.finger_up()
+      }
+
+      expect text_of(tab, "#reading strong") == "0.9 m tall"
+      expect tab.stored(:local, "logbook") == logged
+    }
+  }
+}
