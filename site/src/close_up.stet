@@ -1,4 +1,5 @@
 // One pass's picture of a contact, with a ruler to lay over its shadow.
+import extra/gestures
 import widgets/range_slider { Range, Slider }
 import ./expedition
 import ./finds
@@ -13,6 +14,8 @@ pub view CloseUp(thing: Size, pass: Size, sight: Look, saved: Reading?) {
   // These are in centimeters from beneath the sonar. The anchor is where a drag began.
   var ruler = resting_ruler(sight, saved)
   var anchor: Int? = none
+
+  var pointers = gestures.Pointers.new()
 
   live bottom = finds.seabed_during(pass, expedition.log, expedition.bottom)
   live echoes = sight.picture(@bottom)
@@ -31,10 +34,28 @@ pub view CloseUp(thing: Size, pass: Size, sight: Look, saved: Reading?) {
     put_back()
   }
 
+  // A second finger calls the drag off.
+  fn press(event: PointerEvent) {
+    if event.button != 0 { return }
+    @pointers.press(event)
+    if @pointers.count() == 1 { @anchor = range_under(sight, event) } else { put_back() }
+  }
+
   fn drag(event: PointerEvent) {
+    if @pointers.move(event) is none { return }
     from = @anchor else return
     to = range_under(sight, event)
     @ruler = Range { low: min(from, to), high: max(from, to) }
+  }
+
+  fn lift(event: PointerEvent) {
+    is_tap = @pointers.lift(event)
+    if is_tap or @anchor is none { put_back() } else { keep() }
+  }
+
+  fn cancel(event: PointerEvent) {
+    @pointers.cancel(event)
+    put_back()
   }
 
   fn keep() {
@@ -47,10 +68,10 @@ pub view CloseUp(thing: Size, pass: Size, sight: Look, saved: Reading?) {
   <div class="study">
     <div
       class="close-up"
-      on.pointerdown={if event.button == 0 { @anchor = range_under(sight, event) }}
+      on.pointerdown={press(event)}
       on.pointermove={drag(event)}
-      on.pointerup={keep()}
-      on.pointercancel={put_back()}
+      on.pointerup={lift(event)}
+      on.pointercancel={cancel(event)}
     >
       <Pixels pixels={@echoes} label="Close-up, with the sonar to the left"/>
       <span class="sonar">"◂ sonar, {sight.range.to_fixed(0)} m"</span>

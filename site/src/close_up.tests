@@ -91,6 +91,12 @@ test "a click that slips by a pixel doesn't replace a reading" {
   expect text_of(tab, "#reading strong") == "0.9 m tall"
 }
 
+test "a shadow of only 30 cm can still be dragged over" {
+  tab = open_chest()
+  measure(tab, 4.0, 4.3)
+  expect text_of(tab, "#reading") == "A shadow of 0.3 m, so it stands 0.1 m tall"
+}
+
 test "no click, tap or pinch on a close-up changes the logbook, wherever it lands" {
   set_time_limit(120s)
   tab = open_chest()
