@@ -127,3 +127,17 @@ test "no click, tap or pinch on a close-up changes the logbook, wherever it land
     }
   }
 }
+
+test "measuring on a second pass keeps the reading on the first, even after a reload" {
+  set_time_limit(120s)
+  tab = open_chest()
+  measure(tab, 4.0, 7.6)
+  tow(tab, 125.0, 105.0, 155.0, 105.0)
+  measure(tab, 4.0, 12.0)
+  tab.reload()
+  finish_towing()
+  pick(tab, 139.0, 80.0)
+  expect text_of(tab, "#reading strong") == "at least 0.4 m tall"
+  tab.click("Pass 2 · 090°")
+  expect text_of(tab, "#reading strong") == "0.9 m tall"
+}
