@@ -15,7 +15,7 @@ fn row_for(entry: Entry, wreck: Point?) -> Row {
   estimate = entry.estimate(expedition.log, expedition.bottom)
   Row {
     number: entry.number,
-    thing: entry.thing,
+    thing: entry.contact.thing,
     height: estimate?.meters(),
     height_label: estimate?.label() else "–",
     distance: wreck.map(hull => (entry.at - hull).length()),

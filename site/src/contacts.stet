@@ -1,6 +1,6 @@
 // Brings together what's known of each contact, from every pass that has seen it.
 import ./finds
-import ./logbook { Contact, Logbook, Reading }
+import ./logbook { Contact, Logbook }
 import ./look { Look }
 import ./plane { Point }
 import ./ruler { Estimate }
@@ -12,23 +12,22 @@ import ./survey { Sighting }
 // the thing really is stays out of `found` until there's been a dive on it.
 pub data Entry {
   key number: Int,
-  thing: Size,
+  contact: Contact,
   at: Point,
   looks: Map<Size, Look>,
-  reading: Reading?,
   found: Shape?,
 }
 
 // Contacts are numbered in the order that they were marked.
 pub fn entries(log: Logbook, seabed: Seabed, sightings: [Sighting]) -> List<Entry> {
   // Each contact that's on the seabed is listed just once, however many passes have seen it.
-  claim result.map(it => it.thing)
+  claim result.map(it => it.contact.thing)
     == log.contacts.map(it => it.thing).filter(id => id < seabed.things.size)
 
   // It has its own number and reading, and only a dive gives away what it is.
   claim every entry in result {
-    log.contacts.get(entry.number - 1) == Contact { thing: entry.thing, reading: entry.reading }
-      and (entry.found is not none) == log.has_dived_on(entry.thing)
+    log.contacts.get(entry.number - 1) == entry.contact
+      and (entry.found is not none) == log.has_dived_on(entry.contact.thing)
   }
 
   var all = List<Entry>()
@@ -44,10 +43,9 @@ pub fn entries(log: Logbook, seabed: Seabed, sightings: [Sighting]) -> List<Entr
 
     all.push(Entry {
       number: index + 1,
-      thing: contact.thing,
+      contact,
       at: thing.at,
       looks,
-      reading: contact.reading,
       found: if log.has_dived_on(contact.thing) { thing.shape } else { none },
     })
   }
@@ -57,7 +55,7 @@ pub fn entries(log: Logbook, seabed: Seabed, sightings: [Sighting]) -> List<Entr
 
 // The height that the player's latest reading gives.
 pub fn Entry.estimate(self, log: Logbook, seabed: Seabed) -> Estimate? {
-  reading = try @reading
+  reading = try @contact.reading
   look = try @looks.get(reading.pass)
   look.estimate(reading, finds.seabed_during(reading.pass, log, seabed))
 }

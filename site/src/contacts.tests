@@ -58,7 +58,7 @@ test "a reading is judged by the seabed as its own pass found it" {
   expect log.tow(track) and log.dive(1) and log.tow(track)
 
   (pass, is_chest_there) = each((0, true), (1, false))
-  log.measure(0, Reading { pass, start: 1850, tip: 2250 })
+  log.measure(0, logbook.Reading { pass, start: 1850, tip: 2250 })
   crate = entries(log, seabed, heard([0, 1]) + heard([0], pass: 1))[0]
   expect crate.estimate(log, seabed)?.may_be_taller == is_chest_there
 }

@@ -9,7 +9,7 @@ import ./sweep
 var selected: Size? = none
 
 pub live entries = contacts.entries(expedition.log, expedition.bottom, sweep.sightings)
-pub live studied: Entry? = @entries.first_where(entry => entry.thing == @selected)
+pub live studied: Entry? = @entries.first_where(entry => entry.contact.thing == @selected)
 
 pub live next_echo = contacts.next_echo(
   expedition.log,

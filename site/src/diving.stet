@@ -20,8 +20,8 @@ pub action dive(entry: Entry) {
   site = expedition.site
   @stage = :descending(entry.number)
   await sleep(descent)
-  if expedition.dive(site, entry.thing) {
-    @stage = :surfaced(expedition.bottom.things[entry.thing].shape)
+  if expedition.dive(site, entry.contact.thing) {
+    @stage = :surfaced(expedition.bottom.things[entry.contact.thing].shape)
   } else {
     @stage = :aboard
     toasts.show("That dive is off, because of what's been done in another tab.")

@@ -8,7 +8,6 @@ import ./desk
 import ./diving
 import ./ending
 import ./expedition
-import ./logbook { Reading }
 import ./plane
 
 pub view Inspector() {
@@ -28,7 +27,7 @@ pub view Inspector() {
       </button>
     </header>
     if desk.studied is some(entry) {
-      <Looks key={entry.thing} entry={entry}/>
+      <Looks key={entry.contact.thing} entry={entry}/>
       <Outcome entry={entry}/>
     } else {
       <Briefing/>
@@ -53,7 +52,7 @@ view Outcome(entry: Entry) {
 
 // A tab for each pass that has seen the contact.
 view Looks(entry: Entry) {
-  var chosen: Size? = entry.reading?.pass
+  var chosen: Size? = entry.contact.reading?.pass
 
   passes = entry.looks.keys()
 
@@ -77,8 +76,8 @@ view Looks(entry: Entry) {
   </tabs.Tabs>
   <tabs.Panel id="looks">
     if entry.looks.get(shown) is some(look) {
-      saved: Reading? = if entry.reading?.pass == shown { entry.reading } else { none }
-      <CloseUp key={shown} thing={entry.thing} pass={shown} sight={look} saved={saved}/>
+      saved = entry.contact.reading_on(shown)
+      <CloseUp key={shown} thing={entry.contact.thing} pass={shown} sight={look} saved={saved}/>
     }
   </tabs.Panel>
 }

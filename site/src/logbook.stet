@@ -14,6 +14,10 @@ pub Reading is Json
 pub data Contact { thing: Size, reading: Reading? = none }
 pub Contact is Json
 
+pub fn Contact.reading_on(self, pass: Size) -> Reading? {
+  if @reading?.pass == pass { @reading } else { none }
+}
+
 // `passes_before` is how many passes had been towed when the diver went down.
 pub data Dive { thing: Size, passes_before: Size }
 pub Dive is Json
@@ -41,6 +45,7 @@ pub type Logbook {
   // Whatever is done to a logbook, even by a method that's added later, nothing is struck out of it
   // and neither allowance is given back.
   claim every method { carries_on(old self, self) }
+  claim every method { keeps_readings(old self, self) }
   claim every method {
     @meters_left() <= old @meters_left() and @dives_left() <= old @dives_left()
   }
@@ -59,6 +64,15 @@ spec fn carries_on(before: Logbook, after: Logbook) -> Bool {
     and after.passes.starts_with(before.passes)
     and after.dives.starts_with(before.dives)
     and every at, contact in before.contacts { after.contacts.get(at)?.thing == contact.thing }
+}
+
+// A ruler that has been laid on a close-up may be moved, but is never taken off it.
+spec fn keeps_readings(before: Logbook, after: Logbook) -> Bool {
+  every at, was in before.contacts {
+    every pass: Size {
+      was.reading_on(pass) is none or after.contacts.get(at)?.reading_on(pass) is not none
+    }
+  }
 }
 
 pub fn Logbook.new(site: SiteNumber) -> Logbook {
