@@ -9,7 +9,7 @@ import ./pixels { Pixels }
 import ./ruler { notch, snap }
 import ./side_view { SideView }
 
-// `saved` is the contact's reading, if it was taken from this pass.
+// `saved` is the contact's reading on this pass.
 pub view CloseUp(thing: Size, pass: Size, sight: Look, saved: Reading?) {
   // These are in centimeters from beneath the sonar. The anchor is where a drag began.
   var ruler = resting_ruler(sight, saved)

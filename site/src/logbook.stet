@@ -10,12 +10,13 @@ pub const dive_allowance = 5
 pub data Reading { pass: Size, start: u16, tip: u16 } where start <= tip
 pub Reading is Json
 
-// `thing` is a place in the seabed's list of things.
-pub data Contact { thing: Size, reading: Reading? = none }
+// `thing` is a place in the seabed's list of things. `reading` is the latest one, and `earlier` has
+// those on other passes, by pass.
+pub data Contact { thing: Size, reading: Reading? = none, earlier: Map<Size, Reading> = Map() }
 pub Contact is Json
 
 pub fn Contact.reading_on(self, pass: Size) -> Reading? {
-  if @reading?.pass == pass { @reading } else { none }
+  if @reading?.pass == pass { @reading } else { @earlier.get(pass) }
 }
 
 // `passes_before` is how many passes had been towed when the diver went down.
@@ -115,17 +116,27 @@ pub fn Logbook.mark(edit self, thing: Size) {
   if not @is_closed and not @has_contact(thing) { @contacts.push(Contact { thing }) }
 }
 
-// Keeps a reading on this thing's contact, in place of any earlier one.
+// Keeps a reading on this thing's contact, in place of any that was taken on the same pass.
 pub fn Logbook.measure(edit self, thing: Size, reading: Reading) {
   claim @contacts.size == old @contacts.size
   claim every at, was in old @contacts {
-    @contacts[at] == if was.thing == thing { Contact { thing, reading } } else { was }
+    if was.thing == thing { @contacts[at].reading == reading } else { @contacts[at] == was }
+  }
+
+  claim every at, was in old @contacts {
+    every pass: Size {
+      is_measured = was.thing == thing and pass == reading.pass
+      @contacts[at].reading_on(pass)
+        == if is_measured { some(reading) } else { was.reading_on(pass) }
+    }
   }
 
   claim @passes == old @passes and @dives == old @dives and @is_closed == old @is_closed
 
   index = @contacts.find_where(it => it.thing == thing) else return
-  @contacts[index].reading = reading
+  edit contact = @contacts[index]
+  if replace(edit contact.reading, reading) is some(last) { contact.earlier[last.pass] = last }
+  _ = contact.earlier.swap_remove(reading.pass)
 }
 
 // Returns false if the dive is refused, and then it costs nothing.
