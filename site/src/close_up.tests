@@ -1,5 +1,5 @@
 import test_tabs { BrowserTab, css }
-import ./playing { finish_towing, measure, open_game, pick, text_of, tow }
+import ./playing { drag_ruler, finish_towing, measure, open_game, pick, plot, text_of, tow }
 
 with test_tabs
 
@@ -139,5 +139,15 @@ test "measuring on a second pass keeps the reading on the first, even after a re
   pick(tab, 139.0, 80.0)
   expect text_of(tab, "#reading strong") == "at least 0.4 m tall"
   tab.click("Pass 2 · 090°")
+  expect text_of(tab, "#reading strong") == "0.9 m tall"
+}
+
+test "a pass that reaches a contact in the middle of a drag doesn't take the ruler away" {
+  tab = open_chest()
+  plot(tab, 149.0, 110.0, 149.0, 70.0)
+  tab.pointer_up()
+  drag_ruler(tab, 4.0, 7.6)
+  finish_towing()
+  tab.pointer_up()
   expect text_of(tab, "#reading strong") == "0.9 m tall"
 }

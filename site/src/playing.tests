@@ -54,11 +54,16 @@ pub fn pick(tab: BrowserTab, x: F64, y: F64) {
 }
 
 // Drags the ruler between two places, in meters from the left of the close-up, which is 14 m wide.
-pub fn measure(tab: BrowserTab, from: F64, to: F64) {
+// It leaves the button held down.
+pub fn drag_ruler(tab: BrowserTab, from: F64, to: F64) {
   box = tab.bounding_box(css(".close-up"))
   tab.point_at(css(".close-up"), from / 14.0 * box.width, box.height / 2.0)
   tab.pointer_down()
   tab.point_at(css(".close-up"), to / 14.0 * box.width, box.height / 2.0)
+}
+
+pub fn measure(tab: BrowserTab, from: F64, to: F64) {
+  drag_ruler(tab, from, to)
   tab.pointer_up()
 }
 
