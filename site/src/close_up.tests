@@ -1,4 +1,4 @@
-import test_tabs { BrowserTab, css }
+import test_tabs { BrowserTab, css, wait }
 import ./playing { drag_ruler, finish_towing, measure, open_game, pick, plot, text_of, tow }
 
 with test_tabs
@@ -150,4 +150,32 @@ test "a pass that reaches a contact in the middle of a drag doesn't take the rul
   finish_towing()
   tab.pointer_up()
   expect text_of(tab, "#reading strong") == "0.9 m tall"
+}
+
+// The passes are swept again after a reload, so they arrive just as they do when they're towed.
+test "once the ruler is in use, by any means, its close-up stays while later passes arrive" {
+  set_time_limit(120s)
+  latest = each("null", `{"pass":1,"start":1100,"tip":1300}`)
+  tab = open_game(
+    saved: `{"site":1,"contacts":[{"thing":9,"reading":`
+      + latest
+      + `}],"passes":[`
+      + `{"from":{"x":135,"y":95},"to":{"x":145,"y":95},"tow":"low"},`
+      + `{"from":{"x":149,"y":140},"to":{"x":149,"y":75},"tow":"low"}]}`
+  )
+
+  wait(500ms)
+  tab.click("Study contact 1")
+  each(
+    drag_ruler(tab, 4.0, 4.0),
+    tab.finger_down(css(".close-up"), 110.0, 60.0),
+    tab.press_in("Tip of the shadow", "right"),
+  )
+
+  expect text_of(tab, "[role=tab]") == "Pass 1 · 090°"
+  finish_towing()
+  expect text_of(tab, "[role=tab]") == "Pass 1 · 090° | Pass 2 · 000°"
+  expect text_of(tab, "[role=tab][aria-selected=true]") == "Pass 1 · 090°"
+  tab.press_in("Pass 2 · 000°", "enter")
+  expect tab.is_visible("◂ sonar, 10 m")
 }
