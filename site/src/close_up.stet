@@ -9,8 +9,8 @@ import ./pixels { Pixels }
 import ./ruler { notch, snap }
 import ./side_view { SideView }
 
-// `saved` is the contact's reading on this pass.
-pub view CloseUp(thing: Size, pass: Size, sight: Look, saved: Reading?) {
+// `saved` is the contact's reading on this pass. `on.grab` is called as the ruler is taken up.
+pub view CloseUp(thing: Size, pass: Size, sight: Look, saved: Reading?, on.grab) {
   // These are in centimeters from beneath the sonar. The anchor is where a drag began.
   var ruler = resting_ruler(sight, saved)
   var anchor: Int? = none
@@ -65,7 +65,7 @@ pub view CloseUp(thing: Size, pass: Size, sight: Look, saved: Reading?) {
 
   fn put_back() { (@anchor, @ruler) = (none, resting_ruler(sight, saved)) }
 
-  <div class="study">
+  <div class="study" on.pointerdown={on.grab()} on.focusin={on.grab()}>
     <div
       class="close-up"
       on.pointerdown={press(event)}

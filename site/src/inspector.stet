@@ -54,19 +54,28 @@ view Outcome(entry: Entry) {
 view Looks(entry: Entry) {
   var chosen: Size? = entry.contact.reading?.pass
 
+  // The pass whose ruler is in use. It stays up while others arrive, until the player tows again.
+  var held: Size? = none
+
+  task let_go {
+    restart on expedition.log.passes.size
+
+    @held = none
+  }
+
   passes = entry.looks.keys()
 
   if passes.is_empty() { <p class="muted">"The sonar hasn't reached it yet."</p> }
 
   latest = passes.last() else return
-  shown = passes.first_where(it => it == @chosen) else latest
+  shown = passes.first_where(it => it == (@held else @chosen)) else latest
 
   <tabs.Tabs
     id="looks"
     aria-label="Passes that saw it"
     items={passes}
     selected={shown}
-    on.select={@chosen = value}
+    on.select={(@chosen, @held) = (value, none)}
   >
     view label(pass) {
       if entry.looks.get(pass) is some(look) {
@@ -77,7 +86,14 @@ view Looks(entry: Entry) {
   <tabs.Panel id="looks">
     if entry.looks.get(shown) is some(look) {
       saved = entry.contact.reading_on(shown)
-      <CloseUp key={shown} thing={entry.contact.thing} pass={shown} sight={look} saved={saved}/>
+      <CloseUp
+        key={shown}
+        thing={entry.contact.thing}
+        pass={shown}
+        sight={look}
+        saved={saved}
+        on.grab={@held = shown}
+      />
     }
   </tabs.Panel>
 }
