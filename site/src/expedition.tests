@@ -46,3 +46,11 @@ test "a tab that missed the news of the next wreck marks and tows nothing on it"
   expect text_of(tab, "#ship").starts_with("Wreck 4243")
   expect text_of(tab, "#towing-left, .contacts tbody tr") == "1,200 m"
 }
+
+test "sailing on from an old chart doesn't throw away the next wreck's chart" {
+  tab = open_game(saved: `{"site":1,"is_closed":true}`)
+  tab.store(:local, "logbook", `{"site":2,"is_closed":true}`, is_heard: false)
+  tab.click("Sail to the next wreck")
+  expect text_of(tab, "#ship").starts_with("Wreck 2:")
+  expect tab.is_visible("Save the chart as a picture")
+}
