@@ -1,3 +1,4 @@
+import json
 import test_tabs { wait }
 import ./playing { finish_towing, open_game, pick, text_of }
 
@@ -53,4 +54,30 @@ test "sailing on from an old chart doesn't throw away the next wreck's chart" {
   tab.click("Sail to the next wreck")
   expect text_of(tab, "#ship").starts_with("Wreck 2:")
   expect tab.is_visible("Save the chart as a picture")
+}
+
+test "nothing that's done in a tab that's behind changes a later logbook, open or closed" {
+  set_time_limit(300s)
+  control = each(
+    "Tow a search line",
+    "Next echo",
+    "Ruler",
+    "Dive on it",
+    "End the search",
+    "Sail to the next wreck",
+  )
+  tab = open_game(saved: earlier_visit)
+  wait(1s)
+  tab.click("Study contact 2")
+  if control is "End the search" | "Sail to the next wreck" { tab.click("Draw the chart") }
+  if control == "Sail to the next wreck" { tab.click("End the search") }
+
+  var later = Logbook(4243)
+  later.mark(8)
+  if each(false, true) { later.close() }
+  tab.store(:local, "logbook", json.encode(later), is_heard: false)
+  if control == "Ruler" { playing.measure(tab, 4.0, 9.0) } else { tab.click(control) }
+  wait(2s)
+  expect tab.stored(:local, "logbook") == json.encode(later)
+  expect text_of(tab, "#ship").starts_with("Wreck 4243:")
 }
