@@ -45,7 +45,8 @@ pub fn dive(number: SiteNumber, thing: Size) -> Bool {
 
 pub fn close(number: SiteNumber) { change_on(number, (edit book) => book.close()) }
 
-// This does nothing if another tab has already begun the next search.
 pub fn sail_on() {
-  @saved.change(book => if book.is_closed { book = arrive_at(book.site % site_count + 1) })
+  change_on(@site, (edit book) => if book.is_closed {
+    book = arrive_at(book.site % site_count + 1)
+  })
 }
