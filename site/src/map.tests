@@ -108,3 +108,15 @@ test "a drag with Shift pans, as the help says" {
   tow(tab, 60.0, 80.0, 180.0, 80.0)
   expect is_swept(tab, 210.0, 70.0) and text_of(tab, "#towing-left") == "1,050 m"
 }
+
+test "a finger that's down as the search ends doesn't stop the next wreck from being towed" {
+  tab = open_game()
+  tab.finger_down(map_canvas, 100.0, 100.0)
+  tab.store(:local, "logbook", `{"site":1,"is_closed":true}`)
+  tab.finger_up()
+  tab.click("Sail to the next wreck")
+  tab.finger_down(map_canvas, 100.0, 200.0, finger: 2)
+  tab.finger_move(map_canvas, 300.0, 200.0, finger: 2)
+  tab.finger_up(finger: 2)
+  expect tab.name_of(map_canvas) == "Sonar mosaic of 2 passes"
+}
