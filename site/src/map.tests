@@ -120,3 +120,22 @@ test "a finger that's down as the search ends doesn't stop the next wreck from b
   tab.finger_up(finger: 2)
   expect tab.name_of(map_canvas) == "Sonar mosaic of 2 passes"
 }
+
+test "no drag carries over to the next wreck, whether or not this tab sees the chart" {
+  set_time_limit(120s)
+  tab = open_game()
+  is_touch = each(false, true)
+  if is_touch {
+    tab.finger_down(map_canvas, 100.0, 100.0)
+    tab.finger_move(map_canvas, 300.0, 100.0)
+  } else {
+    plot(tab, 180.0, 100.0, 220.0, 100.0)
+  }
+
+  if each(false, true) { tab.store(:local, "logbook", `{"site":1,"is_closed":true}`) }
+  tab.store(:local, "logbook", `{"site":2}`)
+  if is_touch { tab.finger_up() } else { tab.pointer_up() }
+  expect text_of(tab, "#towing-left") == "1,200 m"
+  tow(tab, 180.0, 100.0, 190.0, 100.0)
+  expect text_of(tab, "#towing-left") == "1,190 m"
+}
