@@ -41,9 +41,12 @@ pub live plotted: Pass? = match @gesture {
 
 pub live search_line = search.next_line(expedition.log.passes, @tow, expedition.log.meters_left())
 
-task show_whole_site {
-  restart on expedition.site
+// A search may end in the middle of a drag, and then the map never hears the pointer lift.
+task begin_search {
+  restart on expedition.site, expedition.log.is_closed
 
+  @pointers = gestures.Pointers.new()
+  drop_gesture()
   zoom_by(0.0)
 }
 
