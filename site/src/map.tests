@@ -139,3 +139,16 @@ test "no drag carries over to the next wreck, whether or not this tab sees the c
   tow(tab, 180.0, 100.0, 190.0, 100.0)
   expect text_of(tab, "#towing-left") == "1,190 m"
 }
+
+// A new canvas is 300 by 150, and this window leaves the map 300 wide.
+test "a map that's just 300 pixels wide isn't stretched" {
+  tab = open_game()
+  tab.resize(332, 700)
+  for label in ["Draw the chart", "End the search", "Sail to the next wreck"] {
+    wait(1s)
+    tab.click(label)
+  }
+
+  finish_towing()
+  expect is_swept(tab, 80.0, 35.0)
+}
