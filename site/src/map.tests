@@ -152,3 +152,20 @@ test "a map that's just 300 pixels wide isn't stretched" {
   finish_towing()
   expect is_swept(tab, 80.0, 35.0)
 }
+
+test "at any width and density, a new map or a resized one draws the strip where it was swept" {
+  set_time_limit(180s)
+  tab = open_game()
+  (width, density) = each((232, 1.5), (332, 1.0), (390, 3.0))
+  tab.resize(width, 700, pixel_ratio: density)
+  wait(300ms)
+  tab.store(:local, "logbook", `{"site":1,"is_closed":true}`)
+  tab.click("Sail to the next wreck")
+  finish_towing()
+  for next_width in [width, 1280, 333, 332] {
+    tab.resize(next_width, 700, pixel_ratio: density)
+    wait(300ms)
+    expect is_swept(tab, 110.0, 75.0) and is_swept(tab, 50.0, 58.0)
+    expect not is_swept(tab, 114.0, 80.0) and not is_swept(tab, 45.0, 52.0)
+  }
+}
