@@ -87,10 +87,9 @@ fn follow_size(surface: HTMLCanvasElement) {
 fn paint(surface: HTMLCanvasElement, scene: Scene) {
   density = window.device_pixel_ratio
   width = (scene.lens.width * density).round().to_int_clamped()
-  if surface.width != width {
-    surface.width = width
-    surface.height = (scene.lens.height() * density).round().to_int_clamped()
-  }
+  height = (scene.lens.height() * density).round().to_int_clamped()
+  if surface.width != width { surface.width = width }
+  if surface.height != height { surface.height = height }
 
   pen = surface.get_context("2d") else return
   pen.set_transform(density, 0, 0, density, 0, 0)
