@@ -158,9 +158,12 @@ test "along the dotted line, each pixel begins at its step, and is black just if
 }
 
 // Each way to lay the ruler well over the longest shadow that's seen to start from a thing. An edge
-// that's halfway between two notches may go to either.
+// that's halfway between two notches may go to either. If the dotted line wasn't swept, this goes
+// by the nearest row that was.
 fn rulers_on(id: Size, look: Look, seabed: Seabed) -> List<Reading> {
-  beam = look.beam(300 / look.pass.tow.detail) else return []
+  rows = List.filled_by(600 / look.pass.tow.detail, row => row)
+  nearest_first = rows.sorted_by(row => (row - rows.size / 2).abs())
+  beam = nearest_first.filter_map(row => look.beam(row)).first() else return []
   var start = 0, tip = 0, own_start: Int? = none
   for index, echo in sonar.ping(seabed, beam)[..count_steps(look.far(), beam.step)] {
     if echo is some(heard) {
@@ -229,4 +232,21 @@ test "right beside a low tow's track, the notches don't make a low rock as tall 
   widest = Reading { pass: 0, start: 160, tip: 190 }
   expect rulers_on(0, look, seabed).has(widest)
   expect look.estimate(widest, seabed).label() == "at least 0.5 m"
+}
+
+fn labels_on(seabed: Seabed, id: Size, pass: Pass) -> Set<Text> {
+  look = Look(seabed, pass, seabed.things[id].at)
+  Set.of(rulers_on(id, look, seabed).map(reading => look.estimate(reading, seabed).label()))
+}
+
+test "an anchor that's seen from the side reads as tall as the manifest says" {
+  seabed = seabed_with([(:cargo(:anchor), 100.0, 80.0)])
+  expect labels_on(seabed, 0, line(80.0, 65.0, 120.0, 65.0)) == Set.of(["1.3 m"])
+}
+
+// The crate's shadow ends on the rock, and the pass ends 20 cm short of their middles.
+test "a crate that a pass stops beside isn't said to be a chest's height" {
+  rock = Stone { length: 2.0, width: 1.0, height: 0.7, grain: 0.0 }
+  seabed = seabed_with([(:cargo(:crate), 100.2, 80.0), (:block(rock), 100.2, 85.2)])
+  expect labels_on(seabed, 0, line(80.0, 62.0, 100.0, 62.0)) == Set.of(["at least 0.9 m"])
 }
