@@ -121,11 +121,18 @@ test "the ruler doesn't give away a thing that's hidden in the shadow" {
 type Percent = Int where 0 <= it <= 100
 
 // A look at a place from this far out toward the edge of the strip. Near the edge of the area, the
-// pass may be cut short or bent.
-fn look_from(seabed: Seabed, place: Point, angle: F64, out: Percent, tow: Tow) -> Look? {
+// pass may be cut short or bent. Otherwise it goes on for `past` meters once the place is abeam.
+fn look_from(
+  seabed: Seabed,
+  place: Point,
+  angle: F64,
+  out: Percent,
+  tow: Tow,
+  past: F64 = 15.0,
+) -> Look? {
   ahead = direction(angle)
   abeam = place + ahead.perpendicular() * (tow.reach * F64(out) / 100.0)
-  Look(seabed, try Pass.between(abeam - ahead * 15.0, abeam + ahead * 15.0, tow), place)
+  Look(seabed, try Pass.between(abeam - ahead * 15.0, abeam + ahead * past, tow), place)
 }
 
 // The proofs in ruler.stet take this for granted.
@@ -185,12 +192,20 @@ fn rulers_on(id: Size, look: Look, seabed: Seabed) -> List<Reading> {
   readings
 }
 
-// The dotted line may miss the tallest part of the shapes that are left out.
+fn estimates_on(id: Size, look: Look, seabed: Seabed) -> List<Estimate> {
+  rulers_on(id, look, seabed).map(reading => look.estimate(reading, seabed))
+}
+
+// The full height of anything that can be a contact.
 fn height_of(shape: Shape) -> F64? {
   match shape {
-    :cargo(:anchor) | :cargo(:cannon) | :boulder(_) | :reef(_) | :hull => none
+    :reef(_) | :hull => none
     :cargo(cargo) => cargo.height
     :block(stone) => stone.height
+    :boulder(_) => {
+      steps = List.filled_by(21, step => F64(step - 10) / 10.0)
+      steps.flat_map(x => steps.map(y => shape.height_at(x, y))).max()
+    }
   }
 }
 
@@ -200,14 +215,17 @@ test "on a real site, from either tow at any range, a careful player isn't misle
   out: Percent,
   tow: Tow,
 ) {
+  set_time_limit(120s)
   seabed = Seabed(site)
   for id, thing in seabed.things {
     tall = height_of(thing.shape) else continue
 
-    // Each thing is seen from a range of its own, so every run covers the whole strip.
-    look = look_from(seabed, thing.at, F64(angle), (out + 7 * id) % 101, tow) else continue
-    for reading in rulers_on(id, look, seabed) {
-      estimate = look.estimate(reading, seabed)
+    // Each thing is seen from a range of its own, so every run covers the whole strip. One pass
+    // goes right by it, and another stops about abeam.
+    looks = [15.0, 0.0].filter_map(
+      past => look_from(seabed, thing.at, F64(angle), (out + 7 * id) % 101, tow, past)
+    )
+    for estimate in looks.flat_map(look => estimates_on(id, look, seabed)) {
       expect estimate.meters() < tall + 0.15
       if estimate.may_be_taller { continue }
 
@@ -236,7 +254,7 @@ test "right beside a low tow's track, the notches don't make a low rock as tall 
 
 fn labels_on(seabed: Seabed, id: Size, pass: Pass) -> Set<Text> {
   look = Look(seabed, pass, seabed.things[id].at)
-  Set.of(rulers_on(id, look, seabed).map(reading => look.estimate(reading, seabed).label()))
+  Set.of(estimates_on(id, look, seabed).map(it => it.label()))
 }
 
 test "an anchor that's seen from the side reads as tall as the manifest says" {
