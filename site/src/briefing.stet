@@ -47,7 +47,8 @@ pub view Help() {
         <p class="muted">
           "Tow high to search, and low to identify. "
           "A shadow reads best about halfway out to the edge of the strip. "
-          "One that's close to the track, runs out of the picture or ends on something else "
+          "One that's close to the track, runs out of the picture, ends on something else "
+          "or isn't cast by the very top "
           "gives only a least height, so tow past again to be sure. "
           "Scroll or pinch to zoom, and drag with Shift to pan. "
           "Escape drops a line that you're plotting."

@@ -30,10 +30,11 @@
 }
 
 .scale, .guide, .ruler { position: absolute; pointer-events: none }
-.guide { inset: 50% 0 auto; border-top: 1px dotted rgb(255 255 255 / 0.65) }
+.guide { inset-inline: 0; border-top: 1px dotted rgb(255 255 255 / 0.65) }
 
 .ruler {
-  inset-block: 42%;
+  height: 16%;
+  translate: 0 -50%;
   border-inline: 2px solid var(--signal);
   background: linear-gradient(var(--signal) 0 0) center / 100% 2px no-repeat;
 }

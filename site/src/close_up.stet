@@ -76,10 +76,11 @@ pub view CloseUp(thing: Size, pass: Size, sight: Look, saved: Reading?, on.grab)
       <Pixels pixels={@echoes} label="Close-up, with the sonar to the left"/>
       <span class="sonar">"◂ sonar, {sight.range.to_fixed(0)} m"</span>
       <span class="scale" style.width="{200.0 / look.width}%">"2 m"</span>
-      <div class="guide"></div>
+      <div class="guide" style.top="{sight.guide() * 100.0}%"></div>
       if @reading is not none {
         <div
           class="ruler"
+          style.top="{sight.guide() * 100.0}%"
           style.left="{percent(sight, @ruler.low)}%"
           style.right="{100.0 - percent(sight, @ruler.high)}%"
         ></div>

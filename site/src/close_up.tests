@@ -179,3 +179,18 @@ test "once the ruler is in use, by any means, its close-up stays while later pas
   tab.press_in("Pass 2 · 000°", "enter")
   expect tab.is_visible("◂ sonar, 10 m")
 }
+
+// Only the stock's shadow reaches halfway across the picture. 5.0 m × 4.4 ÷ 16.8 is 1.3 m.
+test "the dotted line and the ruler run along the shadow of an anchor's stock" {
+  tab = open_game()
+  tow(tab, 125.0, 104.0, 155.0, 104.0)
+  pick(tab, 138.0, 116.0)
+  measure(tab, 3.4, 7.8)
+  expect text_of(tab, "#reading strong") == "1.3 m tall"
+  picture = tab.bounding_box(css(".close-up"))
+  for mark in [".guide", ".ruler"] {
+    box = tab.bounding_box(css(mark))
+    y = box.y + box.height / 2.0 - picture.y
+    expect tab.color_at(css(".close-up canvas"), picture.width / 2.0, y).r < 15
+  }
+}

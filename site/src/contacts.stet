@@ -37,7 +37,7 @@ pub fn entries(log: Logbook, seabed: Seabed, sightings: [Sighting]) -> List<Entr
     var looks = Map<Size, Look>()
     for sighting in sightings {
       if sighting.thing == contact.thing and log.passes.get(sighting.pass) is some(pass) {
-        looks[sighting.pass] = Look(seabed, pass, thing.at)
+        looks[sighting.pass] = Look(seabed, pass, thing)
       }
     }
 

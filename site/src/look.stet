@@ -5,8 +5,8 @@ import ./pass { Pass }
 import ./picture { Picture, echo_color }
 import ./plane { Point }
 import ./ruler { Estimate }
-import ./seabed { Seabed }
-import ./sonar { Beam }
+import ./seabed { Seabed, Thing }
+import ./sonar { Beam, Echo }
 
 // The size of a close-up, in meters.
 pub const width = 14.0
@@ -15,19 +15,35 @@ pub const height = 6.0
 // A ruler that ends within this many meters of something is taken to end on it.
 const leeway = 0.25
 
-// `along` is how far down the track the thing was abeam, and `range` is how far off it lay.
-// `altitude` is the sonar's, above the sand that the thing is on.
-pub data Look { pass: Pass, along: F64, range: F64, outward: Point, altitude: F64 }
+// A shadow that's cast from within this many meters of a thing's full height is that of its top.
+const top_depth = 0.1
 
-pub fn Look.new(seabed: Seabed, pass: Pass, place: Point) -> Look {
-  offset = place - pass.from.point()
+// `along` is how far down the track the thing was abeam, and `range` is how far off it lay.
+// `altitude` is the sonar's, above the sand that the thing is on. `guide_row` is the row of the
+// picture that the dotted line runs along, which crosses the thing's summit.
+pub data Look {
+  thing: Thing,
+  pass: Pass,
+  along: F64,
+  range: F64,
+  outward: Point,
+  altitude: F64,
+  guide_row: Int,
+}
+
+pub fn Look.new(seabed: Seabed, pass: Pass, thing: Thing) -> Look {
+  offset = thing.at - pass.from.point()
   aside = offset.dot(pass.starboard())
+  outward = if aside < 0.0 { -pass.starboard() } else { pass.starboard() }
+  below_edge = height / 2.0 + (thing.summit() - thing.at).dot(outward.perpendicular())
   Look {
+    thing,
     pass,
     along: offset.dot(pass.ahead()),
     range: aside.abs(),
-    outward: if aside < 0.0 { -pass.starboard() } else { pass.starboard() },
-    altitude: pass.tow.altitude - seabed.level_at(place),
+    outward,
+    altitude: pass.tow.altitude - seabed.level_at(thing.at),
+    guide_row: (below_edge / pass.tow.detail_in_meters()).floor().to_int_clamped(),
   }
 }
 
@@ -36,6 +52,11 @@ pub fn Look.near(self) -> F64 { max(@range - 2.5, 0.0).floor() }
 
 // The range at which the picture or the sonar's reach ends.
 pub fn Look.far(self) -> F64 { min(@near() + width, @pass.tow.reach) }
+
+// How far down the picture the dotted line is, from 0 to 1.
+pub fn Look.guide(self) -> F64 {
+  (F64(@guide_row) + 0.5) * @pass.tow.detail_in_meters() / height
+}
 
 // The beam that draws a row of the picture, or none if that's beyond an end of the pass.
 fn Look.beam(self, row: Int) -> Beam? {
@@ -67,21 +88,29 @@ fn count_steps(meters: F64, step: F64) -> Size { (meters / step).round().to_int_
 
 // The height that a reading gives. `seabed` is as this pass found it.
 pub fn Look.estimate(self, reading: Reading, seabed: Seabed) -> Estimate {
-  tip = F64(reading.tip) / 100.0
-  is_cut_short = tip > @far() - leeway or @ends_on_thing(tip, seabed)
+  is_cut_short =
+    not @shows_whole_shadow(F64(reading.start) / 100.0, F64(reading.tip) / 100.0, seabed)
   ruler.estimate(reading, @pass.tow, sonar.to_millimeters(@altitude), is_cut_short)
 }
 
-// Whether a shadow along the middle of the picture ends at about this range, on anything but sand.
-// It goes by the echoes, so a thing that lies in the dark isn't given away.
-fn Look.ends_on_thing(self, range: F64, seabed: Seabed) -> Bool {
-  beam = @beam(count_steps(height / 2.0, @pass.tow.detail_in_meters())) else return false
-
-  // A ping is slow, and most shadows end far from everything.
-  tip = beam.sonar + beam.outward * range
-  if seabed.things.all(it => (it.at - tip).length() > it.shape.radius() + leeway) { return false }
-
+// Whether the dotted line shows all that the thing's top would cast, for a ruler between these two
+// ranges. It goes by the echoes, so a thing that lies in the dark isn't given away.
+fn Look.shows_whole_shadow(self, start: F64, tip: F64, seabed: Seabed) -> Bool {
+  if tip > @far() - leeway { return false }
+  beam = @beam(@guide_row) else return false
   echoes = sonar.ping(seabed, beam)
+  not @is_cast_below_top(beam, echoes, (start + tip) / 2.0) and not ends_on_thing(beam, echoes, tip)
+}
+
+// Whether the shadow at this range is cast by a lower part of the thing, such as a round shoulder.
+fn Look.is_cast_below_top(self, beam: Beam, echoes: [Echo?], range: F64) -> Bool {
+  last_lit = echoes[..count_steps(range, beam.step)].find_last_where(echo => echo is not none)
+    else return false
+  0.0 < @thing.height_at(beam.place(last_lit)) < @thing.height_at(@thing.summit()) - top_depth
+}
+
+// Whether a shadow ends at about this range, on anything but sand.
+fn ends_on_thing(beam: Beam, echoes: [Echo?], range: F64) -> Bool {
   for index in 1..echoes.size {
     is_tip = echoes[index - 1] is none and (F64(index) * beam.step - range).abs() < leeway
     if is_tip and echoes[index] is some(echo) and echo.thing is not none { return true }

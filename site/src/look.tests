@@ -5,11 +5,11 @@ import ./plane { direction, point }
 import ./seabed { SiteNumber }
 import ./shapes { Shape, Stone }
 
-// Does what a careful player would: lays the ruler along the middle of the picture, over the
-// longest shadow there.
+// Does what a careful player would: lays the ruler along the dotted line, over the longest shadow
+// there.
 fn read_shadow(look: Look, seabed: Seabed) -> Reading {
   pixels = look.picture(seabed)
-  is_dark = List.filled_by(pixels.width, x => shade_at(pixels, x, pixels.height / 2) == :black)
+  is_dark = List.filled_by(pixels.width, x => shade_at(pixels, x, look.guide_row) == :black)
   var start = 0, tip = 0, run_start = 0
   for x, dark in is_dark {
     if not dark { run_start = x + 1 }
@@ -35,10 +35,10 @@ test "from a low tow on any heading, the picture gives a piece's height to withi
   ahead = direction(F64(angle))
   abeam = point(100.0, 80.0) + ahead.perpendicular() * F64(range)
   pass = Pass.between(abeam - ahead * 30.0, abeam + ahead * 30.0, :low) else panic("it's 60 m long")
-  look = Look(seabed, pass, point(100.0, 80.0))
+  look = Look(seabed, pass, seabed.things[0])
   reading = read_shadow(look, seabed)
   estimate = look.estimate(reading, seabed)
-  row = pass.place(look.along) + look.outward.perpendicular() * 0.025
+  row = pass.place(look.along) + look.outward.perpendicular() * ((look.guide() - 0.5) * height)
 
   // The last lit step may fall just on an edge, so this looks a hair to each side of it.
   last_lit = F64(reading.start) / 100.0 - 0.05
@@ -49,10 +49,13 @@ test "from a low tow on any heading, the picture gives a piece's height to withi
   tip = row + look.outward * (F64(reading.tip) / 100.0)
   if cargo == :anchor and seabed.things[0].height_at(tip) > 0.0 { return }
   expect true_heights.any(it => estimate.meters().is_near(it, 0.15))
-  expect not estimate.may_be_taller
 
-  // On an anchor or a cannon, the edge that casts the shadow needn't be the tallest part.
-  if cargo is not (:anchor | :cannon) { expect estimate.meters().is_near(cargo.height, 0.15) }
+  // A cannon's shadow may be cast by a trunnion, which is only half its height.
+  if estimate.may_be_taller {
+    expect cargo == :cannon and true_heights.any(it => it < cargo.height - 0.1)
+  } else {
+    expect estimate.meters().is_near(cargo.height, 0.15)
+  }
 }
 
 // The lid is rounded, so the shadow is cast by its shoulder, about 2 cm below its top. The rest of
@@ -61,27 +64,27 @@ test "from a low tow on any heading, the picture gives a piece's height to withi
 test "a gold chest reads the same from either side, and from either height" {
   seabed = seabed_with([(:cargo(:gold), 100.0, 80.0)])
   (y, tow, error) = each((65.0, Tow.low, 0.06), (100.0, Tow.low, 0.06), (50.0, Tow.high, 0.11))
-  look = Look(seabed, line(80.0, y, 120.0, y, tow), point(100.0, 80.0))
+  look = Look(seabed, line(80.0, y, 120.0, y, tow), seabed.things[0])
   expect look.estimate(read_shadow(look, seabed), seabed).meters().is_near(0.88, error)
 }
 
 // The shadow shows from 25.5 m to 28 m, and 5 × 2.5 ÷ 28 is 0.45.
 test "a shadow that runs out of reach gives only a least height" {
   seabed = seabed_with([(:cargo(:crate), 100.0, 80.0)])
-  look = Look(seabed, line(80.0, 55.0, 120.0, 55.0), point(100.0, 80.0))
+  look = Look(seabed, line(80.0, 55.0, 120.0, 55.0), seabed.things[0])
   expect look.estimate(read_shadow(look, seabed), seabed).label() == "at least 0.4 m"
 }
 
 test "a close-up shows nothing past the end of its pass, and isn't mirrored" {
   seabed = seabed_with([(:cargo(:crate), 100.0, 80.0)])
-  pixels = Look(seabed, line(80.0, 65.0, 100.0, 65.0), point(100.0, 80.0)).picture(seabed)
+  pixels = Look(seabed, line(80.0, 65.0, 100.0, 65.0), seabed.things[0]).picture(seabed)
 
   // With south to the right, the unswept east is at the top.
   expect shade_at(pixels, 20, 10) == :clear and shade_at(pixels, 20, 110) == :bright
 }
 
 fn label_of(seabed: Seabed, id: Size, pass: Pass) -> Text {
-  look = Look(seabed, pass, seabed.things[id].at)
+  look = Look(seabed, pass, seabed.things[id])
   look.estimate(read_shadow(look, seabed), seabed).label()
 }
 
@@ -111,7 +114,7 @@ test "a shadow that runs out of the picture gives only a least height" {
 test "the ruler doesn't give away a thing that's hidden in the shadow" {
   alone = seabed_with([(:cargo(:crate), 100.0, 80.0)])
   hiding = seabed_with([(:cargo(:crate), 100.0, 80.0), (:cargo(:silver), 100.0, 82.5)])
-  look = Look(alone, line(80.0, 62.0, 120.0, 62.0), point(100.0, 80.0))
+  look = Look(alone, line(80.0, 62.0, 120.0, 62.0), alone.things[0])
   for tip in 1850..=2800 by ruler.notch {
     reading = Reading { pass: 0, start: 1850, tip: u16(tip) }
     expect look.estimate(reading, hiding) == look.estimate(reading, alone)
@@ -120,19 +123,19 @@ test "the ruler doesn't give away a thing that's hidden in the shadow" {
 
 type Percent = Int where 0 <= it <= 100
 
-// A look at a place from this far out toward the edge of the strip. Near the edge of the area, the
-// pass may be cut short or bent. Otherwise it goes on for `past` meters once the place is abeam.
+// A look at a thing from this far out toward the edge of the strip. Near the edge of the area, the
+// pass may be cut short or bent. Otherwise it goes on for `past` meters once the thing is abeam.
 fn look_from(
   seabed: Seabed,
-  place: Point,
+  thing: Thing,
   angle: F64,
   out: Percent,
   tow: Tow,
   past: F64 = 15.0,
 ) -> Look? {
   ahead = direction(angle)
-  abeam = place + ahead.perpendicular() * (tow.reach * F64(out) / 100.0)
-  Look(seabed, try Pass.between(abeam - ahead * 15.0, abeam + ahead * past, tow), place)
+  abeam = thing.at + ahead.perpendicular() * (tow.reach * F64(out) / 100.0)
+  Look(seabed, try Pass.between(abeam - ahead * 15.0, abeam + ahead * past, tow), thing)
 }
 
 // The proofs in ruler.stet take this for granted.
@@ -144,19 +147,20 @@ test "along the dotted line, each pixel begins at its step, and is black just if
   tow: Tow,
 ) {
   seabed = Seabed(site)
-  place = seabed.things[Int(choice) % seabed.things.size].at
-  look = look_from(seabed, place, F64(angle), out, tow) else return
+  thing = seabed.things[Int(choice) % seabed.things.size]
+  look = look_from(seabed, thing, F64(angle), out, tow) else return
   pixels = look.picture(seabed)
-  beam = look.beam(pixels.height / 2) else return
-  expect (place - beam.sonar).cross(beam.outward).abs().is_near(beam.step / 2.0, 1e-6)
-  expect (place - beam.sonar).dot(beam.outward).is_near(look.range, 1e-6)
+  beam = look.beam(look.guide_row) else return
+  expect (thing.summit() - beam.sonar).cross(beam.outward).abs() < beam.step / 2.0 + 1e-6
+  expect (thing.at - beam.sonar).cross(beam.outward).is_near((look.guide() - 0.5) * height, 1e-6)
+  expect (thing.at - beam.sonar).dot(beam.outward).is_near(look.range, 1e-6)
   expect F64(pixels.width * tow.detail) == width * 100.0
 
   echoes = sonar.ping(seabed, beam)
   for x in 0..pixels.width {
     range = Int(centimeters(look, x))
     expect range % tow.detail == 0
-    shade = shade_at(pixels, x, pixels.height / 2)
+    shade = shade_at(pixels, x, look.guide_row)
     expect (shade != :clear) == (tow.blind_range() <= F64(range) / 100.0 < tow.reach)
     if shade != :clear {
       expect (shade == :black) == (echoes[range / tow.detail] is none)
@@ -169,7 +173,7 @@ test "along the dotted line, each pixel begins at its step, and is black just if
 // by the nearest row that was.
 fn rulers_on(id: Size, look: Look, seabed: Seabed) -> List<Reading> {
   rows = List.filled_by(600 / look.pass.tow.detail, row => row)
-  nearest_first = rows.sorted_by(row => (row - rows.size / 2).abs())
+  nearest_first = rows.sorted_by(row => (row - look.guide_row).abs())
   beam = nearest_first.filter_map(row => look.beam(row)).first() else return []
   var start = 0, tip = 0, own_start: Int? = none
   for index, echo in sonar.ping(seabed, beam)[..count_steps(look.far(), beam.step)] {
@@ -223,14 +227,14 @@ test "on a real site, from either tow at any range, a careful player isn't misle
     // Each thing is seen from a range of its own, so every run covers the whole strip. One pass
     // goes right by it, and another stops about abeam.
     looks = [15.0, 0.0].filter_map(
-      past => look_from(seabed, thing.at, F64(angle), (out + 7 * id) % 101, tow, past)
+      past => look_from(seabed, thing, F64(angle), (out + 7 * id) % 101, tow, past)
     )
     for estimate in looks.flat_map(look => estimates_on(id, look, seabed)) {
       expect estimate.meters() < tall + 0.15
       if estimate.may_be_taller { continue }
 
-      // The shadow of a stack of silver may be cast by its lower tier.
-      expect estimate.meters() > tall - (if thing.shape is :cargo(:silver) { 0.35 } else { 0.25 })
+      // A boulder's summit is found on a grid, which may miss its highest lump by 10 cm.
+      expect estimate.meters() > tall - (if thing.shape is :boulder(_) { 0.35 } else { 0.25 })
 
       // Of all that looks like a chest from above, only a chest reads like one.
       if thing.shape is :cargo(:gold) | :cargo(:silver) | :cargo(:crate) | :block(_) {
@@ -246,14 +250,14 @@ test "on a real site, from either tow at any range, a careful player isn't misle
 test "right beside a low tow's track, the notches don't make a low rock as tall as a chest" {
   rock = Stone { length: 2.0, width: 1.2, height: 0.62, grain: 0.0 }
   seabed = seabed_with([(:block(rock), 100.0, 80.07)])
-  look = Look(seabed, line(80.0, 79.0, 120.0, 79.0), seabed.things[0].at)
+  look = Look(seabed, line(80.0, 79.0, 120.0, 79.0), seabed.things[0])
   widest = Reading { pass: 0, start: 160, tip: 190 }
   expect rulers_on(0, look, seabed).has(widest)
   expect look.estimate(widest, seabed).label() == "at least 0.5 m"
 }
 
 fn labels_on(seabed: Seabed, id: Size, pass: Pass) -> Set<Text> {
-  look = Look(seabed, pass, seabed.things[id].at)
+  look = Look(seabed, pass, seabed.things[id])
   Set.of(estimates_on(id, look, seabed).map(it => it.label()))
 }
 

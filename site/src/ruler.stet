@@ -116,7 +116,7 @@ const tolerance = 100
 
 pub data Estimate { height: Int, may_be_taller: Bool }
 
-// `is_cut_short` says that the shadow may have been longer than the part that shows.
+// `is_cut_short` says that the shadow that shows may be less than all that the top would cast.
 pub fn estimate(reading: Reading, tow: Tow, altitude: Millimeters, is_cut_short: Bool) -> Estimate {
   require altitude > 0
 

@@ -23,6 +23,8 @@ pub fn Thing.height_at(self, spot: Point) -> F64 {
   @shape.height_at(offset.dot(@facing), @facing.cross(offset))
 }
 
+pub fn Thing.summit(self) -> Point { @at + @shape.summit().rotate(@facing) }
+
 pub fn Seabed.new(site: SiteNumber) -> Seabed {
   var rng = random.new(site)
   flow = direction(rng.float() * tau)

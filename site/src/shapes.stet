@@ -2,7 +2,7 @@
 //
 // Each function gives a height in meters, at `x` along the thing and `y` across it from its middle.
 import ./cargo { Cargo }
-import ./plane { ease, noise }
+import ./plane { Point, ease, noise, point }
 
 // `grain` chooses a stone's lumps and cracks.
 pub data Stone { length: F64, width: F64, height: F64, grain: F64 }
@@ -32,6 +32,20 @@ pub fn Shape.height_at(self, x: F64, y: F64) -> F64 {
     :block(stone) => block(stone, x, y)
     :reef(stone) => reef(stone, x, y)
     :hull => hull(x, y)
+  }
+}
+
+// A place on the shape that's about as high as any, such as an anchor's stock or a cannon's ring.
+pub fn Shape.summit(self) -> Point {
+  match self {
+    :cargo(:anchor) => point(1.525, 0.0)
+    :cargo(:cannon) => point(-0.45, 0.0)
+    :boulder(stone) => {
+      shares = List.filled_by(11, step => F64(step - 5) / 20.0)
+      spots = shares.flat_map(x => shares.map(y => point(x * stone.length, y * stone.width)))
+      spots.max_by(spot => @height_at(spot.x, spot.y)) else panic("the grid has spots")
+    }
+    else => point(0.0, 0.0)
   }
 }
 
