@@ -6,13 +6,13 @@ import ./desk
 import ./expedition
 import ./finds
 import ./plane { Point }
+import ./ruler { Estimate }
 
 data Row { number: Int, thing: Size, height: F64?, height_label: Text, distance: F64?, found: Text }
 
 Row is fields.Fields
 
-fn row_for(entry: Entry, wreck: Point?) -> Row {
-  estimate = entry.estimate(expedition.log, expedition.bottom)
+fn row_for(entry: Entry, estimate: Estimate?, wreck: Point?) -> Row {
   Row {
     number: entry.number,
     thing: entry.contact.thing,
@@ -24,7 +24,11 @@ fn row_for(entry: Entry, wreck: Point?) -> Row {
 }
 
 pub view ContactList() {
-  live rows = desk.entries.map(entry => row_for(entry, desk.wreck))
+  // Each of these takes a ping, so they follow the logbook alone, and not every new sighting.
+  live estimates =
+    expedition.log.contacts.map(it => contacts.estimate(it, expedition.log, expedition.bottom))
+
+  live rows = desk.entries.map(entry => row_for(entry, @estimates[entry.number - 1], desk.wreck))
   live columns = [
     column("number", "No."),
     column("height", "Height"),

@@ -54,9 +54,9 @@ pub fn entries(log: Logbook, seabed: Seabed, sightings: [Sighting]) -> List<Entr
 }
 
 // The height that the player's latest reading gives.
-pub fn Entry.estimate(self, log: Logbook, seabed: Seabed) -> Estimate? {
-  reading = try @contact.reading
-  look = try @looks.get(reading.pass)
+pub fn estimate(contact: Contact, log: Logbook, seabed: Seabed) -> Estimate? {
+  reading = try contact.reading
+  look = Look(seabed, try log.passes.get(reading.pass), try seabed.things.get(contact.thing))
   look.estimate(reading, finds.seabed_during(reading.pass, log, seabed))
 }
 

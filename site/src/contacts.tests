@@ -59,6 +59,5 @@ test "a reading is judged by the seabed as its own pass found it" {
 
   (pass, is_chest_there) = each((0, true), (1, false))
   log.measure(0, logbook.Reading { pass, start: 1850, tip: 2250 })
-  crate = entries(log, seabed, heard([0, 1]) + heard([0], pass: 1))[0]
-  expect crate.estimate(log, seabed)?.may_be_taller == is_chest_there
+  expect estimate(log.contacts[0], log, seabed)?.may_be_taller == is_chest_there
 }

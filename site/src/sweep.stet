@@ -44,7 +44,7 @@ fn sweep_afresh() {
       pen.put_image_data(canvas.image_of(patch.picture), patch.left, patch.top)
     }
 
-    @sightings = work.sightings
+    if @sightings != work.sightings { @sightings = work.sightings }
     @towing = passes.get(work.passes_done).map(pass => Towing { pass, along: work.along() })
     if @towing is none {
       await until expedition.log.passes != passes
