@@ -272,3 +272,9 @@ test "a crate that a pass stops beside isn't said to be a chest's height" {
   seabed = seabed_with([(:cargo(:crate), 100.2, 80.0), (:block(rock), 100.2, 85.2)])
   expect labels_on(seabed, 0, line(80.0, 62.0, 100.0, 62.0)) == Set.of(["at least 0.9 m"])
 }
+
+test "a gold chest isn't said to be at least a meter tall" {
+  seabed = Seabed(1149)
+  expect seabed.things[8].shape is :cargo(:gold)
+  expect labels_on(seabed, 8, line(135.0, 65.0, 120.0, 65.0)) == Set.of(["at least 0.9 m"])
+}
