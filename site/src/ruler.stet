@@ -155,7 +155,12 @@ pub proof fn height_is_never_overstated(
 ) {
   require lies_on_shadow(reading, drops, top, end, tow)
   require altitude > 0 and drops[end] <= altitude
-  claim estimate(reading, tow, altitude, is_cut_short).height <= altitude - drops[top] + 70
+
+  spec given = estimate(reading, tow, altitude, is_cut_short)
+  claim given.height <= altitude - drops[top] + 70
+
+  // Nor does rounding it for the page push a least height any higher.
+  claim if given.may_be_taller { given.decimeters() * 100 <= altitude - drops[top] + 70 }
 
   reading_is_not_too_tall(reading, drops, top, end, tow, altitude)
 }
@@ -176,14 +181,20 @@ pub proof fn plain_height_is_close(
   spec given = estimate(reading, tow, altitude, false)
   claim given.may_be_taller or -100 <= given.height - (altitude - drops[top]) <= 100
 
+  // Rounding it for the page may add another 5 cm.
+  claim given.may_be_taller or -150 <= given.decimeters() * 100 - (altitude - drops[top]) <= 150
+
   reading_is_not_too_tall(reading, drops, top, end, tow, altitude)
   reading_is_not_too_short(reading, drops, top, end, tow, altitude)
 }
 
 pub fn Estimate.meters(self) -> F64 { F64(@height) / 1000.0 }
 
+// The height as the page gives it.
+fn Estimate.decimeters(self) -> Int { (@height + 50) / 100 }
+
 pub fn Estimate.label(self) -> Text {
-  "{if @may_be_taller { "at least " } else { "" }}{@meters().to_fixed(1)} m"
+  "{if @may_be_taller { "at least " } else { "" }}{@decimeters() / 10}.{@decimeters() % 10} m"
 }
 
 test snap {
