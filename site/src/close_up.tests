@@ -58,7 +58,7 @@ test "the ruler stops at the edge of the sonar's reach, and then gives only a le
   tow(tab, 125.0, 105.0, 155.0, 105.0)
   pick(tab, 139.0, 80.0)
   measure(tab, 4.0, 12.0)
-  expect text_of(tab, "#reading") == "A shadow of 2.0 m, so it stands at least 0.4 m tall"
+  expect text_of(tab, "#reading") == "A shadow of 2.0 m, so it stands at least 0.3 m tall"
 }
 
 test "a reading belongs to the pass that it was taken from" {
@@ -79,8 +79,8 @@ test "close to a high tow's track, the close-up and the table both give only a l
   pick(tab, 125.0, 72.0)
   expect [3.7, 3.9, 4.9, 5.1].map(meters => is_dark(tab, meters)) == [false, true, true, false]
   measure(tab, 3.8, 5.0)
-  expect text_of(tab, "#reading") == "A shadow of 1.2 m, so it stands at least 0.9 m tall"
-  expect text_of(tab, ".contacts tbody tr") == "1 at least 0.9 m – –"
+  expect text_of(tab, "#reading") == "A shadow of 1.2 m, so it stands at least 0.8 m tall"
+  expect text_of(tab, ".contacts tbody tr") == "1 at least 0.8 m – –"
 }
 
 // These two places are a pixel apart, on either side of the line between two notches.
@@ -137,7 +137,7 @@ test "measuring on a second pass keeps the reading on the first, even after a re
   tab.reload()
   finish_towing()
   pick(tab, 139.0, 80.0)
-  expect text_of(tab, "#reading strong") == "at least 0.4 m tall"
+  expect text_of(tab, "#reading strong") == "at least 0.3 m tall"
   tab.click("Pass 2 · 090°")
   expect text_of(tab, "#reading strong") == "0.9 m tall"
 }

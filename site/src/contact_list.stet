@@ -8,7 +8,7 @@ import ./finds
 import ./plane { Point }
 import ./ruler { Estimate }
 
-data Row { number: Int, thing: Size, height: F64?, height_label: Text, distance: F64?, found: Text }
+data Row { number: Int, thing: Size, height: Int?, height_label: Text, distance: F64?, found: Text }
 
 Row is fields.Fields
 
@@ -16,7 +16,7 @@ fn row_for(entry: Entry, estimate: Estimate?, wreck: Point?) -> Row {
   Row {
     number: entry.number,
     thing: entry.contact.thing,
-    height: estimate?.meters(),
+    height: estimate?.decimeters(),
     height_label: estimate?.label() else "–",
     distance: wreck.map(hull => (entry.at - hull).length()),
     found: if entry.found is some(shape) { finds.name(shape) } else { "–" },

@@ -91,7 +91,7 @@ fn label_of(seabed: Seabed, id: Size, pass: Pass) -> Text {
 test "near a high tow's track, the first wreck's bell isn't said to be a chest's height" {
   seabed = Seabed(1)
   expect seabed.things[10].shape is :cargo(:bell)
-  expect label_of(seabed, 10, line(110.0, 81.0, 140.0, 81.0, :high)) == "at least 0.9 m"
+  expect label_of(seabed, 10, line(110.0, 81.0, 140.0, 81.0, :high)) == "at least 0.8 m"
   expect label_of(seabed, 10, line(110.0, 57.0, 140.0, 57.0, :low)) == "1.1 m"
 }
 
@@ -99,7 +99,7 @@ test "near a high tow's track, the first wreck's bell isn't said to be a chest's
 // 5 × 4 ÷ 22.5 is 0.89.
 test "a crate whose shadow ends on a rock isn't said to be a chest's height" {
   rock = Stone { length: 2.0, width: 1.0, height: 0.7, grain: 0.0 }
-  (rock_x, label) = each((100.0, "at least 0.9 m"), (102.0, "1.4 m"))
+  (rock_x, label) = each((100.0, "at least 0.8 m"), (102.0, "1.4 m"))
   seabed = seabed_with([(:cargo(:crate), 100.0, 80.0), (:block(rock), rock_x, 85.0)])
   expect label_of(seabed, 0, line(80.0, 62.0, 120.0, 62.0)) == label
 }
@@ -108,7 +108,7 @@ test "a crate whose shadow ends on a rock isn't said to be a chest's height" {
 test "a shadow that runs out of the picture gives only a least height" {
   rock = Stone { length: 2.0, width: 1.0, height: 2.5, grain: 0.0 }
   seabed = seabed_with([(:block(rock), 100.0, 80.0)])
-  expect label_of(seabed, 0, line(80.0, 67.0, 120.0, 67.0)) == "at least 2.2 m"
+  expect label_of(seabed, 0, line(80.0, 67.0, 120.0, 67.0)) == "at least 2.1 m"
 }
 
 test "the ruler doesn't give away a thing that's hidden in the shadow" {
@@ -270,7 +270,7 @@ test "an anchor that's seen from the side reads as tall as the manifest says" {
 test "a crate that a pass stops beside isn't said to be a chest's height" {
   rock = Stone { length: 2.0, width: 1.0, height: 0.7, grain: 0.0 }
   seabed = seabed_with([(:cargo(:crate), 100.2, 80.0), (:block(rock), 100.2, 85.2)])
-  expect labels_on(seabed, 0, line(80.0, 62.0, 100.0, 62.0)) == Set.of(["at least 0.9 m"])
+  expect labels_on(seabed, 0, line(80.0, 62.0, 100.0, 62.0)) == Set.of(["at least 0.8 m", "at least 0.9 m"])
 }
 
 test "a gold chest isn't said to be at least a meter tall" {

@@ -190,8 +190,10 @@ pub proof fn plain_height_is_close(
 
 pub fn Estimate.meters(self) -> F64 { F64(@height) / 1000.0 }
 
-// The height as the page gives it.
-fn Estimate.decimeters(self) -> Int { (@height + 50) / 100 }
+// The height as the page gives it. A least height is rounded down, so that it's still one.
+pub fn Estimate.decimeters(self) -> Int {
+  if @may_be_taller { @height / 100 } else { (@height + 50) / 100 }
+}
 
 pub fn Estimate.label(self) -> Text {
   "{if @may_be_taller { "at least " } else { "" }}{@decimeters() / 10}.{@decimeters() % 10} m"
