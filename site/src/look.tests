@@ -270,7 +270,8 @@ test "an anchor that's seen from the side reads as tall as the manifest says" {
 test "a crate that a pass stops beside isn't said to be a chest's height" {
   rock = Stone { length: 2.0, width: 1.0, height: 0.7, grain: 0.0 }
   seabed = seabed_with([(:cargo(:crate), 100.2, 80.0), (:block(rock), 100.2, 85.2)])
-  expect labels_on(seabed, 0, line(80.0, 62.0, 100.0, 62.0)) == Set.of(["at least 0.8 m", "at least 0.9 m"])
+  expect labels_on(seabed, 0, line(80.0, 62.0, 100.0, 62.0))
+    == Set.of(["at least 0.8 m", "at least 0.9 m"])
 }
 
 test "a gold chest isn't said to be at least a meter tall" {

@@ -37,8 +37,18 @@ spec fn lies_on_shadow(
     and every step in top + 1..=end { shadows.is_in_shadow(drops, step) }
 }
 
-spec fn ends_on_level_ground(drops: [Millimeters], end: Int, altitude: Millimeters) -> Bool {
-  altitude > 0 and drops.get(end + 1) == altitude and not shadows.is_in_shadow(drops, end + 1)
+// Real sand is seldom quite level. In all that follows, the ground where a shadow ends may be
+// `uneven` millimeters off the level that the altitude is measured from.
+spec fn ends_near_level(
+  drops: [Millimeters],
+  end: Int,
+  altitude: Millimeters,
+  uneven: Int,
+) -> Bool {
+  altitude > 0
+    and 0 <= end < drops.size - 1
+    and drops[end + 1] >= altitude - uneven
+    and not shadows.is_in_shadow(drops, end + 1)
 }
 
 // How many centimeters of a shadow's length a well-laid ruler can lose, and how many it can add.
@@ -53,8 +63,8 @@ table most_added(tow: Tow) -> Int {
   :high => 0
 }
 
-// Only the notches can make a reading too tall. That's so even if the shadow is cut short at `end`,
-// by the edge of the picture or by a neighbor, as long as it doesn't fall in a hollow there.
+// Only the notches and a hollow can make a reading too tall. That's so even if the shadow is cut
+// short at `end`, by the edge of the picture or by a neighbor.
 pub proof fn reading_is_not_too_tall(
   reading: Reading,
   drops: [Millimeters],
@@ -62,30 +72,33 @@ pub proof fn reading_is_not_too_tall(
   end: Size,
   tow: Tow,
   altitude: Millimeters,
+  uneven: Size,
 ) {
   require lies_on_shadow(reading, drops, top, end, tow)
-  require altitude > 0 and drops[end] <= altitude
+  require altitude > 0 and drops[end] <= altitude + uneven
 
-  spec excess = height(altitude, reading.start, reading.tip) - (altitude - drops[top])
+  spec drop = drops[top] - uneven
+  spec excess = height(altitude, reading.start, reading.tip) - (altitude - drop)
   claim excess * reading.tip <= altitude * most_added(tow)
-  claim drops[top] <= altitude
-    and drops[top] * reading.tip <= altitude * (reading.start + most_added(tow))
+  claim drop <= altitude and drop * reading.tip <= altitude * (reading.start + most_added(tow))
 
   shadows.horizon_lasts(drops, top, end)
 
   // The ray over the top is still above level ground at `end`. That stays true when both steps are
   // drawn a pixel further out, and nearly so when they're moved to notches.
-  prove drops[top] * end <= altitude * top
-  prove drops[top] <= altitude
+  prove drops[top] * end <= (altitude + uneven) * top
+  prove uneven * top <= uneven * end
+  prove drop * end <= altitude * top
+  prove drop <= altitude
   spec slip = most_added(tow) / 2
   spec drawn_start = (top + 1) * tow.detail
   spec drawn_tip = (end + 1) * tow.detail
   prove drawn_start <= reading.start + slip and reading.tip <= drawn_tip + slip
-  prove drops[top] * drawn_tip <= altitude * drawn_start
+  prove drop * drawn_tip <= altitude * drawn_start
 }
 
-// If the whole shadow shows, and ends on level ground, a reading is too short by no more than the
-// length that was lost accounts for. That's more, the nearer the tip is to the track.
+// If the whole shadow shows, a reading is too short by no more than a rise in the ground and the
+// length that was lost account for. That's more, the nearer the tip is to the track.
 pub proof fn reading_is_not_too_short(
   reading: Reading,
   drops: [Millimeters],
@@ -93,21 +106,25 @@ pub proof fn reading_is_not_too_short(
   end: Size,
   tow: Tow,
   altitude: Millimeters,
+  uneven: Size,
 ) {
   require lies_on_shadow(reading, drops, top, end, tow)
-  require ends_on_level_ground(drops, end, altitude)
+  require ends_near_level(drops, end, altitude, uneven)
 
-  spec shortfall = (altitude - drops[top]) - height(altitude, reading.start, reading.tip)
+  spec drop = drops[top] + uneven
+  spec shortfall = (altitude - drop) - height(altitude, reading.start, reading.tip)
 
   // A reading is rounded down, which loses up to another millimeter.
   claim (shortfall - 1) * reading.tip < altitude * most_lost(tow)
 
   // The ray over the top has reached level ground by the first bright step.
   prove not shadows.hides(drops, top, end + 1)
-  prove altitude * top <= drops[top] * (end + 1)
+  prove (altitude - uneven) * top <= drops[top] * (end + 1)
+  prove uneven * top <= uneven * (end + 1)
+  prove altitude * top <= drop * (end + 1)
   spec edge = top * tow.detail
   spec drawn_tip = (end + 1) * tow.detail
-  prove altitude * edge <= drops[top] * drawn_tip
+  prove altitude * edge <= drop * drawn_tip
 }
 
 // A height is stated plainly only if the picture and the ruler can't have put it out by more than
@@ -143,7 +160,8 @@ pub fn estimate(reading: Reading, tow: Tow, altitude: Millimeters, is_cut_short:
   }
 }
 
-// At any range, and even if the shadow is cut short, no height that's given is over 7 cm too tall.
+// At any range, and even if the shadow is cut short, no estimate is over 7 cm too tall, apart from
+// the unevenness of the ground.
 pub proof fn height_is_never_overstated(
   reading: Reading,
   drops: [Millimeters],
@@ -151,22 +169,25 @@ pub proof fn height_is_never_overstated(
   end: Size,
   tow: Tow,
   altitude: Millimeters,
+  uneven: Size,
   is_cut_short: Bool,
 ) {
   require lies_on_shadow(reading, drops, top, end, tow)
-  require altitude > 0 and drops[end] <= altitude
+  require altitude > 0 and drops[end] <= altitude + uneven
 
   spec given = estimate(reading, tow, altitude, is_cut_short)
-  claim given.height <= altitude - drops[top] + 70
+  claim given.height <= altitude - drops[top] + 70 + uneven
 
   // Nor does rounding it for the page push a least height any higher.
-  claim if given.may_be_taller { given.decimeters() * 100 <= altitude - drops[top] + 70 }
+  claim if given.may_be_taller {
+    given.decimeters() * 100 <= altitude - drops[top] + 70 + uneven
+  }
 
-  reading_is_not_too_tall(reading, drops, top, end, tow, altitude)
+  reading_is_not_too_tall(reading, drops, top, end, tow, altitude, uneven)
 }
 
-// If a shadow ends on level ground, a height that's stated plainly is within 10 cm of that of the
-// point that casts it.
+// A height that's stated plainly is within 10 cm of that of the point that casts the shadow, apart
+// from the unevenness of the ground.
 pub proof fn plain_height_is_close(
   reading: Reading,
   drops: [Millimeters],
@@ -174,18 +195,21 @@ pub proof fn plain_height_is_close(
   end: Size,
   tow: Tow,
   altitude: Millimeters,
+  uneven: Size,
 ) {
   require lies_on_shadow(reading, drops, top, end, tow)
-  require ends_on_level_ground(drops, end, altitude) and drops[end] <= altitude
+  require ends_near_level(drops, end, altitude, uneven) and drops[end] <= altitude + uneven
 
   spec given = estimate(reading, tow, altitude, false)
-  claim given.may_be_taller or -100 <= given.height - (altitude - drops[top]) <= 100
+  claim given.may_be_taller
+    or -100 - uneven <= given.height - (altitude - drops[top]) <= 100 + uneven
 
   // Rounding it for the page may add another 5 cm.
-  claim given.may_be_taller or -150 <= given.decimeters() * 100 - (altitude - drops[top]) <= 150
+  claim given.may_be_taller
+    or -150 - uneven <= given.decimeters() * 100 - (altitude - drops[top]) <= 150 + uneven
 
-  reading_is_not_too_tall(reading, drops, top, end, tow, altitude)
-  reading_is_not_too_short(reading, drops, top, end, tow, altitude)
+  reading_is_not_too_tall(reading, drops, top, end, tow, altitude, uneven)
+  reading_is_not_too_short(reading, drops, top, end, tow, altitude, uneven)
 }
 
 pub fn Estimate.meters(self) -> F64 { F64(@height) / 1000.0 }
