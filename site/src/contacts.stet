@@ -30,6 +30,13 @@ pub fn entries(log: Logbook, seabed: Seabed, sightings: [Sighting]) -> List<Entr
       and (entry.found is not none) == log.has_dived_on(entry.contact.thing)
   }
 
+  // It's shown where its thing lies, and a dive names that thing and no other.
+  claim every entry in result {
+    seabed.things.get(entry.contact.thing) is some(thing)
+      and identical(entry.at, thing.at)
+      and if entry.found is some(shape) { identical(shape, thing.shape) }
+  }
+
   var all = List<Entry>()
   for index, contact in log.contacts {
     // A saved logbook may have been edited by hand.
