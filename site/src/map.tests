@@ -169,3 +169,10 @@ test "at any width and density, a new map or a resized one draws the strip where
     expect not is_swept(tab, 114.0, 80.0) and not is_swept(tab, 45.0, 52.0)
   }
 }
+
+test "a pass of one's own can be towed without a pointer" {
+  tab = open_game()
+  tab.focus(map_canvas)
+  for key in ["enter", "enter", "right", "right", "enter"] { tab.press(key) }
+  expect text_of(tab, "#towing-left") == "1,040 m"
+}
