@@ -1,4 +1,4 @@
-import test_tabs { wait }
+import test_tabs { BrowserTab, wait }
 import ./playing { finish_towing, is_swept, map_canvas, open_game, plot, text_of, tow }
 
 with test_tabs
@@ -175,4 +175,37 @@ test "a pass of one's own can be towed without a pointer" {
   tab.focus(map_canvas)
   for key in ["enter", "enter", "right", "right", "enter"] { tab.press(key) }
   expect text_of(tab, "#towing-left") == "1,040 m"
+}
+
+// An arrow moves the cross by 5 m, or by 1 m with Shift.
+fn steer(tab: BrowserTab, east: Int, south: Int) {
+  for (meters, key) in [(east, "right"), (-east, "left"), (south, "down"), (-south, "up")] {
+    for _ in 0..max(meters, 0) / 5 { tab.press(key) }
+    for _ in 0..max(meters, 0) % 5 { tab.press("shift+{key}") }
+  }
+}
+
+// These are a slanting pass, one that runs off the map, one that's cut short, and a pick.
+test "the keys write the same logbook as a pointer that's pressed and let go at the same places" {
+  set_time_limit(180s)
+  (x1, y1, x2, y2) =
+    each((133, 91, 112, 74), (120, 12, 131, -9), (100, 80, 170, 83), (139, 80, 139, 80))
+  saved = `{"site":1,"passes":[{"from":{"x":135,"y":95},"to":{"x":145,"y":95},"tow":"low"}`
+    + `,{"from":{"x":0,"y":0},"to":{"x":230,"y":0},"tow":"low"}`.repeat(5)
+    + `]}`
+  tab = open_game(saved: saved)
+  tab.click("High and wide")
+  wait(300ms)
+  plot(tab, F64(x1), F64(y1), F64(x2), F64(y2))
+  tab.pointer_up()
+  by_pointer = tab.stored(:local, "logbook")
+  expect by_pointer != saved
+
+  tab.store(:local, "logbook", saved)
+  tab.press_in(map_canvas, "enter")
+  steer(tab, x1 - 120, y1 - 80)
+  tab.press("enter")
+  steer(tab, x2 - x1, y2 - y1)
+  tab.press("enter")
+  expect tab.stored(:local, "logbook") == by_pointer
 }
