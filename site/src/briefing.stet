@@ -51,6 +51,7 @@ pub view Help() {
           "or isn't cast by the very top "
           "gives only a least height, so tow past again to be sure. "
           "Scroll or pinch to zoom, and drag with Shift to pan. "
+          "Without a pointer, press Enter on the map and steer with the arrows. "
           "Escape drops a line that you're plotting."
         </p>
         <button class="primary" on.click={@is_open = false}>"Close"</button>

@@ -1,12 +1,12 @@
-// What the pointer does on the map: it plots passes, picks echoes, and pans and zooms.
+// What the pointer and the keys do on the map: plot passes, pick echoes, and pan and zoom.
 import extra/gestures { Motion }
 import extra/zoomable/zoom { Extent }
 import widgets/toasts
 import ./desk
 import ./expedition
 import ./lens { Lens }
-import ./pass { Pass, Tow }
-import ./plane { Point }
+import ./pass { Pass, Tow, Waypoint }
+import ./plane { Point, point }
 import ./search
 
 pub const closest_zoom = 4.0
@@ -23,7 +23,8 @@ pub table Tool | label: Str {
   pan          | "Pan"
 }
 
-type Gesture = idle | plotting(from: Point, to: Point) | panning
+// The keys steer a cross, which stands in for the pointer. `start` is where a line has been begun.
+type Gesture = idle | plotting(from: Point, to: Point) | panning | steering(start: Point?, at: Point)
 
 pub var camera = Lens { width: 960.0 }
 pub var tool = Tool.tow
@@ -32,12 +33,14 @@ pub var tow = Tow.low
 var pointers = gestures.Pointers.new()
 var gesture = Gesture.idle
 
-// The pass that would be towed if the pointer were let go now.
+// The pass that would be towed if the pointer were let go now, or Enter were pressed.
 pub live plotted: Pass? = match @gesture {
-  :plotting(from, to) if is_deliberate(from, to) =>
-    Pass.between(from, to, @tow)?.limited_to(expedition.log.meters_left())
+  :plotting(from, to) if is_deliberate(from, to) => affordable(from, to)
+  :steering(some(from), to) => affordable(from, to)
   else => none
 }
+
+pub live cross: Point? = if @gesture is :steering(_, at) { at } else { none }
 
 pub live search_line = search.next_line(expedition.log.passes, @tow, expedition.log.meters_left())
 
@@ -48,6 +51,10 @@ task begin_search {
   @pointers = gestures.Pointers.new()
   drop_gesture()
   zoom_by(0.0)
+}
+
+fn affordable(from: Point, to: Point) -> Pass? {
+  Pass.between(from, to, @tow)?.limited_to(expedition.log.meters_left())
 }
 
 fn is_deliberate(from: Point, to: Point) -> Bool {
@@ -75,24 +82,28 @@ pub fn move(event: PointerEvent) {
   match @gesture {
     :plotting(from, _) => @gesture = :plotting(from, @camera.place(event.x, event.y))
     :panning => follow(motion)
-    :idle => {}
+    :idle | :steering(_, _) => {}
   }
 }
 
 pub fn lift(event: PointerEvent) {
   if @pointers.lift(event) {
-    if @gesture != :idle and event.button == 0 {
-      desk.point_at(@camera.place(event.x, event.y), pointing_slack / @camera.pixels_per_meter())
-    }
-  } else if @plotted is some(line) {
-    expedition.tow(line)
-  } else if @gesture is :plotting(from, to)
-      and is_deliberate(from, to)
-      and expedition.log.meters_left() == 0 {
-    toasts.show("There's no towing left. Choose your dives from what you've seen.")
+    if @gesture != :idle and event.button == 0 { point_at(@camera.place(event.x, event.y)) }
+  } else if @gesture is :plotting(from, to) and is_deliberate(from, to) {
+    tow_plotted()
   }
 
   @gesture = :idle
+}
+
+fn point_at(place: Point) { desk.point_at(place, pointing_slack / @camera.pixels_per_meter()) }
+
+fn tow_plotted() {
+  if @plotted is some(line) {
+    expedition.tow(line)
+  } else if expedition.log.meters_left() == 0 {
+    toasts.show("There's no towing left. Choose your dives from what you've seen.")
+  }
 }
 
 pub fn cancel(event: PointerEvent) {
@@ -103,9 +114,34 @@ pub fn cancel(event: PointerEvent) {
 pub fn drop_gesture() { @gesture = :idle }
 
 pub fn press_key(event: KeyEvent) {
+  if event.key == "Enter" and not event.repeat { return press_enter() }
   motion = gestures.key(event, @camera.width, @camera.height()) else return
   event.prevent_default()
   follow(motion)
+  if @gesture is :steering(start, at) {
+    // An arrow slides the map one way, so the cross goes the other, and the map then centers on it.
+    step = point(motion.dx, motion.dy).normalize_or_zero() * (if event.shift { 1.0 } else { 5.0 })
+    next = Waypoint.nearest(at - step).point()
+    @gesture = :steering(start, next)
+    slide = @camera.middle() - @camera.pixel(next)
+    follow(Motion { x: 0.0, y: 0.0, dx: slide.x, dy: slide.y })
+  }
+}
+
+// Enter brings up the cross, begins a line at it, and ends that. Ending it on the spot is a click.
+fn press_enter() {
+  match @gesture {
+    :idle => {
+      place = @camera.place(@camera.middle().x, @camera.middle().y)
+      @gesture = :steering(none, Waypoint.nearest(place).point())
+    }
+    :steering(none, at) => @gesture = :steering(at, at)
+    :steering(some(start), at) => {
+      if start == at { point_at(at) } else { tow_plotted() }
+      drop_gesture()
+    }
+    :plotting(_, _) | :panning => {}
+  }
 }
 
 pub fn follow(motion: Motion) {
@@ -114,5 +150,5 @@ pub fn follow(motion: Motion) {
 }
 
 pub fn zoom_by(scale: F64) {
-  follow(Motion { x: @camera.width / 2.0, y: @camera.height() / 2.0, scale })
+  follow(Motion { x: @camera.middle().x, y: @camera.middle().y, scale })
 }

@@ -7,6 +7,9 @@ pub data Lens { width: F64, zoom: Zoom = Zoom() }
 
 pub fn Lens.height(self) -> F64 { @width * plane.height / plane.width }
 
+// The pixel in the middle of the map.
+pub fn Lens.middle(self) -> Point { point(@width, @height()) / 2.0 }
+
 pub fn Lens.pixels_per_meter(self) -> F64 { @width / plane.width * @zoom.scale }
 
 fn Lens.top_left(self) -> Point {

@@ -15,6 +15,7 @@ pub view SeaMap() {
     lens: helm.camera,
     towing: sweep.towing,
     plotted: helm.plotted,
+    cross: helm.cross,
     entries: desk.entries,
     studied: desk.studied?.number,
     wreck: desk.wreck,
@@ -34,8 +35,10 @@ pub view SeaMap() {
       role="img"
       aria-label="Sonar mosaic of {expedition.log.passes.size.with_noun("pass", "passes")}"
       class.panning={helm.tool == :pan}
+      aria-describedby="map-keys"
       tabindex="0"
       on.keydown={helm.press_key(event)}
+      on.blur={helm.drop_gesture()}
       on.mount={follow_size(element)}
       on.pointerdown={helm.press(event)}
       on.pointermove={helm.move(event)}
@@ -44,6 +47,13 @@ pub view SeaMap() {
       on.wheel.prevent={helm.follow(gestures.wheel(event, always_zooms: true))}
       on.contextmenu={event.prevent_default()}
     ></canvas>
+    <p id="map-keys">
+      if helm.cross is none {
+        "Press Enter to steer with the keys."
+      } else {
+        "Arrows steer, finely with Shift. Press Enter at each end of a line, or twice on an echo."
+      }
+    </p>
     <buttons.Buttons
       can_zoom_in={helm.camera.zoom.scale < helm.closest_zoom}
       can_zoom_out={helm.camera.zoom.scale > 1.0}

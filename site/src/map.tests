@@ -209,3 +209,16 @@ test "the keys write the same logbook as a pointer that's pressed and let go at 
   tab.press("enter")
   expect tab.stored(:local, "logbook") == by_pointer
 }
+
+test "a line that's steered costs nothing after Escape or Tab, or while Enter is held" {
+  set_time_limit(120s)
+  tab = open_game()
+  tab.press_in(map_canvas, "enter")
+  tab.key_down("enter")
+  tab.press("right")
+  tab.key_repeat("enter")
+  tab.key_up("enter")
+  tab.press(each("escape", "tab"))
+  tab.press_in(map_canvas, "enter")
+  expect text_of(tab, "#towing-left") == "1,050 m"
+}

@@ -18,6 +18,7 @@ pub data Scene {
   lens: Lens,
   towing: Towing?,
   plotted: Pass?,
+  cross: Point?,
   entries: List<Entry>,
   studied: Int?,
   wreck: Point?,
@@ -46,6 +47,7 @@ pub fn draw(pen: Pen, scene: Scene, mosaic: OffscreenCanvas?) {
   }
 
   if scene.plotted is some(pass) { draw_plotted(pen, lens, pass) }
+  if scene.cross is some(place) { draw_cross(pen, lens.pixel(place)) }
   draw_scale_bar(pen, lens)
   draw_current(pen, scene.current)
 }
@@ -119,6 +121,14 @@ fn draw_plotted(pen: Pen, lens: Lens, pass: Pass) {
   pen.set_line_dash([])
   middle = lens.pixel(pass.place(pass.length() / 2.0))
   draw_tag(pen, "{pass.meters()} m · {plane.bearing(pass.ahead())}", middle, signal)
+}
+
+fn draw_cross(pen: Pen, middle: Point) {
+  for (color, width) in [(sea, 6.0), ("#ffffff", 2.0)] {
+    pen.stroke_style = color
+    pen.line_width = width
+    for arm in [point(10.0, 0.0), point(0.0, 10.0)] { stroke_line(pen, middle - arm, middle + arm) }
+  }
 }
 
 fn draw_tag(pen: Pen, text: Str, middle: Point, color: Str) {

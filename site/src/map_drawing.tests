@@ -38,3 +38,12 @@ test "a line that's being plotted shows the strip that it would sweep" {
   open_sea = map_color(tab, 170.0, 150.0)
   expect map_color(tab, 190.0, 137.0) != open_sea and map_color(tab, 190.0, 139.0) == open_sea
 }
+
+test "the cross is drawn where it's steered, and a map that's zoomed in follows it" {
+  tab = open_game(saved: `{"site":1}`)
+  tab.press_in(map_canvas, "enter")
+  for key in ["right", "right", "down"] { tab.press(key) }
+  expect is_mark(map_color(tab, 130.0, 85.0)) and not is_mark(map_color(tab, 120.0, 80.0))
+  for key in ["+", "right", "right"] { tab.press(key) }
+  expect is_mark(map_color(tab, 120.0, 80.0))
+}
