@@ -87,13 +87,9 @@ pub proof fn reading_is_not_too_tall(
   // The ray over the top is still above level ground at `end`. That stays true when both steps are
   // drawn a pixel further out, and nearly so when they're moved to notches.
   prove drops[top] * end <= (altitude + uneven) * top
-  prove uneven * top <= uneven * end
-  prove drop * end <= altitude * top
   prove drop <= altitude
-  spec slip = most_added(tow) / 2
   spec drawn_start = (top + 1) * tow.detail
   spec drawn_tip = (end + 1) * tow.detail
-  prove drawn_start <= reading.start + slip and reading.tip <= drawn_tip + slip
   prove drop * drawn_tip <= altitude * drawn_start
 }
 
@@ -119,9 +115,6 @@ pub proof fn reading_is_not_too_short(
 
   // The ray over the top has reached level ground by the first bright step.
   prove not shadows.hides(drops, top, end + 1)
-  prove (altitude - uneven) * top <= drops[top] * (end + 1)
-  prove uneven * top <= uneven * (end + 1)
-  prove altitude * top <= drop * (end + 1)
   spec edge = top * tow.detail
   spec drawn_tip = (end + 1) * tow.detail
   prove altitude * edge <= drop * drawn_tip
