@@ -48,8 +48,7 @@ pub view Help() {
           "Tow high to search, and low to identify. "
           "A shadow reads best about halfway out to the edge of the strip. "
           "One that's close to the track, runs out of the picture, ends on something else "
-          "or isn't cast by the very top "
-          "gives only a least height, so tow past again to be sure. "
+          "or isn't cast by the very top gives only a least height, so tow past again to be sure. "
           "Scroll or pinch to zoom, and drag with Shift to pan. "
           "Without a pointer, press Enter on the map and steer with the arrows. "
           "Escape drops a line that you're plotting."

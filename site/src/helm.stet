@@ -24,7 +24,11 @@ pub table Tool | label: Str {
 }
 
 // The keys steer a cross, which stands in for the pointer. `start` is where a line has been begun.
-type Gesture = idle | plotting(from: Point, to: Point) | panning | steering(start: Point?, at: Point)
+type Gesture =
+  | idle
+  | plotting(from: Point, to: Point)
+  | panning
+  | steering(start: Point?, at: Point)
 
 pub var camera = Lens { width: 960.0 }
 pub var tool = Tool.tow
@@ -96,7 +100,9 @@ pub fn lift(event: PointerEvent) {
   @gesture = :idle
 }
 
-fn point_at(place: Point) { desk.point_at(place, pointing_slack / @camera.pixels_per_meter()) }
+fn point_at(place: Point) {
+  desk.point_at(place, pointing_slack / @camera.pixels_per_meter())
+}
 
 fn tow_plotted() {
   if @plotted is some(line) {

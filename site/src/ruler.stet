@@ -216,6 +216,9 @@ pub fn Estimate.label(self) -> Text {
   "{if @may_be_taller { "at least " } else { "" }}{@decimeters() / 10}.{@decimeters() % 10} m"
 }
 
+expect Estimate { height: 1051, may_be_taller: false }.label() == "1.1 m"
+expect Estimate { height: 1099, may_be_taller: true }.label() == "at least 1.0 m"
+
 test snap {
   0.0   => 0
   15.94 => 1590

@@ -1,5 +1,4 @@
-// A search pattern, for a player who'd rather not draw her own lines, or has no pointer to do it
-// with.
+// A search pattern, for a player who'd rather not draw her own lines.
 import ./pass { Pass, Tow, Waypoint }
 
 // Lines from side to side that cover the area, and then lines across those.
