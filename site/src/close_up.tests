@@ -5,11 +5,22 @@ with test_tabs
 
 const invitation = "Drag along the dotted line, from the start of the shadow to its tip."
 
+const refusal =
+  "That isn't this contact's shadow. Lay the ruler again, or tow past from another side."
+
 // This studies a gold chest from 15 m off, so the picture begins 12 m from the sonar.
 fn open_chest() -> BrowserTab {
   tab = open_game()
   tow(tab, 125.0, 95.0, 155.0, 95.0)
   pick(tab, 139.0, 80.0)
+  tab
+}
+
+// This picture of silver begins 15 m from the sonar, and its shadow runs from 3.7 m to 5.8 m.
+fn open_silver() -> BrowserTab {
+  tab = open_game()
+  tow(tab, 110.0, 110.0, 155.0, 110.0)
+  pick(tab, 139.0, 92.0)
   tab
 }
 
@@ -193,4 +204,20 @@ test "the dotted line and the ruler run along the shadow of an anchor's stock" {
     y = box.y + box.height / 2.0 - picture.y
     expect tab.color_at(css(".close-up canvas"), picture.width / 2.0, y).r < 15
   }
+}
+
+test "a ruler on bare sand gives no height and isn't saved, but a sloppy one on the shadow counts" {
+  tab = open_silver()
+  logged = tab.stored(:local, "logbook")
+  measure(tab, 6.0, 10.6)
+  expect text_of(tab, "#reading") == refusal
+  expect text_of(tab, ".contacts tbody tr") == "1 – 42 m –"
+  expect tab.count(css("svg .thing")) == 0
+  expect tab.stored(:local, "logbook") == logged
+
+  measure(tab, 3.7, 5.8)
+  expect text_of(tab, "#reading") == "A shadow of 2.1 m, so it stands 0.5 m tall"
+  expect tab.count(css("svg .thing")) == 1
+  measure(tab, 3.4, 6.1)
+  expect text_of(tab, "#reading") == "A shadow of 2.7 m, so it stands 0.6 m tall"
 }
