@@ -1,5 +1,7 @@
 import ./cargo { Cargo }
+import ./contacts
 import ./helpers { line, seabed_with, shade_at }
+import ./logbook { Logbook }
 import ./pass { Tow }
 import ./plane { direction, point }
 import ./seabed { SiteNumber }
@@ -278,4 +280,56 @@ test "a gold chest isn't said to be at least a meter tall" {
   seabed = Seabed(1149)
   expect seabed.things[8].shape is :cargo(:gold)
   expect labels_on(seabed, 8, line(135.0, 65.0, 120.0, 65.0)) == Set.of(["at least 0.9 m"])
+}
+
+// A slow model, which goes by the true bottom and not by the echoes. It gives the steps of the
+// dotted line that were swept and are dark, where the nearer ground that looks highest is this
+// thing.
+fn steps_shaded_by(thing: Thing, look: Look, seabed: Seabed) -> List<Int> {
+  beam = look.beam(look.guide_row) else return []
+  dips = List.filled_by(count_steps(look.far(), beam.step), step => {
+    place = beam.place(step)
+    ground = seabed.sand_at(place) + seabed.things.sum(it => it.height_at(place))
+    F64(sonar.to_millimeters(beam.tow.altitude - ground)) / F64(step)
+  })
+
+  var shaded = List<Int>()
+  for step in 1..dips.size {
+    least = dips[..step].min() else panic("there's a nearer step")
+    caster = dips[..step].find_last_where(dip => dip == least) else panic("it's one of them")
+    is_dark = least < dips[step] and not beam.is_blind_at(step)
+    if is_dark and thing.height_at(beam.place(caster)) > 0.0 { shaded.push(step) }
+  }
+
+  shaded
+}
+
+test "on a real site, a ruler gives a height just when its midpoint is in the contact's shadow" (
+  site: SiteNumber,
+  angle: u8,
+  out: Percent,
+  tow: Tow,
+  notches: Percent,
+) {
+  set_time_limit(120s)
+  seabed = Seabed(site)
+  for id in site % 16..seabed.things.size by 16 {
+    for past in [15.0, 0.0] {
+      thing = seabed.things[id]
+      look = look_from(seabed, thing, F64(angle), (out + 7 * id) % 101, tow, past) else continue
+      shaded = steps_shaded_by(thing, look, seabed)
+      var log = Logbook(site)
+      expect log.tow(look.pass)
+      log.mark(id)
+
+      // The midpoint visits every half notch, and the ruler is shortened to stay in the picture.
+      (near, far) = (ruler.snap(look.near()), ruler.snap(look.far()))
+      for middle in near + 5..far by 5 {
+        half = min(10 * notches + 10 - middle % 10, min(middle - near, far - middle))
+        log.measure(id, Reading { pass: 0, start: u16(middle - half), tip: u16(middle + half) })
+        counts = shaded.any(step => step * tow.detail <= middle <= (step + 1) * tow.detail)
+        expect (contacts.estimate(log.contacts[0], log, seabed) is not none) == counts
+      }
+    }
+  }
 }
