@@ -44,7 +44,7 @@ pub fn entries(log: Logbook, seabed: Seabed, sightings: [Sighting]) -> List<Entr
     var looks = Map<Size, Look>()
     for sighting in sightings {
       if sighting.thing == contact.thing and log.passes.get(sighting.pass) is some(pass) {
-        looks[sighting.pass] = Look(seabed, pass, thing)
+        looks[sighting.pass] = Look(seabed, pass, contact.thing)
       }
     }
 
@@ -63,7 +63,8 @@ pub fn entries(log: Logbook, seabed: Seabed, sightings: [Sighting]) -> List<Entr
 // The height that the player's latest reading gives.
 pub fn estimate(contact: Contact, log: Logbook, seabed: Seabed) -> Estimate? {
   reading = try contact.reading
-  look = Look(seabed, try log.passes.get(reading.pass), try seabed.things.get(contact.thing))
+  if contact.thing >= seabed.things.size { return none }
+  look = Look(seabed, try log.passes.get(reading.pass), contact.thing)
   look.estimate(reading, finds.seabed_during(reading.pass, log, seabed))
 }
 

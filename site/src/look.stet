@@ -18,10 +18,12 @@ const leeway = 0.25
 // A shadow that's cast from within this many meters of a thing's full height is that of its top.
 const top_depth = 0.1
 
-// `along` is how far down the track the thing was abeam, and `range` is how far off it lay.
-// `altitude` is the sonar's, above the sand that the thing is on. `guide_row` is the row of the
-// picture that the dotted line runs along, which crosses the thing's summit.
+// `id` is the thing's place in the seabed's list. `along` is how far down the track it was abeam,
+// and `range` is how far off it lay. `altitude` is the sonar's, above the sand that the thing is
+// on. `guide_row` is the row of the picture that the dotted line runs along, which crosses the
+// thing's summit.
 pub data Look {
+  id: Size,
   thing: Thing,
   pass: Pass,
   along: F64,
@@ -31,12 +33,16 @@ pub data Look {
   guide_row: Int,
 }
 
-pub fn Look.new(seabed: Seabed, pass: Pass, thing: Thing) -> Look {
+pub fn Look.new(seabed: Seabed, pass: Pass, id: Size) -> Look {
+  require id < seabed.things.size
+
+  thing = seabed.things[id]
   offset = thing.at - pass.from.point()
   aside = offset.dot(pass.starboard())
   outward = if aside < 0.0 { -pass.starboard() } else { pass.starboard() }
   below_edge = height / 2.0 + (thing.summit() - thing.at).dot(outward.perpendicular())
   Look {
+    id,
     thing,
     pass,
     along: offset.dot(pass.ahead()),

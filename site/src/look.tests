@@ -37,7 +37,7 @@ test "from a low tow on any heading, the picture gives a piece's height to withi
   ahead = direction(F64(angle))
   abeam = point(100.0, 80.0) + ahead.perpendicular() * F64(range)
   pass = Pass.between(abeam - ahead * 30.0, abeam + ahead * 30.0, :low) else panic("it's 60 m long")
-  look = Look(seabed, pass, seabed.things[0])
+  look = Look(seabed, pass, 0)
   reading = read_shadow(look, seabed)
   estimate = look.estimate(reading, seabed)
   row = pass.place(look.along) + look.outward.perpendicular() * ((look.guide() - 0.5) * height)
@@ -66,27 +66,27 @@ test "from a low tow on any heading, the picture gives a piece's height to withi
 test "a gold chest reads the same from either side, and from either height" {
   seabed = seabed_with([(:cargo(:gold), 100.0, 80.0)])
   (y, tow, error) = each((65.0, Tow.low, 0.06), (100.0, Tow.low, 0.06), (50.0, Tow.high, 0.11))
-  look = Look(seabed, line(80.0, y, 120.0, y, tow), seabed.things[0])
+  look = Look(seabed, line(80.0, y, 120.0, y, tow), 0)
   expect look.estimate(read_shadow(look, seabed), seabed).meters().is_near(0.88, error)
 }
 
 // The shadow shows from 25.5 m to 28 m, and 5 × 2.5 ÷ 28 is 0.45.
 test "a shadow that runs out of reach gives only a least height" {
   seabed = seabed_with([(:cargo(:crate), 100.0, 80.0)])
-  look = Look(seabed, line(80.0, 55.0, 120.0, 55.0), seabed.things[0])
+  look = Look(seabed, line(80.0, 55.0, 120.0, 55.0), 0)
   expect look.estimate(read_shadow(look, seabed), seabed).label() == "at least 0.4 m"
 }
 
 test "a close-up shows nothing past the end of its pass, and isn't mirrored" {
   seabed = seabed_with([(:cargo(:crate), 100.0, 80.0)])
-  pixels = Look(seabed, line(80.0, 65.0, 100.0, 65.0), seabed.things[0]).picture(seabed)
+  pixels = Look(seabed, line(80.0, 65.0, 100.0, 65.0), 0).picture(seabed)
 
   // With south to the right, the unswept east is at the top.
   expect shade_at(pixels, 20, 10) == :clear and shade_at(pixels, 20, 110) == :bright
 }
 
 fn label_of(seabed: Seabed, id: Size, pass: Pass) -> Text {
-  look = Look(seabed, pass, seabed.things[id])
+  look = Look(seabed, pass, id)
   look.estimate(read_shadow(look, seabed), seabed).label()
 }
 
@@ -116,7 +116,7 @@ test "a shadow that runs out of the picture gives only a least height" {
 test "the ruler doesn't give away a thing that's hidden in the shadow" {
   alone = seabed_with([(:cargo(:crate), 100.0, 80.0)])
   hiding = seabed_with([(:cargo(:crate), 100.0, 80.0), (:cargo(:silver), 100.0, 82.5)])
-  look = Look(alone, line(80.0, 62.0, 120.0, 62.0), alone.things[0])
+  look = Look(alone, line(80.0, 62.0, 120.0, 62.0), 0)
   for tip in 1850..=2800 by ruler.notch {
     reading = Reading { pass: 0, start: 1850, tip: u16(tip) }
     expect look.estimate(reading, hiding) == look.estimate(reading, alone)
@@ -129,15 +129,15 @@ type Percent = Int where 0 <= it <= 100
 // pass may be cut short or bent. Otherwise it goes on for `past` meters once the thing is abeam.
 fn look_from(
   seabed: Seabed,
-  thing: Thing,
+  id: Size,
   angle: F64,
   out: Percent,
   tow: Tow,
   past: F64 = 15.0,
 ) -> Look? {
   ahead = direction(angle)
-  abeam = thing.at + ahead.perpendicular() * (tow.reach * F64(out) / 100.0)
-  Look(seabed, try Pass.between(abeam - ahead * 15.0, abeam + ahead * past, tow), thing)
+  abeam = seabed.things[id].at + ahead.perpendicular() * (tow.reach * F64(out) / 100.0)
+  Look(seabed, try Pass.between(abeam - ahead * 15.0, abeam + ahead * past, tow), id)
 }
 
 // The proofs in ruler.stet take this for granted.
@@ -149,8 +149,9 @@ test "along the dotted line, each pixel begins at its step, and is black just if
   tow: Tow,
 ) {
   seabed = Seabed(site)
-  thing = seabed.things[Int(choice) % seabed.things.size]
-  look = look_from(seabed, thing, F64(angle), out, tow) else return
+  id = Int(choice) % seabed.things.size
+  thing = seabed.things[id]
+  look = look_from(seabed, id, F64(angle), out, tow) else return
   pixels = look.picture(seabed)
   beam = look.beam(look.guide_row) else return
   expect (thing.summit() - beam.sonar).cross(beam.outward).abs() < beam.step / 2.0 + 1e-6
@@ -229,7 +230,7 @@ test "on a real site, from either tow at any range, a careful player isn't misle
     // Each thing is seen from a range of its own, so every run covers the whole strip. One pass
     // goes right by it, and another stops about abeam.
     looks = [15.0, 0.0].filter_map(
-      past => look_from(seabed, thing, F64(angle), (out + 7 * id) % 101, tow, past)
+      past => look_from(seabed, id, F64(angle), (out + 7 * id) % 101, tow, past)
     )
     for estimate in looks.flat_map(look => estimates_on(id, look, seabed)) {
       expect estimate.meters() < tall + 0.15
@@ -252,14 +253,14 @@ test "on a real site, from either tow at any range, a careful player isn't misle
 test "right beside a low tow's track, the notches don't make a low rock as tall as a chest" {
   rock = Stone { length: 2.0, width: 1.2, height: 0.62, grain: 0.0 }
   seabed = seabed_with([(:block(rock), 100.0, 80.07)])
-  look = Look(seabed, line(80.0, 79.0, 120.0, 79.0), seabed.things[0])
+  look = Look(seabed, line(80.0, 79.0, 120.0, 79.0), 0)
   widest = Reading { pass: 0, start: 160, tip: 190 }
   expect rulers_on(0, look, seabed).has(widest)
   expect look.estimate(widest, seabed).label() == "at least 0.5 m"
 }
 
 fn labels_on(seabed: Seabed, id: Size, pass: Pass) -> Set<Text> {
-  look = Look(seabed, pass, seabed.things[id])
+  look = Look(seabed, pass, id)
   Set.of(estimates_on(id, look, seabed).map(it => it.label()))
 }
 
@@ -315,9 +316,8 @@ test "on a real site, a ruler gives a height just when its midpoint is in the co
   seabed = Seabed(site)
   for id in site % 16..seabed.things.size by 16 {
     for past in [15.0, 0.0] {
-      thing = seabed.things[id]
-      look = look_from(seabed, thing, F64(angle), (out + 7 * id) % 101, tow, past) else continue
-      shaded = steps_shaded_by(thing, look, seabed)
+      look = look_from(seabed, id, F64(angle), (out + 7 * id) % 101, tow, past) else continue
+      shaded = steps_shaded_by(seabed.things[id], look, seabed)
       var log = Logbook(site)
       expect log.tow(look.pass)
       log.mark(id)
