@@ -11,8 +11,10 @@ import ./side_view { SideView }
 
 // `saved` is the contact's reading on this pass. `on.grab` is called as the ruler is taken up.
 pub view CloseUp(thing: Size, pass: Size, sight: Look, saved: Reading?, on.grab) {
-  // These are in centimeters from beneath the sonar. The anchor is where a drag began.
+  // These are in centimeters from beneath the sonar. `laid` is where the ruler was last put down,
+  // whether or not it counted there. The anchor is where a drag began.
   var ruler = resting_ruler(sight, saved)
+  var laid = resting_ruler(sight, saved)
   var anchor: Int? = none
 
   var pointers = gestures.Pointers.new()
@@ -25,12 +27,13 @@ pub view CloseUp(thing: Size, pass: Size, sight: Look, saved: Reading?, on.grab)
     Reading { pass, start: u16(@ruler.low), tip: u16(@ruler.high) }
   }
 
-  live estimate = @reading.map(taken => sight.estimate(taken, @bottom))
+  live estimate = if @reading is some(taken) { sight.estimate(taken, @bottom) } else { none }
 
   // Another tab may take a reading too.
   task follow_saved {
     restart on saved
 
+    @laid = resting_ruler(sight, saved)
     put_back()
   }
 
@@ -50,7 +53,7 @@ pub view CloseUp(thing: Size, pass: Size, sight: Look, saved: Reading?, on.grab)
 
   fn lift(event: PointerEvent) {
     is_tap = @pointers.lift(event)
-    if is_tap or @anchor is none { put_back() } else { keep() }
+    if is_tap or @anchor is none or @reading is none { put_back() } else { keep() }
   }
 
   fn cancel(event: PointerEvent) {
@@ -58,12 +61,13 @@ pub view CloseUp(thing: Size, pass: Size, sight: Look, saved: Reading?, on.grab)
     put_back()
   }
 
+  // A ruler that doesn't count isn't saved, but stays put, so that the sliders can walk on.
   fn keep() {
-    @anchor = none
-    if @reading is some(taken) { expedition.measure(thing, taken) } else { put_back() }
+    (@anchor, @laid) = (none, @ruler)
+    if @reading is some(taken) and @estimate is not none { expedition.measure(thing, taken) }
   }
 
-  fn put_back() { (@anchor, @ruler) = (none, resting_ruler(sight, saved)) }
+  fn put_back() { (@anchor, @ruler) = (none, @laid) }
 
   <div class="study" on.pointerdown={on.grab()} on.focusin={on.grab()}>
     <div
@@ -103,6 +107,8 @@ pub view CloseUp(thing: Size, pass: Size, sight: Look, saved: Reading?, on.grab)
       if @reading is some(taken) and @estimate is some(given) {
         "A shadow of {(F64(taken.tip - taken.start) / 100.0).to_fixed(1)} m, so it stands "
         <strong>"{given.label()} tall"</strong>
+      } else if @reading is not none {
+        "That isn't this contact's shadow. Lay the ruler again, or tow past from another side."
       } else {
         "Drag along the dotted line, from the start of the shadow to its tip."
       }

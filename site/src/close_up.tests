@@ -221,3 +221,62 @@ test "a ruler on bare sand gives no height and isn't saved, but a sloppy one on 
   measure(tab, 3.4, 6.1)
   expect text_of(tab, "#reading") == "A shadow of 2.7 m, so it stands 0.6 m tall"
 }
+
+// In centimeters from beneath the sonar.
+fn sliders(tab: BrowserTab) -> Text {
+  "{tab.value("Start of the shadow")} to {tab.value("Tip of the shadow")}"
+}
+
+test "a ruler that doesn't count stays where it's laid, and the reading before it stays saved" {
+  set_time_limit(120s)
+  tab = open_silver()
+  measure(tab, 3.7, 5.8)
+  measure(tab, 6.0, 10.6)
+
+  // Neither a stray click nor another change to the logbook moves it.
+  measure(tab, 2.0, 2.0)
+  tow(tab, 10.0, 10.0, 30.0, 10.0)
+  expect text_of(tab, "#reading") == refusal and sliders(tab) == "2100 to 2560"
+  expect text_of(tab, ".contacts tbody tr") == "1 0.5 m 42 m –"
+  tab.reload()
+  finish_towing()
+  pick(tab, 139.0, 92.0)
+  expect text_of(tab, "#reading strong") == "0.5 m tall" and sliders(tab) == "1870 to 2080"
+}
+
+fn walk(tab: BrowserTab, slider: Str, to: Int) {
+  var at = tab.value(slider).to_int() else panic("a slider holds a number")
+  while at != to {
+    tab.press_in(slider, if at < to { "right" } else { "left" })
+    at += if at < to { notch } else { -notch }
+    expect tab.value(slider) == "{at}"
+  }
+}
+
+test "the keys walk the sliders through places that don't count, and neither springs back" {
+  set_time_limit(120s)
+  tab = open_silver()
+  walk(tab, "Tip of the shadow", 1870)
+  expect text_of(tab, "#reading") == refusal
+  walk(tab, "Start of the shadow", 1870)
+  expect text_of(tab, "#reading") == invitation and sliders(tab) == "1870 to 1870"
+  expect text_of(tab, ".contacts tbody tr") == "1 – 42 m –"
+  walk(tab, "Tip of the shadow", 2080)
+  expect text_of(tab, "#reading") == "A shadow of 2.1 m, so it stands 0.5 m tall"
+  expect text_of(tab, ".contacts tbody tr") == "1 0.5 m 42 m –"
+}
+
+test "an old logbook with a ruler on bare sand still opens, and that ruler gives no height" {
+  tab = open_game(
+    saved: `{"site":1,"passes":[{"from":{"x":15,"y":115},"to":{"x":135,"y":25},"tow":"low"},`
+      + `{"from":{"x":110,"y":110},"to":{"x":155,"y":110},"tow":"low"}],`
+      + `"contacts":[{"thing":6,"reading":{"pass":1,"start":2100,"tip":2560}},{"thing":5}],`
+      + `"dives":[{"thing":5,"passes_before":2}],"is_closed":false}`
+  )
+
+  finish_towing()
+  expect text_of(tab, ".gauges dd") == "1,005 m | 4 of 5 | 3,000"
+  expect text_of(tab, ".contacts tbody tr") == "1 – 42 m – | 2 – 40 m Silver bars"
+  tab.click("Study contact 1")
+  expect text_of(tab, "#reading") == refusal
+}

@@ -76,7 +76,7 @@ test "nothing that's done in a tab that's behind changes a later logbook, open o
   later.mark(8)
   if each(false, true) { later.close() }
   tab.store(:local, "logbook", json.encode(later), is_heard: false)
-  if control == "Ruler" { playing.measure(tab, 4.0, 9.0) } else { tab.click(control) }
+  if control == "Ruler" { playing.measure(tab, 4.0, 7.0) } else { tab.click(control) }
   wait(2s)
   expect tab.stored(:local, "logbook") == json.encode(later)
   expect text_of(tab, "#ship").starts_with("Wreck 4243:")

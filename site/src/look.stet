@@ -92,27 +92,36 @@ pub fn Look.picture(self, seabed: Seabed) -> Picture {
 
 fn count_steps(meters: F64, step: F64) -> Size { (meters / step).round().to_int_clamped(0, 10_000) }
 
-// The height that a reading gives. `seabed` is as this pass found it.
-pub fn Look.estimate(self, reading: Reading, seabed: Seabed) -> Estimate {
+// The height that a reading gives, or none if its midpoint isn't in a shadow that this thing casts
+// on the dotted line. `seabed` is as this pass found it. This goes by the echoes, so a thing that
+// lies in the dark isn't given away.
+pub fn Look.estimate(self, reading: Reading, seabed: Seabed) -> Estimate? {
+  beam = try @beam(@guide_row)
+  echoes = sonar.ping(seabed, beam)
+  caster = try find_caster(reading, beam, echoes)
+  if echoes[caster]?.thing != @id { return none }
+
+  tip = F64(reading.tip) / 100.0
   is_cut_short =
-    not @shows_whole_shadow(F64(reading.start) / 100.0, F64(reading.tip) / 100.0, seabed)
+    tip > @far() - leeway or @is_below_top(beam.place(caster)) or ends_on_thing(beam, echoes, tip)
   ruler.estimate(reading, @pass.tow, sonar.to_millimeters(@altitude), is_cut_short)
 }
 
-// Whether the dotted line shows all that the thing's top would cast, for a ruler between these two
-// ranges. It goes by the echoes, so a thing that lies in the dark isn't given away.
-fn Look.shows_whole_shadow(self, start: F64, tip: F64, seabed: Seabed) -> Bool {
-  if tip > @far() - leeway { return false }
-  beam = @beam(@guide_row) else return false
-  echoes = sonar.ping(seabed, beam)
-  not @is_cast_below_top(beam, echoes, (start + tip) / 2.0) and not ends_on_thing(beam, echoes, tip)
+// The step that casts the shadow under the ruler's midpoint, or none if no shadow is drawn there.
+fn find_caster(reading: Reading, beam: Beam, echoes: [Echo?]) -> Size? {
+  (nearer, further) = ruler.steps_under_middle(reading, beam.tow)
+  step = if is_drawn_dark(beam, echoes, nearer) { nearer } else { further }
+  if not is_drawn_dark(beam, echoes, step) { return none }
+  echoes[..step].find_last_where(echo => echo is not none)
 }
 
-// Whether the shadow at this range is cast by a lower part of the thing, such as a round shoulder.
-fn Look.is_cast_below_top(self, beam: Beam, echoes: [Echo?], range: F64) -> Bool {
-  last_lit = echoes[..count_steps(range, beam.step)].find_last_where(echo => echo is not none)
-    else return false
-  0.0 < @thing.height_at(beam.place(last_lit)) < @thing.height_at(@thing.summit()) - top_depth
+fn is_drawn_dark(beam: Beam, echoes: [Echo?], step: Int) -> Bool {
+  0 <= step < echoes.size and echoes[step] is none and not beam.is_blind_at(step)
+}
+
+// Whether a place on the thing is a lower part of it, such as a round shoulder.
+fn Look.is_below_top(self, place: Point) -> Bool {
+  @thing.height_at(place) < @thing.height_at(@thing.summit()) - top_depth
 }
 
 // Whether a shadow ends at about this range, on anything but sand.

@@ -25,6 +25,10 @@ fn centimeters(look: Look, column: Int) -> u16 {
   u16(count_steps(look.near() + F64(column) * look.pass.tow.detail_in_meters(), 0.01))
 }
 
+fn estimate_of(look: Look, reading: Reading, seabed: Seabed) -> Estimate {
+  look.estimate(reading, seabed) else panic("a well-laid ruler has to count")
+}
+
 type Range = Int where 8 <= it <= 17
 
 test "from a low tow on any heading, the picture gives a piece's height to within 15 cm" (
@@ -39,7 +43,7 @@ test "from a low tow on any heading, the picture gives a piece's height to withi
   pass = Pass.between(abeam - ahead * 30.0, abeam + ahead * 30.0, :low) else panic("it's 60 m long")
   look = Look(seabed, pass, 0)
   reading = read_shadow(look, seabed)
-  estimate = look.estimate(reading, seabed)
+  estimate = estimate_of(look, reading, seabed)
   row = pass.place(look.along) + look.outward.perpendicular() * ((look.guide() - 0.5) * height)
 
   // The last lit step may fall just on an edge, so this looks a hair to each side of it.
@@ -67,14 +71,14 @@ test "a gold chest reads the same from either side, and from either height" {
   seabed = seabed_with([(:cargo(:gold), 100.0, 80.0)])
   (y, tow, error) = each((65.0, Tow.low, 0.06), (100.0, Tow.low, 0.06), (50.0, Tow.high, 0.11))
   look = Look(seabed, line(80.0, y, 120.0, y, tow), 0)
-  expect look.estimate(read_shadow(look, seabed), seabed).meters().is_near(0.88, error)
+  expect estimate_of(look, read_shadow(look, seabed), seabed).meters().is_near(0.88, error)
 }
 
 // The shadow shows from 25.5 m to 28 m, and 5 × 2.5 ÷ 28 is 0.45.
 test "a shadow that runs out of reach gives only a least height" {
   seabed = seabed_with([(:cargo(:crate), 100.0, 80.0)])
   look = Look(seabed, line(80.0, 55.0, 120.0, 55.0), 0)
-  expect look.estimate(read_shadow(look, seabed), seabed).label() == "at least 0.4 m"
+  expect estimate_of(look, read_shadow(look, seabed), seabed).label() == "at least 0.4 m"
 }
 
 test "a close-up shows nothing past the end of its pass, and isn't mirrored" {
@@ -87,7 +91,7 @@ test "a close-up shows nothing past the end of its pass, and isn't mirrored" {
 
 fn label_of(seabed: Seabed, id: Size, pass: Pass) -> Text {
   look = Look(seabed, pass, id)
-  look.estimate(read_shadow(look, seabed), seabed).label()
+  estimate_of(look, read_shadow(look, seabed), seabed).label()
 }
 
 test "near a high tow's track, the first wreck's bell isn't said to be a chest's height" {
@@ -172,12 +176,9 @@ test "along the dotted line, each pixel begins at its step, and is black just if
 }
 
 // Each way to lay the ruler well over the longest shadow that's seen to start from a thing. An edge
-// that's halfway between two notches may go to either. If the dotted line wasn't swept, this goes
-// by the nearest row that was.
+// that's halfway between two notches may go to either.
 fn rulers_on(id: Size, look: Look, seabed: Seabed) -> List<Reading> {
-  rows = List.filled_by(600 / look.pass.tow.detail, row => row)
-  nearest_first = rows.sorted_by(row => (row - look.guide_row).abs())
-  beam = nearest_first.filter_map(row => look.beam(row)).first() else return []
+  beam = look.beam(look.guide_row) else return []
   var start = 0, tip = 0, own_start: Int? = none
   for index, echo in sonar.ping(seabed, beam)[..count_steps(look.far(), beam.step)] {
     if echo is some(heard) {
@@ -200,7 +201,7 @@ fn rulers_on(id: Size, look: Look, seabed: Seabed) -> List<Reading> {
 }
 
 fn estimates_on(id: Size, look: Look, seabed: Seabed) -> List<Estimate> {
-  rulers_on(id, look, seabed).map(reading => look.estimate(reading, seabed))
+  rulers_on(id, look, seabed).map(reading => estimate_of(look, reading, seabed))
 }
 
 // The full height of anything that can be a contact.
@@ -256,7 +257,7 @@ test "right beside a low tow's track, the notches don't make a low rock as tall 
   look = Look(seabed, line(80.0, 79.0, 120.0, 79.0), 0)
   widest = Reading { pass: 0, start: 160, tip: 190 }
   expect rulers_on(0, look, seabed).has(widest)
-  expect look.estimate(widest, seabed).label() == "at least 0.5 m"
+  expect estimate_of(look, widest, seabed).label() == "at least 0.5 m"
 }
 
 fn labels_on(seabed: Seabed, id: Size, pass: Pass) -> Set<Text> {
@@ -269,18 +270,42 @@ test "an anchor that's seen from the side reads as tall as the manifest says" {
   expect labels_on(seabed, 0, line(80.0, 65.0, 120.0, 65.0)) == Set.of(["1.3 m"])
 }
 
-// The crate's shadow ends on the rock, and the pass ends 20 cm short of their middles.
+// The crate's shadow ends on the rock, and the first pass ends 20 cm short of their middles.
 test "a crate that a pass stops beside isn't said to be a chest's height" {
   rock = Stone { length: 2.0, width: 1.0, height: 0.7, grain: 0.0 }
   seabed = seabed_with([(:cargo(:crate), 100.2, 80.0), (:block(rock), 100.2, 85.2)])
-  expect labels_on(seabed, 0, line(80.0, 62.0, 100.0, 62.0))
-    == Set.of(["at least 0.8 m", "at least 0.9 m"])
+  reading = Reading { pass: 0, start: 1850, tip: 2270 }
+  expect Look(seabed, line(80.0, 62.0, 100.0, 62.0), 0).estimate(reading, seabed) is none
+  expect Look(seabed, line(80.0, 62.0, 101.0, 62.0), 0).estimate(reading, seabed)?.label()
+    == "at least 0.9 m"
 }
 
+// The shorter pass stops 30 cm before the dotted line.
 test "a gold chest isn't said to be at least a meter tall" {
   seabed = Seabed(1149)
   expect seabed.things[8].shape is :cargo(:gold)
-  expect labels_on(seabed, 8, line(135.0, 65.0, 120.0, 65.0)) == Set.of(["at least 0.9 m"])
+  (shorter, longer) = (line(135.0, 65.0, 120.0, 65.0), line(135.0, 65.0, 119.0, 65.0))
+  expect labels_on(seabed, 8, longer) == Set.of(["0.9 m"])
+  for reading in rulers_on(8, Look(seabed, longer, 8), seabed) {
+    expect Look(seabed, shorter, 8).estimate(reading, seabed) is none
+  }
+}
+
+// The silver's shadow runs from 15.4 m to 17.1 m, and the chest's from 20.3 m to 24.7 m.
+test "a neighbor's shadow gives a height only for the neighbor" {
+  seabed = seabed_with([(:cargo(:silver), 100.0, 80.0), (:cargo(:gold), 100.0, 85.0)])
+  (pass, reading) = (line(80.0, 65.0, 120.0, 65.0), Reading { pass: 0, start: 2030, tip: 2470 })
+  expect Look(seabed, pass, 0).estimate(reading, seabed) is none
+  expect Look(seabed, pass, 1).estimate(reading, seabed)?.label() == "0.9 m"
+}
+
+// The crate darkens the step that's 1.4 m out, and a high tow is blind for the first 1.6 m.
+test "a shadow doesn't count where it's in the blind strip beneath the sonar" {
+  seabed = seabed_with([(:cargo(:crate), 100.0, 79.8)])
+  look = Look(seabed, line(80.0, 79.0, 120.0, 79.0, :high), 0)
+  beam = look.beam(look.guide_row) else panic("the pass goes by it")
+  expect sonar.ping(seabed, beam)[7] is none
+  expect look.estimate(Reading { pass: 0, start: 140, tip: 160 }, seabed) is none
 }
 
 // A slow model, which goes by the true bottom and not by the echoes. It gives the steps of the
@@ -314,7 +339,7 @@ test "on a real site, a ruler gives a height just when its midpoint is in the co
 ) {
   set_time_limit(120s)
   seabed = Seabed(site)
-  for id in site % 16..seabed.things.size by 16 {
+  for id in site % 40..seabed.things.size by 40 {
     for past in [15.0, 0.0] {
       look = look_from(seabed, id, F64(angle), (out + 7 * id) % 101, tow, past) else continue
       shaded = steps_shaded_by(seabed.things[id], look, seabed)

@@ -37,6 +37,13 @@ spec fn lies_on_shadow(
     and every step in top + 1..=end { shadows.is_in_shadow(drops, step) }
 }
 
+// The steps whose pixels lie on each side of the ruler's midpoint, which may be the same one. So a
+// shadow includes both its edges, as it must for a ruler on a shadow of one or two pixels to count.
+pub fn steps_under_middle(reading: Reading, tow: Tow) -> (Int, Int) {
+  twice_middle = Int(reading.start) + Int(reading.tip)
+  ((twice_middle - 1).floor_div(2 * tow.detail), twice_middle / (2 * tow.detail))
+}
+
 // Real sand is seldom quite level. In all that follows, the ground where a shadow ends may be
 // `uneven` millimeters off the level that the altitude is measured from.
 spec fn ends_near_level(
