@@ -24,7 +24,7 @@ fn row_for(entry: Entry, estimate: Estimate?, wreck: Point?) -> Row {
 }
 
 pub view ContactList() {
-  // Each of these takes a ping, so they follow the logbook alone, and not every new sighting.
+  // Each reading takes a ping, so these follow the logbook alone, and not every new sighting.
   live estimates =
     expedition.log.contacts.map(it => contacts.estimate(it, expedition.log, expedition.bottom))
 

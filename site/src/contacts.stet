@@ -1,5 +1,6 @@
 // Brings together what's known of each contact, from every pass that has seen it.
 import ./finds
+import ./heights { Height }
 import ./logbook { Contact, Logbook }
 import ./look { Look }
 import ./plane { Point }
@@ -60,12 +61,26 @@ pub fn entries(log: Logbook, seabed: Seabed, sightings: [Sighting]) -> List<Entr
   all
 }
 
-// The height that the player's latest reading gives.
+// The best height that a contact's readings give.
 pub fn estimate(contact: Contact, log: Logbook, seabed: Seabed) -> Estimate? {
-  reading = try contact.reading
+  var given = List<Height>()
+  for pass in 0..log.passes.size {
+    if height_on(pass, contact, log, seabed) is some(height) { given.push(height) }
+  }
+
+  heights.best(given)
+}
+
+// The height that a contact's reading on one pass gives, if it has one that counts.
+fn height_on(pass: Size, contact: Contact, log: Logbook, seabed: Seabed) -> Height? {
+  reading = try contact.reading_on(pass)
+  line = try log.passes.get(pass)
   if contact.thing >= seabed.things.size { return none }
-  look = Look(seabed, try log.passes.get(reading.pass), contact.thing)
-  look.estimate(reading, finds.seabed_during(reading.pass, log, seabed))
+  bottom = finds.seabed_during(pass, log, seabed)
+  Height {
+    tow: line.tow,
+    estimate: try Look(seabed, line, contact.thing).estimate(reading, bottom),
+  }
 }
 
 // How far a place is from the middle of a thing.
