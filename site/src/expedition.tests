@@ -81,3 +81,18 @@ test "nothing that's done in a tab that's behind changes a later logbook, open o
   expect tab.stored(:local, "logbook") == json.encode(later)
   expect text_of(tab, "#ship").starts_with("Wreck 4243:")
 }
+
+const cut_off = `{"site":37,"passes":[{"fro`
+const notice = "The saved expedition couldn't be read, so it has started again."
+
+test "a logbook that was cut off gets a notice, and its text is kept" {
+  tab = open_game(saved: cut_off)
+  expect text_of(tab, "#ship").starts_with("Wreck 1:")
+  expect tab.is_visible(notice)
+  tab.click("Dismiss")
+  finish_towing()
+  tab.click("Next echo")
+  tab.reload()
+  expect not tab.is_visible(notice) and tab.is_visible("Study contact 1")
+  expect tab.stored(:local, "logbook.unread") == cut_off
+}
