@@ -277,6 +277,7 @@ test "an old logbook with a ruler on bare sand still opens, and that ruler gives
   finish_towing()
   expect text_of(tab, ".gauges dd") == "1,005 m | 4 of 5 | 3,000"
   expect text_of(tab, ".contacts tbody tr") == "1 – 42 m – | 2 – 40 m Silver bars"
+  expect not tab.is_visible("Dismiss")
   tab.click("Study contact 1")
   expect text_of(tab, "#reading") == refusal
 }
