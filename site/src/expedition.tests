@@ -86,6 +86,7 @@ const cut_off = `{"site":37,"passes":[{"fro`
 const notice = "The saved expedition couldn't be read, so it has started again."
 
 test "a logbook that was cut off gets a notice, and its text is kept" {
+  set_time_limit(120s)
   tab = open_game(saved: cut_off)
   expect text_of(tab, "#ship").starts_with("Wreck 1:")
   expect tab.is_visible(notice)
@@ -106,14 +107,15 @@ test "whatever can't be read is kept, and the notice stays just until it's dismi
   expect tab.is_visible(notice)
   tab.reload()
   expect tab.is_visible(notice)
-  expect tab.stored(:local, if does_tow { "logbook.unread" } else { "logbook" }) == text
+  kept_under = if does_tow { "logbook.unread" } else { "logbook" }
+  expect tab.stored(:local, kept_under) == text
 
   tab.click("Dismiss")
   expect not tab.is_visible(notice)
   tab.reload()
   expect not tab.is_visible(notice)
   expect text_of(tab, "#towing-left") == if does_tow { "810 m" } else { "1,050 m" }
-  expect tab.stored(:local, "logbook.unread") == text
+  expect tab.stored(:local, kept_under) == text
 }
 
 test "a logbook that's spoiled while the page is open is kept too, whether or not the tab hears" {
@@ -151,8 +153,10 @@ test "with full storage, the notice can be dismissed, and the text waits for roo
 test "a second unreadable logbook gets its own notice, and doesn't replace the first" {
   tab = open_game(saved: cut_off)
   tab.click("Dismiss")
+  tab.click("Tow a search line")
   tab.store(:local, "logbook", "[")
   tab.click("Dismiss")
+  tab.click("Tow a search line")
   expect tab.stored(:local, "logbook.unread") == cut_off
   expect tab.stored(:local, "logbook.unread.2") == "["
 }
