@@ -244,6 +244,24 @@ test "a ruler that doesn't count stays where it's laid, and the reading before i
   expect text_of(tab, "#reading strong") == "0.5 m tall" and sliders(tab) == "1870 to 2080"
 }
 
+// Where the middle of a slider's thumb is. It's 16 pixels wide, and travels inside the slider's
+// box.
+fn thumb_x(tab: BrowserTab, slider: Str) -> F64 {
+  texts = [tab.attribute(slider, "min"), tab.value(slider), tab.attribute(slider, "max")]
+  [low, value, high] = texts.filter_map(it => it?.to_float()) else panic("a slider has all three")
+  box = tab.bounding_box(slider)
+  box.x + 8.0 + if low == high { 0.0 } else { (box.width - 16.0) * (value - low) / (high - low) }
+}
+
+// How many pixels the further thumb is from its end of the ruler.
+fn misalignment(tab: BrowserTab) -> F64 {
+  box = tab.bounding_box(css(".ruler"))
+  max(
+    (thumb_x(tab, "Start of the shadow") - box.x).abs(),
+    (thumb_x(tab, "Tip of the shadow") - box.x - box.width).abs(),
+  )
+}
+
 fn walk(tab: BrowserTab, slider: Str, to: Int) {
   var at = tab.value(slider).to_int() else panic("a slider holds a number")
   while at != to {
@@ -264,6 +282,7 @@ test "the keys walk the sliders through places that don't count, and neither spr
   walk(tab, "Tip of the shadow", 2080)
   expect text_of(tab, "#reading") == "A shadow of 2.1 m, so it stands 0.5 m tall"
   expect text_of(tab, ".contacts tbody tr") == "1 0.5 m 42 m –"
+  expect misalignment(tab) <= 2.0
 }
 
 test "an old logbook with a ruler on bare sand still opens, and that ruler gives no height" {
