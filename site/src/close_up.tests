@@ -300,3 +300,19 @@ test "an old logbook with a ruler on bare sand still opens, and that ruler gives
   tab.click("Study contact 1")
   expect text_of(tab, "#reading") == refusal
 }
+
+// From 25 m off, the sonar's reach ends 6 m into the picture, and so does the slider.
+test "each thumb is under its end of the ruler, wherever that is, on a phone or a desktop" {
+  set_time_limit(180s)
+  tab = open_game()
+  y = each(95.0, 105.0)
+  tow(tab, 125.0, y, 155.0, y)
+  pick(tab, 139.0, 80.0)
+  for width in [320, 390, 1280, 1920] {
+    tab.resize(width, 1100)
+    for (from, to) in [(0.02, 13.98), (1.0, 1.5), (4.0, 7.6)] {
+      measure(tab, from, to)
+      expect misalignment(tab) <= 2.0
+    }
+  }
+}
