@@ -39,10 +39,24 @@
   background: linear-gradient(var(--signal) 0 0) center / 100% 2px no-repeat;
 }
 
-/* A thumb's inner edge points at its value, so the slider overhangs the picture by a thumb. */
-.study { padding-inline: 0.35rem }
-.thumbs { box-sizing: content-box; margin-inline: -16px; padding-right: 32px }
-.thumbs > :global(*) { width: calc(100% + 32px); accent-color: var(--signal) }
+/* The slider is two inputs, side by side. Each reaches half a thumb past both its ends, which puts
+   the middle of a thumb at its value. */
+.study { padding-inline: 0.35rem; container-type: inline-size }
+.thumbs > :global(*) { accent-color: var(--signal) }
+.thumbs :global(input) { margin-inline: -8px !important }
+
+/* The track is cut off at the picture's edges, unless a thumb and its focus ring need the room. The
+   tip's input lies on top, so it's also cut off at the start's thumb, or midway if they overlap. */
+.thumbs :global(input:first-of-type) {
+  clip-path: inset(-1rem -1rem -1rem min(8px, var(--before) - 6px));
+}
+
+.thumbs :global(input:last-of-type) {
+  --start: calc(100% - 8px - var(--after) - var(--length));
+  clip-path: inset(
+    -1rem min(8px, var(--after) - 6px) -1rem calc(var(--start) + min(8px, var(--length) / 2))
+  );
+}
 
 p { min-height: 2.6rem; align-content: center; font-size: 0.875rem; line-height: 1.3 }
 strong { color: var(--signal); font-size: 1.15rem; white-space: nowrap }

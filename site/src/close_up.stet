@@ -90,7 +90,14 @@ pub view CloseUp(thing: Size, pass: Size, sight: Look, saved: Reading?, on.grab)
         ></div>
       }
     </div>
-    <div class="thumbs" style.width="{percent(sight, snap(sight.far()))}%">
+    end = percent(sight, snap(sight.far()))
+    <div
+      class="thumbs"
+      style.width="{end}%"
+      style.--before="{percent(sight, @ruler.low)}cqw"
+      style.--length="{percent(sight, @ruler.high) - percent(sight, @ruler.low)}cqw"
+      style.--after="{end - percent(sight, @ruler.high)}cqw"
+    >
       <Slider
         aria-label="Ruler"
         low_label="Start of the shadow"

@@ -316,3 +316,24 @@ test "each thumb is under its end of the ruler, wherever that is, on a phone or 
     }
   }
 }
+
+// A notch is under 3 pixels, so the thumbs of the shorter ruler overlap.
+test "either thumb can be dragged, even if they overlap or the other one has the focus" {
+  set_time_limit(180s)
+  tab = open_chest()
+  scale = tab.bounding_box(css(".close-up")).width / 14.0
+  (tip, from, to, moved) = each(
+    (4.3, 4.1, 2.1, "1410 to 1630"),
+    (4.3, 4.2, 6.2, "1600 to 1820"),
+    (7.6, 4.0, 2.0, "1400 to 1960"),
+    (7.6, 7.6, 9.6, "1600 to 2160"),
+  )
+
+  measure(tab, 4.0, tip)
+  tab.focus(if to < from { "Tip of the shadow" } else { "Start of the shadow" })
+  tab.point_at(css(".thumbs"), from * scale, 12.0)
+  tab.pointer_down()
+  tab.point_at(css(".thumbs"), to * scale, 12.0)
+  tab.pointer_up()
+  expect sliders(tab) == moved
+}
