@@ -61,10 +61,30 @@ pub fn entries(log: Logbook, seabed: Seabed, sightings: [Sighting]) -> List<Entr
   all
 }
 
+spec fn heights_before(end: Size, contact: Contact, log: Logbook, seabed: Seabed) -> [Height] {
+  range_list(0, end).filter_map(pass => height_on(pass, contact, log, seabed))
+}
+
 // The best height that a contact's readings give.
 pub fn estimate(contact: Contact, log: Logbook, seabed: Seabed) -> Estimate? {
+  // It goes by the order of the passes, and not by the order in which they were measured.
+  claim result == heights.best(heights_before(log.passes.size, contact, log, seabed))
+
+  // It's what one of the contact's own close-ups gives, and is none only if none gives a height.
+  claim (result is none)
+    == every pass in 0..log.passes.size { height_on(pass, contact, log, seabed) is none }
+  claim result is none
+    or any pass in 0..log.passes.size { height_on(pass, contact, log, seabed)?.estimate == result }
+
   var given = List<Height>()
   for pass in 0..log.passes.size {
+    invariant given == heights_before(pass, contact, log, seabed)
+    invariant given.is_empty()
+      == every at in 0..pass { height_on(at, contact, log, seabed) is none }
+    invariant every taken in given {
+      any at in 0..pass { height_on(at, contact, log, seabed) == taken }
+    }
+
     if height_on(pass, contact, log, seabed) is some(height) { given.push(height) }
   }
 
@@ -81,6 +101,29 @@ fn height_on(pass: Size, contact: Contact, log: Logbook, seabed: Seabed) -> Heig
     tow: line.tow,
     estimate: try Look(seabed, line, contact.thing).estimate(reading, bottom),
   }
+}
+
+// The same rulers give the same height, whichever of them was laid last.
+pub proof fn order_of_measuring_is_ignored(
+  one: Contact,
+  other: Contact,
+  log: Logbook,
+  seabed: Seabed,
+) {
+  require one.thing == other.thing
+  require every pass: Size { one.reading_on(pass) == other.reading_on(pass) }
+  claim if estimate(one, log, seabed) returns first {
+    if estimate(other, log, seabed) returns second { first == second }
+  }
+
+  prove every pass: Size {
+    identical(height_on(pass, one, log, seabed), height_on(pass, other, log, seabed))
+  }
+
+  prove identical(
+    heights_before(log.passes.size, one, log, seabed),
+    heights_before(log.passes.size, other, log, seabed),
+  )
 }
 
 // How far a place is from the middle of a thing.

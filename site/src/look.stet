@@ -92,10 +92,33 @@ pub fn Look.picture(self, seabed: Seabed) -> Picture {
 
 fn count_steps(meters: F64, step: F64) -> Size { (meters / step).round().to_int_clamped(0, 10_000) }
 
+// Whether the ruler's midpoint is on a swept pixel of a shadow that runs unbroken from an echo of
+// this thing. By shadows.horizon_lasts, that echo is from the point that casts it.
+spec fn is_on_shadow_of(id: Size, reading: Reading, beam: Beam, echoes: [Echo?]) -> Bool {
+  any step in 0..echoes.size {
+    ruler.has_middle_on(reading, step, beam.tow)
+      and not beam.is_blind_at(step)
+      and any top in 0..step {
+        echoes[top]?.thing == id and every dark in top + 1..=step { echoes[dark] is none }
+      }
+  }
+}
+
 // The height that a reading gives, or none if its midpoint isn't in a shadow that this thing casts
 // on the dotted line. `seabed` is as this pass found it. This goes by the echoes, so a thing that
 // lies in the dark isn't given away.
 pub fn Look.estimate(self, reading: Reading, seabed: Seabed) -> Estimate? {
+  claim (result is not none)
+    == (@beam(@guide_row) is some(line)
+      and is_on_shadow_of(@id, reading, line, sonar.ping(seabed, line)))
+
+  // The height is that of the ruler as it was laid, so the bounds in ruler.stet hold for it.
+  claim if result is some(given) {
+    any is_cut: Bool {
+      given == ruler.estimate(reading, @pass.tow, sonar.to_millimeters(@altitude), is_cut)
+    }
+  }
+
   beam = try @beam(@guide_row)
   echoes = sonar.ping(seabed, beam)
   caster = try find_caster(reading, beam, echoes)

@@ -37,11 +37,34 @@ spec fn lies_on_shadow(
     and every step in top + 1..=end { shadows.is_in_shadow(drops, step) }
 }
 
-// The steps whose pixels lie on each side of the ruler's midpoint, which may be the same one. So a
-// shadow includes both its edges, as it must for a ruler on a shadow of one or two pixels to count.
+// Whether the ruler's midpoint is on a step's pixel. That includes both its edges, as it must for a
+// well-laid ruler on a shadow of one or two pixels to count.
+pub spec fn has_middle_on(reading: Reading, step: Int, tow: Tow) -> Bool {
+  2 * step * tow.detail <= reading.start + reading.tip <= 2 * (step + 1) * tow.detail
+}
+
+// The steps whose pixels lie on each side of the ruler's midpoint, which may be the same one.
 pub fn steps_under_middle(reading: Reading, tow: Tow) -> (Int, Int) {
+  claim every step: Int {
+    has_middle_on(reading, step, tow) == (step == result.0 or step == result.1)
+  }
+
   twice_middle = Int(reading.start) + Int(reading.tip)
   ((twice_middle - 1).floor_div(2 * tow.detail), twice_middle / (2 * tow.detail))
+}
+
+// However short a shadow is, a ruler that's well laid on it has its midpoint there.
+pub proof fn well_laid_middle_is_on_shadow(
+  reading: Reading,
+  drops: [Millimeters],
+  top: Size,
+  end: Size,
+  tow: Tow,
+) {
+  require lies_on_shadow(reading, drops, top, end, tow) and reading.start < reading.tip
+
+  spec under = steps_under_middle(reading, tow)
+  claim top < under.0 <= end or top < under.1 <= end
 }
 
 // Real sand is seldom quite level. In all that follows, the ground where a shadow ends may be
