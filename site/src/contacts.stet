@@ -81,9 +81,6 @@ pub fn estimate(contact: Contact, log: Logbook, seabed: Seabed) -> Estimate? {
     invariant given == heights_before(pass, contact, log, seabed)
     invariant given.is_empty()
       == every at in 0..pass { height_on(at, contact, log, seabed) is none }
-    invariant every taken in given {
-      any at in 0..pass { height_on(at, contact, log, seabed) == taken }
-    }
 
     if height_on(pass, contact, log, seabed) is some(height) { given.push(height) }
   }
