@@ -10,19 +10,22 @@ A game in a web page. You tow a side-scan sonar over an unknown seabed, and read
 
 1. **Drag across the sea** to tow a pass, or press "Tow a search line". A high tow sees further, and a low one is sharper. Each wreck allows 1,200 m, of which the boat tows 150 m as it arrives.
 2. **Follow the trail.** The current has sorted the cargo by weight, in the order of the manifest.
-3. **Pick a bright spot,** and drag the ruler over its shadow to get its height. Silver, crates and squared rocks all look like a gold chest from above, but none of them is 0.9 m tall. If it says "at least", tow past again from another side or range.
+3. **Pick a bright spot,** and drag the ruler over its shadow to get its height. The ruler's midpoint has to be in that contact's own shadow. Silver, crates and squared rocks all look like a gold chest from above, but none of them is 0.9 m tall. If it says "at least", tow past again from another side or range.
 4. **Make five dives,** and draw the chart, which also shows what you missed. It can be saved as a picture.
 
 Scroll or pinch to zoom. The expedition is kept in the browser, with a reading for each pass of each contact, and everyone gets the same wrecks in the same order.
 
 Without a pointer, press Enter on the map to bring up a cross. The arrows move it by 5 m, or by 1 m with Shift. Press Enter at each end of a line to tow it, or twice on an echo to pick it. The ruler has sliders.
 
-## Questions for the owner
+## Saving
 
-- Should old charts be kept? "Sail to the next wreck" erases the logbook without asking, so only a saved picture lasts.
-- Should the page say when a saved logbook can't be read? It just starts again at wreck 1.
-- Should the table prefer a plain height to a later "at least"? It shows the latest reading.
-- Should saving be safer? A browser that's killed can lose its last minute of saves, and so give dives back. Preventing that means moving the logbook to another kind of storage.
+If the saved logbook can't be read, the page starts again at wreck 1, with a notice that stays until it's dismissed, even through a reload. Before the first save replaces the unreadable text, it's copied from the storage key `logbook` to `logbook.unread`. If that key is taken, the next goes to `logbook.unread.2`. All this is only tested.
+
+Saving has these limits:
+
+- "Sail to the next wreck" erases the logbook without asking, so a chart lasts only as a saved picture.
+- A browser that's killed can lose its last minute of saves, and so give dives back.
+- A browser has no lock on its storage, so of two saves in the same instant one may be lost.
 
 ## The rules
 
@@ -34,7 +37,7 @@ Without a pointer, press Enter on the map to bring up a cross. The arrows move i
   - For a whole shadow, one without "at least" is within 10 cm, or 15 cm once it's rounded for the page.
   - Both bounds widen by however far off that level the ground is, where the shadow ends.
   - A shadow that's judged to be cut short always gets "at least". One that's judged whole never does if its tip is 8 m or more from a low tow, or 17 m from a high one, given that the sand rolls by at most 15 cm.
-- Only tested: that the profile is the true bottom's, against a slow ray tracer; that the mosaic and the close-ups draw those shadows in the right place; finding the altitude; running the dotted line over a thing's summit; and judging that a shadow is cut short. It's judged so if it ends on something or within 25 cm of the picture's edge, if it's cast from over 10 cm below the summit, or if the pass didn't sweep the dotted line.
+- Only tested: that the profile is the true bottom's, against a slow ray tracer; that the mosaic and the close-ups draw those shadows in the right place; finding the altitude; running the dotted line over a thing's summit; and judging that a shadow is cut short. It's judged so if it ends on something or within 25 cm of the picture's edge, or if it's cast from over 10 cm below the summit.
 - Only tested, since real sand has ripples and a rounded thing casts its shadow from its shoulder: how a well-laid ruler compares with a thing's full height.
   - From a low tow 8 to 17 m off, a lone piece reads within 15 cm, though a cannon may say "at least".
   - On real sites, from either tow at any range, no contact reads 15 cm too tall before rounding. Without "at least", none reads 25 cm too short, or 35 cm for a boulder. A chest then reads 0.7 to 1.0 m, and silver, crates and squared rocks never do.
@@ -45,7 +48,24 @@ A reading has these limits:
 - **A shadow that ends on a neighbor is too short,** so a crate or a tall rock can read 0.9 m. The page says "at least", if the ruler ends within 25 cm of where the shadow does.
 - The bell's top is round, so about one in a hundred of its readings without "at least" is 0.9 m.
 - A boulder often casts its shadow from its shoulder, and then the page says "at least" however well the ruler is laid.
-- The page doesn't check that the ruler is on the contact's own shadow.
+- Over a hollow, a least height can rarely show up to 10 cm too much.
+- Finding the shadow's ends is the player's skill. A ruler that overshoots both still counts, and reads too tall.
+- The sonar is simpler than a real one. It flies dead straight at one depth, and each echo is drawn at its true place on the bottom, so tall things don't lean toward the track.
+
+**A ruler counts just when its midpoint lies, on the dotted line, in a shadow that this contact casts.**
+
+A shadow includes its two edges. Where two overlap, the dark belongs to whatever was last lit before it. A ruler that doesn't count stays where it's laid, gives no height and isn't saved.
+
+- Proved (look.stet): given the echoes along the dotted line, a ruler gives a height just when that line was swept, and its midpoint is outside the blind strip, in dark that runs unbroken from an echo of the contact. The height is that of the ruler as it was laid.
+- Proved (ruler.stet): a well-laid ruler of a notch or more has its midpoint on its shadow, however short that is.
+- Only tested: that an echo names the right thing, against a slow model; and that a ruler that doesn't count gets the message and leaves the saved reading alone.
+
+**The table shows, and sorts by, the best of a contact's readings that count.**
+
+Of the plain ones, that's a low tow's before a high tow's, and then the later pass's. The greatest "at least" is taken if there's no plain one, or if it's 0.3 m or more above the chosen one, both as shown.
+
+- Proved (heights.stet, contacts.stet): the height is chosen by that rule. It's always what one of the contact's own readings gives, is missing only if none counts, and doesn't depend on which was measured last.
+- Only tested: that the table shows that height and sorts by it, and that each close-up shows its own pass's.
 
 **Heavier debris settles nearer the sinking point.**
 
@@ -63,11 +83,9 @@ A reading has these limits:
 - Proved (finds.stet): the haul counts each thing that has had a dive once, and nothing else. Raised cargo is gone from the seabed that's worked out for each later pass. That for each earlier pass is unchanged, and so is everything else on it.
 - Checked at run time: a saved logbook isn't read if it has two contacts or two dives for one thing, or is over an allowance.
 - Only tested: making the list of sightings, what a pass costs, that each pass is swept over its own seabed, that a reload gives the same survey, that a click on any part of a piece picks it, and the best possible haul and the verdict.
-- Only tested: that two tabs that dive on one chest raise it once, and that a tab that's behind doesn't change a later wreck's logbook. A browser has no lock on its storage, so of two saves in the same instant one may be lost.
+- Only tested: that two tabs that dive on one chest raise it once, and that a tab that's behind doesn't change a later wreck's logbook.
 
 The proofs are about calls that return, and don't rule out a panic. All that the page draws, and what its controls do, is only tested.
-
-The sonar is simpler than a real one. It flies dead straight at one depth, and each echo is drawn at its true place on the bottom, so tall things don't lean toward the track.
 
 ## The code
 
@@ -77,14 +95,15 @@ It's in site/src, with each file's tests beside it.
 |-|-|
 | The world | cargo, trail, shapes, seabed, ship, plane |
 | The sonar | pass, search, shadows, sonar, mosaic, survey, look, ruler |
-| The player's record | logbook, contacts, finds |
+| The player's record | logbook, contacts, heights, finds |
 | State | expedition, sweep, helm, desk |
 | Drawing | map_drawing, lens, chart, chart_paper, portrait, surfaces, picture, canvas |
 | Views | app, map, inspector, close_up, side_view, contact_list, manifest, briefing, diving, ending, pixels |
 
-Only the logbook is saved. It names a thing by its place in the seabed's list, so a change to how sites are made needs a new storage key. To catch one, seabed.tests has a checksum of all 9,999 sites, and expedition.tests opens a logbook that's written out in full.
+Only the logbook is saved, and the state of its notice under `restart`. The logbook names a thing by its place in the seabed's list, so a change to how sites are made needs a new storage key. To catch one, seabed.tests has a checksum of all 9,999 sites, and expedition.tests opens a logbook that's written out in full.
 
-The page uses Stet's data table, range slider, tabs, dialogs, toasts and tooltips, and the chart is in a `Zoomable`. Two parts were left:
+The page uses Stet's data table, range slider, tabs, dialogs, toasts and tooltips, and the chart is in a `Zoomable`. The slider is restyled to put the middle of each thumb under its end of the ruler. These parts were left:
 
 - The map isn't in a `Zoomable`, where a drag always pans, because here a drag tows. It uses that package's rules and buttons, with extra/gestures.
+- The notice of an unreadable logbook is the look's alert and not a toast, since it has to close when another tab dismisses it.
 - widgets/shortcuts isn't used, because the only key that works across the page is Escape.
