@@ -60,8 +60,17 @@ test "from a low tow on any heading, the picture gives a piece's height to withi
   if estimate.may_be_taller {
     expect cargo == :cannon and true_heights.any(it => it < cargo.height - 0.1)
   } else {
-    expect estimate.meters().is_near(cargo.height, 0.15)
+    most_short = if cargo == :cannon { 0.2 } else { 0.15 }
+    expect -most_short <= estimate.meters() - cargo.height <= 0.15
   }
+}
+
+// This shadow is cast from 0.40 m up, which passes for the top, and the sand rises 4 cm beneath it.
+test "a 0.5 m cannon can read just over 15 cm short" {
+  seabed = Seabed { ..seabed_with([(:cargo(:cannon), 100.0, 80.0)]), site: 9999 }
+  look = Look(seabed, line(107.0, 113.0, 124.0, 56.0), 0)
+  expect look.estimate(read_shadow(look, seabed), seabed)
+    == Estimate { height: 348, may_be_taller: false }
 }
 
 // The lid is rounded, so the shadow is cast by its shoulder, about 2 cm below its top. The rest of
