@@ -8,22 +8,32 @@ A game in a web page. You tow a side-scan sonar over an unknown seabed, and read
 
 ## How to play
 
-1. **Drag across the sea** to tow a pass, or press "Tow a search line". A high tow sees further, and a low one is sharper. Each wreck allows 1,200 m, of which the boat tows 150 m as it arrives.
+1. **Drag across the sea** to tow a pass, or press "Tow a search line". A high tow sees further, and a low one is sharper. The boat tows 150 m of each wreck's allowance as it arrives.
 2. **Follow the trail.** The current has sorted the cargo by weight, in the order of the manifest.
 3. **Pick a bright spot,** and drag the ruler over its shadow to get its height. The ruler's midpoint has to be in that contact's own shadow. Silver, crates and squared rocks all look like a gold chest from above, but none of them is 0.9 m tall. If it says "at least", tow past again from another side or range.
-4. **Make five dives,** and draw the chart, which also shows what you missed. It can be saved as a picture.
+4. **Dive on the best contacts,** and draw the chart, which also shows what you missed. It can be saved as a picture.
+5. **Sail on,** with what's in your purse.
 
-Scroll or pinch to zoom. The expedition is kept in the browser, with a reading for each pass of each contact, and everyone gets the same wrecks in the same order.
+Scroll or pinch to zoom. The voyage is kept in the browser, with a reading for each pass of each contact, and everyone gets the same wrecks in the same order.
 
 Without a pointer, press Enter on the map to bring up a cross. The arrows move it by 5 m, or by 1 m with Shift. Press Enter at each end of a line to tow it, or twice on an echo to pick it. The ruler has sliders.
 
+## The voyage
+
+**Wrecks differ.** Each one after the first has its own manifest. Every kind is aboard, no two weigh the same, and there are two to four chests. At least three squared rocks lie among the gold, each within 12 m of a chest and within 3 m of that chest's distance from the hull. The possible haul is the wreck's five most valuable pieces.
+
+**The purse** starts empty, and a find is paid in as it's raised. Wreck 1 comes with 1,200 m and five dives, and each later one with 600 m and three. While the search is open, 200 m costs 1,000 doubloons and a dive 2,500, up to 1,200 m and five dives in all. There's no credit, and what's unused is neither refunded nor carried on.
+
+**The atlas** gains a wreck when its chart is drawn, and keeps the last 50. It never has the wreck that's still being searched.
+
 ## Saving
+
+Tabs share one voyage. A logbook from before there were voyages opens on the seabed that it had, with its old manifest, 1,200 m and five dives. Its haul starts the purse, and the atlas keeps that seabed for it.
 
 If the saved logbook can't be read, the page starts again at wreck 1, with a notice that stays until it's dismissed, even through a reload. Before the first save replaces the unreadable text, it's copied from the storage key `logbook` to `logbook.unread`. If that key is taken, the next goes to `logbook.unread.2`. All this is only tested.
 
 Saving has these limits:
 
-- "Sail to the next wreck" erases the logbook without asking, so a chart lasts only as a saved picture.
 - A browser that's killed can lose its last minute of saves, and so give dives back.
 - A browser has no lock on its storage, so of two saves in the same instant one may be lost.
 
