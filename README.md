@@ -47,9 +47,9 @@ Saving has these limits:
   - For a whole shadow, one without "at least" is within 10 cm, or 15 cm once it's rounded for the page.
   - Both bounds widen by however far off that level the ground is, where the shadow ends.
   - A shadow that's judged to be cut short always gets "at least". One that's judged whole never does if its tip is 8 m or more from a low tow, or 17 m from a high one, given that the sand rolls by at most 15 cm.
-- Only tested: that the profile is the true bottom's, against a slow ray tracer; that the mosaic and the close-ups draw those shadows in the right place; finding the altitude; running the dotted line over a thing's summit; and judging that a shadow is cut short. It's judged so if it ends on something or within 25 cm of the picture's edge, or if it's cast from over 10 cm below the summit.
+- Only tested: that the profile is the true bottom's, against a slow ray tracer; that the mosaic and the close-ups draw those shadows in the right place; finding the altitude; running the dotted line over a thing's summit; and judging that a shadow is cut short. It's judged so if it ends on something or within 25 cm of the picture's edge, or if it's cast from over 10 cm below the summit. From a low tow, so is a piece of cargo's reading that's over 15 cm short, on a shadow where a well-laid ruler's could be.
 - Only tested, since real sand has ripples and a rounded thing casts its shadow from its shoulder: how a well-laid ruler compares with a thing's full height.
-  - From a low tow 8 to 17 m off, a lone piece reads within 15 cm, though a cannon may say "at least", or rarely read up to 20 cm short.
+  - From a low tow 8 to 17 m off, a lone piece reads within 15 cm, or says "at least". A cannon says so about one time in eight, and a chest or the bell under one in a thousand.
   - On real sites, from either tow at any range, no contact reads 15 cm too tall before rounding. Without "at least", none reads 25 cm too short, or 35 cm for a boulder. A chest then reads 0.7 to 1.0 m, and silver, crates and squared rocks never do.
 
 A reading has these limits:

@@ -4,9 +4,10 @@ import ./logbook { Reading }
 import ./pass { Pass }
 import ./picture { Picture, echo_color }
 import ./plane { Point }
-import ./ruler { Estimate }
+import ./ruler { Estimate, notch }
 import ./seabed { Seabed, Thing }
-import ./sonar { Beam, Echo }
+import ./shadows
+import ./sonar { Beam, Echo, to_millimeters }
 
 // The size of a close-up, in meters.
 pub const width = 14.0
@@ -17,6 +18,10 @@ const leeway = 0.25
 
 // A shadow that's cast from within this many meters of a thing's full height is that of its top.
 const top_depth = 0.1
+
+// From a low tow, a well-laid ruler's plain height for a piece of cargo is never short by more than
+// this many millimeters.
+const most_short = 150
 
 // `id` is the thing's place in the seabed's list. `along` is how far down the track it was abeam,
 // and `range` is how far off it lay. `altitude` is the sonar's, above the sand that the thing is
@@ -115,7 +120,7 @@ pub fn Look.estimate(self, reading: Reading, seabed: Seabed) -> Estimate? {
   // The height is that of the ruler as it was laid, so the bounds in ruler.stet hold for it.
   claim if result is some(given) {
     any is_cut: Bool {
-      given == ruler.estimate(reading, @pass.tow, sonar.to_millimeters(@altitude), is_cut)
+      given == ruler.estimate(reading, @pass.tow, to_millimeters(@altitude), is_cut)
     }
   }
 
@@ -125,9 +130,11 @@ pub fn Look.estimate(self, reading: Reading, seabed: Seabed) -> Estimate? {
   if echoes[caster]?.thing != @id { return none }
 
   tip = F64(reading.tip) / 100.0
-  is_cut_short =
-    tip > @far() - leeway or @is_below_top(beam.place(caster)) or ends_on_thing(beam, echoes, tip)
-  ruler.estimate(reading, @pass.tow, sonar.to_millimeters(@altitude), is_cut_short)
+  is_cut_short = tip > @far() - leeway
+    or @is_below_top(beam.place(caster))
+    or ends_on_thing(beam, echoes, tip)
+    or @falls_short(reading, caster, echoes)
+  ruler.estimate(reading, @pass.tow, to_millimeters(@altitude), is_cut_short)
 }
 
 // The step that casts the shadow under the ruler's midpoint, or none if no shadow is drawn there.
@@ -145,6 +152,21 @@ fn is_drawn_dark(beam: Beam, echoes: [Echo?], step: Int) -> Bool {
 // Whether a place on the thing is a lower part of it, such as a round shoulder.
 fn Look.is_below_top(self, place: Point) -> Bool {
   @thing.height_at(place) < @thing.height_at(@thing.summit()) - top_depth
+}
+
+// A shoulder, a rise in the sand and the notches each take a little off a height, and they can add
+// up. This is whether a reading is too short, on a shadow where a well-laid one could be too.
+fn Look.falls_short(self, reading: Reading, caster: Size, echoes: [Echo?]) -> Bool {
+  :cargo(cargo) = @thing.shape else return false
+  if @pass.tow != :low { return false }
+  dark_steps = echoes[caster + 1..].find_where(echo => echo is not none) else return false
+
+  // An edge that's halfway between two notches may go to the inner one.
+  start = ((caster + 1) * @pass.tow.detail).ceil_div(notch) * notch
+  tip = (caster + 1 + dark_steps) * @pass.tow.detail / notch * notch
+  (altitude, least) = (to_millimeters(@altitude), to_millimeters(cargo.height) - most_short)
+  shadows.height(altitude, min(start, tip), tip) < least
+    and shadows.height(altitude, reading.start, reading.tip) < least
 }
 
 // Whether a shadow ends at about this range, on anything but sand.

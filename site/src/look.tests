@@ -56,21 +56,42 @@ test "from a low tow on any heading, the picture gives a piece's height to withi
   if cargo == :anchor and seabed.things[0].height_at(tip) > 0.0 { return }
   expect true_heights.any(it => estimate.meters().is_near(it, 0.15))
 
-  // A cannon's shadow may be cast by a trunnion, which is only half its height.
+  // A cannon's shadow may be cast by a trunnion, which is only half its height. Any other least
+  // height is one that couldn't keep to the bound.
+  is_close = (estimate.height - sonar.to_millimeters(cargo.height)).abs() <= 150
   if estimate.may_be_taller {
-    expect cargo == :cannon and true_heights.any(it => it < cargo.height - 0.1)
+    is_from_low_down = cargo == :cannon and true_heights.any(it => it < cargo.height - 0.1)
+    expect is_from_low_down or not is_close
   } else {
-    most_short = if cargo == :cannon { 0.2 } else { 0.15 }
-    expect -most_short <= estimate.meters() - cargo.height <= 0.15
+    expect is_close
+  }
+}
+
+test "from a low tow, a lone piece's plain height is within 15 cm on whichever notches it's read" {
+  set_time_limit(120s)
+  cargo = each(Cargo.cannon, Cargo.gold, Cargo.bell)
+  for site in 1..=2000 {
+    seabed = Seabed { ..seabed_with([(:cargo(cargo), 100.0, 80.0)]), site }
+    look = look_from(seabed, 0, F64(site), 29 + site % 32, :low) else panic("it's 30 m long")
+    for estimate in estimates_on(0, look, seabed) {
+      error = estimate.height - sonar.to_millimeters(cargo.height)
+      expect error <= 150 and (error >= -150 or estimate.may_be_taller)
+    }
   }
 }
 
 // This shadow is cast from 0.40 m up, which passes for the top, and the sand rises 4 cm beneath it.
-test "a 0.5 m cannon can read just over 15 cm short" {
+test "a 0.5 m cannon that reads just over 15 cm short gets only a least height" {
   seabed = Seabed { ..seabed_with([(:cargo(:cannon), 100.0, 80.0)]), site: 9999 }
   look = Look(seabed, line(107.0, 113.0, 124.0, 56.0), 0)
   expect look.estimate(read_shadow(look, seabed), seabed)
-    == Estimate { height: 348, may_be_taller: false }
+    == Estimate { height: 348, may_be_taller: true }
+}
+
+test "a ruler that covers only half of a good shadow still gives a plain height" {
+  seabed = seabed_with([(:cargo(:gold), 100.0, 80.0)])
+  look = Look(seabed, line(80.0, 65.0, 120.0, 65.0), 0)
+  expect look.estimate(Reading { pass: 0, start: 1550, tip: 1720 }, seabed)?.label() == "0.5 m"
 }
 
 // The lid is rounded, so the shadow is cast by its shoulder, about 2 cm below its top. The rest of
