@@ -10,7 +10,7 @@ pub view Briefing() {
   <p id="story">
     "The "
     <i>{ship.name(expedition.site)}</i>
-    " sank somewhere below, with {Cargo.gold.count} chests of gold. "
+    " sank somewhere below, with {expedition.manifest.gold().count} chests of gold. "
     "The current runs toward {plane.bearing(expedition.bottom.current)}, "
     "and it strewed her cargo among the rocks."
   </p>

@@ -1,7 +1,7 @@
 // The chart of an expedition: where the sonar went, what was raised, and what was missed.
 import browser
 import ./canvas { Pen, stroke_arrow, stroke_line, trace_circle, trace_path }
-import ./cargo { Cargo }
+import ./cargo { drift }
 import ./chart_paper { faint_ink, ink, locate, pixels_per_meter, red_ink, write }
 import ./finds
 import ./logbook { Logbook }
@@ -11,7 +11,6 @@ import ./portrait
 import ./seabed { Seabed, Thing }
 import ./shapes { Shape }
 import ./ship
-import ./trail
 
 const blue_ink = "#2f6272"
 
@@ -80,13 +79,13 @@ fn draw_trail(pen: Pen, seabed: Seabed) {
   aside = current.perpendicular() * side
   pen.stroke_style = faint_ink
   pen.line_width = 1
-  for cargo in Cargo.all {
-    radius = F64(trail.drift(cargo)) / 10.0 * pixels_per_meter
+  for lot in seabed.manifest.lots {
+    radius = F64(drift(lot.weight)) / 10.0 * pixels_per_meter
     pen.begin_path()
     pen.arc(wreck.x, wreck.y, radius, angle - 0.4, angle + 0.4)
     pen.stroke()
     label = wreck + direction(angle + 0.4 * side) * radius + aside * 84.0
-    text = "{cargo.label}, {cargo.weight.with_commas()} kg"
+    text = "{lot.cargo.label}, {lot.weight.with_commas()} kg"
     write_along(pen, text, label, aside, ink)
   }
 

@@ -55,7 +55,7 @@ pub view DiveDialog() {
       } else if @stage is :surfaced(shape) {
         <h2>{finds.name(shape)}</h2>
         <p class="worth">"{finds.worth(shape).with_commas()} doubloons"</p>
-        <p>{finds.report(shape)}</p>
+        <p>{finds.report(shape, expedition.manifest)}</p>
       }
     </div>
     <button class.primary={@stage is :surfaced(_)} on.click={come_aboard()}>

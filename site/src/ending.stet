@@ -63,7 +63,7 @@ pub view Ending() {
       </Zoomable>
     </div>
     <section class="panel" aria-labelledby="verdict" tabindex="-1" autofocus>
-      <h2 id="verdict">{finds.verdict(expedition.raised)}</h2>
+      <h2 id="verdict">{finds.verdict(expedition.raised, expedition.manifest)}</h2>
       if expedition.raised.is_empty() { <p class="muted">"You made no dives."</p> }
       <ul class="list" id="finds">
         for index, shape in expedition.raised key index {
@@ -75,7 +75,7 @@ pub view Ending() {
       </ul>
       <p id="total">
         <strong>"{expedition.haul.with_commas()} doubloons"</strong>
-        " of a possible {finds.best_haul().with_commas()}"
+        " of a possible {finds.best_haul(expedition.manifest).with_commas()}"
       </p>
       <button class="primary" on.click={expedition.sail_on()}>"Sail to the next wreck"</button>
       <button on.click={save_chart()}>"Save the chart as a picture"</button>

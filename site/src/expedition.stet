@@ -27,6 +27,7 @@ pub live shows_restart = match @restart.value {
 pub live log = @saved.value
 pub live site = @log.site
 pub live bottom = Seabed(@site)
+pub live manifest = @bottom.manifest
 pub live raised = finds.raised(@log, @bottom)
 pub live haul = finds.haul(@log, @bottom)
 

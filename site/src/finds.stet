@@ -1,5 +1,5 @@
 // What the divers have found, and what it's worth.
-import ./cargo { Cargo }
+import ./cargo { Cargo, Manifest }
 import ./logbook { Dive, Logbook, dive_allowance }
 import ./plane { Point }
 import ./seabed { Seabed, Thing }
@@ -116,26 +116,27 @@ pub proof fn raising_changes_only_later_passes(
   }
 }
 
-// The most that the dives could raise.
-pub fn best_haul() -> Int {
-  worths = Cargo.all.flat_map(cargo => List.filled(cargo.count, cargo.worth)).sorted().reversed()
-  worths[..dive_allowance].sum()
+// What the most valuable pieces are worth, if every dive that can be had raises one.
+pub fn best_haul(manifest: Manifest) -> Int {
+  worths = manifest.lots.flat_map(lot => List.filled(lot.count, lot.cargo.worth))
+  worths.sorted().reversed()[..dive_allowance].sum()
 }
 
-pub fn verdict(shapes: [Shape]) -> Text {
-  chests = shapes.count(shape => shape is :cargo(:gold))
+pub fn count_chests(shapes: [Shape]) -> Size { shapes.count(shape => shape is :cargo(:gold)) }
+
+pub fn verdict(shapes: [Shape], manifest: Manifest) -> Text {
+  (chests, aboard) = (count_chests(shapes), manifest.gold().count)
   if chests == 0 { return "The sea keeps her gold" }
-  if chests < Cargo.gold.count { return "{chests} of the {Cargo.gold.count} chests came up" }
-  if shapes.sum(worth) == best_haul() { "A perfect survey" } else { "All the gold came up" }
+  if chests < aboard { return "{chests} of the {aboard} chests came up" }
+  if shapes.sum(worth) == best_haul(manifest) { "A perfect survey" } else { "All the gold came up" }
 }
 
-const all_gold: List<Shape> = List.filled(3, Shape.cargo(:gold))
-expect verdict(all_gold + [:cargo(:bell), :cargo(:cannon)]) == "All the gold came up"
-expect verdict(all_gold + [:cargo(:bell), :cargo(:silver)]) == "A perfect survey"
-
-pub fn report(shape: Shape) -> Text {
+pub fn report(shape: Shape, manifest: Manifest) -> Text {
   match shape {
-    :cargo(cargo) => remark(cargo)
+    :cargo(cargo) => {
+      place = manifest.place_of(cargo)
+      remark(cargo, manifest.place_of(:gold) - place, place == manifest.lots.size - 1)
+    }
     :block(_) => {
       height = shape.height_at(0.0, 0.0)
       "It's split as square as a chest, but it stands {height.to_fixed(1)} m tall."
@@ -144,12 +145,21 @@ pub fn report(shape: Shape) -> Text {
   }
 }
 
-table remark(cargo: Cargo) -> Str {
-  :anchor => "Nothing aboard was heavier, so she sank very near here."
-  :cannon => "It sank fast. The gold is lighter, and lies further down the current."
-  :silver => "Still stacked, and still bright. The gold lies a little further down the current."
-  :gold   => "The lock has held. Chests of one weight drift about equally far."
-  :bell   => "Her name can still be read on it. The gold lies a little way back up the current."
-  :crate  => "It looks like a chest from above, but it's far taller. Try further up the current."
-  :jar    => "These drifted furthest of all. The rest of the trail is up the current from here."
+// `to_gold` is how many places further down the manifest the gold is. An anchor always comes first.
+table remark(cargo: Cargo, to_gold: Int, is_lightest: Bool) -> Str {
+  :anchor | _     | _    => "Nothing aboard was heavier, so she sank very near here."
+  :cannon | 1..=6 | _    => "It sank fast. The gold is lighter, and lies further down the current."
+  :cannon | _     | _    => "It sank fast, but the gold is heavier, and lies back up the current."
+  :silver | 1     | _    => "Still stacked, and still bright. The gold lies a little further down the current."
+  :silver | 2..=6 | _    => "Still stacked, and still bright. The gold lies further down the current."
+  :silver | _     | _    => "Still stacked, and still bright. The gold lies back up the current."
+  :gold   | _     | _    => "The lock has held. Chests of one weight drift about equally far."
+  :bell   | 1..=6 | _    => "Her name can still be read on it. The gold lies further down the current."
+  :bell   | -1    | _    => "Her name can still be read on it. The gold lies a little way back up the current."
+  :bell   | _     | _    => "Her name can still be read on it. The gold lies back up the current."
+  :crate  | 1..=6 | _    => "It looks like a chest from above, but it's far taller. Try further down the current."
+  :crate  | _     | _    => "It looks like a chest from above, but it's far taller. Try further up the current."
+  :jar    | _     | true => "These drifted furthest of all. The rest of the trail is up the current from here."
+  :jar    | 1..=6 | _    => "It's still sealed. The gold lies further down the current."
+  :jar    | _     | _    => "It's still sealed. The gold lies back up the current."
 }

@@ -26,5 +26,23 @@ test "the best haul is what diving on a site's most valuable things raises" (sit
   seabed = Seabed(site)
   ids: List<Size> = List.filled_by(seabed.things.size, id => id)
   best_first = ids.sorted_by(id => -worth(seabed.things[id].shape))
-  expect haul(dived_on(best_first), seabed) == best_haul()
+  expect haul(dived_on(best_first), seabed) == best_haul(seabed.manifest)
+}
+
+test "a perfect survey raises the five most valuable pieces" {
+  (all_gold, manifest) = (List.filled(3, Shape.cargo(:gold)), Manifest.original())
+  expect verdict(all_gold + [:cargo(:bell), :cargo(:cannon)], manifest) == "All the gold came up"
+  expect verdict(all_gold + [:cargo(:bell), :cargo(:silver)], manifest) == "A perfect survey"
+}
+
+test "the first wreck's divers give their hints" {
+  expect Cargo.all.map(cargo => report(:cargo(cargo), Manifest.original())) == [
+    "Nothing aboard was heavier, so she sank very near here.",
+    "It sank fast. The gold is lighter, and lies further down the current.",
+    "Still stacked, and still bright. The gold lies a little further down the current.",
+    "The lock has held. Chests of one weight drift about equally far.",
+    "Her name can still be read on it. The gold lies a little way back up the current.",
+    "It looks like a chest from above, but it's far taller. Try further up the current.",
+    "These drifted furthest of all. The rest of the trail is up the current from here.",
+  ]
 }

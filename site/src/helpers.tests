@@ -1,4 +1,5 @@
 // Small seabeds and passes, for the tests of the rules.
+import ./cargo { Manifest }
 import ./pass { Pass, Tow }
 import ./picture { Picture }
 import ./plane { point }
@@ -10,6 +11,7 @@ pub fn seabed_with(things: [(Shape, F64, F64)]) -> Seabed {
   east = point(1.0, 0.0)
   Seabed {
     site: 1,
+    manifest: Manifest.original(),
     sinking_point: point(0.0, 0.0),
     current: east,
     things: things.map(((shape, x, y)) => Thing { shape, at: point(x, y), facing: east }),

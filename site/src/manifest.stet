@@ -1,5 +1,5 @@
 // The list of what the ship carried, against which the player checks her contacts.
-import ./cargo { Cargo }
+import ./expedition
 import ./pixels { Portrait }
 
 pub view Manifest() {
@@ -10,11 +10,12 @@ pub view Manifest() {
       <span>"Light, far down the current ▸"</span>
     </header>
     <ul>
-      for cargo in Cargo.all {
+      for lot in expedition.manifest.lots key lot.cargo {
+        cargo = lot.cargo
         <li class.prize={cargo == :gold}>
           <div class="likeness">
             <Portrait shape={:cargo(cargo)} width={140} label=""/>
-            <small>"×{cargo.count}"<br/>"{cargo.weight.with_commas()} kg"</small>
+            <small>"×{lot.count}"<br/>"{lot.weight.with_commas()} kg"</small>
           </div>
           <h3>{cargo.label}</h3>
           <p>"{cargo.length.to_fixed(1)} long, "<b>"{cargo.height.to_fixed(1)} m tall"</b></p>

@@ -1,6 +1,7 @@
 // A site: the sand, and everything that lies on it. The same number always gives the same site.
 import math { tau }
 import random { Rng }
+import ./cargo { Manifest, drift }
 import ./plane { Point, direction, ease, middle, noise, point }
 import ./shapes { Shape, Stone }
 import ./trail { Current, Piece }
@@ -12,7 +13,13 @@ pub type SiteNumber = Int where 1 <= it <= site_count
 pub data Thing { shape: Shape, at: Point, facing: Point, is_raised: Bool = false }
 
 // A thing's place in `things` is its identity, however many passes see it.
-pub data Seabed { site: SiteNumber, sinking_point: Point, current: Point, things: List<Thing> }
+pub data Seabed {
+  site: SiteNumber,
+  manifest: Manifest,
+  sinking_point: Point,
+  current: Point,
+  things: List<Thing>,
+}
 
 // The hull is always the first thing.
 pub const hull = 0
@@ -29,16 +36,17 @@ pub fn Seabed.new(site: SiteNumber) -> Seabed {
   var rng = random.new(site)
   flow = direction(rng.float() * tau)
   current = Current { east: percent(flow.x), south: percent(flow.y) }
-  pieces = trail.lay(current, edit rng)
+  manifest = Manifest.original()
+  pieces = trail.lay(manifest, current, edit rng)
   sinking_point = choose_sinking_point(pieces, edit rng)
 
   var things: List<Thing> = [dropped(:hull, sinking_point, edit rng)]
   for piece in pieces {
-    things.push(dropped(:cargo(piece.cargo), sinking_point + offset_of(piece), edit rng))
+    things.push(dropped(:cargo(piece.lot.cargo), sinking_point + offset_of(piece), edit rng))
   }
 
   // Some of the blocks lie among the gold, so that a chest can't be known by its place alone.
-  goldfield = sinking_point + flow * (F64(trail.drift(:gold)) / 10.0)
+  goldfield = sinking_point + flow * (F64(drift(manifest.gold().weight)) / 10.0)
   for _ in 0..5 {
     add_rock(edit things, random_block(edit rng), goldfield, 22.0, edit rng)
   }
@@ -55,7 +63,7 @@ pub fn Seabed.new(site: SiteNumber) -> Seabed {
     add_rock(edit things, random_boulder(edit rng), middle, middle.x, edit rng)
   }
 
-  Seabed { site, sinking_point, current: flow, things }
+  Seabed { site, manifest, sinking_point, current: flow, things }
 }
 
 fn percent(share: F64) -> Int { (share * 100.0).round().to_int_clamped(-100, 100) }

@@ -16,10 +16,10 @@ fn cargo_outward(seabed: Seabed) -> List<Cargo> {
 
 test "on every site, the whole cargo lies in order of weight, in the area and clear of all else" {
   set_time_limit(120s)
-  manifest = Cargo.all.sorted_by(it => -it.weight).flat_map(it => List.filled(it.count, it))
   for site in 1..=site_count {
     seabed = Seabed(site)
-    expect cargo_outward(seabed) == manifest
+    lots = seabed.manifest.lots.sorted_by(it => -it.weight)
+    expect cargo_outward(seabed) == lots.flat_map(it => List.filled(it.count, it.cargo))
     for index, thing in seabed.things {
       expect 3.0 < thing.at.x < plane.width - 3.0 and 3.0 < thing.at.y < plane.height - 3.0
       expect seabed.things[..index].all(other => {

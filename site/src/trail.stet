@@ -1,6 +1,6 @@
 // Where the cargo settles. A light piece sinks slowly, so the current carries it further.
 import random { Rng }
-import ./cargo { Cargo }
+import ./cargo { Lot, Manifest, Weight, drift, is_far_heavier }
 
 type Percent = Int where -100 <= it <= 100
 
@@ -13,8 +13,8 @@ type Further = Int where 0 <= it <= 8
 type Aside = Int where -36 <= it <= 36
 data Scatter { further: Further, aside: Aside }
 
-// A piece of cargo, and how many millimeters from the sinking point it lies.
-pub data Piece { cargo: Cargo, east: Int, south: Int }
+// A piece from a lot of cargo, and how many millimeters from the sinking point it lies.
+pub data Piece { lot: Lot, east: Int, south: Int }
 
 // The square of an arrow's length.
 spec fn squared(x: Int, y: Int) -> Int { x * x + y * y }
@@ -25,33 +25,30 @@ spec fn is_downstream(piece: Piece, current: Current) -> Bool {
   piece.east * current.east + piece.south * current.south > 0
 }
 
-// How many decimeters the current carries a piece before it reaches the bottom.
-pub fn drift(cargo: Cargo) -> Int { 460_000 / (cargo.weight + 320) }
-
 // Each kind of cargo lands in a ring of its own around the sinking point. This is the square of the
 // ring's inner radius.
-spec fn ring(cargo: Cargo, current: Current) -> Int {
-  squared(drift(cargo), 0) * squared(current.east, current.south)
+spec fn ring(weight: Weight, current: Current) -> Int {
+  squared(drift(weight), 0) * squared(current.east, current.south)
 }
 
 spec fn is_in_ring(piece: Piece, current: Current) -> Bool {
-  inner = ring(piece.cargo, current)
+  inner = ring(piece.lot.weight, current)
   inner <= distance_squared(piece) and 2 * distance_squared(piece) <= 3 * inner
 }
 
-fn settle(cargo: Cargo, current: Current, scatter: Scatter) -> Piece {
-  claim result.cargo == cargo and is_in_ring(result, current) and is_downstream(result, current)
+fn settle(lot: Lot, current: Current, scatter: Scatter) -> Piece {
+  claim result.lot == lot and is_in_ring(result, current) and is_downstream(result, current)
 
-  along = drift(cargo) * (100 + scatter.further) / 100
-  across = drift(cargo) * scatter.aside / 100
+  along = drift(lot.weight) * (100 + scatter.further) / 100
+  across = drift(lot.weight) * scatter.aside / 100
   piece = Piece {
-    cargo,
+    lot,
     east: along * current.east - across * current.south,
     south: along * current.south + across * current.east,
   }
 
-  prove squared(drift(cargo), 0) <= squared(along, across)
-  prove 2 * squared(along, across) <= 3 * squared(drift(cargo), 0)
+  prove squared(drift(lot.weight), 0) <= squared(along, across)
+  prove 2 * squared(along, across) <= 3 * squared(drift(lot.weight), 0)
   prove distance_squared(piece) == squared(along, across) * squared(current.east, current.south)
   piece
 }
@@ -64,17 +61,18 @@ fn scatter_in_lane(lane: Size, lanes: Size, edit rng: Rng) -> Scatter {
   Scatter { further: rng.below(9), aside: middle + rng.below(5) - 2 }
 }
 
-spec fn how_many(kind: Cargo, pieces: [Piece]) -> Int { pieces.count(piece => piece.cargo == kind) }
+spec fn how_many(lot: Lot, pieces: [Piece]) -> Int { pieces.count(piece => piece.lot == lot) }
 
 // Scatters the whole cargo.
-pub fn lay(current: Current, edit rng: Rng) -> List<Piece> {
+pub fn lay(manifest: Manifest, current: Current, edit rng: Rng) -> List<Piece> {
   // All that's on the manifest is laid, and nothing else.
-  claim every kind: Cargo { how_many(kind, result) == kind.count }
+  claim every lot in manifest.lots { how_many(lot, result) == lot.count }
+  claim every piece in result { manifest.lots.has(piece.lot) }
 
-  // Of any two pieces, the heavier is nearer the sinking point.
+  // Of any two pieces, the one that's heavier by the manifest is nearer the sinking point.
   claim every one in result {
     every other in result {
-      one.cargo.weight <= other.cargo.weight or distance_squared(one) < distance_squared(other)
+      one.lot.weight <= other.lot.weight or distance_squared(one) < distance_squared(other)
     }
   }
 
@@ -82,28 +80,36 @@ pub fn lay(current: Current, edit rng: Rng) -> List<Piece> {
   claim every piece in result { is_downstream(piece, current) }
 
   var pieces = List<Piece>()
-  for done, cargo in Cargo.all {
+  for done, lot in manifest.lots {
     invariant every piece in pieces { is_in_ring(piece, current) }
-    invariant every kind: Cargo {
-      how_many(kind, pieces) == if Int(kind) < done { kind.count } else { 0 }
+    invariant every at, listed in manifest.lots {
+      how_many(listed, pieces) == if at < done { listed.count } else { 0 }
     }
 
     spec before = pieces
-    for lane in 0..cargo.count {
-      invariant every kind: Cargo {
-        how_many(kind, pieces) == how_many(kind, before) + if kind == cargo { lane } else { 0 }
+    for lane in 0..lot.count {
+      invariant every listed in manifest.lots {
+        how_many(listed, pieces) == how_many(listed, before) + if listed == lot { lane } else { 0 }
       }
 
-      pieces.push(settle(cargo, current, scatter_in_lane(lane, cargo.count, edit rng)))
+      pieces.push(settle(lot, current, scatter_in_lane(lane, lot.count, edit rng)))
     }
   }
 
-  // The rings never meet.
-  prove every heavier: Cargo {
-    every lighter: Cargo {
-      heavier.weight <= lighter.weight or 3 * ring(heavier, current) < 2 * ring(lighter, current)
+  prove every heavier in manifest.lots {
+    every lighter in manifest.lots {
+      heavier.weight <= lighter.weight
+        or 3 * ring(heavier.weight, current) < 2 * ring(lighter.weight, current)
     }
+  } by {
+    rings_never_meet(heavier.weight, lighter.weight, current)
   }
 
   pieces
+}
+
+proof fn rings_never_meet(heavier: Weight, lighter: Weight, current: Current) {
+  claim if is_far_heavier(heavier, lighter) {
+    3 * ring(heavier, current) < 2 * ring(lighter, current)
+  }
 }
