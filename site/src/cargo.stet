@@ -1,4 +1,5 @@
 // What a ship carried. Weights are in kilograms, sizes in meters and worth in doubloons.
+import random { Rng }
 
 pub table Cargo | label: Str     | length: F64 | height: F64 | worth: Size {
   anchor        | "Anchor"       | 4.0         | 1.3         | 100
@@ -33,7 +34,7 @@ pub type Manifest { pub readonly lots: List<Lot> }
   }
   claim every lot in @lots { lot.cargo != :gold or 2 <= lot.count <= 4 }
 
-// The first wreck's manifest.
+// The first wreck's manifest, which every wreck had before there were voyages.
 pub fn Manifest.original() -> Manifest {
   Manifest {
     lots: [
@@ -46,6 +47,47 @@ pub fn Manifest.original() -> Manifest {
       Lot { cargo: :jar, count: 5, weight: 80 },
     ],
   }
+}
+
+// The least and the most that a piece may weigh, for each place on a manifest.
+const weights: List<(Weight, Weight)> = [
+  (2300, 2600), (1400, 1600), (900, 1050), (580, 650), (350, 390), (190, 210), (70, 85),
+]
+
+// Iron is heaviest and stores are lightest, but the gold may come anywhere between the two ends.
+pub fn Manifest.draw(edit rng: Rng) -> Manifest {
+  (third, fourth) = in_either_order(:silver, :bell, edit rng)
+  (fifth, sixth) = in_either_order(:crate, :jar, edit rng)
+  var kinds: List<Cargo> = [:anchor, :cannon, third, fourth, fifth, sixth]
+  kinds.insert(1 + rng.below(5), :gold)
+
+  var lots = List<Lot>()
+  for place, cargo in kinds {
+    (least, most) = weights[place]
+    weight = least + 5 * rng.below((most - least) / 5 + 1)
+    lots.push(Lot { cargo, count: draw_count(cargo, edit rng), weight })
+  }
+
+  Manifest { lots }
+}
+
+fn in_either_order(one: Cargo, other: Cargo, edit rng: Rng) -> (Cargo, Cargo) {
+  if rng.below(2) == 0 { (one, other) } else { (other, one) }
+}
+
+// Near the hull the trail is narrow, and has room for only a few long pieces.
+fn draw_count(cargo: Cargo, edit rng: Rng) -> Count {
+  (fewest, most) = match cargo {
+    :anchor => (1, 2)
+    :cannon => (1, 3)
+    :silver => (1, 4)
+    :gold => (2, 4)
+    :bell => (1, 1)
+    :crate => (2, 5)
+    :jar => (3, 6)
+  }
+
+  fewest + rng.below(most - fewest + 1)
 }
 
 // A kind's place on the manifest, which is 0 for the heaviest.

@@ -4,7 +4,7 @@ import storage
 import ./finds
 import ./logbook { Logbook, Reading }
 import ./pass { Pass, Waypoint }
-import ./seabed { Seabed, SiteNumber, site_count }
+import ./seabed { SiteNumber, site_count }
 
 // The boat tows one pass as it arrives, so there's something to read from the start.
 const arrival = Pass { from: Waypoint { x: 15, y: 115 }, to: Waypoint { x: 135, y: 25 }, tow: :low }
@@ -26,7 +26,8 @@ pub live shows_restart = match @restart.value {
 
 pub live log = @saved.value
 pub live site = @log.site
-pub live bottom = Seabed(@site)
+pub live is_original = @log.is_original
+pub live bottom = seabed.lay_out(@site, @is_original)
 pub live manifest = @bottom.manifest
 pub live raised = finds.raised(@log, @bottom)
 pub live haul = finds.haul(@log, @bottom)

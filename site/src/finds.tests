@@ -46,3 +46,47 @@ test "the first wreck's divers give their hints" {
     "These drifted furthest of all. The rest of the trail is up the current from here.",
   ]
 }
+
+test "the possible haul and the verdict follow the wreck's own manifest" {
+  var tried = Set<Int>()
+  for site in 2..=101 {
+    manifest = Seabed(site).manifest
+    (chests, silver) = (manifest.gold().count, manifest.lots[manifest.place_of(:silver)].count)
+    if chests == 4 or (chests == 2 and silver >= 2) {
+      expect best_haul(manifest) == if chests == 4 { 45_000 } else { 31_000 }
+      _ = tried.add(chests)
+    }
+
+    expect verdict(List.filled(2, Shape.cargo(:gold)), manifest)
+      == if chests == 2 { "All the gold came up" } else { "2 of the {chests} chests came up" }
+  }
+
+  expect tried.size == 2
+}
+
+// This goes by where the things really lie, and not by the manifest.
+test "what a diver says is true of the wreck that she's on" {
+  for site in 1..=300 {
+    seabed = Seabed(site)
+    trail = seabed.things
+      .filter(it => it.shape is :cargo(_))
+      .sorted_by(it => (it.at - seabed.sinking_point).length())
+      .map(it => it.shape)
+    gold_at = trail.find(:cargo(:gold)) else panic("there's gold")
+    for at, shape in trail {
+      said = report(shape, seabed.manifest)
+      if said.contains("Nothing aboard was heavier") {
+        expect shape == trail[0]
+      } else if said.contains("furthest of all") {
+        expect shape == trail.last()
+      } else if shape != :cargo(:gold) {
+        expect said.contains("down the current") == (at < gold_at)
+        expect said.contains("up the current") == (at > gold_at)
+      }
+
+      if shape == :cargo(:bell) and at < gold_at {
+        expect said.ends_with("The gold lies further down the current.")
+      }
+    }
+  }
+}

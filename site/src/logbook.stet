@@ -1,7 +1,7 @@
 // All that the player has done on one site. Everything on the page is worked out from this.
 import json { Json }
 import ./pass { Pass }
-import ./seabed { SiteNumber }
+import ./seabed { Seabed, SiteNumber }
 
 pub const tow_allowance = 1200
 pub const dive_allowance = 5
@@ -23,8 +23,10 @@ pub fn Contact.reading_on(self, pass: Size) -> Reading? {
 pub data Dive { thing: Size, passes_before: Size }
 pub Dive is Json
 
+// `is_original` holds for wreck 1, and for a logbook that was begun before wrecks differed.
 pub type Logbook {
   pub readonly site: SiteNumber,
+  pub readonly is_original: Bool = true,
   pub readonly passes: List<Pass> = [],
   pub readonly contacts: List<Contact> = [],
   pub readonly dives: List<Dive> = [],
@@ -62,6 +64,7 @@ pub Logbook is Json
 // Every pass, dive and contact is still in its place, which is how the page numbers them.
 spec fn carries_on(before: Logbook, after: Logbook) -> Bool {
   after.site == before.site
+    and after.is_original == before.is_original
     and after.passes.starts_with(before.passes)
     and after.dives.starts_with(before.dives)
     and every at, contact in before.contacts { after.contacts.get(at)?.thing == contact.thing }
@@ -78,10 +81,13 @@ spec fn keeps_readings(before: Logbook, after: Logbook) -> Bool {
 
 pub fn Logbook.new(site: SiteNumber) -> Logbook {
   claim result.site == site and result.contacts.is_empty() and not result.is_closed
+  claim result.is_original == (site == 1)
   claim result.meters_left() == tow_allowance and result.dives_left() == dive_allowance
 
-  Logbook { site }
+  Logbook { site, is_original: site == 1 }
 }
+
+pub fn Logbook.seabed(self) -> Seabed { seabed.lay_out(@site, @is_original) }
 
 pub fn Logbook.meters_left(self) -> Int { tow_allowance - @passes.sum(pass => pass.meters()) }
 

@@ -4,7 +4,7 @@ import ./helpers { line, seabed_with, shade_at }
 import ./logbook { Logbook }
 import ./pass { Tow }
 import ./plane { direction, point }
-import ./seabed { SiteNumber }
+import ./seabed { SiteNumber, lay_out }
 import ./shapes { Shape, Stone }
 
 // Does what a careful player would: lays the ruler along the dotted line, over the longest shadow
@@ -252,9 +252,10 @@ test "on a real site, from either tow at any range, a careful player isn't misle
   angle: u8,
   out: Percent,
   tow: Tow,
+  is_original: Bool,
 ) {
   set_time_limit(120s)
-  seabed = Seabed(site)
+  seabed = lay_out(site, is_original)
   for id, thing in seabed.things {
     tall = height_of(thing.shape) else continue
 
@@ -312,7 +313,7 @@ test "a crate that a pass stops beside isn't said to be a chest's height" {
 
 // The shorter pass stops 30 cm before the dotted line.
 test "a gold chest isn't said to be at least a meter tall" {
-  seabed = Seabed(1149)
+  seabed = lay_out(1149, is_original: true)
   expect seabed.things[8].shape is :cargo(:gold)
   (shorter, longer) = (line(135.0, 65.0, 120.0, 65.0), line(135.0, 65.0, 119.0, 65.0))
   expect labels_on(seabed, 8, longer) == Set.of(["0.9 m"])

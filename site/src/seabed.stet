@@ -32,11 +32,14 @@ pub fn Thing.height_at(self, spot: Point) -> F64 {
 
 pub fn Thing.summit(self) -> Point { @at + @shape.summit().rotate(@facing) }
 
-pub fn Seabed.new(site: SiteNumber) -> Seabed {
+pub fn Seabed.new(site: SiteNumber) -> Seabed { lay_out(site, is_original: site == 1) }
+
+// An original site is as it was before wrecks differed. Logbooks from then still name its things.
+pub fn lay_out(site: SiteNumber, is_original: Bool) -> Seabed {
   var rng = random.new(site)
+  manifest = if is_original { Manifest.original() } else { Manifest.draw(edit rng) }
   flow = direction(rng.float() * tau)
   current = Current { east: percent(flow.x), south: percent(flow.y) }
-  manifest = Manifest.original()
   pieces = trail.lay(manifest, current, edit rng)
   sinking_point = choose_sinking_point(pieces, edit rng)
 
@@ -46,6 +49,11 @@ pub fn Seabed.new(site: SiteNumber) -> Seabed {
   }
 
   // Some of the blocks lie among the gold, so that a chest can't be known by its place alone.
+  if not is_original {
+    chests = things.filter(it => it.shape is :cargo(:gold)).map(it => it.at)
+    for _ in 0..=chests.size { add_decoy(edit things, chests, sinking_point, edit rng) }
+  }
+
   goldfield = sinking_point + flow * (F64(drift(manifest.gold().weight)) / 10.0)
   for _ in 0..5 {
     add_rock(edit things, random_block(edit rng), goldfield, 22.0, edit rng)
@@ -93,13 +101,27 @@ fn choose_sinking_point(pieces: [Piece], edit rng: Rng) -> Point {
 fn add_rock(edit things: List<Thing>, shape: Shape, near: Point, spread: F64, edit rng: Rng) {
   for _ in 0..40 {
     at = near + point(between(-spread, spread, edit rng), between(-spread, spread, edit rng))
-    is_inside = 4.0 < at.x < plane.width - 4.0 and 4.0 < at.y < plane.height - 4.0
-    room = shape.radius() + 2.0
-    if is_inside and things.all(other => (other.at - at).length() > other.shape.radius() + room) {
-      things.push(dropped(shape, at, edit rng))
-      return
-    }
+    if has_room(things, shape, at) { return things.push(dropped(shape, at, edit rng)) }
   }
+}
+
+// Puts a block within 12 m of a chest, and within 3 m of that chest's distance from the hull. If it
+// finds no clear sand there, it leaves the block out.
+fn add_decoy(edit things: List<Thing>, chests: [Point], sinking_point: Point, edit rng: Rng) {
+  shape = random_block(edit rng)
+  for _ in 0..400 {
+    outward = chests[rng.below(chests.size)] - sinking_point
+    distance = outward.length()
+    turn = direction(between(-10.0, 10.0, edit rng) / distance)
+    at = sinking_point + outward.rotate(turn) * (1.0 + between(-2.8, 2.8, edit rng) / distance)
+    if has_room(things, shape, at) { return things.push(dropped(shape, at, edit rng)) }
+  }
+}
+
+fn has_room(things: [Thing], shape: Shape, at: Point) -> Bool {
+  is_inside = 4.0 < at.x < plane.width - 4.0 and 4.0 < at.y < plane.height - 4.0
+  room = shape.radius() + 2.0
+  is_inside and things.all(other => (other.at - at).length() > other.shape.radius() + room)
 }
 
 // A block is always clearly lower or taller than a gold chest, so a careful reader is never fooled.

@@ -16,8 +16,9 @@ fn cargo_outward(seabed: Seabed) -> List<Cargo> {
 
 test "on every site, the whole cargo lies in order of weight, in the area and clear of all else" {
   set_time_limit(120s)
+  is_original = each(false, true)
   for site in 1..=site_count {
-    seabed = Seabed(site)
+    seabed = lay_out(site, is_original)
     lots = seabed.manifest.lots.sorted_by(it => -it.weight)
     expect cargo_outward(seabed) == lots.flat_map(it => List.filled(it.count, it.cargo))
     for index, thing in seabed.things {
@@ -29,12 +30,55 @@ test "on every site, the whole cargo lies in order of weight, in the area and cl
   }
 }
 
-test "no squared block is within a quarter of a meter of a gold chest's height" (site: SiteNumber) {
-  blocks = Seabed(site).things.filter(it => it.shape is :block(_))
+test "no squared block is within a quarter of a meter of a gold chest's height" (
+  site: SiteNumber,
+  is_original: Bool,
+) {
+  blocks = lay_out(site, is_original).things.filter(it => it.shape is :block(_))
   expect blocks.size >= 8
   for block in blocks {
     expect (block.height_at(block.at) - Cargo.gold.height).abs() > 0.25
   }
+}
+
+expect Seabed(1) == lay_out(1, is_original: true)
+
+fn places_of_gold(seabed: Seabed) -> List<Point> {
+  seabed.things.filter(it => it.shape is :cargo(:gold)).map(it => it.at)
+}
+
+test "every later wreck has every kind, two to four chests, and three squared rocks among them" {
+  set_time_limit(120s)
+  for site in 2..=site_count {
+    seabed = Seabed(site)
+    (lots, chests) = (seabed.manifest.lots, places_of_gold(seabed))
+    expect lots.map(it => Int(it.cargo)).sorted() == [0, 1, 2, 3, 4, 5, 6]
+    expect lots[0].cargo == :anchor
+    for place in 1..7 { expect lots[place - 1].weight > lots[place].weight }
+    expect 2 <= chests.size <= 4
+
+    decoys = seabed.things.count(
+      rock => rock.shape is :block(_) and chests.any(chest => {
+        further =
+          (rock.at - seabed.sinking_point).length() - (chest - seabed.sinking_point).length()
+        (rock.at - chest).length() < 12.0 and further.abs() < 3.0
+      })
+    )
+
+    expect decoys >= 3
+  }
+}
+
+test "among wrecks 2 to 101, the chests differ in number and in how far they drifted" {
+  drifts = List.filled_by(100, index => {
+    seabed = Seabed(index + 2)
+    places_of_gold(seabed).map(chest => (chest - seabed.sinking_point).length())
+  })
+
+  for count in 2..=4 { expect drifts.any(it => it.size == count) }
+  expect drifts.count(it => it.all(meters => meters < 48.0)) >= 15
+  expect drifts.count(it => it.all(meters => meters > 60.0)) >= 15
+  expect Set.of(List.filled_by(100, index => Seabed(index + 2).manifest.lots)).size == 100
 }
 
 // All that a saved logbook relies on: which thing has each place in the list, where it lies, and
@@ -68,6 +112,22 @@ fn layout(seabed: Seabed) -> List<u8> {
 test "all the sites are as they were when logbooks were first saved under the present key" {
   set_time_limit(120s)
   var checksum: u32 = 0
-  for site in 1..=site_count { checksum = crc.crc32(checksum, layout(Seabed(site))) }
+  for site in 1..=site_count {
+    checksum = crc.crc32(checksum, layout(lay_out(site, is_original: true)))
+  }
+
   expect checksum == 2_929_185_671
+}
+
+// The same goes for this one, and the purse and the atlas's charts rest on it too.
+test "all the later wrecks are as they were when voyages were first saved" {
+  set_time_limit(120s)
+  var checksum: u32 = 0
+  for site in 2..=site_count {
+    seabed = Seabed(site)
+    weights = seabed.manifest.lots.map(lot => "{lot.weight}").join(" ")
+    checksum = crc.crc32(checksum, concat([layout(seabed), weights]))
+  }
+
+  expect checksum == 3_071_299_470
 }

@@ -18,7 +18,7 @@ pub var sightings: List<Sighting> = []
 pub var sheet: OffscreenCanvas? = none
 
 task follow_logbook {
-  restart on expedition.site
+  restart on expedition.site, expedition.is_original
 
   loop { await sweep_afresh() }
 }
