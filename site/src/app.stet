@@ -11,7 +11,6 @@ import ./ending { Ending }
 import ./expedition
 import ./helm
 import ./inspector { Inspector }
-import ./logbook { dive_allowance }
 import ./manifest { Manifest }
 import ./map { MapTools, SeaMap }
 import ./ship
@@ -65,7 +64,7 @@ view Masthead() {
       </div>
       <div>
         <dt>"Dives left"</dt>
-        <dd id="dives-left">"{expedition.log.dives_left()} of {dive_allowance}"</dd>
+        <dd id="dives-left">"{expedition.log.dives_left()} of {expedition.log.dive_allowance()}"</dd>
       </div>
       <div><dt>"Doubloons"</dt><dd id="haul">{expedition.haul.with_commas()}</dd></div>
     </dl>

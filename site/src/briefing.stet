@@ -2,7 +2,6 @@
 import widgets/dialog
 import ./cargo { Cargo }
 import ./expedition
-import ./logbook { dive_allowance }
 import ./plane
 import ./ship
 
@@ -29,7 +28,7 @@ pub view Briefing() {
       "but a chest is square and about {Cargo.gold.height} m tall."
     </li>
     <li>
-      <b>"Dive on your best {dive_allowance},"</b>
+      <b>"Dive on your best {expedition.log.dive_allowance()},"</b>
       " and then draw the chart of your finds."
     </li>
   </ol>

@@ -1,6 +1,6 @@
 // What the divers have found, and what it's worth.
 import ./cargo { Cargo, Manifest }
-import ./logbook { Dive, Logbook, dive_allowance }
+import ./logbook { Dive, Logbook, most_dives }
 import ./plane { Point }
 import ./seabed { Seabed, Thing }
 import ./shapes { Shape }
@@ -119,7 +119,7 @@ pub proof fn raising_changes_only_later_passes(
 // What the most valuable pieces are worth, if every dive that can be had raises one.
 pub fn best_haul(manifest: Manifest) -> Int {
   worths = manifest.lots.flat_map(lot => List.filled(lot.count, lot.cargo.worth))
-  worths.sorted().reversed()[..dive_allowance].sum()
+  worths.sorted().reversed()[..most_dives].sum()
 }
 
 pub fn count_chests(shapes: [Shape]) -> Size { shapes.count(shape => shape is :cargo(:gold)) }

@@ -3,8 +3,26 @@ import json { Json }
 import ./pass { Pass }
 import ./seabed { Seabed, SiteNumber }
 
-pub const tow_allowance = 1200
-pub const dive_allowance = 5
+// No wreck allows more than this, with all that can be bought for it.
+pub const most_meters = 1200
+pub const most_dives = 5
+
+// Towing is sold this many meters at a time.
+pub const meters_sold = 200
+
+pub table Extra | price: Size {
+  towing        | 1000
+  dive          | 2500
+}
+
+// An allowance is what the wreck came with, and what has been bought for it.
+fn meters_allowed(is_original: Bool, bought: u8) -> Int {
+  (if is_original { most_meters } else { 600 }) + Int(bought) * meters_sold
+}
+
+fn dives_allowed(is_original: Bool, bought: u8) -> Int {
+  (if is_original { most_dives } else { 3 }) + Int(bought)
+}
 
 // Where the player put the ruler on one pass's picture, in centimeters from beneath the sonar.
 pub data Reading { pass: Size, start: u16, tip: u16 } where start <= tip
@@ -31,6 +49,8 @@ pub type Logbook {
   pub readonly contacts: List<Contact> = [],
   pub readonly dives: List<Dive> = [],
   pub readonly is_closed: Bool = false,
+  pub readonly tows_bought: u8 = 0,
+  pub readonly dives_bought: u8 = 0,
 }
   // A thing is one contact, however often it's seen or marked.
   // allow(slow-guard): A site has fewer than a hundred things.
@@ -43,19 +63,24 @@ pub type Logbook {
     every earlier in 0..later { @dives[earlier].thing != @dives[later].thing }
   }
   // Neither allowance is ever overspent.
-  claim @dives.size <= dive_allowance
-  claim @passes.sum(pass => pass.meters()) <= tow_allowance
+  claim @dives.size <= dives_allowed(@is_original, @dives_bought) <= most_dives
+  claim @passes.sum(pass => pass.meters())
+    <= meters_allowed(@is_original, @tows_bought)
+    <= most_meters
   // Whatever is done to a logbook, even by a method that's added later, nothing is struck out of it
-  // and neither allowance is given back.
+  // and neither allowance grows unless it's bought.
   claim every method { carries_on(old self, self) }
   claim every method { keeps_readings(old self, self) }
-  claim every method {
+  claim every method except [buy] {
     @meters_left() <= old @meters_left() and @dives_left() <= old @dives_left()
   }
-  // The chart gives the answers away, so there's no towing or diving after it.
+  claim every method except [buy] {
+    @tows_bought == old @tows_bought and @dives_bought == old @dives_bought
+  }
+  // The chart gives the answers away, so there's no towing, diving or buying after it.
   claim every method {
     if old @is_closed {
-      @is_closed and @passes == old @passes and @dives == old @dives
+      @is_closed and @passes == old @passes and @dives == old @dives and @spent() == old @spent()
     }
   }
 
@@ -82,16 +107,33 @@ spec fn keeps_readings(before: Logbook, after: Logbook) -> Bool {
 pub fn Logbook.new(site: SiteNumber) -> Logbook {
   claim result.site == site and result.contacts.is_empty() and not result.is_closed
   claim result.is_original == (site == 1)
-  claim result.meters_left() == tow_allowance and result.dives_left() == dive_allowance
+  claim result.meters_left() == (if site == 1 { 1200 } else { 600 })
+  claim result.dives_left() == (if site == 1 { 5 } else { 3 })
+  claim result.dives.is_empty() and result.spent() == 0
 
   Logbook { site, is_original: site == 1 }
 }
 
 pub fn Logbook.seabed(self) -> Seabed { seabed.lay_out(@site, @is_original) }
 
-pub fn Logbook.meters_left(self) -> Int { tow_allowance - @passes.sum(pass => pass.meters()) }
+pub fn Logbook.tow_allowance(self) -> Int { meters_allowed(@is_original, @tows_bought) }
 
-pub fn Logbook.dives_left(self) -> Int { dive_allowance - @dives.size }
+pub fn Logbook.dive_allowance(self) -> Int { dives_allowed(@is_original, @dives_bought) }
+
+pub fn Logbook.spent(self) -> Int {
+  Int(@tows_bought) * Extra.towing.price + Int(@dives_bought) * Extra.dive.price
+}
+
+pub fn Logbook.has_room_for(self, extra: Extra) -> Bool {
+  match extra {
+    :towing => @tow_allowance() + meters_sold <= most_meters
+    :dive => @dive_allowance() < most_dives
+  }
+}
+
+pub fn Logbook.meters_left(self) -> Int { @tow_allowance() - @passes.sum(pass => pass.meters()) }
+
+pub fn Logbook.dives_left(self) -> Int { @dive_allowance() - @dives.size }
 
 pub fn Logbook.has_contact(self, thing: Size) -> Bool { @contacts.any(it => it.thing == thing) }
 
@@ -161,6 +203,21 @@ pub fn Logbook.dive(edit self, thing: Size) -> Bool {
   if not @has_contact(thing) or @has_dived_on(thing) { return false }
   @dives.push(Dive { thing, passes_before: @passes.size })
   true
+}
+
+// Adds to an allowance. It's the voyage that knows whether she can pay.
+pub fn Logbook.buy(edit self, extra: Extra) {
+  require not @is_closed and @has_room_for(extra)
+  claim @meters_left() == old @meters_left() + (if extra == :towing { 200 } else { 0 })
+  claim @dives_left() == old @dives_left() + (if extra == :dive { 1 } else { 0 })
+  claim @spent() == old @spent() + extra.price
+  claim @passes == old @passes and @contacts == old @contacts and @dives == old @dives
+  claim not @is_closed
+
+  match extra {
+    :towing => @tows_bought += 1
+    :dive => @dives_bought += 1
+  }
 }
 
 pub fn Logbook.close(edit self) {

@@ -55,3 +55,32 @@ test "a saved logbook that has towed a meter too far isn't read" {
   passes = json.encode(List.filled(5, line(0.0, 9.0, 230.0, 9.0)) + [line(0.0, 9.0, last, 9.0)])
   expect (json.try_decode<Logbook>(`{"site": 1, "passes": ` + passes + `}`) is not none) == is_read
 }
+
+test "a later wreck has 600 m and three dives, and no more until they're bought" {
+  var log = Logbook(2)
+  for _ in 0..3 { expect log.tow(line(0.0, 9.0, 200.0, 9.0)) }
+  for thing in 1..=4 {
+    log.mark(thing)
+    expect log.dive(thing) == (thing <= 3)
+  }
+
+  expect not log.tow(line(0.0, 9.0, 1.0, 9.0))
+  log.buy(:towing)
+  log.buy(:dive)
+  expect not log.tow(line(0.0, 9.0, 201.0, 9.0)) and log.tow(line(0.0, 9.0, 200.0, 9.0))
+  expect log.dive(4) and (log.meters_left(), log.dives_left(), log.spent()) == (0, 0, 3500)
+}
+
+test "a saved logbook isn't read if it's over what was bought, or bought more than can be" {
+  dives = json.encode([1, 2, 3, 4].map(thing => Dive { thing, passes_before: 0 }))
+  (fields, is_read) = each(
+    (`"dives_bought":1,"dives":` + dives, true),
+    (`"dives_bought":0,"dives":` + dives, false),
+    (`"dives_bought":2,"tows_bought":3`, true),
+    (`"dives_bought":3`, false),
+    (`"tows_bought":4`, false),
+  )
+
+  text = `{"site":2,"is_original":false,` + fields + `}`
+  expect (json.try_decode<Logbook>(text) is not none) == is_read
+}
