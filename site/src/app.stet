@@ -64,9 +64,11 @@ view Masthead() {
       </div>
       <div>
         <dt>"Dives left"</dt>
-        <dd id="dives-left">"{expedition.log.dives_left()} of {expedition.log.dive_allowance()}"</dd>
+        <dd id="dives-left">
+          "{expedition.log.dives_left()} of {expedition.log.dive_allowance()}"
+        </dd>
       </div>
-      <div><dt>"Doubloons"</dt><dd id="haul">{expedition.haul.with_commas()}</dd></div>
+      <div><dt>"Purse"</dt><dd id="purse">{expedition.purse.with_commas()}</dd></div>
     </dl>
     <div class="row">
       <Help/>

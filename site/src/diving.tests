@@ -3,7 +3,7 @@ import ./playing { dive, finish_towing, open_game, pick, text_of, tow }
 
 with test_tabs
 
-const gauges = "#dives-left, #haul"
+const gauges = "#dives-left, #purse"
 
 test "a chest is raised once, though two passes saw it, and a third finds it gone" {
   tab = open_game()

@@ -47,7 +47,7 @@ test "the next wreck starts with a clean map and its own allowances" {
   tab.click("Sail to the next wreck")
   finish_towing()
   expect text_of(tab, "#ship") == "Wreck 2: the Golden Plover, lost in 1756"
-  expect text_of(tab, ".gauges dd, #studied") == "450 m | 3 of 3 | 0 | Find the gold"
+  expect text_of(tab, ".gauges dd, #studied") == "450 m | 3 of 3 | 28,000 | Find the gold"
   expect is_swept(tab, 110.0, 75.0) and not is_swept(tab, 150.0, 90.0)
 }
 

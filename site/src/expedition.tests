@@ -20,6 +20,26 @@ test "a logbook from an earlier visit still names the same things" {
   expect text_of(tab, "#studied") == "Contact 2"
 }
 
+// Thing 8 is the chest at (69, 54).
+const before_voyages = `{"site":37,"is_closed":false,`
+  + `"passes":[{"from":{"x":15,"y":115},"to":{"x":135,"y":25},"tow":"low"}],`
+  + `"contacts":[{"thing":8}],"dives":[{"thing":8,"passes_before":1}]}`
+
+test "a logbook from before there were voyages keeps its seabed, and its haul starts the purse" {
+  set_time_limit(120s)
+  tab = open_game(saved: before_voyages)
+  finish_towing()
+  expect not tab.is_visible(notice)
+  expect text_of(tab, ".gauges dd, .prize small") == "1,050 m | 4 of 5 | 10,000 | ×3 600 kg"
+  playing.dive(tab, 79.0, 66.0)
+  expect text_of(tab, "#outcome") == "Raised: Ship's bell, 5,000 doubloons"
+  tab.reload()
+  expect text_of(tab, ".gauges dd, .prize small") == "1,050 m | 3 of 5 | 15,000 | ×3 600 kg"
+  for label in ["Draw the chart", "End the search", "Sail to the next wreck"] { tab.click(label) }
+  expect text_of(tab, "#ship").starts_with("Wreck 38:")
+  expect text_of(tab, ".gauges dd") == "450 m | 3 of 3 | 15,000"
+}
+
 test "the first wreck follows the last" {
   tab = open_game(saved: `{"site":9999,"is_closed":true}`)
   tab.click("Sail to the next wreck")
@@ -34,7 +54,7 @@ test "a dive that's under way isn't made on a wreck that another tab has sailed 
   tab.click("Dive on it")
   tab.store(:local, "logbook", `{"site":4243,"contacts":[{"thing":8}]}`)
   wait(2s)
-  expect text_of(tab, "#dives-left, #haul") == "5 of 5 | 0"
+  expect text_of(tab, "#dives-left, #purse") == "5 of 5 | 0"
   expect tab.is_visible("That dive is off, because of what's been done in another tab.")
 }
 
@@ -72,13 +92,14 @@ test "nothing that's done in a tab that's behind changes a later logbook, open o
   if control is "End the search" | "Sail to the next wreck" { tab.click("Draw the chart") }
   if control == "Sail to the next wreck" { tab.click("End the search") }
 
-  var later = Logbook(4243)
+  var later = logbook.Logbook(4243)
   later.mark(8)
   if each(false, true) { later.close() }
-  tab.store(:local, "logbook", json.encode(later), is_heard: false)
+  text = `{"log":` + json.encode(later) + `,"purse":9000}`
+  tab.store(:local, "logbook", text, is_heard: false)
   if control == "Ruler" { playing.measure(tab, 4.0, 7.0) } else { tab.click(control) }
   wait(2s)
-  expect tab.stored(:local, "logbook") == json.encode(later)
+  expect tab.stored(:local, "logbook") == text
   expect text_of(tab, "#ship").starts_with("Wreck 4243:")
 }
 
@@ -101,7 +122,8 @@ test "a logbook that was cut off gets a notice, and its text is kept" {
 test "whatever can't be read is kept, and the notice stays just until it's dismissed" {
   set_time_limit(300s)
   twice_marked = `{"site":2,"contacts":[{"thing":8},{"thing":8}]}`
-  (text, does_tow) = (each(cut_off, "", `{"site":0}`, twice_marked), each(false, true))
+  in_debt = `{"log":{"site":2},"purse":-500}`
+  (text, does_tow) = (each(cut_off, "", `{"site":0}`, twice_marked, in_debt), each(false, true))
   tab = open_game(saved: text)
   if does_tow { tab.click("Tow a search line") }
   expect tab.is_visible(notice)

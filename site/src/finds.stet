@@ -46,6 +46,9 @@ pub fn haul(log: Logbook, seabed: Seabed) -> Int {
   total
 }
 
+// What the wreck has put in the purse, less what was bought for it.
+pub fn profit(log: Logbook, seabed: Seabed) -> Int { haul(log, seabed) - log.spent() }
+
 proof fn first_dive_adds_worth(dives: [Dive], dive: Dive, seabed: Seabed) {
   require every earlier in dives { earlier.thing != dive.thing }
   claim worth_of_dived(dives + [dive], seabed)

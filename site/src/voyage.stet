@@ -1,0 +1,117 @@
+// A voyage from wreck to wreck. It's saved as one value, so that a find and its payment, or a
+// purchase and its price, are never saved apart.
+import json { Json }
+import ./finds
+import ./logbook { Extra, Logbook, Reading }
+import ./pass { Pass, Waypoint }
+import ./seabed { SiteNumber, site_count }
+
+// The boat tows one pass as it arrives, so there's something to read from the start.
+const arrival = Pass { from: Waypoint { x: 15, y: 115 }, to: Waypoint { x: 135, y: 25 }, tow: :low }
+
+// `log` is that of the wreck that she's on.
+pub type Voyage { pub readonly log: Logbook, pub readonly purse: Size }
+  // The purse changes by just what's raised, less what's bought.
+  claim every method except [sail_on] { @purse - profit(@log) == old @purse - profit(old @log) }
+
+pub Voyage is Json
+
+fn profit(log: Logbook) -> Int { finds.profit(log, log.seabed()) }
+
+pub fn Voyage.new() -> Voyage {
+  claim result.purse == 0 and profit(result.log) == 0 and result.log.site == 1
+
+  Voyage { log: arrive_at(1), purse: 0 }
+}
+
+// Before there were voyages, a logbook was saved by itself. Its haul starts the purse.
+pub fn Voyage.read(text: Str) -> Voyage? {
+  json.try_decode<Voyage>(text) else resume(try json.try_decode<Logbook>(text))
+}
+
+fn resume(take log: Logbook) -> Voyage? {
+  claim if result is some(begun) {
+    begun.purse == profit(begun.log) and identical(begun.log, old log)
+  }
+
+  purse = try Size.of(profit(log))
+  Voyage { log, purse }
+}
+
+fn arrive_at(site: SiteNumber) -> Logbook {
+  var log = Logbook(site)
+  _ = log.tow(arrival)
+  log
+}
+
+pub fn Voyage.tow(edit self, pass: Pass) { _ = @log.tow(pass) }
+
+pub fn Voyage.mark(edit self, thing: Size) { @log.mark(thing) }
+
+pub fn Voyage.measure(edit self, thing: Size, reading: Reading) { @log.measure(thing, reading) }
+
+pub fn Voyage.close(edit self) { @log.close() }
+
+// Returns false if the dive is refused.
+pub fn Voyage.dive(edit self, thing: Size) -> Bool {
+  // A thing that has had a dive is never paid for again, and no dive takes from the purse.
+  claim if (old @log).has_dived_on(thing) { not result }
+  claim if result { @purse >= old @purse } else { identical(self, old self) }
+
+  if not @log.dive(thing) { return false }
+  if @log.seabed().things.get(thing) is some(found) { @purse += finds.worth(found.shape) }
+  true
+}
+
+pub type Refusal = search_over | at_limit | too_poor
+
+// Why something can't be bought for a wreck, or none if it can. A tab that's behind may ask for a
+// wreck that she has left.
+pub fn Voyage.refusal(self, site: SiteNumber, extra: Extra) -> Refusal? {
+  if @log.site != site or @log.is_closed { return :search_over }
+  if not @log.has_room_for(extra) { return :at_limit }
+  if @purse < extra.price { :too_poor } else { none }
+}
+
+// Returns the reason if the purchase is refused.
+pub fn Voyage.buy(edit self, site: SiteNumber, extra: Extra) -> Refusal? {
+  spec was = old @log
+  spec meters = if extra == :towing { 200 } else { 0 }
+  spec dives = if extra == :dive { 1 } else { 0 }
+  spec price = if extra == :towing { 1000 } else { 2500 }
+  claim (result is none)
+    == (was.site == site
+      and not was.is_closed
+      and was.tow_allowance() + meters <= 1200
+      and was.dive_allowance() + dives <= 5
+      and old @purse >= price)
+
+  claim if result is none {
+    @purse == old @purse - price
+      and @log.meters_left() == was.meters_left() + meters
+      and @log.dives_left() == was.dives_left() + dives
+  } else {
+    identical(self, old self)
+  }
+
+  if @refusal(site, extra) is some(reason) { return reason }
+  @log.buy(extra)
+  @purse -= extra.price
+  none
+}
+
+// This does nothing until the chart has been drawn.
+pub fn Voyage.sail_on(edit self) {
+  // Nothing that's unused is refunded or carried on.
+  claim @purse == old @purse
+  claim if (old @log).is_closed {
+    @log.site == (old @log).site % site_count + 1
+      and profit(@log) == 0
+      and @log.tow_allowance() == (if @log.site == 1 { 1200 } else { 600 })
+      and @log.dive_allowance() == (if @log.site == 1 { 5 } else { 3 })
+  } else {
+    identical(self, old self)
+  }
+
+  if @log.is_closed { @log = arrive_at(@log.site % site_count + 1) }
+}

@@ -1,0 +1,78 @@
+import ./helpers { line }
+import ./seabed { Seabed }
+
+// Things are picked from a few, so that a second dive on one is likely. The last isn't on any site.
+const picks: List<Size> = [2, 4, 6, 8, 10, 12, 18, 40, 900]
+
+type Pick = Int where 0 <= it <= 8
+type Length = Int where 1 <= it <= 240
+type Step = tow(Length) | dive(Pick) | buy(Extra) | buy_for_last(Extra) | close | sail_on | reload
+type Steps = List<Step> where it.size <= 60
+
+const worths: List<Int> = [100, 800, 3000, 10_000, 5000, 20, 200]
+
+test "the purse and the allowances agree with a ledger that's kept by hand" (steps: Steps) {
+  var trip = Voyage(), ledger = List<Int>()
+  var site = 1, is_open = true, dived = Set<Size>()
+  var meters = 1200, towed = 150, dives = 5
+
+  // She raises a chest on the first wreck, so that there's money to spend on the second.
+  opening: List<Step> = [:dive(3), :close, :sail_on]
+  for step in opening + steps {
+    match step {
+      :tow(length) => {
+        trip.tow(line(0.0, 9.0, F64(length), 9.0))
+        if is_open and towed + length <= meters { towed += length }
+      }
+      :dive(pick) => {
+        thing = picks[pick]
+        trip.mark(thing)
+        is_made = is_open and dived.size < dives and dived.add(thing)
+        expect trip.dive(thing) == is_made
+        if is_made and Seabed(site).things.get(thing)?.shape is some(:cargo(cargo)) {
+          ledger.push(worths[Int(cargo)])
+        }
+      }
+      :buy(extra) => {
+        (price, has_room) = if extra == :dive { (2500, dives < 5) } else { (1000, meters < 1200) }
+        is_sold = is_open and has_room and ledger.sum() >= price
+        expect (trip.buy(site, extra) is none) == is_sold
+        if is_sold {
+          ledger.push(-price)
+          if extra == :dive { dives += 1 } else { meters += 200 }
+        }
+      }
+      :buy_for_last(extra) => expect trip.buy(site - 1, extra) == :search_over
+      :close => {
+        trip.close()
+        is_open = false
+      }
+      :sail_on => {
+        trip.sail_on()
+        if not is_open {
+          (site, is_open, dived) = (site + 1, true, Set())
+          (meters, towed, dives) = (600, 150, 3)
+        }
+      }
+      :reload => trip = Voyage.read(json.encode(trip)) else panic("a voyage has to read back")
+    }
+
+    expect trip.purse == ledger.sum() and trip.log.site == site
+    expect (trip.log.meters_left(), trip.log.dives_left()) == (meters - towed, dives - dived.size)
+  }
+}
+
+fn on_second_wreck(purse: Size) -> Voyage { Voyage { log: arrive_at(2), purse } }
+
+test "a purchase may take the last doubloon, but there's no credit" {
+  (extra, price) = each((Extra.towing, 1000), (Extra.dive, 2500))
+  var short = on_second_wreck(price - 1), enough = on_second_wreck(price)
+  expect short.buy(2, extra) == :too_poor and short == on_second_wreck(price - 1)
+  expect enough.buy(2, extra) is none and enough.purse == 0
+}
+
+test "a saved voyage that's in debt isn't read" {
+  expect Voyage.read(`{"log":{"site":2},"purse":0}`) is not none
+  expect Voyage.read(`{"log":{"site":2},"purse":-1}`) is none
+  expect Voyage.read(`{"site":2,"is_original":false,"dives_bought":1}`) is none
+}
