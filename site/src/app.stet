@@ -14,6 +14,7 @@ import ./inspector { Inspector }
 import ./manifest { Manifest }
 import ./map { MapTools, SeaMap }
 import ./ship
+import ./shop { Shop }
 
 view Page() {
   <div class="page dark" on.keydown.escape={helm.drop_gesture()}>
@@ -36,6 +37,7 @@ view Search() {
     <div class="desk">
       <Inspector/>
       if not desk.entries.is_empty() { <ContactList/> }
+      <Shop/>
     </div>
     <Manifest/>
   </main>

@@ -30,6 +30,9 @@ pub view Briefing() {
     <li>
       <b>"Dive on your best {expedition.log.dive_allowance()},"</b>
       " and then draw the chart of your finds."
+      if expedition.log.has_room_for(:dive) or expedition.log.has_room_for(:towing) {
+        " Your purse can buy more dives and towing, for this wreck only."
+      }
     </li>
   </ol>
 }

@@ -77,6 +77,13 @@ pub view Ending() {
         <strong>"{expedition.haul.with_commas()} doubloons"</strong>
         " of a possible {finds.best_haul(expedition.manifest).with_commas()}"
       </p>
+      <ul class="list" id="account">
+        <li><div>"Spent"</div><div class="worth">{expedition.log.spent().with_commas()}</div></li>
+        <li>
+          <div>"Profit"</div>
+          <div class="worth">{finds.signed(finds.profit(expedition.log, expedition.bottom))}</div>
+        </li>
+      </ul>
       <button class="primary" on.click={expedition.sail_on()}>"Sail to the next wreck"</button>
       <button on.click={save_chart()}>"Save the chart as a picture"</button>
     </section>

@@ -2,10 +2,10 @@
 import json { Json }
 import storage
 import ./finds
-import ./logbook { Reading }
+import ./logbook { Extra, Reading }
 import ./pass { Pass }
 import ./seabed { SiteNumber }
-import ./voyage { Voyage }
+import ./voyage { Refusal, Voyage }
 
 live saved = storage.slot("logbook", Voyage(), from_text: Voyage.read)
 
@@ -66,6 +66,14 @@ pub fn measure(thing: Size, reading: Reading) {
 // Returns false if the dive is refused.
 pub fn dive(number: SiteNumber, thing: Size) -> Bool {
   save(trip => trip.log.site == number and trip.dive(thing))
+}
+
+pub fn refusal(extra: Extra) -> Refusal? { @saved.value.refusal(@site, extra) }
+
+// Returns the reason if the purchase is refused.
+pub fn buy(extra: Extra) -> Refusal? {
+  number = @site
+  save(trip => trip.buy(number, extra))
 }
 
 pub fn close(number: SiteNumber) { change_on(number, (edit trip) => trip.close()) }

@@ -35,7 +35,7 @@ test "a logbook from before there were voyages keeps its seabed, and its haul st
   expect text_of(tab, "#outcome") == "Raised: Ship's bell, 5,000 doubloons"
   tab.reload()
   expect text_of(tab, ".gauges dd, .prize small") == "1,050 m | 3 of 5 | 15,000 | ×3 600 kg"
-  for label in ["Draw the chart", "End the search", "Sail to the next wreck"] { tab.click(label) }
+  playing.sail_on(tab)
   expect text_of(tab, "#ship").starts_with("Wreck 38:")
   expect text_of(tab, ".gauges dd") == "450 m | 3 of 3 | 15,000"
 }

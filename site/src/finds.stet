@@ -49,6 +49,9 @@ pub fn haul(log: Logbook, seabed: Seabed) -> Int {
 // What the wreck has put in the purse, less what was bought for it.
 pub fn profit(log: Logbook, seabed: Seabed) -> Int { haul(log, seabed) - log.spent() }
 
+// A number of doubloons, with a true minus sign if it's a loss.
+pub fn signed(doubloons: Int) -> Text { doubloons.with_commas().replace("-", "−") }
+
 proof fn first_dive_adds_worth(dives: [Dive], dive: Dive, seabed: Seabed) {
   require every earlier in dives { earlier.thing != dive.thing }
   claim worth_of_dived(dives + [dive], seabed)

@@ -108,7 +108,8 @@ fn tow_plotted() {
   if @plotted is some(line) {
     expedition.tow(line)
   } else if expedition.log.meters_left() == 0 {
-    toasts.show("There's no towing left. Choose your dives from what you've seen.")
+    advice = if expedition.refusal(:towing) is none { "Buy more, or choose" } else { "Choose" }
+    toasts.show("There's no towing left. {advice} your dives from what you've seen.")
   }
 }
 

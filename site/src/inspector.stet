@@ -9,6 +9,7 @@ import ./diving
 import ./ending
 import ./expedition
 import ./plane
+import ./shop { Offer }
 
 pub view Inspector() {
   <section class="panel" aria-label="The contact" tabindex="-1">
@@ -46,6 +47,7 @@ view Outcome(entry: Entry) {
     }
   }
   if expedition.log.dives_left() == 0 {
+    if expedition.log.has_room_for(:dive) { <Offer extra={:dive}/> }
     <button class="primary" on.click={ending.finish()}>"No dives left: draw the chart"</button>
   }
 }

@@ -1,4 +1,4 @@
-import test_tabs { css }
+import test_tabs { css, wait }
 import ./playing { open_game, text_of }
 
 with test_tabs
@@ -11,4 +11,19 @@ test "the manifest runs from heavy to light, and shows what to look for" {
   expect text_of(tab, ".prize :is(h3, p)") == "Gold chest | 1.6 long, 0.9 m tall | 10,000 doubloons"
   expect tab.color_at(css(".prize canvas"), 28.0, 22.0).a == 255
   expect tab.color_at(css(".prize canvas"), 2.0, 2.0).a == 0
+}
+
+test "a later wreck has its own manifest, which the story and the divers follow" {
+  tab = open_game(
+    saved: `{"purse":0,"log":{"site":3,"is_original":false,"contacts":[{"thing":8}]}}`
+  )
+  expect text_of(tab, "li :is(small, h3)")
+    == "×1 2,460 kg | Anchor | ×1 1,480 kg | Cannon | ×4 1,010 kg | Gold chest | ×1 590 kg | "
+      + "Ship's bell | ×3 380 kg | Silver bars | ×5 205 kg | Olive jar | ×2 70 kg | Tallow crate"
+  expect text_of(tab, "#story").contains("with 4 chests of gold")
+  expect tab.is_visible("Dive on your best 3,")
+  tab.click("Study contact 1")
+  tab.click("Dive on it")
+  wait(2s)
+  expect tab.is_visible("Still stacked, and still bright. The gold lies back up the current.")
 }

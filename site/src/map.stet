@@ -8,7 +8,11 @@ import ./expedition
 import ./helm
 import ./map_drawing { Scene }
 import ./pass { Tow }
+import ./shop { Offer }
 import ./sweep
+
+// A pass that's cut short where the towing runs out may leave this much over.
+const last_meters = 2
 
 pub view SeaMap() {
   live scene = Scene {
@@ -63,7 +67,7 @@ pub view SeaMap() {
 }
 
 pub view MapTools() {
-  <div class="row tools">
+  <div class="row tools" tabindex="-1">
     <div class="segmented" role="group" aria-label="What a drag does">
       for tool in helm.Tool.all {
         <button aria-pressed={helm.tool == tool} on.click={helm.choose_tool(tool)}>
@@ -82,6 +86,9 @@ pub view MapTools() {
         </button>
       }
     </div>
+    if expedition.log.meters_left() <= last_meters and expedition.log.has_room_for(:towing) {
+      <Offer extra={:towing}/>
+    }
     <button class="end" disabled={helm.search_line is none} on.click={helm.tow_search_line(event)}>
       <Icon name={icons.route}/>
       "Tow a search line"

@@ -73,3 +73,15 @@ pub fn dive(tab: BrowserTab, x: F64, y: F64) {
   wait(2s)
   tab.click("Back aboard")
 }
+
+// A saved voyage that has just reached wreck 2. There are gold chests at (91, 117), (97, 115) and
+// (103, 115).
+pub fn on_second_wreck(purse: Int) -> Text {
+  `{"purse":` + "{purse}" + `,"log":{"site":2,"is_original":false,`
+    + `"passes":[{"from":{"x":15,"y":115},"to":{"x":135,"y":25},"tow":"low"}]}}`
+}
+
+// Gives up the dives that are left, and goes to the next wreck.
+pub fn sail_on(tab: BrowserTab) {
+  for label in ["Draw the chart", "End the search", "Sail to the next wreck"] { tab.click(label) }
+}
