@@ -3,6 +3,7 @@
 import widgets/dialog
 import widgets/toasts
 import widgets/tooltips
+import ./atlas { Atlas }
 import ./briefing { Help }
 import ./contact_list { ContactList }
 import ./desk
@@ -74,6 +75,7 @@ view Masthead() {
     </dl>
     <div class="row">
       <Help/>
+      <Atlas/>
       if not expedition.log.is_closed {
         <button on.click={ending.finish()}>"Draw the chart"</button>
       }

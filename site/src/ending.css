@@ -1,12 +1,8 @@
 .ending { display: flex; flex-wrap: wrap; align-items: start; justify-content: center; gap: 1rem }
 
 .sheet { flex: 0 1 max(36rem, (100dvh - 5.5rem) * 1.236); min-width: 0 }
-canvas { display: block; width: 100%; height: auto }
 
 .panel { flex: 1 1 18rem; max-width: 26rem; gap: 0.8rem; padding: 1.2rem; outline: none }
 h2 { font-size: 1.6rem }
 .worth { flex: none; font-variant-numeric: tabular-nums }
 strong { display: block; color: var(--amber); font: 600 1.6rem var(--serif) }
-
-/* The finds run along the bottom of the chart, so the zoom buttons go at the top. */
-.sheet :global(.zoomable-buttons) { inset-block: 0.5rem auto }

@@ -1,16 +1,9 @@
 // The end of an expedition.
 import browser
-import extra/zoomable { Zoomable }
 import widgets/dialog
-import widgets/toasts
-import ./chart
-import ./chart_paper
+import ./chart_sheet { ChartSheet }
 import ./expedition
 import ./finds
-import ./ship
-
-// The chart has this many pixels for each of its own, so that it stays sharp when it's zoomed.
-const sharpness = 2.0
 
 // The chart gives the answers away, so this asks first if there are dives to lose.
 pub action finish() {
@@ -31,37 +24,9 @@ pub action finish() {
   expedition.close(site)
 }
 
-fn paint(surface: HTMLCanvasElement) {
-  pen = surface.get_context("2d") else return
-  pen.scale(sharpness, sharpness)
-  chart.draw(pen, expedition.log, expedition.bottom)
-}
-
-action save_chart() {
-  skip if running
-
-  name = "{ship.name(expedition.site)}.png"
-  if await document.element("canvas#chart").blob("image/png") is some(png) {
-    Files.download(File([png], name, type: "image/png"))
-  } else {
-    toasts.show("This browser couldn't make a picture of the chart.", kind: :error)
-  }
-}
-
 pub view Ending() {
   <main class="ending">
-    <div class="sheet">
-      <Zoomable label="The chart" most={3.0}>
-        <canvas
-          id="chart"
-          width={chart_paper.width * sharpness}
-          height={chart_paper.height * sharpness}
-          role="img"
-          aria-label="A chart of the wreck, her cargo and your dives"
-          on.mount={paint(element)}
-        ></canvas>
-      </Zoomable>
-    </div>
+    <div class="sheet"><ChartSheet id="chart" log={expedition.log}/></div>
     <section class="panel" aria-labelledby="verdict" tabindex="-1" autofocus>
       <h2 id="verdict">{finds.verdict(expedition.raised, expedition.manifest)}</h2>
       if expedition.raised.is_empty() { <p class="muted">"You made no dives."</p> }
@@ -85,7 +50,7 @@ pub view Ending() {
         </li>
       </ul>
       <button class="primary" on.click={expedition.sail_on()}>"Sail to the next wreck"</button>
-      <button on.click={save_chart()}>"Save the chart as a picture"</button>
+      <button on.click={chart_sheet.save(document.element("canvas#chart"), expedition.site)}>"Save the chart as a picture"</button>
     </section>
   </main>
 }

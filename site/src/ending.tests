@@ -1,5 +1,5 @@
-import test_tabs { BrowserTab, css, wait }
-import ./playing { dive, finish_towing, is_swept, open_game, pick, text_of, tow }
+import test_tabs { BrowserTab, wait }
+import ./playing { chart_color, dive, finish_towing, is_swept, open_game, pick, text_of, tow }
 
 with test_tabs
 
@@ -62,20 +62,13 @@ test "a question that's left open doesn't end a search that another tab has begu
   expect first.is_visible("Tow a search line")
 }
 
-// The chart is 1,360 wide, and has the seabed at 5 to the meter from (80, 120).
-fn chart_color(tab: BrowserTab, x: F64, y: F64) -> (Int, Int, Int) {
-  scale = tab.bounding_box(css("#chart")).width / 1360.0
-  color = tab.color_at(css("#chart"), (80.0 + 5.0 * x) * scale, (120.0 + 5.0 * y) * scale)
-  (color.r, color.g, color.b)
-}
-
 test "the chart marks a find, a wasted dive and the gold that was missed, and can be saved" {
   set_time_limit(120s)
   tab = play_five_dives()
   tab.click("Draw the chart")
-  expect chart_color(tab, 139.0 + 1.8, 79.8) == (0xf0, 0xb9, 0x3a)
-  expect chart_color(tab, 121.1 + 1.8, 84.9) == (0xb9, 0xb9, 0xb9)
-  expect chart_color(tab, 116.6, 85.5) == (0xa5, 0x30, 0x1f)
+  expect chart_color(tab, "#chart", 139.0 + 1.8, 79.8) == (0xf0, 0xb9, 0x3a)
+  expect chart_color(tab, "#chart", 121.1 + 1.8, 84.9) == (0xb9, 0xb9, 0xb9)
+  expect chart_color(tab, "#chart", 116.6, 85.5) == (0xa5, 0x30, 0x1f)
   tab.click("Save the chart as a picture")
 
   // The browser encodes the picture in real time, so no wait on the test's clock is sure to do.

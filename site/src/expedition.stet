@@ -24,6 +24,7 @@ pub live shows_restart = match @restart.value {
 
 pub live log = @saved.value.log
 pub live purse = @saved.value.purse
+pub live atlas = @saved.value.atlas()
 pub live site = @log.site
 pub live is_original = @log.is_original
 pub live bottom = seabed.lay_out(@site, @is_original)

@@ -226,3 +226,6 @@ pub fn Logbook.close(edit self) {
 
   @is_closed = true
 }
+
+// All that the wreck's chart and its accounts need, without the contacts and their readings.
+pub fn Logbook.filed(self) -> Logbook { Logbook { ..self, contacts: [] } }

@@ -85,3 +85,10 @@ pub fn on_second_wreck(purse: Int) -> Text {
 pub fn sail_on(tab: BrowserTab) {
   for label in ["Draw the chart", "End the search", "Sail to the next wreck"] { tab.click(label) }
 }
+
+// A chart is 1,360 wide, and has the seabed at 5 to the meter from (80, 120).
+pub fn chart_color(tab: BrowserTab, chart: Str, x: F64, y: F64) -> (Int, Int, Int) {
+  scale = tab.bounding_box(css(chart)).width / 1360.0
+  color = tab.color_at(css(chart), (80.0 + 5.0 * x) * scale, (120.0 + 5.0 * y) * scale)
+  (color.r, color.g, color.b)
+}

@@ -9,10 +9,23 @@ import ./seabed { SiteNumber, site_count }
 // The boat tows one pass as it arrives, so there's something to read from the start.
 const arrival = Pass { from: Waypoint { x: 15, y: 115 }, to: Waypoint { x: 135, y: 25 }, tow: :low }
 
-// `log` is that of the wreck that she's on.
-pub type Voyage { pub readonly log: Logbook, pub readonly purse: Size }
+pub const atlas_size = 50
+
+// `log` is that of the wreck that she's on. `left_behind` has those before it, newest first.
+pub type Voyage {
+  pub readonly log: Logbook,
+  pub readonly purse: Size,
+  left_behind: List<Logbook> = [],
+}
+  claim @left_behind.size <= atlas_size
+  // allow(slow-guard): There are at most 50.
+  claim every index, past in @left_behind {
+    past.is_closed and past.site == (@log.site - 2 - index + site_count) % site_count + 1
+  }
   // The purse changes by just what's raised, less what's bought.
   claim every method except [sail_on] { @purse - profit(@log) == old @purse - profit(old @log) }
+  // Nothing that's done on one wreck touches the record of another.
+  claim every method except [sail_on] { identical(@left_behind, old @left_behind) }
 
 pub Voyage is Json
 
@@ -42,6 +55,26 @@ fn arrive_at(site: SiteNumber) -> Logbook {
   var log = Logbook(site)
   _ = log.tow(arrival)
   log
+}
+
+// The wrecks whose charts have been drawn, newest first.
+pub fn Voyage.atlas(self) -> List<Logbook> {
+  claim result.size == min(@left_behind.size + (if @log.is_closed { 1 } else { 0 }), 50)
+  claim if @log.is_closed { identical(result[0], @log.filed()) }
+  claim every index, past in @left_behind {
+    place = index + (if @log.is_closed { 1 } else { 0 })
+    place >= 50 or identical(result[place], past)
+  }
+
+  // It never gives away the wreck that she's still searching.
+  claim every charted in result {
+    charted.is_closed and (@log.is_closed or charted.site != @log.site)
+  }
+
+  var charts = copy @left_behind
+  if @log.is_closed { charts.insert(0, @log.filed()) }
+  charts.truncate(atlas_size)
+  charts
 }
 
 pub fn Voyage.tow(edit self, pass: Pass) { _ = @log.tow(pass) }
@@ -104,6 +137,7 @@ pub fn Voyage.buy(edit self, site: SiteNumber, extra: Extra) -> Refusal? {
 pub fn Voyage.sail_on(edit self) {
   // Nothing that's unused is refunded or carried on.
   claim @purse == old @purse
+  claim identical(@atlas(), (old self).atlas())
   claim if (old @log).is_closed {
     @log.site == (old @log).site % site_count + 1
       and profit(@log) == 0
@@ -113,5 +147,7 @@ pub fn Voyage.sail_on(edit self) {
     identical(self, old self)
   }
 
-  if @log.is_closed { @log = arrive_at(@log.site % site_count + 1) }
+  if not @log.is_closed { return }
+  (charts, next) = (@atlas(), arrive_at(@log.site % site_count + 1))
+  (@left_behind, @log) = (charts, next)
 }

@@ -76,3 +76,39 @@ test "a saved voyage that's in debt isn't read" {
   expect Voyage.read(`{"log":{"site":2},"purse":-1}`) is none
   expect Voyage.read(`{"site":2,"is_original":false,"dives_bought":1}`) is none
 }
+
+test "the atlas keeps the last 50 charts, and dropping one leaves the purse alone" {
+  var trip = Voyage()
+  expect trip.atlas().is_empty()
+  trip.mark(8)
+  expect trip.dive(8)
+  for site in 1..=53 {
+    trip.close()
+    listed = List.filled_by(min(site, 50), index => site - index)
+    expect trip.atlas().map(it => it.site) == listed
+    trip.sail_on()
+    trip = Voyage.read(json.encode(trip)) else panic("a voyage has to read back")
+    expect trip.atlas().map(it => it.site) == listed and trip.purse == 10_000
+  }
+}
+
+test "the atlas carries on from the last wreck to the first" {
+  var trip = Voyage.read(`{"site":9999}`) else panic("it's a logbook")
+  for _ in 0..2 {
+    trip.close()
+    trip.sail_on()
+  }
+
+  expect Voyage.read(json.encode(trip))?.atlas().map(it => it.site) == [1, 9999]
+}
+
+test "a saved voyage whose atlas has an open search, or the wreck that she's on, isn't read" {
+  (past, is_read) = each(
+    (`{"site":4,"is_closed":true}`, true),
+    (`{"site":4}`, false),
+    (`{"site":5,"is_closed":true}`, false),
+  )
+
+  text = `{"log":{"site":5},"purse":0,"left_behind":[` + past + `]}`
+  expect (Voyage.read(text) is not none) == is_read
+}

@@ -1,0 +1,116 @@
+import json
+import test_tabs { BrowserTab, css, wait }
+import ./playing { chart_color, dive, finish_towing, open_game, sail_on, text_of, tow }
+
+with test_tabs
+
+const medal = (0xf0, 0xb9, 0x3a)
+const red_cross = (0xa5, 0x30, 0x1f)
+const first_row = "1 Santa Marisol 2 of 3 28,000 0 28,000"
+
+fn rows(tab: BrowserTab) -> Text { text_of(tab, ".wrecks tbody tr") }
+
+test "a wreck enters the atlas when its chart is drawn, and its finds are paid for only once" {
+  set_time_limit(180s)
+  tab = open_game()
+  tab.click("High and wide")
+  for _ in 0..2 {
+    tab.click("Tow a search line")
+    finish_towing()
+  }
+
+  for (x, y) in [(139.0, 80.0), (127.0, 81.0), (121.0, 85.0), (125.0, 72.0), (139.0, 92.0)] {
+    dive(tab, x, y)
+  }
+
+  expect text_of(tab, "#purse") == "28,000"
+  tab.click("Atlas")
+  expect tab.is_visible("The atlas is empty. It gains a wreck when you draw its chart.")
+  tab.click("Close")
+  tab.click("Draw the chart")
+  expect text_of(tab, "#purse, #total") == "28,000 | 28,000 doubloons of a possible 38,000"
+  tab.click("Atlas")
+  expect rows(tab) == first_row
+}
+
+// She has raised two chests, a rock, the bell and some silver, and drawn the chart.
+fn after_first_wreck() -> voyage.Voyage {
+  var trip = voyage.Voyage()
+  for thing in [9, 8, 20, 10, 6] {
+    trip.mark(thing)
+    expect trip.dive(thing)
+  }
+
+  trip.close()
+  trip
+}
+
+// The colors at a raised chest, the bell and the chest that was missed.
+fn sample(tab: BrowserTab, chart: Str) -> List<(Int, Int, Int)> {
+  [(140.8, 79.8), (126.8, 72.0), (116.6, 85.5)].map(((x, y)) => chart_color(tab, chart, x, y))
+}
+
+test "an old chart is as it was drawn, can be saved, and looking at it changes nothing" {
+  set_time_limit(180s)
+  tab = open_game(saved: json.encode(after_first_wreck()))
+  expect sample(tab, "#chart") == [medal, medal, red_cross]
+  tab.click("Sail to the next wreck")
+  for _ in 0..3 { tab.click("Buy 200 m for 1,000") }
+  for _ in 0..2 { tab.click("Buy a dive for 2,500") }
+  sail_on(tab)
+  tow(tab, 180.0, 100.0, 220.0, 100.0)
+  tab.click("Next echo")
+  (shown, saved) = (tab.screen(), tab.stored(:local, "logbook"))
+
+  tab.click("Atlas")
+  expect rows(tab) == "2 Golden Plover 0 of 3 0 8,000 −8,000 | " + first_row
+  tab.click("Santa Marisol: see the chart of wreck 1")
+  expect sample(tab, "#old-chart") == [medal, medal, red_cross]
+  tab.click("Save as a picture")
+
+  // The browser encodes the picture in real time, so no wait on the test's clock is sure to do.
+  while tab.downloads().is_empty() { wait(100ms) }
+  expect tab.downloads().map(it => it.name) == ["Santa Marisol.png"]
+  tab.click("Back to the atlas")
+  tab.click("Close")
+  expect text_of(tab, ".gauges dd, #studied") == "410 m | 3 of 3 | 20,000 | Contact 1"
+  expect tab.screen() == shown and tab.stored(:local, "logbook") == saved
+}
+
+// Things 8 and 10 are the chest at (69, 54) and the bell at (79, 66).
+test "the atlas keeps the seabed of a logbook from before there were voyages" {
+  tab = open_game(
+    saved: `{"site":37,"dives":[{"thing":8,"passes_before":0},{"thing":10,"passes_before":0}]}`
+  )
+
+  sail_on(tab)
+  tab.reload()
+  tab.click("Atlas")
+  expect rows(tab) == "37 Golden Plover 1 of 3 15,000 0 15,000"
+  tab.click("Golden Plover: see the chart of wreck 37")
+  places = [(68.7 + 1.8, 54.3), (79.0 + 1.8, 65.9), (76.4, 45.8), (58.8, 61.5)]
+  expect places.map(((x, y)) => chart_color(tab, "#old-chart", x, y))
+    == [medal, medal, red_cross, red_cross]
+}
+
+test "after 51 charts, the atlas lists the last 50" {
+  var trip = after_first_wreck()
+  for _ in 2..=51 {
+    trip.sail_on()
+    trip.close()
+  }
+
+  tab = open_game(saved: json.encode(trip))
+  tab.click("Atlas")
+  expect tab.texts(css(".wrecks tbody tr > :first-child")) == List.filled_by(50, it => "{51 - it}")
+  expect text_of(tab, "#purse") == "28,000"
+}
+
+test "an old chart closes if the voyage starts again, and so doesn't give away wreck 1" {
+  tab = open_game(saved: json.encode(after_first_wreck()))
+  tab.click("Atlas")
+  tab.click("Santa Marisol: see the chart of wreck 1")
+  expect tab.count(css("#old-chart")) == 1
+  tab.store(:local, "logbook", none)
+  expect tab.count(css("#old-chart")) == 0
+}
