@@ -1,12 +1,12 @@
 // The chart of an expedition: where the sonar went, what was raised, and what was missed.
 import browser
 import ./canvas { Pen, stroke_arrow, stroke_line, trace_circle, trace_path }
-import ./cargo { drift }
+import ./chart_layout { Label }
 import ./chart_paper { faint_ink, ink, locate, pixels_per_meter, red_ink, write }
 import ./finds
 import ./logbook { Logbook }
 import ./pass { Pass }
-import ./plane { Point, direction, point }
+import ./plane { Point, point }
 import ./portrait
 import ./seabed { Seabed, Thing }
 import ./shapes { Shape }
@@ -21,10 +21,14 @@ pub fn draw(pen: Pen, log: Logbook, seabed: Seabed) {
   pen.save()
   chart_paper.trace_area(pen, 0.0)
   pen.clip()
+  (weights, current) = (chart_layout.weight_labels(seabed), chart_layout.current_label(seabed))
+  labels = weights + [current]
   for pass in log.passes { draw_pass(pen, pass) }
-  for thing in seabed.things { draw_thing(pen, thing) }
-  chart_paper.draw_compass_rose(pen, locate(emptiest_corner(seabed)))
   draw_trail(pen, seabed)
+  for thing in seabed.things { draw_thing(pen, thing, labels) }
+  chart_paper.draw_compass_rose(pen, locate(emptiest_corner(seabed, labels)))
+  for label in weights { write_label(pen, label, ink) }
+  write_label(pen, current, blue_ink)
   pen.restore()
 
   dived = log.dives.filter_map(dive => seabed.things.get(dive.thing))
@@ -50,11 +54,12 @@ fn draw_title(pen: Pen, log: Logbook, seabed: Seabed) {
   write(pen, legend.join("        "), point(middle, 958.0), "italic 20px")
 }
 
-// The corner that's furthest from the wreck, her cargo and the reefs.
-fn emptiest_corner(seabed: Seabed) -> Point {
+// The corner that's furthest from the wreck, her cargo, the reefs and the labels.
+fn emptiest_corner(seabed: Seabed, labels: [Label]) -> Point {
   corners = [point(22.0, 24.0), point(218.0, 24.0), point(22.0, 140.0), point(218.0, 140.0)]
-  landmarks = seabed.things.filter(it => it.shape is :hull | :cargo(_) | :reef(_))
-  corners.max_by(corner => landmarks.map(it => (it.at - corner).length()).min() else F64.infinity())
+  landmarks = seabed.things.filter(it => it.shape is :hull | :cargo(_) | :reef(_)).map(it => it.at)
+    + labels.map(it => it.middle)
+  corners.max_by(corner => landmarks.map(it => (it - corner).length()).min() else F64.infinity())
     else panic("there are four corners")
 }
 
@@ -71,46 +76,34 @@ fn draw_pass(pen: Pen, pass: Pass) {
 
 // An arc for each kind of cargo shows how the current sorted them.
 fn draw_trail(pen: Pen, seabed: Seabed) {
-  (wreck, current) = (locate(seabed.sinking_point), seabed.current)
-  angle = current.y.atan2(current.x)
-
-  // The labels go on whichever side of the trail has more room.
-  side = 1.0.copysign(current.cross(plane.middle - seabed.sinking_point))
-  aside = current.perpendicular() * side
   pen.stroke_style = faint_ink
   pen.line_width = 1
   for lot in seabed.manifest.lots {
-    radius = F64(drift(lot.weight)) / 10.0 * pixels_per_meter
-    pen.begin_path()
-    pen.arc(wreck.x, wreck.y, radius, angle - 0.4, angle + 0.4)
+    trace_path(pen, chart_layout.arc(seabed, lot.cargo).map(locate))
     pen.stroke()
-    label = wreck + direction(angle + 0.4 * side) * radius + aside * 84.0
-    text = "{lot.cargo.label}, {lot.weight.with_commas()} kg"
-    write_along(pen, text, label, aside, ink)
   }
 
-  beside = direction(angle - 0.52 * side)
+  (tail, head) = chart_layout.current_arrow(seabed)
   pen.stroke_style = blue_ink
   pen.line_width = 2.5
-  middle = wreck + beside * 230.0 - aside * 20.0
-  stroke_arrow(pen, middle - current * 70.0, middle + current * 70.0, 14.0)
-  write_along(pen, "the current", middle - aside * 18.0, current, blue_ink)
+  stroke_arrow(pen, locate(tail), locate(head), 14.0)
 }
 
-// Writes parallel to an arrow, whichever way round is upright.
-fn write_along(pen: Pen, text: Str, middle: Point, way: Point, color: Str) {
+// The words go whichever way round is upright.
+fn write_label(pen: Pen, label: Label, color: Str) {
   pen.save()
-  pen.translate(middle.x, middle.y)
-  pen.rotate((way.y / way.x).atan())
-  write(pen, text, point(0.0, 0.0), "italic 19px", color: color)
+  pen.translate(locate(label.middle).x, locate(label.middle).y)
+  pen.rotate((label.way.y / label.way.x).atan())
+  write(pen, label.text, point(0.0, 0.0), "italic 19px", color: color)
   pen.restore()
 }
 
-fn draw_thing(pen: Pen, thing: Thing) {
+// A reef is left blank where it's under a label.
+fn draw_thing(pen: Pen, thing: Thing, labels: [Label]) {
   spot = locate(thing.at)
   match thing.shape {
-    :hull => stipple(pen, thing, 0.1, 0.38, ink)
-    :reef(_) => stipple(pen, thing, 0.7, 0.15, faint_ink)
+    :hull => stipple(pen, thing, 0.1, 0.38, ink, [])
+    :reef(_) => stipple(pen, thing, 0.7, 0.15, faint_ink, labels)
     :boulder(_) | :block(_) => draw_cross(pen, spot, point(4.5, 0.0), faint_ink)
     :cargo(:gold) => draw_cross(pen, spot, point(7.0, 7.0), red_ink)
     :cargo(_) => {
@@ -123,14 +116,14 @@ fn draw_thing(pen: Pen, thing: Thing) {
 }
 
 // Puts a dot every `spacing` meters, wherever the thing stands higher than `above`.
-fn stipple(pen: Pen, thing: Thing, spacing: F64, above: F64, color: Str) {
+fn stipple(pen: Pen, thing: Thing, spacing: F64, above: F64, color: Str, blanks: [Label]) {
   pen.fill_style = color
   steps = (thing.shape.radius() / spacing).to_int_clamped()
   for row in -steps..=steps {
     for column in -steps..=steps {
       place = thing.at + point(F64(column) + F64(row % 2) / 2.0, F64(row)) * spacing
       height = thing.height_at(place)
-      if height <= above { continue }
+      if height <= above or blanks.any(it => it.covers(place)) { continue }
       size = spacing * pixels_per_meter * min(0.3 + 0.4 * height, 1.0) + 0.3
       pen.fill_rect(locate(place).x, locate(place).y, size, size)
     }

@@ -50,7 +50,9 @@ pub view Ending() {
         </li>
       </ul>
       <button class="primary" on.click={expedition.sail_on()}>"Sail to the next wreck"</button>
-      <button on.click={chart_sheet.save(document.element("canvas#chart"), expedition.site)}>"Save the chart as a picture"</button>
+      <button on.click={chart_sheet.save(document.element("canvas#chart"), expedition.site)}>
+        "Save the chart as a picture"
+      </button>
     </section>
   </main>
 }

@@ -1,5 +1,7 @@
 import test_tabs { BrowserTab, wait }
+import ./chart_layout
 import ./playing { chart_color, dive, finish_towing, is_swept, open_game, pick, text_of, tow }
+import ./seabed { Seabed }
 
 with test_tabs
 
@@ -76,4 +78,26 @@ test "the chart marks a find, a wasted dive and the gold that was missed, and ca
   expect tab.downloads().size == 1
   file = tab.downloads()[0]
   expect file.name == "Santa Marisol.png" and file.body[1..4] == "PNG".bytes
+}
+
+// On wreck 2, the end of the gold's label lies over a reef, and the paper's red is over 220.
+test "the chart draws an arc through a piece's ring, and leaves a reef blank around a label" {
+  set_time_limit(120s)
+  tab = open_game(saved: `{"site":2,"is_original":false,"is_closed":true}`)
+  tab.resize(1920, 1300)
+  seabed = Seabed(2)
+  for jar in seabed.things.filter(it => it.shape is :cargo(:jar)) {
+    expect [-0.2, 0.0, 0.2].any(
+      south => chart_color(tab, "#chart", jar.at.x, jar.at.y + south).0 < 210
+    )
+  }
+
+  label = chart_layout.weight_labels(seabed)[1]
+  for (aside, is_blank) in [(0.0, true), (4.0, false)] {
+    places = List.filled_by(12, step => {
+      label.middle + label.way * 17.8 + seabed.current * (aside + F64(step - 6) * 0.2)
+    })
+
+    expect places.all(it => chart_color(tab, "#chart", it.x, it.y).0 > 220) == is_blank
+  }
 }
