@@ -28,7 +28,11 @@ h1, h2, h3, p { margin: 0 }
 h1 { font: 600 1.6rem/1.15 var(--serif); color: var(--amber) }
 h2 { font: 600 1.25rem/1.2 var(--serif) }
 
-.masthead { display: flex; flex-wrap: wrap; align-items: center; gap: 0.5rem 1.5rem; margin-bottom: 0.6rem }
+/* The purse stays in view while the page scrolls, and doesn't cover what's scrolled to. */
+.masthead, .gauges { position: sticky; top: 0; z-index: 5; background: var(--deep) }
+:root { scroll-padding-top: 4rem }
+
+.masthead { display: flex; flex-wrap: wrap; align-items: center; gap: 0.5rem 1.5rem; padding-bottom: 0.6rem }
 .masthead hgroup { display: block }
 .masthead hgroup p { font-size: 0.8rem; line-height: 1.2 }
 .masthead .row { --gap: 0.4rem }
@@ -49,7 +53,9 @@ h2 { font: 600 1.25rem/1.2 var(--serif) }
 
 .desk { grid-row: span 2 }
 
-.sea, .desk { display: flex; flex-direction: column; gap: 0.5rem; min-width: 0 }
+.sea, .desk { gap: 0.5rem; min-width: 0 }
+.sea { display: grid; grid-template: "modes towing" "map map" / auto minmax(0, 1fr); align-content: start }
+.desk { display: flex; flex-direction: column }
 
 .panel {
   display: flex;
@@ -71,7 +77,17 @@ h2 { font: 600 1.25rem/1.2 var(--serif) }
 .contacts table { table-layout: auto; width: 100% !important; min-width: 0 !important }
 
 @media (width < 60rem) {
-  .survey { grid-template-columns: minmax(0, 1fr) }
-  .gauges { margin: 0 }
+  /* Here only the gauges stay at the top. */
+  .masthead { display: contents }
+  .masthead > .row { margin-bottom: 0.4rem }
+  h1 { font-size: 1.3rem }
+  .gauges { margin-inline: -1rem; padding: 0.2rem 1rem }
+  .gauges dt, .gauges dd { line-height: 1.25 }
+
+  .survey { grid-template: none / minmax(0, 1fr) }
+  .sea { grid-template: "map map" "modes modes" "towing zoom" / minmax(0, 1fr) auto }
   .desk { grid-row: auto }
+
+  /* The table has no column to fill here, so it's only as tall as its rows. */
+  .contacts { flex: none; contain: none; max-height: 12rem }
 }

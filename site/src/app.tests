@@ -1,5 +1,5 @@
-import test_tabs { css }
-import ./playing { dive, open_game, tow }
+import test_tabs { BrowserTab, css, open_blank_tab }
+import ./playing { dive, finish_towing, map_canvas, open_game, text_of, tow }
 
 with test_tabs
 
@@ -20,5 +20,86 @@ test "the page survives a player who does things at random" {
   tab = open_game()
   tow(tab, 125.0, 95.0, 155.0, 95.0)
   tab.click("Next echo")
+  tab.run_random_steps(60)
+}
+
+// A logbook that has raised two of wreck 1's chests, and drawn the chart.
+const first_chart = `{"site":1,"is_closed":true,"dives":[{"thing":8,"passes_before":0},{"thing":9,"passes_before":0}]}`
+
+test "on a phone, the map is near the top, nothing covers it, and nothing scrolls sideways" {
+  set_time_limit(120s)
+  tab = open_blank_tab()
+  if each(false, true) { tab.add_touch_screen() }
+  tab.store(:local, "logbook", first_chart)
+  tab.resize(390, 800)
+  tab.set_frame_rate(10)
+  tab.visit("/")
+  (chart, buttons) = (tab.bounding_box(css("#chart")), tab.bounding_box("Zoom in"))
+  expect buttons.y >= chart.y + chart.height
+  tab.click("Sail to the next wreck")
+  finish_towing()
+
+  (sea, purse) = (tab.bounding_box(map_canvas), tab.bounding_box(css("#purse")))
+  expect 0.0 < purse.y < sea.y <= 200.0
+  expect tab.bounding_box("Zoom in").y >= sea.y + sea.height
+
+  // From the table's one row to the manifest, there's only the shop.
+  tab.click("Next echo")
+  (row, shop) = (tab.bounding_box(css(".contacts tbody tr")), tab.bounding_box(css(".shop")))
+  expect shop.y - row.y - row.height < 16.0
+  expect tab.bounding_box(css("[aria-labelledby=manifest]")).y - shop.y - shop.height < 16.0
+
+  tab.click("Buy a dive for 2,500")
+  expect tab.bounding_box(map_canvas).y < sea.y and tab.bounding_box(css("#purse")).y >= 0.0
+
+  expect not tab.overflows_horizontally(css("html"))
+  for (label, opened) in [
+    ("Atlas", ".atlas"),
+    ("Santa Marisol: see the chart of wreck 1", ".old-chart"),
+  ] {
+    tab.click(label)
+    box = tab.bounding_box(css(opened))
+    expect box.x >= 0.0 and box.x + box.width <= 390.0
+    expect not tab.overflows_horizontally(css("html, dialog, .wrecks"))
+  }
+}
+
+fn tab_to(tab: BrowserTab, label: Str) {
+  for _ in 0..40 {
+    if tab.is_focused(label) { return }
+    tab.press("tab")
+  }
+
+  panic("Tab never reaches it")
+}
+
+test "buying, and opening and leaving an old chart, take only the keyboard" {
+  set_time_limit(120s)
+  tab = open_game(saved: first_chart)
+  tab.resize(390, 800)
+  old_chart = "Santa Marisol: see the chart of wreck 1"
+  for label in [
+    "Sail to the next wreck",
+    "Buy 200 m for 1,000",
+    "Buy a dive for 2,500",
+    "Atlas",
+    old_chart,
+  ] {
+    tab_to(tab, label)
+    tab.press("enter")
+  }
+
+  expect tab.count(css("#old-chart")) == 1
+  tab.press(each("escape", "enter"))
+  expect tab.count(css("#old-chart")) == 0 and tab.is_focused(old_chart)
+  tab.press("escape")
+  expect tab.is_focused("Atlas")
+  expect text_of(tab, ".gauges dd") == "650 m | 4 of 4 | 16,500"
+}
+
+test "the page survives a player who does things at random, with a purse and an atlas" {
+  set_time_limit(180s)
+  tab = open_game(saved: first_chart)
+  tab.click("Sail to the next wreck")
   tab.run_random_steps(60)
 }

@@ -41,6 +41,7 @@ pub view Atlas() {
       if expedition.atlas.is_empty() {
         <p class="muted">"The atlas is empty. It gains a wreck when you draw its chart."</p>
       } else {
+        <p class="muted">"Choose a ship to see her chart."</p>
         <Wrecks/>
       }
     </dialog.Dialog>
@@ -53,7 +54,7 @@ view Wrecks() {
 
   live rows = expedition.atlas.map(row_for)
   live columns = [
-    column("site", "Wreck"),
+    column("site", "No."),
     column("ship", "Ship"),
     column("chests", "Chests"),
     column("haul", "Haul"),
@@ -66,7 +67,7 @@ view Wrecks() {
   <data_table.Table table={@listing} label="Charted wrecks" class="wrecks">
     view cell(row, field) {
       match field {
-        "site" => "{row.site}"
+        "site" => "Wreck {row.site}"
         "ship" => <button
           class="link row-link"
           aria-label="{row.ship}: see the chart of wreck {row.site}"

@@ -6,7 +6,7 @@ with test_tabs
 
 const medal = (0xf0, 0xb9, 0x3a)
 const red_cross = (0xa5, 0x30, 0x1f)
-const first_row = "1 Santa Marisol 2 of 3 28,000 0 28,000"
+const first_row = "Wreck 1 Santa Marisol 2 of 3 28,000 0 28,000"
 
 fn rows(tab: BrowserTab) -> Text { text_of(tab, ".wrecks tbody tr") }
 
@@ -63,7 +63,7 @@ test "an old chart is as it was drawn, can be saved, and looking at it changes n
   (shown, saved) = (tab.screen(), tab.stored(:local, "logbook"))
 
   tab.click("Atlas")
-  expect rows(tab) == "2 Golden Plover 0 of 3 0 8,000 −8,000 | " + first_row
+  expect rows(tab) == "Wreck 2 Golden Plover 0 of 3 0 8,000 −8,000 | " + first_row
   tab.click("Santa Marisol: see the chart of wreck 1")
   expect sample(tab, "#old-chart") == [medal, medal, red_cross]
   tab.click("Save as a picture")
@@ -86,7 +86,7 @@ test "the atlas keeps the seabed of a logbook from before there were voyages" {
   sail_on(tab)
   tab.reload()
   tab.click("Atlas")
-  expect rows(tab) == "37 Golden Plover 1 of 3 15,000 0 15,000"
+  expect rows(tab) == "Wreck 37 Golden Plover 1 of 3 15,000 0 15,000"
   tab.click("Golden Plover: see the chart of wreck 37")
   places = [(68.7 + 1.8, 54.3), (79.0 + 1.8, 65.9), (76.4, 45.8), (58.8, 61.5)]
   expect places.map(((x, y)) => chart_color(tab, "#old-chart", x, y))
@@ -102,7 +102,8 @@ test "after 51 charts, the atlas lists the last 50" {
 
   tab = open_game(saved: json.encode(trip))
   tab.click("Atlas")
-  expect tab.texts(css(".wrecks tbody tr > :first-child")) == List.filled_by(50, it => "{51 - it}")
+  expect tab.texts(css(".wrecks tbody tr > :first-child"))
+    == List.filled_by(50, it => "Wreck {51 - it}")
   expect text_of(tab, "#purse") == "28,000"
 }
 

@@ -24,6 +24,12 @@ pub action finish() {
   expedition.close(site)
 }
 
+// On a phone the button is far down the page, and the next wreck's map is at the top.
+fn sail_on() {
+  expedition.sail_on()
+  Window.scroll("html", 0, 0)
+}
+
 pub view Ending() {
   <main class="ending">
     <div class="sheet"><ChartSheet id="chart" log={expedition.log}/></div>
@@ -49,7 +55,7 @@ pub view Ending() {
           <div class="worth">{finds.signed(finds.profit(expedition.log, expedition.bottom))}</div>
         </li>
       </ul>
-      <button class="primary" on.click={expedition.sail_on()}>"Sail to the next wreck"</button>
+      <button class="primary" on.click={sail_on()}>"Sail to the next wreck"</button>
       <button on.click={chart_sheet.save(document.element("canvas#chart"), expedition.site)}>
         "Save the chart as a picture"
       </button>

@@ -1,4 +1,4 @@
-.map { position: relative; overflow: hidden; border-radius: 0.5rem; outline: 1px solid var(--rule) }
+.map { grid-area: map; position: relative; overflow: hidden; border-radius: 0.5rem; outline: 1px solid var(--rule) }
 
 canvas { display: block; width: 100%; aspect-ratio: 3 / 2; cursor: crosshair; touch-action: none }
 .map:has(canvas:focus-visible) { outline: 2px solid var(--amber) }
@@ -16,4 +16,17 @@ canvas.panning { cursor: grab }
 
 canvas:not(:focus-visible) + #map-keys { display: none }
 
-.tools { --gap: 0.5rem }
+.modes { grid-area: modes; --gap: 0.5rem }
+
+/* The offer of more towing never takes the place of the button that has just been pressed. */
+.towing { grid-area: towing; flex-direction: row-reverse; outline: none; --gap: 0.5rem }
+
+/* The zoom buttons lie over the map's corner, unless it's so small that they'd hide things. */
+.zoom { grid-area: map; place-self: end; position: relative; margin: 0.5rem }
+.zoom :global(.zoomable-buttons) { position: static }
+
+@media (width < 60rem) {
+  .modes button { padding-inline: 0.6rem; font-size: 0.875rem }
+  .towing { flex-direction: row }
+  .zoom { grid-area: zoom; align-self: start; margin: 0 }
+}

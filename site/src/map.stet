@@ -58,6 +58,8 @@ pub view SeaMap() {
         "Arrows steer, finely with Shift. Press Enter at each end of a line, or twice on an echo."
       }
     </p>
+  </div>
+  <div class="zoom">
     <buttons.Buttons
       can_zoom_in={helm.camera.zoom.scale < helm.closest_zoom}
       can_zoom_out={helm.camera.zoom.scale > 1.0}
@@ -67,7 +69,7 @@ pub view SeaMap() {
 }
 
 pub view MapTools() {
-  <div class="row tools" tabindex="-1">
+  <div class="row modes">
     <div class="segmented" role="group" aria-label="What a drag does">
       for tool in helm.Tool.all {
         <button aria-pressed={helm.tool == tool} on.click={helm.choose_tool(tool)}>
@@ -86,13 +88,15 @@ pub view MapTools() {
         </button>
       }
     </div>
-    if expedition.log.meters_left() <= last_meters and expedition.log.has_room_for(:towing) {
-      <Offer extra={:towing}/>
-    }
-    <button class="end" disabled={helm.search_line is none} on.click={helm.tow_search_line(event)}>
+  </div>
+  <div class="row towing" tabindex="-1">
+    <button disabled={helm.search_line is none} on.click={helm.tow_search_line(event)}>
       <Icon name={icons.route}/>
       "Tow a search line"
     </button>
+    if expedition.log.meters_left() <= last_meters and expedition.log.has_room_for(:towing) {
+      <Offer extra={:towing}/>
+    }
   </div>
 }
 

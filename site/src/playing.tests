@@ -77,7 +77,9 @@ pub fn dive(tab: BrowserTab, x: F64, y: F64) {
 // A saved voyage that has just reached wreck 2. There are gold chests at (91, 117), (97, 115) and
 // (103, 115).
 pub fn on_second_wreck(purse: Int) -> Text {
-  `{"purse":` + "{purse}" + `,"log":{"site":2,"is_original":false,`
+  `{"purse":`
+    + "{purse}"
+    + `,"log":{"site":2,"is_original":false,`
     + `"passes":[{"from":{"x":15,"y":115},"to":{"x":135,"y":25},"tow":"low"}]}}`
 }
 
