@@ -63,6 +63,9 @@ pub fn Manifest.draw(edit rng: Rng) -> Manifest {
 
   var lots = List<Lot>()
   for place, cargo in kinds {
+    invariant lots.map(it => it.cargo) == kinds[..place]
+    invariant every at, lot in lots { weights[at].0 <= lot.weight <= weights[at].1 }
+
     (least, most) = weights[place]
     weight = least + 5 * rng.below((most - least) / 5 + 1)
     lots.push(Lot { cargo, count: draw_count(cargo, edit rng), weight })

@@ -47,6 +47,9 @@ fn settle(lot: Lot, current: Current, scatter: Scatter) -> Piece {
     south: along * current.south + across * current.east,
   }
 
+  prove 100 * along <= 108 * drift(lot.weight) and 100 * across.abs() <= 36 * drift(lot.weight)
+  prove 10_000 * squared(along, 0) <= 11_664 * squared(drift(lot.weight), 0)
+  prove 10_000 * squared(across, 0) <= 1296 * squared(drift(lot.weight), 0)
   prove squared(drift(lot.weight), 0) <= squared(along, across)
   prove 2 * squared(along, across) <= 3 * squared(drift(lot.weight), 0)
   prove distance_squared(piece) == squared(along, across) * squared(current.east, current.south)

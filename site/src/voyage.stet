@@ -23,7 +23,18 @@ pub type Voyage {
     past.is_closed and past.site == (@log.site - 2 - index + site_count) % site_count + 1
   }
   // The purse changes by just what's raised, less what's bought.
-  claim every method except [sail_on] { @purse - profit(@log) == old @purse - profit(old @log) }
+  claim every method except [sail_on] {
+    if @log.seabed() returns bottom {
+      @purse - finds.profit(@log, bottom) == old @purse - finds.profit(old @log, bottom)
+    }
+  }
+  // Until she sails on, she stays on the same seabed, and no dive is forgotten so as to be made
+  // again.
+  claim every method except [sail_on] {
+    @log.site == old @log.site
+      and @log.is_original == old @log.is_original
+      and @log.dives.starts_with((old @log).dives)
+  }
   // Nothing that's done on one wreck touches the record of another.
   claim every method except [sail_on] { identical(@left_behind, old @left_behind) }
 
