@@ -41,6 +41,9 @@ h2 { font: 600 1.25rem/1.2 var(--serif) }
 .gauges dt { font-size: 0.72rem; letter-spacing: 0.06em; text-transform: uppercase; color: var(--muted-foreground) }
 .gauges dd { margin: 0; font-size: 1.1rem; font-weight: 600; font-variant-numeric: tabular-nums }
 
+/* A toast that says why a purchase was refused mustn't cover the shop. */
+.toasts { --toasts-inset: auto 1rem 4.5rem auto }
+
 .restart { display: flex; align-items: center; justify-content: space-between; gap: 1rem; margin-bottom: 0.6rem }
 
 /* The map is as wide as it can be while the manifest beneath it stays in the window. */

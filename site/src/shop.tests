@@ -1,5 +1,7 @@
 import test_tabs { css, wait }
-import ./playing { dive, on_second_wreck, open_game, pick, plot, sail_on, text_of, tow }
+import ./playing {
+  dive, finish_towing, on_second_wreck, open_game, pick, plot, sail_on, text_of, tow,
+}
 
 with test_tabs
 
@@ -75,6 +77,13 @@ test "a tab that missed the news buys nothing with spent money, or for a later w
   tab.reload()
   expect text_of(tab, "#dives-left") == "3 of 3"
   expect news.starts_with(`{"purse":` + text_of(tab, "#purse").replace(",", "") + ",")
+}
+
+test "a refusal's toast doesn't cover the shop" {
+  tab = open_game(saved: on_second_wreck(1500))
+  finish_towing()
+  for target in ["Next echo", buy_dive, buy_dive, buy_towing] { tab.click(target) }
+  expect text_of(tab, ".gauges dd") == "650 m | 3 of 3 | 500"
 }
 
 test "a double click, or Enter held down, buys once" {
