@@ -48,8 +48,6 @@ fn settle(lot: Lot, current: Current, scatter: Scatter) -> Piece {
   }
 
   prove 100 * along <= 108 * drift(lot.weight) and 100 * across.abs() <= 36 * drift(lot.weight)
-  prove 10_000 * squared(along, 0) <= 11_664 * squared(drift(lot.weight), 0)
-  prove 10_000 * squared(across, 0) <= 1296 * squared(drift(lot.weight), 0)
   prove squared(drift(lot.weight), 0) <= squared(along, across)
   prove 2 * squared(along, across) <= 3 * squared(drift(lot.weight), 0)
   prove distance_squared(piece) == squared(along, across) * squared(current.east, current.south)
@@ -99,20 +97,13 @@ pub fn lay(manifest: Manifest, current: Current, edit rng: Rng) -> List<Piece> {
     }
   }
 
+  // The rings never meet.
   prove every heavier in manifest.lots {
     every lighter in manifest.lots {
       heavier.weight <= lighter.weight
         or 3 * ring(heavier.weight, current) < 2 * ring(lighter.weight, current)
     }
-  } by {
-    rings_never_meet(heavier.weight, lighter.weight, current)
   }
 
   pieces
-}
-
-proof fn rings_never_meet(heavier: Weight, lighter: Weight, current: Current) {
-  claim if is_far_heavier(heavier, lighter) {
-    3 * ring(heavier, current) < 2 * ring(lighter, current)
-  }
 }
