@@ -22,20 +22,21 @@ Without a pointer, press Enter on the map to bring up a cross. The arrows move i
 
 **Wrecks differ.** Each one after the first has its own manifest. Every kind is aboard, no two weigh the same, and there are two to four chests. At least three squared rocks lie among the gold, each within 12 m of a chest and within 3 m of that chest's distance from the hull. The possible haul is the wreck's five most valuable pieces.
 
-**The purse** starts empty, and a find is paid in as it's raised. Wreck 1 comes with 1,200 m and five dives, and each later one with 600 m and three. While the search is open, 200 m costs 1,000 doubloons and a dive 2,500, up to 1,200 m and five dives in all. There's no credit, and what's unused is neither refunded nor carried on.
+**The purse** starts empty, and a find is paid in as it's raised. Wreck 1 comes with 1,200 m and five dives, and each later one with 600 m and three. While the search is open, 200 m costs 1,000 doubloons and a dive 2,500, up to 1,200 m and five dives in all. There's no credit, and what's unused is neither refunded nor carried on. A double click buys once.
 
-**The atlas** gains a wreck when its chart is drawn, and keeps the last 50. It never has the wreck that's still being searched.
+**The atlas** gains a wreck when its chart is drawn, and keeps the last 50. It never has the wreck that's still being searched. Wreck 1 follows wreck 9,999, and the purse and the atlas carry on.
 
 ## Saving
 
 Tabs share one voyage. A logbook from before there were voyages opens on the seabed that it had, with its old manifest, 1,200 m and five dives. Its haul starts the purse, and the atlas keeps that seabed for it.
 
-If the saved logbook can't be read, the page starts again at wreck 1, with a notice that stays until it's dismissed, even through a reload. Before the first save replaces the unreadable text, it's copied from the storage key `logbook` to `logbook.unread`. If that key is taken, the next goes to `logbook.unread.2`. All this is only tested.
+If the saved voyage can't be read, the page starts again at wreck 1, with an empty purse and atlas. A notice stays until it's dismissed, even through a reload. Before the first save replaces the unreadable text, it's copied from the storage key `logbook` to `logbook.unread`. If that key is taken, the next goes to `logbook.unread.2`. All this is only tested.
 
 Saving has these limits:
 
 - A browser that's killed can lose its last minute of saves, and so give dives back.
-- A browser has no lock on its storage, so of two saves in the same instant one may be lost.
+- A browser has no lock on its storage, so of two saves in the same instant one may be lost. A find and its payment are saved together, as are a purchase and its price, so they're kept or lost together.
+- A tab that still runs the page from before there were voyages can't read one. If it's played in, it starts again at wreck 1, with the notice and the copy above.
 
 ## The rules
 
@@ -79,15 +80,17 @@ Of the plain ones, that's a low tow's before a high tow's, and then the later pa
 
 **Heavier debris settles nearer the sinking point.**
 
-- Proved (trail.stet): whatever the current and the luck, the trail has exactly what's on the manifest, the heavier of any two pieces is strictly nearer, and every piece lies down the current.
-- Only tested, on all 9,999 sites: that the whole cargo is placed on the seabed in that order, inside the search area and clear of everything else.
+- Proved (cargo.stet): every manifest lists each kind once, from heaviest to lightest, with no two of a weight, and has two to four chests.
+- Proved (trail.stet): whatever the manifest, the current and the luck, the trail has exactly what's on the manifest, the piece that's heavier by it is strictly nearer, and every piece lies down the current.
+- Only tested, on all 9,999 sites as they are and as they were before voyages: that the whole cargo is placed on the seabed in that order, inside the search area and clear of everything else. On each later wreck, so is having three squared rocks among the gold.
+- Only tested: that the briefing, the divers' hints and the chart are true of the wreck, and that each arc on the chart runs through its pieces.
 
 **An object that's seen on several passes is one find, and can be raised once.**
 
 - Proved (logbook.stet):
-  - The logbook never has two contacts or two dives for one thing, nor more than five dives or 1,200 m of towing.
+  - The logbook never has two contacts or two dives for one thing, nor more dives or towing than the wreck came with and what was bought for it. That's never over five dives or 1,200 m.
   - A dive is accepted just when the search is open, a dive is left, and the thing is a contact that hasn't had one. A refused dive changes nothing.
-  - None of its methods loses a pass, a contact or a dive, takes a ruler off a close-up, gives back an allowance, or tows or dives once the search is closed.
+  - None of its methods loses a pass, a contact or a dive, takes a ruler off a close-up, or tows, dives or buys once the search is closed. Only buying adds to what's left of an allowance.
   - Measuring sets that contact's reading on that pass, and changes no other reading, nor any pass or dive.
 - Proved (contacts.stet): pointing picks the nearest sighted thing that's under the pointer, give or take the slack, and picks nothing only if there's none. "Next echo" picks the nearest small, sighted thing that isn't a contact. Each contact is listed once, with its own number, place and readings, and is named for what it is just if it has had a dive.
 - Proved (finds.stet): the haul counts each thing that has had a dive once, and nothing else. Raised cargo is gone from the seabed that's worked out for each later pass. That for each earlier pass is unchanged, and so is everything else on it.
@@ -97,6 +100,20 @@ Of the plain ones, that's a low tow's before a high tow's, and then the later pa
 
 The proofs are about calls that return, and don't rule out a panic. All that the page draws, and what its controls do, is only tested.
 
+**The purse is exactly all that she has raised less all that she has bought, and is never negative.**
+
+- Proved (voyage.stet):
+  - The purse starts at 0, or at an old logbook's haul. Whatever is done on a wreck changes it by just the change in that wreck's haul less its spending. Sailing on leaves it alone, and the next wreck begins with no profit or loss and only its own allowances.
+  - No dive is forgotten, and a thing that has had one isn't paid for again.
+  - A purchase is made just when it's for the wreck that she's on, the search is open, the limit allows it and the purse covers it. It takes its price and adds 200 m or one dive. One that's refused changes nothing.
+- Checked at run time: the purse's type has no negative values, and a saved voyage that's in debt isn't read.
+- Only tested: what each kind is worth; that a voyage reads back as it was saved; that a reload or a second tab neither pays a find twice nor spends a doubloon twice; and that a tab that's behind names its own wreck when it buys.
+
+**The atlas has the last 50 charts, and never the wreck that she's still searching.**
+
+- Proved (voyage.stet): it has the present wreck just if its chart is drawn, and then those that she has left, newest first, up to 50. Sailing on leaves it as it is, and nothing that's done on one wreck changes the record of an earlier one.
+- Only tested: the figures in its table, that an old chart is drawn on its own seabed, and that looking saves nothing.
+
 ## The code
 
 It's in site/src, with each file's tests beside it.
@@ -105,12 +122,14 @@ It's in site/src, with each file's tests beside it.
 |-|-|
 | The world | cargo, trail, shapes, seabed, ship, plane |
 | The sonar | pass, search, shadows, sonar, mosaic, survey, look, ruler |
-| The player's record | logbook, contacts, heights, finds |
+| The player's record | voyage, logbook, contacts, heights, finds |
 | State | expedition, sweep, helm, desk |
-| Drawing | map_drawing, lens, chart, chart_paper, portrait, surfaces, picture, canvas |
-| Views | app, map, inspector, close_up, side_view, contact_list, manifest, briefing, diving, ending, pixels |
+| Drawing | map_drawing, lens, chart, chart_layout, chart_paper, portrait, surfaces, picture, canvas |
+| Views | app, map, inspector, close_up, side_view, contact_list, manifest, briefing, diving, shop, ending, atlas, chart_sheet, pixels |
 
-Only the logbook is saved, and the state of its notice under `restart`. The logbook names a thing by its place in the seabed's list, so a change to how sites are made needs a new storage key. To catch one, seabed.tests has a checksum of all 9,999 sites, and expedition.tests opens a logbook that's written out in full.
+Only the voyage is saved, under `logbook`, and the state of its notice under `restart`. It has the purse, the present wreck's logbook, and those of earlier wrecks without their contacts. An old chart is drawn again from its logbook.
+
+A logbook names a thing by its place in the seabed's list, so a site has to stay as it is. To lay sites out in a new way, keep the old way too, and have the logbook say which it's on, as `is_original` does. To catch a change, seabed.tests has a checksum of all the sites in each layout, and expedition.tests opens logbooks that are written out in full.
 
 The page uses Stet's data table, range slider, tabs, dialogs, toasts and tooltips, and the chart is in a `Zoomable`. The slider is restyled to put the middle of each thumb under its end of the ruler. These parts were left:
 

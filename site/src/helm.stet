@@ -69,7 +69,7 @@ pub fn choose_tool(chosen: Tool) { @tool = chosen }
 pub fn choose_tow(chosen: Tow) { @tow = chosen }
 pub fn resize(width: F64) { @camera.width = max(width, 1.0) }
 
-// The second half of a double click would spend a fifth of the allowance.
+// The second half of a double click would tow another whole line.
 pub fn tow_search_line(event: PointerEvent) {
   if event.click_count < 2 and @search_line is some(line) { expedition.tow(line) }
 }

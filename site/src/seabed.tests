@@ -107,8 +107,8 @@ fn layout(seabed: Seabed) -> List<u8> {
   bytes
 }
 
-// If this fails, people's saved logbooks would name other things than they did. Either undo the
-// change, or give the logbook a new storage key in expedition.stet before changing this checksum.
+// If this fails, people's saved logbooks would name other things than they did. So keep this
+// layout for them, and have new logbooks say that they're on another.
 test "all the sites are as they were when logbooks were first saved under the present key" {
   set_time_limit(120s)
   var checksum: u32 = 0
