@@ -6,15 +6,20 @@ A game in a web page. You tow a side-scan sonar over an unknown seabed, and read
     stet test           # the page tests need Chromium
     stet prove
 
+## Open questions
+
+- **May she go back to a wreck that's in her atlas?** The ticket on sailing by number doesn't say. Its chart would give the answers away, and its gold would be raised twice, so for now the trip is refused, and "Sail to the next wreck" passes over it.
+- **Should a wreck stay closed to her once its chart has left the atlas?** The voyage keeps nothing of it, so for now she can search it afresh and be paid again, as she always could after wreck 9,999. That now takes 50 other charts.
+
 ## How to play
 
 1. **Drag across the sea** to tow a pass, or press "Tow a search line". A high tow sees further, and a low one is sharper. The boat tows 150 m of each wreck's allowance as it arrives.
 2. **Follow the trail.** The current has sorted the cargo by weight, in the order of the manifest.
 3. **Pick a bright spot,** and drag the ruler over its shadow to get its height. The ruler's midpoint has to be in that contact's own shadow. Silver, crates and squared rocks all look like a gold chest from above, but none of them is 0.9 m tall. If it says "at least", tow past again from another side or range.
 4. **Dive on the best contacts,** and draw the chart, which also shows what you missed. It can be saved as a picture.
-5. **Sail on,** with what's in your purse.
+5. **Sail on,** with what's in your purse, to the next wreck or to one whose number you type.
 
-Scroll or pinch to zoom. The voyage is kept in the browser, with a reading for each pass of each contact, and everyone gets the same wrecks in the same order.
+Scroll or pinch to zoom. The voyage is kept in the browser, with a reading for each pass of each contact, and a number gives everyone the same wreck.
 
 Without a pointer, press Enter on the map to bring up a cross. The arrows move it by 5 m, or by 1 m with Shift. Press Enter at each end of a line to tow it, or twice on an echo to pick it. The ruler has sliders.
 
@@ -24,7 +29,16 @@ Without a pointer, press Enter on the map to bring up a cross. The arrows move i
 
 **The purse** starts empty, and a find is paid in as it's raised. Wreck 1 comes with 1,200 m and five dives, and each later one with 600 m and three. While the search is open, 200 m costs 1,000 doubloons and a dive 2,500, up to 1,200 m and five dives in all. There's no credit, and what's unused is neither refunded nor carried on. A double click buys once.
 
-**The atlas** gains a wreck when its chart is drawn, and keeps the last 50. It never has the wreck that's still being searched. Wreck 1 follows wreck 9,999, and the purse and the atlas carry on.
+**The atlas** gains a wreck when its chart is drawn, and keeps the last 50, newest first, whatever their numbers. It never has the wreck that's still being searched.
+
+**Sailing** is free, and is offered only once the chart is drawn. She arrives with the wreck's usual seabed, towing and dives, and the purse and the atlas carry on.
+
+- "Sail there" takes a whole number from 1 to 9,999. Spaces around it are ignored, and so is a thousands comma, but not a comma elsewhere, as in "2,5".
+- She can't sail to a wreck that's in her atlas, which includes the one that she's on.
+- A trip that's refused changes nothing. The page says why beside the field, and leaves her text there. In a tab that's behind, a toast says so, and the tab catches up.
+- "Sail to the next wreck" goes up the numbers to the first that isn't in the atlas, and the ending says so if that passes over any. Wreck 1 follows wreck 9,999.
+
+On the map, the label "The wreck" moves aside for the "Current" legend, the scale and the edge of the search area.
 
 ## Saving
 
