@@ -19,24 +19,27 @@ pub type Voyage {
 }
   claim @left_behind.size <= atlas_size
   // allow(slow-guard): There are at most 50.
-  claim every index, past in @left_behind {
-    past.is_closed and past.site == (@log.site - 2 - index + site_count) % site_count + 1
+  claim every past in @left_behind { past.is_closed and past.site != @log.site }
+  // No wreck has two charts.
+  // allow(slow-guard): There are at most 50.
+  claim every later in 0..@left_behind.size {
+    every earlier in 0..later { @left_behind[earlier].site != @left_behind[later].site }
   }
   // The purse changes by just what's raised, less what's bought.
-  claim every method except [sail_on] {
+  claim every method except [sail_on, sail_to] {
     if @log.seabed() returns bottom {
       @purse - finds.profit(@log, bottom) == old @purse - finds.profit(old @log, bottom)
     }
   }
   // Until she sails on, she stays on the same seabed, and no dive is forgotten so as to be made
   // again.
-  claim every method except [sail_on] {
+  claim every method except [sail_on, sail_to] {
     @log.site == old @log.site
       and @log.is_original == old @log.is_original
       and @log.dives.starts_with((old @log).dives)
   }
   // Nothing that's done on one wreck touches the record of another.
-  claim every method except [sail_on] { identical(@left_behind, old @left_behind) }
+  claim every method except [sail_on, sail_to] { identical(@left_behind, old @left_behind) }
 
 pub Voyage is Json
 
@@ -144,21 +147,63 @@ pub fn Voyage.buy(edit self, site: SiteNumber, extra: Extra) -> Refusal? {
   none
 }
 
+fn Voyage.has_charted(self, site: SiteNumber) -> Bool { @atlas().any(it => it.site == site) }
+
+// She has just come to a wreck, which is as every player finds it.
+spec fn is_fresh(log: Logbook, site: SiteNumber) -> Bool {
+  log.site == site
+    and log.is_original == (site == 1)
+    and not log.is_closed
+    and log.contacts.is_empty()
+    and log.dives.is_empty()
+    and profit(log) == 0
+    and log.tow_allowance() == (if site == 1 { 1200 } else { 600 })
+    and log.dive_allowance() == (if site == 1 { 5 } else { 3 })
+}
+
+// Returns false if the trip is refused. She can't go back to a wreck that's in the atlas, whose
+// chart would give the answers away, and whose gold would be raised twice.
+pub fn Voyage.sail_to(edit self, site: SiteNumber) -> Bool {
+  claim result == ((old @log).is_closed and (old self).atlas().all(it => it.site != site))
+  claim if result { is_fresh(@log, site) } else { identical(self, old self) }
+  claim if result { identical(@log, arrive_at(site)) }
+
+  // The trip is free, and nothing that's unused is refunded or carried on.
+  claim @purse == old @purse
+  claim identical(@atlas(), (old self).atlas())
+
+  if not @log.is_closed or @has_charted(site) { return false }
+  (charts, next) = (@atlas(), arrive_at(site))
+  (@left_behind, @log) = (charts, next)
+  true
+}
+
+// How far up the numbers it is from one wreck to another. Wreck 1 follows the last.
+spec fn steps_up(from: SiteNumber, to: SiteNumber) -> Int {
+  if to > from { to - from } else { to - from + 9999 }
+}
+
+// The first wreck up the numbers that isn't in the atlas.
+pub fn Voyage.next_site(self) -> SiteNumber {
+  claim not @has_charted(result)
+  claim every passed: SiteNumber {
+    steps_up(@log.site, passed) >= steps_up(@log.site, result) or @has_charted(passed)
+  }
+
+  var site: SiteNumber = @log.site % site_count + 1
+  while @has_charted(site) { site = site % site_count + 1 }
+  site
+}
+
 // This does nothing until the chart has been drawn.
 pub fn Voyage.sail_on(edit self) {
-  // Nothing that's unused is refunded or carried on.
   claim @purse == old @purse
   claim identical(@atlas(), (old self).atlas())
   claim if (old @log).is_closed {
-    @log.site == (old @log).site % site_count + 1
-      and profit(@log) == 0
-      and @log.tow_allowance() == (if @log.site == 1 { 1200 } else { 600 })
-      and @log.dive_allowance() == (if @log.site == 1 { 5 } else { 3 })
+    is_fresh(@log, (old self).next_site()) and identical(@log, arrive_at(@log.site))
   } else {
     identical(self, old self)
   }
 
-  if not @log.is_closed { return }
-  (charts, next) = (@atlas(), arrive_at(@log.site % site_count + 1))
-  (@left_behind, @log) = (charts, next)
+  _ = @sail_to(@next_site())
 }

@@ -6,19 +6,36 @@ const picks: List<Size> = [2, 4, 6, 8, 10, 12, 18, 40, 900]
 
 type Pick = Int where 0 <= it <= 8
 type Length = Int where 1 <= it <= 240
-type Step = tow(Length) | dive(Pick) | buy(Extra) | buy_for_last(Extra) | close | sail_on | reload
+
+// So are wrecks, so that she's likely to ask for one that she has charted, or to come up to it.
+const ports: List<SiteNumber> = [1, 2, 3, 4, 5, 500, 501, 9998, 9999]
+
+type Step =
+  | tow(Length)
+  | dive(Pick)
+  | buy(Extra)
+  | buy_for_last(Extra)
+  | close
+  | sail_on
+  | sail_to(Pick)
+  | reload
+
 type Steps = List<Step> where it.size <= 60
 
 const worths: List<Int> = [100, 800, 3000, 10_000, 5000, 20, 200]
 
-test "the purse and the allowances agree with a ledger that's kept by hand" (steps: Steps) {
+test "the purse, the allowances and the atlas agree with a ledger that's kept by hand" (
+  steps: Steps,
+) {
   var trip = Voyage(), ledger = List<Int>()
   var site = 1, is_open = true, dived = Set<Size>()
   var meters = 1200, towed = 150, dives = 5
+  var charted = List<Int>(), last_site = 1
 
   // She raises a chest on the first wreck, so that there's money to spend on the second.
   opening: List<Step> = [:dive(3), :close, :sail_on]
   for step in opening + steps {
+    var bound_for: Int? = none
     match step {
       :tow(length) => {
         trip.tow(line(0.0, 9.0, F64(length), 9.0))
@@ -42,22 +59,33 @@ test "the purse and the allowances agree with a ledger that's kept by hand" (ste
           if extra == :dive { dives += 1 } else { meters += 200 }
         }
       }
-      :buy_for_last(extra) => expect trip.buy(site - 1, extra) == :search_over
+      :buy_for_last(extra) => expect trip.buy(last_site, extra) == :search_over
       :close => {
         trip.close()
+        if is_open { charted.insert(0, site) }
         is_open = false
       }
       :sail_on => {
         trip.sail_on()
-        if not is_open {
-          (site, is_open, dived) = (site + 1, true, Set())
-          (meters, towed, dives) = (600, 150, 3)
-        }
+        upward = List.filled_by(60, it => (site + it) % 9999 + 1)
+        if not is_open { bound_for = upward.first_where(it => not charted.has(it)) }
+      }
+      :sail_to(pick) => {
+        before = copy trip
+        if not is_open and not charted.has(ports[pick]) { bound_for = ports[pick] }
+        expect trip.sail_to(ports[pick]) == (bound_for is not none)
+        expect bound_for is not none or trip == before
       }
       :reload => trip = Voyage.read(json.encode(trip)) else panic("a voyage has to read back")
     }
 
+    if bound_for is some(next) {
+      (last_site, site, is_open, dived) = (site, next, true, Set())
+      (meters, towed, dives) = (600, 150, 3)
+    }
+
     expect trip.purse == ledger.sum() and trip.log.site == site
+    expect trip.atlas().map(it => it.site) == charted
     expect (trip.log.meters_left(), trip.log.dives_left()) == (meters - towed, dives - dived.size)
   }
 }
@@ -111,4 +139,62 @@ test "a saved voyage whose atlas has an open search, or the wreck that she's on,
 
   text = `{"log":{"site":5},"purse":0,"left_behind":[` + past + `]}`
   expect (Voyage.read(text) is not none) == is_read
+}
+
+test "a saved voyage may have its charts in any order, but not two of one wreck" {
+  (oldest, is_read) = each((9, true), (700, false))
+  charts = [700, 2, oldest].map(it => `{"is_closed":true,"site":` + "{it}" + `}`).join(",")
+  text = `{"log":{"site":5},"purse":0,"left_behind":[` + charts + `]}`
+  expect (Voyage.read(text) is not none) == is_read
+}
+
+// She has drawn wreck 1's chart, and then each of these.
+fn after_charting(sites: [SiteNumber]) -> Voyage {
+  var trip = Voyage()
+  trip.close()
+  for site in sites {
+    expect trip.sail_to(site)
+    trip.close()
+  }
+
+  trip
+}
+
+test "every number gives the same wreck, whether she asks for it or comes to it in order" {
+  set_time_limit(120s)
+  var in_order = Voyage()
+  for site in 2..=site_count {
+    in_order.close()
+    in_order.sail_on()
+    var direct = after_charting([])
+    expect direct.sail_to(site) and direct.log == in_order.log
+  }
+}
+
+test "sailing on passes over the wrecks that are in the atlas, and round from the last" {
+  var trip = after_charting([501, 2, 9999, 500, 499])
+  trip.sail_on()
+  expect trip.log.site == 502
+  trip.close()
+  expect trip.sail_to(9998)
+  trip.close()
+  trip.sail_on()
+  expect trip.log.site == 3
+  expect trip.atlas().map(it => it.site) == [9998, 502, 499, 500, 9999, 2, 501, 1]
+}
+
+test "a wreck can be searched again just when its chart has left the atlas" {
+  var trip = after_charting(List.filled_by(49, it => SiteNumber(100 - it)))
+  expect not trip.sail_to(1) and trip.sail_to(9999)
+  trip.close()
+  expect not trip.sail_to(100)
+  if each(true, false) { expect trip.sail_to(1) } else { trip.sail_on() }
+  expect trip.log == Voyage().log and Voyage.read(json.encode(trip)) == trip
+  expect trip.atlas().size == 50 and trip.atlas().last()?.site == 100
+}
+
+test "from a logbook that was begun before wrecks differed, she sails to the usual seabed" {
+  var trip = Voyage.read(`{"site":37,"is_closed":true}`) else panic("it's a logbook")
+  expect not trip.sail_to(37) and trip.sail_to(36)
+  expect trip.log.seabed() == Seabed(36) and trip.atlas()[0].is_original
 }
