@@ -6,3 +6,8 @@
 h2 { font-size: 1.6rem }
 .worth { flex: none; font-variant-numeric: tabular-nums }
 strong { display: block; color: var(--amber); font: 600 1.6rem var(--serif) }
+
+.by-number { display: grid; grid-template-columns: minmax(0, 1fr) auto; gap: 0 0.5rem }
+.by-number button { align-self: end }
+#trip-refusal { grid-column: span 2 }
+#trip-refusal:not(:empty) { margin-top: 0.4rem }

@@ -1,9 +1,12 @@
 // The end of an expedition.
 import browser
 import widgets/dialog
+import widgets/toasts
 import ./chart_sheet { ChartSheet }
 import ./expedition
 import ./finds
+import ./seabed { site_count }
+import ./wreck_number
 
 // The chart gives the answers away, so this asks first if there are dives to lose.
 pub action finish() {
@@ -24,10 +27,53 @@ pub action finish() {
   expedition.close(site)
 }
 
-// On a phone the button is far down the page, and the next wreck's map is at the top.
+// On a phone the buttons are far down the page, and the next wreck's map is at the top.
+fn show_map() { Window.scroll("html", 0, 0) }
+
 fn sail_on() {
   expedition.sail_on()
-  Window.scroll("html", 0, 0)
+  show_map()
+}
+
+// Returns the reason if she can't sail to what she typed.
+fn sail_to(typed: Str) -> Text? {
+  site = wreck_number.read(typed)
+    else return "A wreck's number is a whole number from 1 to {site_count.with_commas()}."
+
+  match expedition.sail_to(site) {
+    :charted => return "Wreck {site} is already in your atlas."
+    :behind => toasts.show("That trip is off, because of what's been done in another tab.")
+    :made => {}
+  }
+
+  show_map()
+  none
+}
+
+view SailByNumber() {
+  var typed = ""
+  var refusal: Text? = none
+
+  fn submit() {
+    @refusal = sail_to(@typed)
+    if @refusal is not none { Window.scroll_into_view("trip-refusal") }
+  }
+
+  <form class="by-number" on.submit={submit()}>
+    <label>
+      "Wreck number"
+      <input
+        inputmode="numeric"
+        autocomplete="off"
+        aria-invalid={@refusal is not none}
+        aria-describedby="trip-refusal"
+        value={edit @typed}
+        on.input={@refusal = none}
+      />
+    </label>
+    <button>"Sail there"</button>
+    <small id="trip-refusal" class="danger" role="alert">{@refusal else ""}</small>
+  </form>
 }
 
 pub view Ending() {
@@ -56,6 +102,12 @@ pub view Ending() {
         </li>
       </ul>
       <button class="primary" on.click={sail_on()}>"Sail to the next wreck"</button>
+      if expedition.next_site != expedition.site % site_count + 1 {
+        <small id="next-wreck" class="muted">
+          "The next that isn't in your atlas is wreck {expedition.next_site}."
+        </small>
+      }
+      <SailByNumber/>
       <button on.click={chart_sheet.save(document.element("canvas#chart"), expedition.site)}>
         "Save the chart as a picture"
       </button>

@@ -26,6 +26,7 @@ pub live log = @saved.value.log
 pub live purse = @saved.value.purse
 pub live atlas = @saved.value.atlas()
 pub live site = @log.site
+pub live next_site = @saved.value.next_site()
 pub live is_original = @log.is_original
 pub live bottom = seabed.lay_out(@site, @is_original)
 pub live manifest = @bottom.manifest
@@ -80,3 +81,11 @@ pub fn buy(extra: Extra) -> Refusal? {
 pub fn close(number: SiteNumber) { change_on(number, (edit trip) => trip.close()) }
 
 pub fn sail_on() { change_on(@site, (edit trip) => trip.sail_on()) }
+
+pub type Trip = made | charted | behind
+
+// A wreck's number can come round again, so only the whole voyage tells whether this tab is behind.
+pub fn sail_to(number: SiteNumber) -> Trip {
+  seen = @saved.value
+  save(trip => if trip != seen { :behind } else if trip.sail_to(number) { :made } else { :charted })
+}

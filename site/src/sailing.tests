@@ -1,0 +1,177 @@
+// Sailing to a wreck by its number.
+import test_tabs { BrowserTab, css }
+import ./playing { chart_color, dive, finish_towing, open_game, text_of, tow }
+
+with test_tabs
+
+const field = "Wreck number"
+const not_a_wreck = "A wreck's number is a whole number from 1 to 9,999."
+const behind = "That trip is off, because of what's been done in another tab."
+
+// This is written out as the page saved it before she could sail by number. She has raised the
+// chest at (139, 80), and drawn wreck 1's chart.
+const first_chart = `{"purse":10000,"left_behind":[],"log":{"site":1,"is_closed":true,`
+  + `"dives":[{"thing":9,"passes_before":0}]}}`
+
+fn sail_to(tab: BrowserTab, typed: Str) {
+  tab.type(field, typed)
+  tab.click("Sail there")
+}
+
+fn draw_chart(tab: BrowserTab) {
+  for label in ["Draw the chart", "End the search"] { tab.click(label) }
+}
+
+fn arrival(tab: BrowserTab) -> Text { text_of(tab, "#ship, .gauges dd, .prize small") }
+
+fn atlas_column(tab: BrowserTab, cell: Str) -> Text { text_of(tab, ".wrecks tbody tr > {cell}") }
+
+test "she sails to wreck 500, on to 501 and back to 20, and the atlas has them in that order" {
+  set_time_limit(180s)
+  tab = open_game()
+  tow(tab, 125.0, 95.0, 155.0, 95.0)
+  dive(tab, 139.0, 80.0)
+  draw_chart(tab)
+  expect tab.is_visible(field) and tab.is_visible("Sail there")
+  sail_to(tab, "500")
+  for _ in 0..2 {
+    expect arrival(tab)
+      == "Wreck 500: the Estrella del Sur, lost in 1660 | 450 m | 3 of 3 | 10,000 | ×4 190 kg"
+    expect not tab.is_visible(field) and not tab.is_visible("Sail there")
+    tab.reload()
+  }
+
+  finish_towing()
+  dive(tab, 94.0, 52.0)
+  dive(tab, 106.0, 61.0)
+  draw_chart(tab)
+  expect text_of(tab, "#purse, #total") == "30,000 | 20,000 doubloons of a possible 45,000"
+  expect tab.value(field) == "" and tab.count(css("#next-wreck")) == 0
+  tab.click("Sail to the next wreck")
+  expect text_of(tab, "#ship").starts_with("Wreck 501: the Vrouw Aleida,")
+
+  tab.click("Buy 200 m for 1,000")
+  draw_chart(tab)
+  tab.type(field, "20")
+  tab.press_in(field, "enter")
+  expect text_of(tab, "#ship").starts_with("Wreck 20: the São Telmo,")
+  expect text_of(tab, ".gauges dd") == "450 m | 3 of 3 | 29,000"
+  draw_chart(tab)
+  tab.reload()
+  tab.click("Atlas")
+  expect atlas_column(tab, ":first-child") == "Wreck 20 | Wreck 501 | Wreck 500 | Wreck 1"
+  expect atlas_column(tab, ":last-child") == "0 | −1,000 | 20,000 | 10,000"
+  tab.click("Estrella del Sur: see the chart of wreck 500")
+  for (x, y) in [(94.0, 52.0), (106.0, 61.0)] {
+    expect chart_color(tab, "#old-chart", x + 1.8, y) == (0xf0, 0xb9, 0x3a)
+  }
+}
+
+test "what isn't a wreck's number is refused with a reason, and stays there to correct" {
+  set_time_limit(120s)
+  tab = open_game(saved: first_chart)
+  for typed in ["", "0", "10000", "-3", "2.5", "1e3", "five"] {
+    tab.type(field, typed)
+    expect text_of(tab, "#trip-refusal") == ""
+    tab.click("Sail there")
+    expect text_of(tab, "#trip-refusal, #purse") == "10,000 | {not_a_wreck}"
+    expect tab.value(field) == typed and tab.attribute(field, "aria-invalid") == "true"
+    expect text_of(tab, "#ship").starts_with("Wreck 1:")
+    expect tab.stored(:local, "logbook") == first_chart
+  }
+
+  sail_to(tab, " 1,234 ")
+  expect arrival(tab)
+    == "Wreck 1234: the Golden Plover, lost in 1692 | 450 m | 3 of 3 | 10,000 | ×2 360 kg"
+}
+
+test "from the last wreck she can't go back to one in her atlas, and sailing on passes over it" {
+  set_time_limit(120s)
+  tab = open_game(saved: first_chart)
+  sail_to(tab, "9999")
+  expect arrival(tab)
+    == "Wreck 9999: the Estrella del Sur, lost in 1637 | 450 m | 3 of 3 | 10,000 | ×2 585 kg"
+  draw_chart(tab)
+  saved = tab.stored(:local, "logbook")
+  for typed in ["1", "9999"] {
+    sail_to(tab, typed)
+    expect text_of(tab, "#trip-refusal") == "Wreck {typed} is already in your atlas."
+    expect tab.value(field) == typed and tab.stored(:local, "logbook") == saved
+  }
+
+  expect text_of(tab, "#next-wreck") == "The next that isn't in your atlas is wreck 2."
+  tab.click("Sail to the next wreck")
+  expect text_of(tab, "#ship").starts_with("Wreck 2:")
+}
+
+test "another tab follows her, and one that's behind doesn't sail" {
+  set_time_limit(120s)
+  (first, second) = (open_game(saved: first_chart), open_game())
+  sail_to(first, "500")
+  expect text_of(second, "#ship").starts_with("Wreck 500:")
+  if each(false, true) { draw_chart(first) }
+  (news, charts) = (first.stored(:local, "logbook"), first.count(css("#chart")))
+
+  // The second tab is taken back to wreck 1's ending, and doesn't hear the news again.
+  second.store(:local, "logbook", first_chart)
+  second.store(:local, "logbook", news, is_heard: false)
+  sail_to(second, "20")
+  expect second.is_visible(behind) and second.stored(:local, "logbook") == news
+  first.reload()
+  for tab in [first, second] {
+    expect text_of(tab, "#ship").starts_with("Wreck 500:")
+    tab.click("Atlas")
+    expect atlas_column(tab, ":first-child")
+      == if charts == 0 { "Wreck 1" } else { "Wreck 500 | Wreck 1" }
+  }
+}
+
+test "a tab is behind even if the voyage has come round to the same wreck's ending" {
+  tab = open_game(saved: first_chart)
+  news = `{"purse":0,"log":{"site":1,"is_closed":true},"left_behind":[{"site":7,"is_closed":true}]}`
+  tab.store(:local, "logbook", news, is_heard: false)
+  sail_to(tab, "20")
+  expect tab.is_visible(behind) and tab.stored(:local, "logbook") == news
+  tab.click("Sail there")
+  expect text_of(tab, "#ship").starts_with("Wreck 20:")
+}
+
+test "a voyage that was saved before she could sail by number opens as it was" {
+  tab = open_game(
+    saved: `{"log":{"site":2,"is_original":false,"is_closed":true},"purse":700,"left_behind":`
+      + `[{"site":1,"is_closed":true},{"site":9999,"is_closed":true}]}`
+  )
+
+  expect tab.count(css(".restart")) == 0 and text_of(tab, "#purse") == "700"
+  tab.click("Atlas")
+  expect atlas_column(tab, ":first-child") == "Wreck 2 | Wreck 1 | Wreck 9999"
+}
+
+test "on a phone the field, its button and a refusal fit, and she arrives at the top of the page" {
+  set_time_limit(120s)
+  tab = open_game(saved: first_chart)
+  tab.resize(390, 800)
+  top = tab.bounding_box(css("h1")).y
+  sail_to(tab, "five")
+  (next, input) = (tab.bounding_box("Sail to the next wreck"), tab.bounding_box(field))
+  (button, reason) = (tab.bounding_box("Sail there"), tab.bounding_box(css("#trip-refusal")))
+  expect next.y + next.height < input.y and reason.y + reason.height <= 800.0
+  expect 0.0 < input.x and input.x + input.width < button.x and button.x + button.width < 390.0
+  expect button.y == input.y and not tab.overflows_horizontally(css("html"))
+
+  tab.focus("Save the chart as a picture")
+  expect tab.bounding_box(css("h1")).y < top
+  sail_to(tab, "3")
+  expect text_of(tab, "#ship").starts_with("Wreck 3:") and tab.bounding_box(css("h1")).y == top
+}
+
+test "a refusal is brought into view if the field is at the bottom of the window" {
+  tab = open_game(saved: first_chart)
+  tab.resize(390, 800)
+  input = tab.bounding_box(field)
+  height = (input.y + input.height).ceil().to_int_clamped()
+  tab.resize(390, height)
+  sail_to(tab, "five")
+  reason = tab.bounding_box(css("#trip-refusal"))
+  expect reason.height > 0.0 and reason.y + reason.height < F64(height + 1)
+}
