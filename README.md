@@ -38,7 +38,7 @@ Without a pointer, press Enter on the map to bring up a cross. The arrows move i
 - A trip that's refused changes nothing. The page says why beside the field, and leaves her text there. In a tab that's behind, a toast says so, and the tab catches up.
 - "Sail to the next wreck" goes up the numbers to the first that isn't in the atlas, and the ending says so if that passes over any. Wreck 1 follows wreck 9,999.
 
-On the map, the label "The wreck" moves aside for the "Current" legend, the scale and the edge of the search area.
+On the map, the label "The wreck" is kept inside the search area. If the "Current" legend or the scale would cover it, that one moves to the other's corner.
 
 ## Saving
 
@@ -136,9 +136,9 @@ It's in site/src, with each file's tests beside it.
 |-|-|
 | The world | cargo, trail, shapes, seabed, ship, plane |
 | The sonar | pass, search, shadows, sonar, mosaic, survey, look, ruler |
-| The player's record | voyage, logbook, contacts, heights, finds |
+| The player's record | voyage, logbook, contacts, heights, finds, wreck_number |
 | State | expedition, sweep, helm, desk |
-| Drawing | map_drawing, lens, chart, chart_layout, chart_paper, portrait, surfaces, picture, canvas |
+| Drawing | map_drawing, map_layout, lens, chart, chart_layout, chart_paper, portrait, surfaces, picture, canvas |
 | Views | app, map, inspector, close_up, side_view, contact_list, manifest, briefing, diving, shop, ending, atlas, chart_sheet, pixels |
 
 Only the voyage is saved, under `logbook`, and the state of its notice under `restart`. It has the purse, the present wreck's logbook, and those of earlier wrecks without their contacts. An old chart is drawn again from its logbook.

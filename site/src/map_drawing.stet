@@ -4,6 +4,7 @@ import ./canvas { Pen, stroke_arrow, stroke_line, trace_circle, trace_path }
 import ./contacts { Entry }
 import ./finds
 import ./lens { Lens }
+import ./map_layout { Area }
 import ./pass { Pass }
 import ./plane { Point, point }
 import ./sweep { Towing }
@@ -12,6 +13,7 @@ const sea = "#0a1e2b"
 const signal = "#7fe7dc"
 const chalk = "#cfe3ea"
 const backing = "rgb(6 18 27 / 0.75)"
+const wreck_name = "The wreck"
 const label_font = "600 12px system-ui, sans-serif"
 
 pub data Scene {
@@ -36,7 +38,10 @@ pub fn draw(pen: Pen, scene: Scene, mosaic: OffscreenCanvas?) {
     pen.draw_image(sheet, corner.x, corner.y, plane.width * scale, plane.height * scale)
   }
 
-  if scene.wreck is some(wreck) { draw_wreck(pen, lens, wreck, scene.current) }
+  size = tag_size(pen, wreck_name)
+  label = scene.wreck.map(wreck => map_layout.wreck_label(lens, wreck, scene.current, size))
+  if scene.wreck is some(wreck) { draw_arcs(pen, lens, wreck, scene.current) }
+  if label is some(area) { draw_tag(pen, wreck_name, area.middle(), "#f2f6f7") }
   for entry in scene.entries {
     draw_contact(pen, lens, entry, entry.number == scene.studied)
   }
@@ -48,8 +53,9 @@ pub fn draw(pen: Pen, scene: Scene, mosaic: OffscreenCanvas?) {
 
   if scene.plotted is some(pass) { draw_plotted(pen, lens, pass) }
   if scene.cross is some(place) { draw_cross(pen, lens.pixel(place)) }
-  draw_scale_bar(pen, lens)
-  draw_current(pen, scene.current)
+  legends = map_layout.legends(lens, label)
+  draw_scale_bar(pen, lens, legends.scale)
+  draw_current(pen, scene.current, legends.current)
 }
 
 fn draw_sea(pen: Pen, lens: Lens) {
@@ -65,7 +71,7 @@ fn draw_sea(pen: Pen, lens: Lens) {
 }
 
 // Arcs show how far down the current from the wreck a place is.
-fn draw_wreck(pen: Pen, lens: Lens, wreck: Point, current: Point) {
+fn draw_arcs(pen: Pen, lens: Lens, wreck: Point, current: Point) {
   (middle, angle) = (lens.pixel(wreck), current.y.atan2(current.x))
   pen.stroke_style = "rgb(255 255 255 / 0.7)"
   pen.fill_style = "#ffffff"
@@ -82,7 +88,6 @@ fn draw_wreck(pen: Pen, lens: Lens, wreck: Point, current: Point) {
   }
 
   pen.set_line_dash([])
-  draw_tag(pen, "The wreck", lens.pixel(wreck - current * 14.0), "#f2f6f7")
 }
 
 fn draw_contact(pen: Pen, lens: Lens, entry: Entry, is_studied: Bool) {
@@ -131,11 +136,13 @@ fn draw_cross(pen: Pen, middle: Point) {
   }
 }
 
+fn tag_size(pen: Pen, text: Str) -> Point { point(pen.measure_text(text).width + 10.0, 17.0) }
+
 fn draw_tag(pen: Pen, text: Str, middle: Point, color: Str) {
-  width = pen.measure_text(text).width + 10.0
+  size = tag_size(pen, text)
   pen.fill_style = color
   pen.begin_path()
-  pen.round_rect(middle.x - width / 2.0, middle.y - 8.5, width, 17, 4)
+  pen.round_rect(middle.x - size.x / 2.0, middle.y - size.y / 2.0, size.x, size.y, 4)
   pen.fill()
   pen.fill_style = sea
   pen.text_align = :center
@@ -180,22 +187,25 @@ fn draw_boat(pen: Pen, lens: Lens, towing: Towing) {
   }
 }
 
-fn draw_scale_bar(pen: Pen, lens: Lens) {
-  meters = if lens.zoom.scale > 2.0 { 5 } else { 20 }
-  start = point(16.0, lens.height() - 18.0)
-  end = start + point(F64(meters) * lens.pixels_per_meter(), 0.0)
+fn draw_backing(pen: Pen, legend: Area) {
   pen.fill_style = backing
-  pen.fill_rect(start.x - 8.0, start.y - 10.0, end.x - start.x + 54.0, 20)
+  pen.fill_rect(legend.corner.x, legend.corner.y, legend.size.x, legend.size.y)
+}
+
+fn draw_scale_bar(pen: Pen, lens: Lens, legend: Area) {
+  meters = map_layout.scale_meters(lens)
+  start = legend.corner + point(8.0, 10.0)
+  end = start + point(F64(meters) * lens.pixels_per_meter(), 0.0)
+  draw_backing(pen, legend)
   pen.stroke_style = chalk
   pen.line_width = 3
   stroke_line(pen, start, end)
   write_beside(pen, "{meters} m", end)
 }
 
-fn draw_current(pen: Pen, current: Point) {
-  middle = point(21.0, 21.0)
-  pen.fill_style = backing
-  pen.fill_rect(8, 8, 90, 26)
+fn draw_current(pen: Pen, current: Point, legend: Area) {
+  middle = legend.corner + point(13.0, 13.0)
+  draw_backing(pen, legend)
   pen.stroke_style = signal
   pen.line_width = 2
   stroke_arrow(pen, middle - current * 8.0, middle + current * 8.0, 6.0)

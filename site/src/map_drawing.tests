@@ -1,5 +1,6 @@
 import test_tabs { TestColor }
 import ./playing { map_canvas, map_color, open_game, pick, plot, tow }
+import ./seabed
 
 with test_tabs
 
@@ -46,4 +47,24 @@ test "the cross is drawn where it's steered, and a map that's zoomed in follows 
   expect is_mark(map_color(tab, 130.0, 85.0)) and not is_mark(map_color(tab, 120.0, 80.0))
   for key in ["+", "right", "right"] { tab.press(key) }
   expect is_mark(map_color(tab, 120.0, 80.0))
+}
+
+// The label is 14 m up the current from the hull. This looks for a clear row along each edge.
+test "on a phone, neither the current's legend nor the scale covers the wreck's label" {
+  set_time_limit(120s)
+  site = each(3, 59)
+  tab = open_game(saved: `{"is_original":false,"site":` + "{site}}")
+  tab.resize(390, 800)
+  bottom = seabed.Seabed(site)
+  hull = bottom.sinking_point
+  tow(tab, hull.x - 15.0, hull.y - 15.0, hull.x + 15.0, hull.y - 15.0)
+  middle = (hull - bottom.current * 14.0) * (tab.bounding_box(map_canvas).width / 240.0)
+  for across in -30..=30 by 10 {
+    for side in [-1.0, 1.0] {
+      expect [7.0, 8.0].any(out => {
+        color = tab.color_at(map_canvas, middle.x + F64(across), middle.y + side * out)
+        (color.r, color.g, color.b) == (0xf2, 0xf6, 0xf7)
+      })
+    }
+  }
 }
