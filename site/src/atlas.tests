@@ -115,3 +115,13 @@ test "an old chart closes if the voyage starts again, and so doesn't give away w
   tab.store(:local, "logbook", none)
   expect tab.count(css("#old-chart")) == 0
 }
+
+test "an old chart opens in the middle of the window" {
+  tab = open_game(saved: json.encode(after_first_wreck()))
+  tab.resize(each(1280, 390), 800)
+  tab.click("Atlas")
+  tab.click("Santa Marisol: see the chart of wreck 1")
+  wait(1s)
+  box = tab.bounding_box(css(".old-chart"))
+  expect box.y > 0.0 and (800.0 - box.y - box.height - box.y).abs() <= 2.0
+}
