@@ -50,7 +50,8 @@ Saving has these limits:
 
 - A browser that's killed can lose its last minute of saves, and so give dives back.
 - A browser has no lock on its storage, so of two saves in the same instant one may be lost. A find and its payment are saved together, as are a purchase and its price, so they're kept or lost together.
-- A tab that still runs the page from before there were voyages can't read one. If it's played in, it starts again at wreck 1, with the notice and the copy above.
+- A tab that still runs the page from before there were voyages can't read one. If it's played in, it starts again at wreck 1, with the notice and the copy above. So does one from before she could sail by number, once the atlas is out of numerical order.
+- Apart from "Sail there", a tab that's behind goes by the wreck's number. So if it misses 50 charts and a return to the wreck that it shows, it acts on the new search.
 
 ## The rules
 
@@ -117,16 +118,24 @@ The proofs are about calls that return, and don't rule out a panic. All that the
 **The purse is exactly all that she has raised less all that she has bought, and is never negative.**
 
 - Proved (voyage.stet):
-  - The purse starts at 0, or at an old logbook's haul. Whatever is done on a wreck changes it by just the change in that wreck's haul less its spending. Sailing on leaves it alone, and the next wreck begins with no profit or loss and only its own allowances.
-  - No dive is forgotten, and a thing that has had one isn't paid for again.
+  - The purse starts at 0, or at an old logbook's haul. Whatever is done on a wreck changes it by just the change in that wreck's haul less its spending. Sailing, in order or by number, leaves it alone, and the new wreck begins with no profit or loss and only its own allowances.
+  - Until she sails, no dive is forgotten, and a thing that has had one isn't paid for again. She can't return to the wreck while it's in the atlas.
   - A purchase is made just when it's for the wreck that she's on, the search is open, the limit allows it and the purse covers it. It takes its price and adds 200 m or one dive. One that's refused changes nothing.
 - Checked at run time: the purse's type has no negative values, and a saved voyage that's in debt isn't read.
 - Only tested: what each kind is worth; that a voyage reads back as it was saved; that a reload or a second tab neither pays a find twice nor spends a doubloon twice; and that a tab that's behind names its own wreck when it buys.
 
 **The atlas has the last 50 charts, and never the wreck that she's still searching.**
 
-- Proved (voyage.stet): it has the present wreck just if its chart is drawn, and then those that she has left, newest first, up to 50. Sailing on leaves it as it is, and nothing that's done on one wreck changes the record of an earlier one.
+- Proved (voyage.stet): it has the present wreck just if its chart is drawn, and then those that she has left, newest first, up to 50, with no wreck twice. Sailing leaves it as it is, and nothing that's done on one wreck changes the record of an earlier one.
 - Only tested: the figures in its table, that an old chart is drawn on its own seabed, and that looking saves nothing.
+
+**A number gives every player the same wreck, and a trip that's refused changes nothing.**
+
+- Proved (voyage.stet):
+  - A trip to a number is made just when the chart is drawn and that wreck isn't in the atlas. One that's refused leaves the voyage as it was.
+  - Sailing on goes to the first wreck up the numbers that isn't in the atlas.
+  - Either way, the logbook that she arrives with, and so the seabed, depends only on the number.
+- Only tested: reading the number that she types, the reasons that the page gives, that a refusal saves nothing, that a tab that's behind doesn't sail, and that voyages that were saved earlier still open.
 
 ## The code
 

@@ -1,6 +1,8 @@
 // Sailing to a wreck by its number.
+import json
 import test_tabs { BrowserTab, css }
 import ./playing { chart_color, dive, finish_towing, open_game, text_of, tow }
+import ./voyage
 
 with test_tabs
 
@@ -174,4 +176,21 @@ test "a refusal is brought into view if the field is at the bottom of the window
   sail_to(tab, "five")
   reason = tab.bounding_box(css("#trip-refusal"))
   expect reason.height > 0.0 and reason.y + reason.height < F64(height + 1)
+}
+
+test "with a full atlas, sailing on passes over every chart in it, and 50 are still listed" {
+  var trip = voyage.Voyage()
+  for site in reverse 9940..=9999 {
+    trip.close()
+    expect trip.sail_to(site)
+  }
+
+  trip.close()
+  tab = open_game(saved: json.encode(trip))
+  expect text_of(tab, "#next-wreck") == "The next that isn't in your atlas is wreck 9990."
+  tab.click("Sail to the next wreck")
+  expect text_of(tab, "#ship").starts_with("Wreck 9990:")
+  tab.click("Atlas")
+  expect atlas_column(tab, ":first-child")
+    == List.filled_by(50, it => "Wreck {9940 + it}").join(" | ")
 }
