@@ -55,15 +55,21 @@ Saving has these limits:
 
 ## The rules
 
+Each rule says which of its parts are proved, and which are only tested. Three gaps are common to them all:
+
+- All that the page draws, and what its controls do, is only tested.
+- The rules for towing, marking, measuring, diving and ending the search are proved for the logbook, which is the record of one wreck. That each of her moves reaches the logbook, and stays there, is only tested.
+- The proofs don't rule out a panic or a hang.
+
 **Shadows come from the true shape of the bottom and the sonar's position, so height can be read from them.**
 
-- Proved (shadows.stet): given the bottom's profile along a beam, a point is dark just when nearer ground rises above the line from it to the sonar. When a shadow ends on level ground, the height formula, taken from the last lit step, gives the height of the point that casts it, to within one step of the beam.
-- Proved (ruler.stet), for a ruler whose ends are on the 10 cm notches nearest to the ends of the drawn shadow. Each is about the point that casts the shadow, and its height above the level that the sonar's altitude is measured from:
+- Proved (shadows.stet): given the bottom's profile along a beam, a point is dark just when nearer ground rises above the line from it to the sonar. A shadow that ends on level ground gives the height of the point that casts it, as closely as one pixel of its length allows.
+- Proved (ruler.stet), for a well-laid ruler, whose ends are on the 10 cm notches nearest to the ends of the drawn shadow. The true height here is that of the point that casts the shadow, which may be below the thing's top:
   - A height that's given with "at least" is never more than 7 cm too tall, even if the shadow is cut short.
   - For a whole shadow, one without "at least" is within 10 cm, or 15 cm once it's rounded for the page.
-  - Both bounds widen by however far off that level the ground is, where the shadow ends.
-  - A shadow that's judged to be cut short always gets "at least". One that's judged whole never does if its tip is 8 m or more from a low tow, or 17 m from a high one, given that the sand rolls by at most 15 cm.
-- Only tested: that the profile is the true bottom's, against a slow ray tracer; that the mosaic and the close-ups draw those shadows in the right place; finding the altitude; running the dotted line over a thing's summit; and judging that a shadow is cut short. It's judged so if it ends on something or within 25 cm of the picture's edge, or if it's cast from over 10 cm below the summit. From a low tow, so is a piece of cargo's reading that's over 15 cm short, on a shadow where a well-laid ruler's could be.
+  - If the shadow ends higher or lower than the sand that the thing is on, both bounds widen by that much.
+  - A shadow that's judged to be cut short always gets "at least". One that's judged whole never does if its tip is at least 8 m from a low tow's track, or 17 m from a high one's. That takes the sand to roll by at most 15 cm.
+- Only tested: that the profile is the true bottom's, against a slow ray tracer; that the mosaic and the close-ups draw those shadows in the right place; finding the altitude; running the dotted line over a thing's summit; and judging that a shadow is cut short. It's judged so if it ends on something or within 25 cm of the picture's edge, or if it's cast from over 10 cm below the summit. From a low tow, a piece of cargo also gets "at least" if it reads over 15 cm short and even a well-laid ruler could do so.
 - Only tested, since real sand has ripples and a rounded thing casts its shadow from its shoulder: how a well-laid ruler compares with a thing's full height.
   - From a low tow 8 to 17 m off, a lone piece reads within 15 cm, or says "at least". A cannon says so about one time in eight, and a chest or the bell under one in a thousand.
   - On real sites, from either tow at any range, no contact reads 15 cm too tall before rounding. Without "at least", none reads 25 cm too short, or 35 cm for a boulder. A chest then reads 0.7 to 1.0 m, and silver, crates and squared rocks never do.
@@ -82,43 +88,44 @@ A reading has these limits:
 
 A shadow includes its two edges. Where two overlap, the dark belongs to whatever was last lit before it. A ruler that doesn't count stays where it's laid, gives no height and isn't saved.
 
-- Proved (look.stet): given the echoes along the dotted line, a ruler gives a height just when that line was swept, and its midpoint is outside the blind strip, in dark that runs unbroken from an echo of the contact. The height is that of the ruler as it was laid.
+- Proved (look.stet): given the echoes along the dotted line, a ruler gives a height just when its midpoint is in dark that runs unbroken from an echo of the contact. Unswept ground and the blind strip beneath the sonar don't count. The height is that of the ruler as it was laid.
 - Proved (ruler.stet): a well-laid ruler of a notch or more has its midpoint on its shadow, however short that is.
 - Only tested: that an echo names the right thing, against a slow model; and that a ruler that doesn't count gets the message and leaves the saved reading alone.
 
 **The table shows, and sorts by, the best of a contact's readings that count.**
 
-Of the plain ones, that's a low tow's before a high tow's, and then the later pass's. The greatest "at least" is taken if there's no plain one, or if it's 0.3 m or more above the chosen one, both as shown.
+A plain reading is one without "at least". Of those, a low tow's comes before a high tow's, and then a later pass's before an earlier one's. The greatest "at least" is taken if there's no plain reading, or if it's 0.3 m or more above the chosen one, both as shown.
 
-- Proved (heights.stet, contacts.stet): the height is chosen by that rule. It's always what one of the contact's own readings gives, is missing only if none counts, and doesn't depend on which was measured last.
-- Only tested: that the table shows that height and sorts by it, and that each close-up shows its own pass's.
+- Proved (heights.stet, contacts.stet): given each pass's height for the contact, one of them is chosen by that rule, whichever was measured last. There's no height only if no pass gives one.
+- Only tested: that each pass's height comes from the ruler that she laid on that pass, that the table shows the chosen height and sorts by it, and that each close-up shows its own pass's.
 
 **Heavier debris settles nearer the sinking point.**
 
 - Proved (cargo.stet): every manifest lists each kind once, from heaviest to lightest, with no two of a weight, and has two to four chests.
-- Proved (trail.stet): whatever the manifest, the current and the luck, the trail has exactly what's on the manifest, the piece that's heavier by it is strictly nearer, and every piece lies down the current.
+- Proved (trail.stet): whatever the manifest, the current and the luck, the trail has exactly what's on the manifest. Every piece lies down the current, and a heavier one is always nearer than a lighter one.
 - Only tested, on all 9,999 sites as they are and as they were before voyages: that the whole cargo is placed on the seabed in that order, inside the search area and clear of everything else. On each later wreck, so is having three squared rocks among the gold.
 - Only tested: that the briefing, the divers' hints and the chart are true of the wreck, and that each arc on the chart runs through its pieces.
 
 **An object that's seen on several passes is one find, and can be raised once.**
 
+This is proved only within one search. When a wreck's chart has left the atlas, she can go back and raise its cargo again (see "Open questions").
+
 - Proved (logbook.stet):
   - The logbook never has two contacts or two dives for one thing, nor more dives or towing than the wreck came with and what was bought for it. That's never over five dives or 1,200 m.
   - A dive is accepted just when the search is open, a dive is left, and the thing is a contact that hasn't had one. A refused dive changes nothing.
-  - None of its methods loses a pass, a contact or a dive, takes a ruler off a close-up, or tows, dives or buys once the search is closed. Only buying adds to what's left of an allowance.
+  - During a search, no pass, contact or dive is lost, and no ruler is taken off a close-up. Only buying adds to the towing or the dives that are left.
+  - Once the chart is drawn, there's no more towing, diving or buying on that wreck.
   - Measuring sets that contact's reading on that pass, and changes no other reading, nor any pass or dive.
-- Proved (contacts.stet): pointing picks the nearest sighted thing that's under the pointer, give or take the slack, and picks nothing only if there's none. "Next echo" picks the nearest small, sighted thing that isn't a contact. Each contact is listed once, with its own number, place and readings, and is named for what it is just if it has had a dive.
-- Proved (finds.stet): the haul counts each thing that has had a dive once, and nothing else. Raised cargo is gone from the seabed that's worked out for each later pass. That for each earlier pass is unchanged, and so is everything else on it.
+- Proved (contacts.stet): of the things that the sonar has heard, pointing picks the nearest that's under or just beside the pointer, and picks nothing only if there's none. "Next echo" picks the nearest small one that isn't a contact yet. Each contact is listed once, with its own number, place and readings. It's named for what it is after a dive on it, and never before.
+- Proved (finds.stet): the haul counts each thing that has had a dive once, and nothing else. Raising a piece takes it off the seabed for later passes, and changes nothing else. Earlier passes still have it.
 - Checked at run time: a saved logbook isn't read if it has two contacts or two dives for one thing, or is over an allowance.
-- Only tested: making the list of sightings, what a pass costs, that each pass is swept over its own seabed, that a reload gives the same survey, that a click on any part of a piece picks it, and the best possible haul and the verdict.
+- Only tested: which things the sonar has heard, what a pass costs, that each pass is swept over its own seabed, that a reload gives the same survey, that a click on any part of a piece picks it, and the best possible haul and the verdict.
 - Only tested: that two tabs that dive on one chest raise it once, and that a tab that's behind doesn't change a later wreck's logbook.
-
-The proofs are about calls that return, and don't rule out a panic. All that the page draws, and what its controls do, is only tested.
 
 **The purse is exactly all that she has raised less all that she has bought, and is never negative.**
 
 - Proved (voyage.stet):
-  - The purse starts at 0, or at an old logbook's haul. Whatever is done on a wreck changes it by just the change in that wreck's haul less its spending. Sailing, in order or by number, leaves it alone, and the new wreck begins with no profit or loss and only its own allowances.
+  - The purse starts at 0, or at an old logbook's haul. On a wreck, it changes by exactly what she raises less what she buys. Sailing, in order or by number, leaves it alone, and the new wreck begins with no profit or loss and only its own allowances.
   - Until she sails, no dive is forgotten, and a thing that has had one isn't paid for again. She can't return to the wreck while it's in the atlas.
   - A purchase is made just when it's for the wreck that she's on, the search is open, the limit allows it and the purse covers it. It takes its price and adds 200 m or one dive. One that's refused changes nothing.
 - Checked at run time: the purse's type has no negative values, and a saved voyage that's in debt isn't read.
@@ -127,14 +134,16 @@ The proofs are about calls that return, and don't rule out a panic. All that the
 **The atlas has the last 50 charts, and never the wreck that she's still searching.**
 
 - Proved (voyage.stet): it has the present wreck just if its chart is drawn, and then those that she has left, newest first, up to 50, with no wreck twice. Sailing leaves it as it is, and nothing that's done on one wreck changes the record of an earlier one.
-- Only tested: the figures in its table, that an old chart is drawn on its own seabed, and that looking saves nothing.
+- Only tested: that a wreck keeps its passes, finds and spending as it goes into the atlas; the figures in the table; that an old chart is drawn on its own seabed; and that looking saves nothing.
 
 **A number gives every player the same wreck, and a trip that's refused changes nothing.**
+
+The exception is a search that was begun before there were voyages, which keeps its old seabed (see "Saving").
 
 - Proved (voyage.stet):
   - A trip to a number is made just when the chart is drawn and that wreck isn't in the atlas. One that's refused leaves the voyage as it was.
   - Sailing on goes to the first wreck up the numbers that isn't in the atlas.
-  - Either way, the logbook that she arrives with, and so the seabed, depends only on the number.
+  - Either way, the seabed, towing and dives that she arrives with depend only on the number.
 - Only tested: reading the number that she types, the reasons that the page gives, that a refusal saves nothing, that a tab that's behind doesn't sail, and that voyages that were saved earlier still open.
 
 ## The code
