@@ -194,3 +194,57 @@ test "with a full atlas, sailing on passes over every chart in it, and 50 are st
   expect atlas_column(tab, ":first-child")
     == List.filled_by(50, it => "Wreck {9940 + it}").join(" | ")
 }
+
+fn expect_closed(tab: BrowserTab, site: Int) {
+  saved = tab.stored(:local, "logbook")
+  sail_to(tab, "{site}")
+  expect tab.stored(:local, "logbook") == saved
+  expect text_of(tab, "#trip-refusal") == "You have already charted wreck {site}."
+}
+
+// Draws the charts of this many wrecks in turn, and stays at the last one's ending.
+fn draw_charts(tab: BrowserTab, count: Int) {
+  for _ in 1..count { playing.sail_on(tab) }
+  draw_chart(tab)
+}
+
+test "a wreck stays closed after its chart has left the atlas, and sailing on passes over it" {
+  set_time_limit(300s)
+  tab = open_game()
+  tow(tab, 125.0, 95.0, 155.0, 95.0)
+  dive(tab, 139.0, 80.0)
+  draw_charts(tab, 51)
+  tab.click("Atlas")
+  expect atlas_column(tab, ":first-child")
+    == List.filled_by(50, it => "Wreck {51 - it}").join(" | ")
+  tab.click("Close")
+  expect_closed(tab, 1)
+  tab.reload()
+  expect_closed(tab, 1)
+
+  sail_to(tab, "9999")
+  draw_chart(tab)
+  expect text_of(tab, "#next-wreck") == "The next that you haven't charted is wreck 52."
+  tab.click("Sail to the next wreck")
+  expect text_of(tab, "#ship, #purse") == "Wreck 52: the Estrella del Sur, lost in 1656 | 10,000"
+}
+
+// This is written out as the page saved it when it kept no record beyond the atlas.
+fn at_wreck_52() -> Text {
+  charts = List.filled_by(50, it => `{"is_original":false,"is_closed":true,"site":` + "{51 - it}\}")
+  `{"log":{"site":52,"is_original":false},"purse":10000,"left_behind":[` + charts.join(",") + `]}`
+}
+
+test "a voyage that was saved with only its atlas opens as it was, and those wrecks stay closed" {
+  set_time_limit(300s)
+  tab = open_game(saved: at_wreck_52())
+  expect text_of(tab, "#ship, #purse") == "Wreck 52: the Estrella del Sur, lost in 1656 | 10,000"
+  expect tab.count(css(".restart")) == 0
+  tab.click("Atlas")
+  expect atlas_column(tab, ":first-child")
+    == List.filled_by(50, it => "Wreck {51 - it}").join(" | ")
+  tab.click("Close")
+  draw_charts(tab, 50)
+  expect text_of(tab, "#ship").starts_with("Wreck 101:")
+  for site in [2, 51] { expect_closed(tab, site) }
+}
