@@ -40,6 +40,17 @@ pub type Voyage {
   }
   // Nothing that's done on one wreck touches the record of another.
   claim every method except [sail_on, sail_to] { identical(@left_behind, old @left_behind) }
+  // A wreck is charted from when its chart is drawn, for good, and no other wreck is.
+  claim every method {
+    every site: SiteNumber {
+      @has_charted(site) == ((old self).has_charted(site) or (@log.is_closed and site == @log.site))
+    }
+  }
+  // She leaves only a wreck that she has charted, and only for one that she hasn't. So no wreck is
+  // searched twice, however long the voyage is.
+  claim every method {
+    @log.site == old @log.site or ((old @log).is_closed and not (old self).has_charted(@log.site))
+  }
 
 pub Voyage is Json
 

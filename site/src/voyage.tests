@@ -198,3 +198,23 @@ test "from a logbook that was begun before wrecks differed, she sails to the usu
   expect not trip.sail_to(37) and trip.sail_to(36)
   expect trip.log.seabed() == Seabed(36) and trip.atlas()[0].is_original
 }
+
+// A leg sails on 55 times, which empties the atlas of all before it, or asks for one of the ports.
+type Legs = List<Pick?> where it.size <= 8
+
+test "however long the voyage is, she never comes to a wreck twice" (legs: Legs) {
+  var trip = Voyage(), visited = Set.of([1])
+  for leg in legs {
+    for _ in 0..(if leg is none { 55 } else { 1 }) {
+      trip.close()
+      if leg is some(pick) {
+        expect trip.sail_to(ports[pick]) == visited.add(ports[pick])
+      } else {
+        trip.sail_on()
+        expect visited.add(trip.log.site)
+      }
+    }
+
+    trip = Voyage.read(json.encode(trip)) else panic("a voyage has to read back")
+  }
+}
