@@ -6,11 +6,6 @@ A game in a web page. You tow a side-scan sonar over an unknown seabed, and read
     stet test           # the page tests need Chromium
     stet prove
 
-## Open questions
-
-- **May she go back to a wreck that's in her atlas?** The ticket on sailing by number doesn't say. Its chart would give the answers away, and its gold would be raised twice, so for now the trip is refused, and "Sail to the next wreck" passes over it.
-- **Should a wreck stay closed to her once its chart has left the atlas?** The voyage keeps nothing of it, so for now she can search it afresh and be paid again, as she always could after wreck 9,999. That now takes 50 other charts.
-
 ## How to play
 
 1. **Drag across the sea** to tow a pass, or press "Tow a search line". A high tow sees further, and a low one is sharper. The boat tows 150 m of each wreck's allowance as it arrives.
@@ -34,9 +29,10 @@ Without a pointer, press Enter on the map to bring up a cross. The arrows move i
 **Sailing** is free, and is offered only once the chart is drawn. She arrives with the wreck's usual seabed, towing and dives, and the purse and the atlas carry on.
 
 - "Sail there" takes a whole number from 1 to 9,999. Spaces around it are ignored, and so is a thousands comma, but not a comma elsewhere, as in "2,5".
-- She can't sail to a wreck that's in her atlas, which includes the one that she's on.
+- Once she has drawn a wreck's chart, that wreck is closed to her for good, whether or not it's still in the atlas. That includes the one that she's on.
 - A trip that's refused changes nothing. The page says why beside the field, and leaves her text there. In a tab that's behind, a toast says so, and the tab catches up.
-- "Sail to the next wreck" goes up the numbers to the first that isn't in the atlas, and the ending says so if that passes over any. Wreck 1 follows wreck 9,999.
+- "Sail to the next wreck" goes up the numbers to the first that she hasn't charted, and the ending says so if that passes over any. Wreck 1 follows wreck 9,999.
+- With all 9,999 charted, the ending says so and offers no trip.
 
 On the map, the label "The wreck" is kept inside the search area. If the "Current" legend or the scale would cover it, that one moves to the other's corner.
 
@@ -51,7 +47,8 @@ Saving has these limits:
 - A browser that's killed can lose its last minute of saves, and so give dives back.
 - A browser has no lock on its storage, so of two saves in the same instant one may be lost. A find and its payment are saved together, as are a purchase and its price, so they're kept or lost together.
 - A tab that still runs the page from before there were voyages can't read one. If it's played in, it starts again at wreck 1, with the notice and the copy above. So does one from before she could sail by number, once the atlas is out of numerical order.
-- Apart from "Sail there", a tab that's behind goes by the wreck's number. So if it misses 50 charts and a return to the wreck that it shows, it acts on the new search.
+- Earlier pages kept no record of a wreck beyond the last 50 that she had left. In a voyage that one of them saved, every charted wreck that it still names is closed. Any other is open to her once more, and pays again. The same goes if a tab that still runs such a page is played in, since its save drops the longer record.
+- Apart from "Sail there", a tab that's behind goes by the wreck's number. So if it misses the voyage starting again and reaching the wreck that it shows, it acts on the new search.
 
 ## The rules
 
@@ -108,8 +105,7 @@ A plain reading is one without "at least". Of those, a low tow's comes before a 
 
 **An object that's seen on several passes is one find, and can be raised once.**
 
-This is proved only within one search. When a wreck's chart has left the atlas, she can go back and raise its cargo again (see "Open questions").
-
+- Proved (voyage.stet): a wreck is charted from when its chart is drawn, for good, and no other wreck is. She leaves only a wreck that she has charted, and only for one that she hasn't. So no wreck is searched twice, however long the voyage is. "Saving" gives the limit for a voyage that an earlier page saved.
 - Proved (logbook.stet):
   - The logbook never has two contacts or two dives for one thing, nor more dives or towing than the wreck came with and what was bought for it. That's never over five dives or 1,200 m.
   - A dive is accepted just when the search is open, a dive is left, and the thing is a contact that hasn't had one. A refused dive changes nothing.
@@ -126,7 +122,7 @@ This is proved only within one search. When a wreck's chart has left the atlas, 
 
 - Proved (voyage.stet):
   - The purse starts at 0, or at an old logbook's haul. On a wreck, it changes by exactly what she raises less what she buys. Sailing, in order or by number, leaves it alone, and the new wreck begins with no profit or loss and only its own allowances.
-  - Until she sails, no dive is forgotten, and a thing that has had one isn't paid for again. She can't return to the wreck while it's in the atlas.
+  - Until she sails, no dive is forgotten, and a thing that has had one isn't paid for again. She can never return to the wreck.
   - A purchase is made just when it's for the wreck that she's on, the search is open, the limit allows it and the purse covers it. It takes its price and adds 200 m or one dive. One that's refused changes nothing.
 - Checked at run time: the purse's type has no negative values, and a saved voyage that's in debt isn't read.
 - Only tested: what each kind is worth; that a voyage reads back as it was saved; that a reload or a second tab neither pays a find twice nor spends a doubloon twice; and that a tab that's behind names its own wreck when it buys.
@@ -141,8 +137,8 @@ This is proved only within one search. When a wreck's chart has left the atlas, 
 The exception is a search that was begun before there were voyages, which keeps its old seabed (see "Saving").
 
 - Proved (voyage.stet):
-  - A trip to a number is made just when the chart is drawn and that wreck isn't in the atlas. One that's refused leaves the voyage as it was.
-  - Sailing on goes to the first wreck up the numbers that isn't in the atlas.
+  - A trip to a number is made just when the chart is drawn and she hasn't charted that wreck. One that's refused leaves the voyage as it was.
+  - Sailing on goes to the first wreck up the numbers that she hasn't charted, and goes nowhere if she has charted them all.
   - Either way, the seabed, towing and dives that she arrives with depend only on the number.
 - Only tested: reading the number that she types, the reasons that the page gives, that a refusal saves nothing, that a tab that's behind doesn't sail, and that voyages that were saved earlier still open.
 
@@ -159,7 +155,7 @@ It's in site/src, with each file's tests beside it.
 | Drawing | map_drawing, map_layout, lens, chart, chart_layout, chart_paper, portrait, surfaces, picture, canvas |
 | Views | app, map, inspector, close_up, side_view, contact_list, manifest, briefing, diving, shop, ending, atlas, chart_sheet, pixels |
 
-Only the voyage is saved, under `logbook`, and the state of its notice under `restart`. It has the purse, the present wreck's logbook, and those of earlier wrecks without their contacts. An old chart is drawn again from its logbook.
+Only the voyage is saved, under `logbook`, and the state of its notice under `restart`. It has the purse, the present wreck's logbook, those of the last 50 wrecks without their contacts, and the numbers of the wrecks before those. An old chart is drawn again from its logbook.
 
 A logbook names a thing by its place in the seabed's list, so a site has to stay as it is. To lay sites out in a new way, keep the old way too, and have the logbook say which it's on, as `is_original` does. To catch a change, seabed.tests has a checksum of all the sites in each layout, and expedition.tests opens logbooks that are written out in full.
 

@@ -41,7 +41,7 @@ fn sail_to(typed: Str) -> Text? {
     else return "A wreck's number is a whole number from 1 to {site_count.with_commas()}."
 
   match expedition.sail_to(site) {
-    :charted => return "Wreck {site} is already in your atlas."
+    :charted => return "You have already charted wreck {site}."
     :behind => toasts.show("That trip is off, because of what's been done in another tab.")
     :made => {}
   }
@@ -101,13 +101,17 @@ pub view Ending() {
           <div class="worth">{finds.signed(finds.profit(expedition.log, expedition.bottom))}</div>
         </li>
       </ul>
-      <button class="primary" on.click={sail_on()}>"Sail to the next wreck"</button>
-      if expedition.next_site != expedition.site % site_count + 1 {
-        <small id="next-wreck" class="muted">
-          "The next that isn't in your atlas is wreck {expedition.next_site}."
-        </small>
+      if expedition.next_site is some(next) {
+        <button class="primary" on.click={sail_on()}>"Sail to the next wreck"</button>
+        if next != expedition.site % site_count + 1 {
+          <small id="next-wreck" class="muted">
+            "The next that you haven't charted is wreck {next}."
+          </small>
+        }
+        <SailByNumber/>
+      } else {
+        <p id="voyage-over">"You have charted all {site_count.with_commas()} wrecks."</p>
       }
-      <SailByNumber/>
       <button on.click={chart_sheet.save(document.element("canvas#chart"), expedition.site)}>
         "Save the chart as a picture"
       </button>

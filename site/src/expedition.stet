@@ -84,7 +84,7 @@ pub fn sail_on() { change_on(@site, (edit trip) => trip.sail_on()) }
 
 pub type Trip = made | charted | behind
 
-// A wreck's number can come round again, so only the whole voyage tells whether this tab is behind.
+// A voyage can start again, so a wreck's number doesn't tell whether this tab is behind.
 pub fn sail_to(number: SiteNumber) -> Trip {
   seen = @saved.value
   save(trip => if trip != seen { :behind } else if trip.sail_to(number) { :made } else { :charted })

@@ -1,6 +1,6 @@
 // Sailing to a wreck by its number.
 import json
-import test_tabs { BrowserTab, css }
+import test_tabs { BrowserTab, css, wait }
 import ./playing { chart_color, dive, finish_towing, open_game, text_of, tow }
 import ./voyage
 
@@ -97,11 +97,11 @@ test "from the last wreck she can't go back to one in her atlas, and sailing on 
   saved = tab.stored(:local, "logbook")
   for typed in ["1", "9999"] {
     sail_to(tab, typed)
-    expect text_of(tab, "#trip-refusal") == "Wreck {typed} is already in your atlas."
+    expect text_of(tab, "#trip-refusal") == "You have already charted wreck {typed}."
     expect tab.value(field) == typed and tab.stored(:local, "logbook") == saved
   }
 
-  expect text_of(tab, "#next-wreck") == "The next that isn't in your atlas is wreck 2."
+  expect text_of(tab, "#next-wreck") == "The next that you haven't charted is wreck 2."
   tab.click("Sail to the next wreck")
   expect text_of(tab, "#ship").starts_with("Wreck 2:")
 }
@@ -178,7 +178,7 @@ test "a refusal is brought into view if the field is at the bottom of the window
   expect reason.height > 0.0 and reason.y + reason.height < F64(height + 1)
 }
 
-test "with a full atlas, sailing on passes over every chart in it, and 50 are still listed" {
+test "with a full atlas, sailing on passes over every chart, and 50 are still listed" {
   var trip = voyage.Voyage()
   for site in reverse 9940..=9999 {
     trip.close()
@@ -187,9 +187,9 @@ test "with a full atlas, sailing on passes over every chart in it, and 50 are st
 
   trip.close()
   tab = open_game(saved: json.encode(trip))
-  expect text_of(tab, "#next-wreck") == "The next that isn't in your atlas is wreck 9990."
+  expect text_of(tab, "#next-wreck") == "The next that you haven't charted is wreck 2."
   tab.click("Sail to the next wreck")
-  expect text_of(tab, "#ship").starts_with("Wreck 9990:")
+  expect text_of(tab, "#ship").starts_with("Wreck 2:")
   tab.click("Atlas")
   expect atlas_column(tab, ":first-child")
     == List.filled_by(50, it => "Wreck {9940 + it}").join(" | ")
@@ -247,4 +247,39 @@ test "a voyage that was saved with only its atlas opens as it was, and those wre
   draw_charts(tab, 50)
   expect text_of(tab, "#ship").starts_with("Wreck 101:")
   for site in [2, 51] { expect_closed(tab, site) }
+}
+
+// She has charted every wreck but 7, and the last was 500.
+fn all_but_one() -> Text {
+  sites = List.filled_by(9999, it => it + 1).filter(it => it != 7 and it != 500)
+  charts = sites[..50].map(it => `{"is_closed":true,"site":` + "{it}\}").join(",")
+  `{"log":{"site":500,"is_closed":true},"purse":0,"left_behind":[`
+    + charts
+    + `],"long_ago":`
+    + "{json.encode(sites[50..].map(it => it))}\}"
+}
+
+test "once she has charted every wreck, the ending says so and offers no trip" {
+  set_time_limit(180s)
+  tab = open_game(saved: all_but_one())
+  expect text_of(tab, "#next-wreck, #voyage-over")
+    == "The next that you haven't charted is wreck 7."
+  tab.click("Sail to the next wreck")
+  expect text_of(tab, "#ship").starts_with("Wreck 7:")
+  draw_chart(tab)
+  for _ in 0..2 {
+    expect text_of(tab, "#next-wreck, #voyage-over") == "You have charted all 9,999 wrecks."
+    expect ["Sail to the next wreck", "Sail there", field].all(it => not tab.is_visible(it))
+    tab.click("Atlas")
+    listed = tab.texts(css(".wrecks tbody tr > :first-child"))
+    expect listed.size == 50 and listed[..3] == ["Wreck 7", "Wreck 500", "Wreck 1"]
+    tab.click("Close")
+    tab.reload()
+  }
+
+  tab.click("Save the chart as a picture")
+
+  // The browser encodes the picture in real time, so no wait on the test's clock is sure to do.
+  while tab.downloads().is_empty() { wait(100ms) }
+  expect tab.downloads().size == 1
 }

@@ -11,15 +11,18 @@ const arrival = Pass { from: Waypoint { x: 15, y: 115 }, to: Waypoint { x: 135, 
 
 pub const atlas_size = 50
 
-// `log` is that of the wreck that she's on. `left_behind` has those before it, newest first.
+// `log` is that of the wreck that she's on. `left_behind` has the last of those before it, newest
+// first. Of the wrecks before those, only the numbers are kept, in `long_ago`.
 pub type Voyage {
   pub readonly log: Logbook,
   pub readonly purse: Size,
   left_behind: List<Logbook> = [],
+  long_ago: Set<SiteNumber> = Set(),
 }
   claim @left_behind.size <= atlas_size
   // allow(slow-guard): There are at most 50.
   claim every past in @left_behind { past.is_closed and past.site != @log.site }
+  claim not @long_ago.has(@log.site)
   // No wreck has two charts.
   // allow(slow-guard): There are at most 50.
   claim every later in 0..@left_behind.size {
@@ -58,6 +61,7 @@ fn profit(log: Logbook) -> Int { finds.profit(log, log.seabed()) }
 
 pub fn Voyage.new() -> Voyage {
   claim result.purse == 0 and profit(result.log) == 0 and result.log.site == 1
+  claim every site: SiteNumber { not result.has_charted(site) }
 
   Voyage { log: arrive_at(1), purse: 0 }
 }
@@ -158,7 +162,13 @@ pub fn Voyage.buy(edit self, site: SiteNumber, extra: Extra) -> Refusal? {
   none
 }
 
-fn Voyage.has_charted(self, site: SiteNumber) -> Bool { @atlas().any(it => it.site == site) }
+fn Voyage.has_charted(self, site: SiteNumber) -> Bool {
+  claim if site == @log.site { result == @log.is_closed }
+  claim if @atlas().any(it => it.site == site) { result }
+
+  if site == @log.site { return @log.is_closed }
+  @long_ago.has(site) or @left_behind.any(it => it.site == site)
+}
 
 // She has just come to a wreck, which is as every player finds it.
 spec fn is_fresh(log: Logbook, site: SiteNumber) -> Bool {
@@ -172,10 +182,10 @@ spec fn is_fresh(log: Logbook, site: SiteNumber) -> Bool {
     and log.dive_allowance() == (if site == 1 { 5 } else { 3 })
 }
 
-// Returns false if the trip is refused. She can't go back to a wreck that's in the atlas, whose
-// chart would give the answers away, and whose gold would be raised twice.
+// Returns false if the trip is refused. She can't go back to a wreck that she has charted, since
+// its chart has given the answers away, and its gold would be raised twice.
 pub fn Voyage.sail_to(edit self, site: SiteNumber) -> Bool {
-  claim result == ((old @log).is_closed and (old self).atlas().all(it => it.site != site))
+  claim result == ((old @log).is_closed and not (old self).has_charted(site))
   claim if result { is_fresh(@log, site) } else { identical(self, old self) }
   claim if result { identical(@log, arrive_at(site)) }
 
@@ -185,6 +195,7 @@ pub fn Voyage.sail_to(edit self, site: SiteNumber) -> Bool {
 
   if not @log.is_closed or @has_charted(site) { return false }
   (charts, next) = (@atlas(), arrive_at(site))
+  if @left_behind.size == atlas_size { @long_ago.add(@left_behind[atlas_size - 1].site) }
   (@left_behind, @log) = (charts, next)
   true
 }
@@ -194,27 +205,31 @@ spec fn steps_up(from: SiteNumber, to: SiteNumber) -> Int {
   if to > from { to - from } else { to - from + 9999 }
 }
 
-// The first wreck up the numbers that isn't in the atlas.
-pub fn Voyage.next_site(self) -> SiteNumber {
-  claim not @has_charted(result)
+// The first wreck up the numbers that she hasn't charted, or none if she has charted them all.
+pub fn Voyage.next_site(self) -> SiteNumber? {
+  claim if result is some(next) { not @has_charted(next) }
   claim every passed: SiteNumber {
-    steps_up(@log.site, passed) >= steps_up(@log.site, result) or @has_charted(passed)
+    @has_charted(passed)
+      or (result is some(next) and steps_up(@log.site, passed) >= steps_up(@log.site, next))
   }
 
-  var site: SiteNumber = @log.site % site_count + 1
-  while @has_charted(site) { site = site % site_count + 1 }
-  site
+  for steps in 1..=site_count {
+    site: SiteNumber = (@log.site + steps - 1) % site_count + 1
+    if not @has_charted(site) { return site }
+  }
+
+  none
 }
 
-// This does nothing until the chart has been drawn.
+// This does nothing until the chart has been drawn, or once every wreck's has.
 pub fn Voyage.sail_on(edit self) {
   claim @purse == old @purse
   claim identical(@atlas(), (old self).atlas())
-  claim if (old @log).is_closed {
-    is_fresh(@log, (old self).next_site()) and identical(@log, arrive_at(@log.site))
+  claim if (old @log).is_closed and (old self).next_site() is some(next) {
+    is_fresh(@log, next) and identical(@log, arrive_at(@log.site))
   } else {
     identical(self, old self)
   }
 
-  _ = @sail_to(@next_site())
+  if @next_site() is some(site) { _ = @sail_to(site) }
 }

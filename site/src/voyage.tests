@@ -169,6 +169,13 @@ test "every number gives the same wreck, whether she asks for it or comes to it 
     var direct = after_charting([])
     expect direct.sail_to(site) and direct.log == in_order.log
   }
+
+  // That was the last of them.
+  in_order.close()
+  ended = copy in_order
+  in_order.sail_on()
+  expect in_order.next_site() is none and in_order == ended
+  for site in 1..=site_count { expect not in_order.sail_to(site) }
 }
 
 test "sailing on passes over the wrecks that are in the atlas, and round from the last" {
@@ -183,14 +190,27 @@ test "sailing on passes over the wrecks that are in the atlas, and round from th
   expect trip.atlas().map(it => it.site) == [9998, 502, 499, 500, 9999, 2, 501, 1]
 }
 
-test "a wreck can be searched again just when its chart has left the atlas" {
+test "a wreck is still closed at the moment that its chart leaves the atlas, and afterward" {
   var trip = after_charting(List.filled_by(49, it => SiteNumber(100 - it)))
   expect not trip.sail_to(1) and trip.sail_to(9999)
   trip.close()
-  expect not trip.sail_to(100)
-  if each(true, false) { expect trip.sail_to(1) } else { trip.sail_on() }
-  expect trip.log == Voyage().log and Voyage.read(json.encode(trip)) == trip
+  expect not trip.sail_to(100) and not trip.sail_to(1)
+  trip.sail_on()
+  expect trip.log.site == 2 and Voyage.read(json.encode(trip)) == trip
   expect trip.atlas().size == 50 and trip.atlas().last()?.site == 100
+  trip.close()
+  expect not trip.sail_to(100) and not trip.sail_to(1)
+}
+
+// At an ending, an earlier page's save has one wreck more than its atlas shows.
+test "of a voyage that was saved without `long_ago`, just the wrecks that it names are closed" {
+  charts = List.filled_by(50, it => `{"is_closed":true,"site":` + "{51 - it}\}").join(",")
+  text = `{"log":{"site":52,"is_closed":true},"purse":0,"left_behind":[` + charts + `]}`
+  var trip = Voyage.read(text) else panic("it's a voyage")
+  for site in 2..=52 { expect not trip.sail_to(site) }
+  expect trip.sail_to(1)
+  trip.close()
+  for site in 1..=52 { expect not trip.sail_to(site) }
 }
 
 test "from a logbook that was begun before wrecks differed, she sails to the usual seabed" {
