@@ -1,0 +1,79 @@
+// Scrolling the page on a phone.
+import test_tabs { BrowserTab, css, open_blank_tab, wait }
+import ./playing { finish_towing, map_canvas, text_of }
+
+with test_tabs
+
+const page: Text = css("html")
+const close_up: Text = css(".close-up")
+
+fn open_phone(width: Int, height: Int) -> BrowserTab {
+  tab = open_blank_tab()
+  tab.add_touch_screen()
+  tab.resize(width, height)
+  tab.set_frame_rate(10)
+  tab.visit("/")
+  tab
+}
+
+fn scrolled(tab: BrowserTab) -> F64 { -tab.bounding_box(page).y }
+
+// Slides a finger from a pixel of the window, by this far to the right and down.
+fn swipe(tab: BrowserTab, x: F64, y: F64, right: F64, down: F64) {
+  top = scrolled(tab)
+  tab.finger_down(page, x, top + y)
+  tab.finger_move(page, x + right, top + y + down)
+  tab.finger_up()
+}
+
+// This is done at the top of the page, where a swipe down on the title has nothing to tow.
+fn scroll_back(tab: BrowserTab) {
+  while scrolled(tab) > 0.0 { swipe(tab, 200.0, 10.0, 0.0, 300.0) }
+}
+
+// She measures the chest at (139, 80) by touch, and the ruler runs from 16.2 m to 19.6 m.
+fn measure_chest() -> BrowserTab {
+  tab = open_phone(390, 800)
+  sea = tab.bounding_box(map_canvas)
+  scale = sea.width / 240.0
+  swipe(tab, sea.x + 125.0 * scale, sea.y + 95.0 * scale, 30.0 * scale, 0.0)
+  finish_towing()
+  tab.finger_down(map_canvas, 139.0 * scale, 80.0 * scale)
+  tab.finger_up()
+  box = tab.bounding_box(close_up)
+  swipe(tab, box.x + 0.3 * box.width, box.y + box.height / 2.0, 0.245 * box.width, 0.0)
+  tab
+}
+
+fn ruler(tab: BrowserTab) -> Text {
+  "{tab.value("Start of the shadow")} to {tab.value("Tip of the shadow")}: "
+    + text_of(tab, "#reading strong, .contacts tbody tr")
+}
+
+const well_laid = "1620 to 1960: 0.9 m tall | 1 0.9 m – –"
+
+fn track_y(tab: BrowserTab) -> F64 {
+  box = tab.bounding_box(css(".thumbs"))
+  box.y + box.height / 2.0
+}
+
+test "a swipe that scrolls from the ruler's slider leaves the reading, and a thumb still measures" {
+  set_time_limit(180s)
+  tab = measure_chest()
+  expect ruler(tab) == well_laid
+  laid = tab.bounding_box(css(".ruler"))
+  for x in [60.0, 160.0, 250.0, laid.x, laid.x + laid.width] {
+    swipe(tab, x, track_y(tab), 0.0, -200.0)
+    expect scrolled(tab) > 100.0
+    expect ruler(tab) == well_laid
+    scroll_back(tab)
+  }
+
+  tab.reload()
+  finish_towing()
+  tab.tap("Study contact 1")
+  scroll_back(tab)
+  expect ruler(tab) == well_laid
+  swipe(tab, laid.x + laid.width, track_y(tab), 42.0, 0.0)
+  expect ruler(tab) == "1620 to 2140: 1.2 m tall | 1 1.2 m – –"
+}
