@@ -1,5 +1,9 @@
 // Scrolling the page on a phone.
+import json
+import random
 import test_tabs { BrowserTab, css, open_blank_tab, wait }
+import ./helpers { line }
+import ./logbook { Logbook, Reading }
 import ./playing { finish_towing, map_canvas, text_of }
 
 with test_tabs
@@ -26,10 +30,8 @@ fn swipe(tab: BrowserTab, x: F64, y: F64, right: F64, down: F64) {
   tab.finger_up()
 }
 
-// This is done at the top of the page, where a swipe down on the title has nothing to tow.
-fn scroll_back(tab: BrowserTab) {
-  while scrolled(tab) > 0.0 { swipe(tab, 200.0, 10.0, 0.0, 300.0) }
-}
+// Turns the wheel over the gauges, which are always in view.
+fn scroll_to(tab: BrowserTab, top: F64) { tab.scroll_by(css(".gauges"), 0.0, top - scrolled(tab)) }
 
 // She measures the chest at (139, 80) by touch, and the ruler runs from 16.2 m to 19.6 m.
 fn measure_chest() -> BrowserTab {
@@ -66,14 +68,52 @@ test "a swipe that scrolls from the ruler's slider leaves the reading, and a thu
     swipe(tab, x, track_y(tab), 0.0, -200.0)
     expect scrolled(tab) > 100.0
     expect ruler(tab) == well_laid
-    scroll_back(tab)
+    scroll_to(tab, 0.0)
   }
 
   tab.reload()
   finish_towing()
   tab.tap("Study contact 1")
-  scroll_back(tab)
+  scroll_to(tab, 0.0)
   expect ruler(tab) == well_laid
   swipe(tab, laid.x + laid.width, track_y(tab), 42.0, 0.0)
   expect ruler(tab) == "1620 to 2140: 1.2 m tall | 1 1.2 m – –"
+}
+
+// The chest has a reading on each of two passes. Even saving the first again would show, since it
+// isn't the latest.
+fn two_readings() -> Text {
+  var log = Logbook(1)
+  expect log.tow(line(135.0, 95.0, 145.0, 95.0)) and log.tow(line(149.0, 85.0, 149.0, 75.0))
+  log.mark(9)
+  log.measure(9, Reading { pass: 0, start: 1620, tip: 1960 })
+  log.measure(9, Reading { pass: 1, start: 2000, tip: 2100 })
+  json.encode(log)
+}
+
+// How far a swipe goes sideways for each pixel up. The last is only just steep enough to scroll.
+const slants = [0.0, 0.5, 0.9, 0.99]
+
+test "wherever a swipe starts, and however it slants, it changes nothing if the page scrolls" {
+  set_time_limit(400s)
+  tab = open_phone(390, 500)
+  tab.store(:local, "logbook", two_readings())
+  wait(2s)
+  tab.tap("Study contact 1")
+  tab.tap("Pass 1 · 090°")
+  expect ruler(tab) == well_laid
+
+  // The map is left out, since a swipe on it tows and doesn't scroll.
+  controls = tab.bounding_boxes(css("button, input, .close-up, .contacts tbody tr"))
+  top = scrolled(tab)
+  var rng = random.new(1)
+  for box in controls + tab.bounding_boxes(css("input")).flat_map(it => List.filled(8, it)) {
+    (x, y) = (box.x + rng.float() * box.width, top + box.y + rng.float() * box.height)
+    scroll_to(tab, y - 300.0)
+    before = scrolled(tab)
+    inward = if x < 195.0 { 60.0 } else { -60.0 }
+    swipe(tab, x, y - before, slants[rng.below(slants.size)] * inward, -60.0)
+    expect scrolled(tab) > before
+    expect ruler(tab) == well_laid and tab.stored(:local, "logbook") == two_readings()
+  }
 }
