@@ -18,6 +18,8 @@ Scroll or pinch to zoom. The voyage is kept in the browser, with a reading for e
 
 Without a pointer, press Enter on the map to bring up a cross. The arrows move it by 5 m, or by 1 m with Shift. Press Enter at each end of a line to tow it, or twice on an echo to pick it. The ruler has sliders.
 
+Scrolling the page never changes the voyage. A swipe that scrolls leaves the ruler and its reading as they were, even if it starts on a thumb of the slider.
+
 ## The voyage
 
 **Wrecks differ.** Each one after the first has its own manifest. Every kind is aboard, no two weigh the same, and there are two to four chests. At least three squared rocks lie among the gold, each within 12 m of a chest and within 3 m of that chest's distance from the hull. The possible haul is the wreck's five most valuable pieces.

@@ -19,6 +19,10 @@ pub view CloseUp(thing: Size, pass: Size, sight: Look, saved: Reading?, on.grab)
 
   var pointers = gestures.Pointers.new()
 
+  // The slider jumps to a finger as it lands, before the browser knows whether she means to scroll.
+  // If she does, it cancels the pointer, but the slider goes on hearing the finger until it lifts.
+  var is_scrolling = false
+
   live bottom = finds.seabed_during(pass, expedition.log, expedition.bottom)
   live echoes = sight.picture(@bottom)
   live reading: Reading? = if @ruler.low == @ruler.high {
@@ -69,6 +73,11 @@ pub view CloseUp(thing: Size, pass: Size, sight: Look, saved: Reading?, on.grab)
 
   fn put_back() { (@anchor, @ruler) = (none, @laid) }
 
+  fn begin_scroll(event: PointerEvent) {
+    @is_scrolling = event.touch
+    put_back()
+  }
+
   <div class="study" on.pointerdown={on.grab()} on.focusin={on.grab()}>
     <div
       class="close-up"
@@ -97,6 +106,10 @@ pub view CloseUp(thing: Size, pass: Size, sight: Look, saved: Reading?, on.grab)
       style.--before="{percent(sight, @ruler.low)}cqw"
       style.--length="{percent(sight, @ruler.high) - percent(sight, @ruler.low)}cqw"
       style.--after="{end - percent(sight, @ruler.high)}cqw"
+      on.pointercancel={begin_scroll(event)}
+      on.input={if @is_scrolling { put_back() }}
+      on.touchend={@is_scrolling = false}
+      on.touchcancel={@is_scrolling = false}
     >
       <Slider
         aria-label="Ruler"
@@ -106,7 +119,7 @@ pub view CloseUp(thing: Size, pass: Size, sight: Look, saved: Reading?, on.grab)
         max={snap(sight.far())}
         step={notch}
         value={edit @ruler}
-        on.change={keep()}
+        on.change={if @ruler != @laid { keep() }}
       />
     </div>
     <SideView sight={sight} reading={@reading} estimate={@estimate}/>

@@ -76,8 +76,8 @@ test "a swipe that scrolls from the ruler's slider leaves the reading, and a thu
   tab.tap("Study contact 1")
   scroll_to(tab, 0.0)
   expect ruler(tab) == well_laid
-  swipe(tab, laid.x + laid.width, track_y(tab), 42.0, 0.0)
-  expect ruler(tab) == "1620 to 2140: 1.2 m tall | 1 1.2 m – –"
+  swipe(tab, laid.x + laid.width, track_y(tab), 45.0, 0.0)
+  expect ruler(tab) == "1620 to 2160: 1.2 m tall | 1 1.2 m – –"
 }
 
 // The chest has a reading on each of two passes. Even saving the first again would show, since it
@@ -116,4 +116,7 @@ test "wherever a swipe starts, and however it slants, it changes nothing if the 
     expect scrolled(tab) > before
     expect ruler(tab) == well_laid and tab.stored(:local, "logbook") == two_readings()
   }
+
+  tab.press_in("Tip of the shadow", "right")
+  expect tab.stored(:local, "logbook")?.contains(`"start":1620,"tip":1970`) == true
 }
