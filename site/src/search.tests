@@ -1,4 +1,5 @@
 import test_tabs { BrowserTab }
+import ./plane { point }
 import ./playing { on_second_wreck, open_game, text_of }
 import ./voyage { Voyage }
 
@@ -42,4 +43,58 @@ test "each height keeps its own place in the pattern" with test_tabs {
   expect press(tab) == "(120, 160) to (120, 0)"
   tab.click("Low and sharp")
   expect press(tab) == "(0, 133) to (240, 133)" and text_of(tab, "#towing-left") == "170 m"
+}
+
+// Each meter of a pass that runs along a row or a column, by where it begins and ends.
+fn stretches(pass: Pass) -> List<Pass> {
+  List.filled_by(pass.meters(), it => {
+    Pass.between(pass.place(F64(it)), pass.place(F64(it + 1)), pass.tow) else panic("it's 1 m long")
+  })
+}
+
+type Meters = Int where 0 <= it <= 260
+
+// She presses with this much towing left, or drags along the row at y = 133 or 120 by hand.
+type Move = press(Tow, left: Meters) | drag(Tow, from: Meters, to: Meters)
+type Moves = List<Move> where it.size <= 40
+
+test "however they're cut short, search lines tow each meter of the pattern once, in order" (
+  moves: Moves,
+) {
+  var towed = List<Pass>(), searched = Set<Pass>(), dragged = Set<Pass>()
+  for move in moves {
+    match move {
+      :drag(tow, from, to) => {
+        y = if tow == :low { 133.0 } else { 120.0 }
+        pass = Pass.between(point(F64(from), y), point(F64(to), y), tow) else continue
+        dragged.extend(stretches(pass))
+        towed.push(pass)
+      }
+      :press(tow, left) => {
+        meters = pattern(tow).flat_map(stretches)
+        pass = next_line(towed, tow, left) else {
+          expect left == 0 or meters.all(it => searched.has(it) or dragged.has(it))
+          continue
+        }
+
+        // It skips nothing that hasn't been towed, and stops early only for want of towing.
+        start = meters.find(stretches(pass)[0]) else panic("it begins on the pattern")
+        expect meters[..start].all(it => searched.has(it) or dragged.has(it))
+        expect meters[start..].starts_with(stretches(pass))
+        expect pass.meters() == left
+          or (pass.meters() < left and pattern(tow).any(it => it.to == pass.to))
+        for stretch in stretches(pass) { expect searched.add(stretch) }
+        towed.push(pass)
+      }
+    }
+  }
+}
+
+test "a tab that missed another's search line doesn't tow it again" with test_tabs {
+  tab = open_game(saved: on_second_wreck(0))
+  expect press(tab) == "(0, 133) to (240, 133)"
+  news = tab.stored(:local, "logbook")
+  tab.store(:local, "logbook", on_second_wreck(0))
+  tab.store(:local, "logbook", news, is_heard: false)
+  expect press(tab) == "(0, 80) to (210, 80)"
 }
