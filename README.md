@@ -14,6 +14,8 @@ A game in a web page. You tow a side-scan sonar over an unknown seabed, and read
 4. **Dive on the best contacts,** and draw the chart, which also shows what you missed. It can be saved as a picture.
 5. **Sail on,** with what's in your purse, to the next wreck or to one whose number you type.
 
+Search lines follow a pattern for each height. If one was cut short, the next press at that height tows the rest of it, even after a reload. A pass that she drags exactly along a line, on its heading and leaving no gap, counts toward it too.
+
 Scroll or pinch to zoom. The voyage is kept in the browser, with a reading for each pass of each contact, and a number gives everyone the same wreck.
 
 Without a pointer, press Enter on the map to bring up a cross. The arrows move it by 5 m, or by 1 m with Shift. Press Enter at each end of a line to tow it, or twice on an echo to pick it. The ruler has sliders.
@@ -133,6 +135,10 @@ A plain reading is one without "at least". Of those, a low tow's comes before a 
 
 - Proved (voyage.stet): it has the present wreck just if its chart is drawn, and then those that she has left, newest first, up to 50, with no wreck twice. Sailing leaves it as it is, and nothing that's done on one wreck changes the record of an earlier one.
 - Only tested: that a wreck keeps its passes, finds and spending as it goes into the atlas; the figures in the table; that an old chart is drawn on its own seabed; and that looking saves nothing.
+
+**A search line never goes over a stretch that a search line at that height has already towed.**
+
+- Only tested, on drawn runs of presses and drags, and from a tab that's behind.
 
 **A number gives every player the same wreck, and a trip that's refused changes nothing.**
 

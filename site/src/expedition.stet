@@ -3,7 +3,8 @@ import json { Json }
 import storage
 import ./finds
 import ./logbook { Extra, Reading }
-import ./pass { Pass }
+import ./pass { Pass, Tow }
+import ./search
 import ./seabed { SiteNumber }
 import ./voyage { Refusal, Voyage }
 
@@ -58,6 +59,14 @@ fn change_on(number: SiteNumber, change: fn(edit Voyage)) {
 }
 
 pub fn tow(line: Pass) { change_on(@site, (edit trip) => trip.tow(line)) }
+
+// The line is chosen from what's saved, since another tab may have towed one.
+pub fn tow_search_line(height: Tow) {
+  change_on(@site, (edit trip) => {
+    line = search.next_line(trip.log.passes, height, trip.log.meters_left()) else return
+    trip.tow(line)
+  })
+}
 
 pub fn mark(thing: Size) { change_on(@site, (edit trip) => trip.mark(thing)) }
 

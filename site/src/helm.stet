@@ -71,7 +71,7 @@ pub fn resize(width: F64) { @camera.width = max(width, 1.0) }
 
 // The second half of a double click would tow another whole line.
 pub fn tow_search_line(event: PointerEvent) {
-  if event.click_count < 2 and @search_line is some(line) { expedition.tow(line) }
+  if event.click_count < 2 { expedition.tow_search_line(@tow) }
 }
 
 pub fn press(event: PointerEvent) {

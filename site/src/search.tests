@@ -1,4 +1,5 @@
 import test_tabs { BrowserTab }
+import ./helpers { line }
 import ./plane { point }
 import ./playing { on_second_wreck, open_game, text_of }
 import ./voyage { Voyage }
@@ -97,4 +98,10 @@ test "a tab that missed another's search line doesn't tow it again" with test_ta
   tab.store(:local, "logbook", on_second_wreck(0))
   tab.store(:local, "logbook", news, is_heard: false)
   expect press(tab) == "(0, 80) to (210, 80)"
+}
+
+test "in a logbook where a line was begun again, it goes on from the furthest that it got" {
+  ends = each([210.0, 200.0, 200.0], [100.0, 210.0, 10.0])
+  towed = [line(0.0, 133.0, 240.0, 133.0)] + ends.map(end => line(0.0, 80.0, end, 80.0))
+  expect next_line(towed, :low, 200) == line(210.0, 80.0, 240.0, 80.0)
 }
