@@ -120,3 +120,38 @@ test "wherever a swipe starts, and however it slants, it changes nothing if the 
   tab.press_in("Tip of the shadow", "right")
   expect tab.stored(:local, "logbook")?.contains(`"start":1620,"tip":1970`) == true
 }
+
+// Swipes up from the middle of the space to the left of the map, until this is in the window.
+fn reach(tab: BrowserTab, label: Str, window_height: F64) {
+  while tab.bounding_box(label).y + tab.bounding_box(label).height > window_height {
+    before = scrolled(tab)
+    swipe(tab, tab.bounding_box(map_canvas).x / 2.0, window_height - 30.0, 0.0, -200.0)
+    expect scrolled(tab) > before and text_of(tab, "#towing-left") == "1,050 m"
+  }
+}
+
+test "on a phone held sideways, she scrolls beside the map to reach the controls" {
+  set_time_limit(120s)
+  (width, height) = each((844, 390), (667, 375))
+  tab = open_phone(width, height)
+  finish_towing()
+  for label in ["Pan", "Next echo"] {
+    reach(tab, label, F64(height))
+    tab.tap(label)
+  }
+
+  expect tab.bounding_box(map_canvas).height <= F64(height)
+  expect text_of(tab, "#towing-left, #studied") == "1,050 m | Contact 1"
+}
+
+test "held upright, a swipe from the margin beside the map doesn't tow" {
+  tab = open_phone(390, 800)
+  sea = tab.bounding_box(map_canvas)
+  swipe(tab, sea.x - 8.0, sea.y + sea.height - 20.0, 0.0, -200.0)
+  expect text_of(tab, "#towing-left") == "1,050 m"
+}
+
+test "on a narrow phone, the search page doesn't scroll sideways" {
+  tab = open_phone(each(320, 360), 800)
+  expect not tab.overflows_horizontally(page)
+}
