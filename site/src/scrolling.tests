@@ -155,3 +155,70 @@ test "on a narrow phone, the search page doesn't scroll sideways" {
   tab = open_phone(each(320, 360), 800)
   expect not tab.overflows_horizontally(page)
 }
+
+test "no touch that starts outside the map tows, from any side and however close" {
+  set_time_limit(400s)
+  (width, height) = each((390, 800), (667, 375), (1280, 800))
+  tab = open_phone(width, height)
+  start = if height < 400 { 60.0 } else { 0.0 }
+  var rng = random.new(1)
+  for gap in [1.0, 4.0, 8.0, 14.0] {
+    for side in 0..4 {
+      // The map's lower edge has to be scrolled to in a low window.
+      scroll_to(tab, if side == 3 { start * 3.0 } else { start })
+      sea = tab.bounding_box(map_canvas)
+      (x, y) = (sea.x + sea.width * rng.float(), sea.y + 50.0 + 150.0 * rng.float())
+      match side {
+        0 => swipe(tab, sea.x - gap, y, 80.0, -40.0)
+        1 => swipe(tab, sea.x + sea.width + gap, y, -80.0, -40.0)
+        2 => swipe(tab, x, sea.y - gap, 0.0, 80.0)
+        else => swipe(tab, x, sea.y + sea.height + gap, 0.0, -80.0)
+      }
+
+      expect tab.stored(:local, "logbook") is none
+    }
+  }
+
+  sea = tab.bounding_box(map_canvas)
+  swipe(tab, sea.x + 1.0, sea.y + sea.height - 30.0, sea.width / 4.0, 0.0)
+  expect text_of(tab, "#towing-left") == "990 m"
+}
+
+// With a long purse, no towing and no dives, the search page has all that it can show.
+fn crowded() -> Text {
+  var log = Logbook(2)
+  for y in [110.0, 120.0, 130.0] { expect log.tow(line(20.0, y, 220.0, y)) }
+  for thing in [6, 8, 10] {
+    log.mark(thing)
+    expect log.dive(thing)
+  }
+
+  `{"purse":123456789,"log":` + json.encode(log) + `}`
+}
+
+const phones = [(320, 568), (340, 720), (360, 800), (375, 667), (390, 844), (440, 956), (411, 1096)]
+
+test "every phone fits the page, and held sideways it has the whole map with room beside it" {
+  set_time_limit(400s)
+  tab = open_phone(390, 800)
+  tab.store(:local, "logbook", crowded())
+  finish_towing()
+  tab.tap("Next echo")
+  for (short, long) in phones {
+    tab.resize(short, long)
+    expect not tab.overflows_horizontally(css("html, .gauges, .sea, .panel, .shop, .shop button"))
+
+    // The gauges stay at the top of the window, so the map has to fit beneath them.
+    tab.resize(long, short)
+    scroll_to(tab, 200.0)
+    (sea, gauges) = (tab.bounding_box(map_canvas), tab.bounding_box(css(".gauges")))
+    expect F64(short) * 0.75 < sea.height <= F64(short) - gauges.y - gauges.height
+    expect F64(long) - sea.x - sea.width >= 44.0 and not tab.overflows_horizontally(page)
+  }
+
+  tab.tap("No dives left: draw the chart")
+  for (short, long) in phones {
+    tab.resize(short, long)
+    expect not tab.overflows_horizontally(page)
+  }
+}
