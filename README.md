@@ -20,7 +20,7 @@ Scroll or pinch to zoom. The voyage is kept in the browser, with a reading for e
 
 Without a pointer, press Enter on the map to bring up a cross. The arrows move it by 5 m, or by 1 m with Shift. Press Enter at each end of a line to tow it, or twice on an echo to pick it. The ruler has sliders.
 
-Scrolling the page never changes the voyage. A swipe that scrolls leaves the ruler and its reading as they were, even if it starts on a thumb of the slider.
+Scrolling the page never changes the voyage. A swipe that scrolls leaves the ruler and its reading as they were, even if it starts on a thumb of the slider. A drag that starts on the map tows, and a touch that starts outside it never does. The page fits a phone down to 320 pixels wide. Held sideways, the whole map fits in the window's height, with at least 44 pixels beside it to scroll by.
 
 ## The voyage
 
@@ -139,6 +139,12 @@ A plain reading is one without "at least". Of those, a low tow's comes before a 
 **A search line never goes over a stretch that a search line at that height has already towed.**
 
 - Only tested, on drawn runs of presses and drags, and from a tab that's behind.
+
+**Scrolling the page never changes the voyage.**
+
+- Only tested, by Chromium's emulation of touch: swipes from every control of the search page, and from all round the map.
+- The browser gives the map a touch that lands within about 16 pixels of it, so that one neither tows nor scrolls.
+- The ruler jumps to a finger that lands on its slider, and goes back as soon as the page starts to scroll.
 
 **A number gives every player the same wreck, and a trip that's refused changes nothing.**
 

@@ -94,3 +94,8 @@ h2 { font: 600 1.25rem/1.2 var(--serif) }
   /* The table has no column to fill here, so it's only as tall as its rows. */
   .contacts { flex: none; contain: none; max-height: 12rem }
 }
+
+/* On the narrowest phones, the table needs the page's margins too. */
+@media (width < 23rem) {
+  .contacts { margin-inline: -1rem }
+}

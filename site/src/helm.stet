@@ -74,8 +74,14 @@ pub fn tow_search_line(event: PointerEvent) {
   if event.click_count < 2 { expedition.tow_search_line(@tow) }
 }
 
+// A browser gives the map a finger or a pen that lands just outside it.
+fn is_near_miss(event: PointerEvent) -> Bool {
+  (event.touch or event.pen) and not (0.0 <= event.x <= event.width and 0.0 <= event.y <= event.height)
+}
+
 pub fn press(event: PointerEvent) {
   @pointers.press(event)
+  if is_near_miss(event) and @pointers.count() == 1 { return drop_gesture() }
   place = @camera.place(event.x, event.y)
   is_plotting = @tool == :tow and event.button == 0 and not event.shift and @pointers.count() == 1
   @gesture = if is_plotting { :plotting(place, place) } else { :panning }

@@ -30,3 +30,8 @@ canvas:not(:focus-visible) + #map-keys { display: none }
   .towing { flex-direction: row }
   .zoom { grid-area: zoom; align-self: start; margin: 0 }
 }
+
+/* On a phone held sideways, the map fits beneath the gauges, with room beside it to scroll by. */
+@media (orientation: landscape) and (height < 32rem) {
+  .map { width: min(100% - 4rem, (100svh - 4rem) * 1.5); justify-self: center }
+}

@@ -206,7 +206,9 @@ test "every phone fits the page, and held sideways it has the whole map with roo
   tab.tap("Next echo")
   for (short, long) in phones {
     tab.resize(short, long)
-    expect not tab.overflows_horizontally(css("html, .gauges, .sea, .panel, .shop, .shop button"))
+    expect not tab.overflows_horizontally(
+      css("html, .gauges, .sea, .panel, .contacts, .shop button")
+    )
 
     // The gauges stay at the top of the window, so the map has to fit beneath them.
     tab.resize(long, short)
