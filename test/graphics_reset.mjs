@@ -92,3 +92,41 @@ await withGame(async (tab) => {
   await tab.click("Save the chart as a picture");
   await expectSaved(tab, chart);
 });
+
+// Whatever is on the page, and whatever is going on, a reset ends in the pictures that a page which
+// has had none would show.
+await withGame(async (tab) => {
+  // The boat is under way, and the close-up is first painted while the graphics are gone.
+  await settle(tab, 8);
+  await tab.click("Tow a search line");
+  await reset(tab);
+  await tab.click("Next echo");
+  const recovered = await settle(tab, 9);
+  await tab.reload();
+  await tab.click("Study contact 1");
+  await expectPictures(tab, recovered);
+
+  await tab.click("Dive on it");
+  await expectRecovery(tab, 10);
+  await tab.click("Back aboard");
+
+  // She saves the chart before the page can have heard of the reset, and before it has recovered.
+  await tab.click("Draw the chart");
+  await tab.click("End the search");
+  const [chart] = await settle(tab, 1);
+  for (const interrupt of [tab.crashGpu, () => reset(tab)]) {
+    await interrupt();
+    await tab.click("Save the chart as a picture");
+    await expectSaved(tab, chart);
+    await expectPictures(tab, [chart]);
+  }
+
+  // An old chart opens over the next wreck's search.
+  await tab.click("Sail to the next wreck");
+  await tab.click("Atlas");
+  await tab.click("Santa Marisol: see the chart of wreck 1");
+  await expectRecovery(tab, 9);
+  await reset(tab);
+  await tab.click("Save as a picture");
+  await expectSaved(tab, chart);
+});

@@ -76,7 +76,9 @@ export async function withGame(play) {
     await send("Browser.setDownloadBehavior", { behavior: "allow", downloadPath: downloads });
     const { targetId } = await send("Target.createTarget", { url: "about:blank" });
     const { sessionId } = await send("Target.attachToTarget", { targetId, flatten: true });
-    await send("Page.navigate", { url: `http://127.0.0.1:${server.address().port}/` }, sessionId);
+    const url = `http://127.0.0.1:${server.address().port}/`;
+    const load = () => send("Page.navigate", { url }, sessionId);
+    await load();
 
     // Calls a function in the page.
     async function run(code, ...values) {
@@ -89,6 +91,7 @@ export async function withGame(play) {
 
     await play({
       run,
+      reload: load,
       crashGpu: () => send("Browser.crashGpuProcess"),
 
       click: (label) => until(`"${label}" can be pressed`, () => run((label) => {
