@@ -3,7 +3,7 @@
 A game in a web page. You tow a side-scan sonar over an unknown seabed, and read the shadows to tell a wreck's gold from ordinary rocks. It's written in Stet, whose pages are experimental.
 
     stet run --watch    # serves the page, and needs Node 22.15 or later
-    stet test           # the page tests need Chromium
+    stet test           # the page tests need Chromium, and --scripts adds those in test/
     stet prove
 
 ## How to play
@@ -146,6 +146,12 @@ A plain reading is one without "at least". Of those, a low tow's comes before a 
 - The browser gives the map a touch that lands within about 16 pixels of it, so that one neither tows nor scrolls.
 - The ruler jumps to a finger that lands on its slider, and goes back as soon as the page starts to scroll.
 
+**If the browser resets its graphics, every picture comes back by itself, and a blank chart is never saved.**
+
+The voyage doesn't change. A chart is painted afresh to be saved, so that works even before the browser has recovered. If the browser can't paint it, a toast says so.
+
+- Only tested, by the scripts in test/, which crash Chromium's GPU process on each screen that has a canvas. The toast isn't tested.
+
 **A number gives every player the same wreck, and a trip that's refused changes nothing.**
 
 The exception is a search that was begun before there were voyages, which keeps its old seabed (see "Saving").
@@ -170,6 +176,8 @@ It's in site/src, with each file's tests beside it.
 | Views | app, map, inspector, close_up, side_view, contact_list, manifest, briefing, diving, shop, ending, atlas, chart_sheet, pixels |
 
 Only the voyage is saved, under `logbook`, and the state of its notice under `restart`. It has the purse, the present wreck's logbook, those of the last 50 wrecks without their contacts, and the numbers of the wrecks before those. An old chart is drawn again from its logbook.
+
+A canvas on the page is painted through `canvas.keep_painted`, which paints it again after a reset.
 
 A logbook names a thing by its place in the seabed's list, so a site has to stay as it is. To lay sites out in a new way, keep the old way too, and have the logbook say which it's on, as `is_original` does. To catch a change, seabed.tests has a checksum of all the sites in each layout, and expedition.tests opens logbooks that are written out in full.
 

@@ -91,12 +91,7 @@ view OldChart(log: Logbook, on.close) {
   <dialog.Dialog class="old-chart" aria-label="The chart of wreck {log.site}" on.close={on.close()}>
     <div class="row">
       <button on.click={on.close()}>"Back to the atlas"</button>
-      <button
-        class="end"
-        on.click={chart_sheet.save(document.element("canvas#old-chart"), log.site)}
-      >
-        "Save as a picture"
-      </button>
+      <button class="end" on.click={chart_sheet.save(log)}>"Save as a picture"</button>
     </div>
     <ChartSheet id="old-chart" log={log}/>
   </dialog.Dialog>

@@ -10,10 +10,20 @@ pub fn image_of(pixels: Picture) -> ImageData {
   ImageData(Uint8ClampedArray(pixels.bytes), pixels.width)
 }
 
-// A picture on a canvas of its own, from which it can be scaled and blended.
+// A browser that resets its graphics wipes every canvas, and its pen's settings. So this paints
+// again each time that it has recovered, and never returns.
+pub fn keep_painted(surface: HTMLCanvasElement, paint: fn()) {
+  loop {
+    paint()
+    _ = await surface.next_contextrestored()
+  }
+}
+
+// A picture on a canvas of its own, from which it can be scaled and blended. It's kept off the GPU,
+// where a reset could wipe it before it's used.
 pub fn sheet_of(pixels: Picture) -> OffscreenCanvas {
   sheet = OffscreenCanvas(pixels.width, pixels.height)
-  sheet.get_context("2d")?.put_image_data(image_of(pixels), 0, 0)
+  sheet.get_context("2d", will_read_frequently: true)?.put_image_data(image_of(pixels), 0, 0)
   sheet
 }
 

@@ -112,9 +112,7 @@ pub view Ending() {
       } else {
         <p id="voyage-over">"You have charted all {site_count.with_commas()} wrecks."</p>
       }
-      <button on.click={chart_sheet.save(document.element("canvas#chart"), expedition.site)}>
-        "Save the chart as a picture"
-      </button>
+      <button on.click={chart_sheet.save(expedition.log)}>"Save the chart as a picture"</button>
     </section>
   </main>
 }

@@ -76,7 +76,8 @@ pub fn tow_search_line(event: PointerEvent) {
 
 // A browser gives the map a finger or a pen that lands just outside it.
 fn is_near_miss(event: PointerEvent) -> Bool {
-  (event.touch or event.pen) and not (0.0 <= event.x <= event.width and 0.0 <= event.y <= event.height)
+  (event.touch or event.pen)
+    and not (0.0 <= event.x <= event.width and 0.0 <= event.y <= event.height)
 }
 
 pub fn press(event: PointerEvent) {

@@ -3,6 +3,7 @@ import browser
 import icons { Icon }
 import extra/gestures
 import extra/zoomable/buttons
+import ./canvas
 import ./desk
 import ./expedition
 import ./helm
@@ -27,10 +28,11 @@ pub view SeaMap() {
   }
 
   task repaint {
-    restart on @scene
+    restart on @scene, sweep.restorations
 
     await next_draw()
-    paint(document.element("canvas#map"), @scene)
+    surface = document.element("canvas#map")
+    await canvas.keep_painted(surface, () => paint(surface, @scene))
   }
 
   <div class="map">

@@ -17,6 +17,10 @@ pub var towing: Towing? = none
 pub var sightings: List<Sighting> = []
 pub var sheet: OffscreenCanvas? = none
 
+// How often the sheet has been painted again after a reset of the browser's graphics.
+pub var restorations = 0
+var is_wiped = false
+
 task follow_logbook {
   restart on expedition.site, expedition.is_original
 
@@ -28,6 +32,7 @@ fn sweep_afresh() {
   blank = OffscreenCanvas(mosaic.columns, mosaic.rows)
   pen = blank.get_context("2d") else panic("a new canvas has a 2D context")
   (@sheet, @sightings) = (blank, [])
+  blank.on_contextrestored(_ => @is_wiped = true)
   var work = Survey(), passes = List<Pass>()
   var last_frame = await Window.next_frame()
   loop {
@@ -40,6 +45,11 @@ fn sweep_afresh() {
     last_frame = now
     speed = if work.passes_done + 1 < passes.size { hurried_speed } else { towing_speed }
     work.advance(expedition.bottom, expedition.log, speed * seconds)
+    if @is_wiped {
+      work.mark_all_changed()
+      (@is_wiped, @restorations) = (false, @restorations + 1)
+    }
+
     if work.take_changes() is some(patch) {
       pen.put_image_data(canvas.image_of(patch.picture), patch.left, patch.top)
     }
@@ -47,7 +57,7 @@ fn sweep_afresh() {
     if @sightings != work.sightings { @sightings = work.sightings }
     @towing = passes.get(work.passes_done).map(pass => Towing { pass, along: work.along() })
     if @towing is none {
-      await until expedition.log.passes != passes
+      await until expedition.log.passes != passes or @is_wiped
       last_frame = await Window.next_frame()
     }
   }
