@@ -80,6 +80,23 @@ test "a swipe that scrolls from the ruler's slider leaves the reading, and a thu
   expect ruler(tab) == "1620 to 2160: 1.2 m tall | 1 1.2 m – –"
 }
 
+// A test's page doesn't coast after a swipe, so the wheel moves it just before the finger lands.
+test "a finger that stops the page on the slider doesn't measure, but a tap or a drag does" {
+  set_time_limit(180s)
+  tab = measure_chest()
+  tip = tab.bounding_box(css(".ruler")).x + tab.bounding_box(css(".ruler")).width
+  scroll_to(tab, 100.0)
+  swipe(tab, 250.0, track_y(tab), 0.0, 0.0)
+  expect ruler(tab) == well_laid
+
+  scroll_to(tab, 150.0)
+  swipe(tab, tip, track_y(tab), 45.0, 0.0)
+  expect ruler(tab) == "1620 to 2160: 1.2 m tall | 1 1.2 m – –"
+  wait(1s)
+  swipe(tab, tip, track_y(tab), 0.0, 0.0)
+  expect ruler(tab) == well_laid
+}
+
 // The chest has a reading on each of two passes. Even saving the first again would show, since it
 // isn't the latest.
 fn two_readings() -> Text {
