@@ -144,7 +144,7 @@ A plain reading is one without "at least". Of those, a low tow's comes before a 
 
 - Only tested, by Chromium's emulation of touch: swipes from every control of the search page, and from all round the map.
 - The browser gives the map a touch that lands within about 16 pixels of it, so that one neither tows nor scrolls.
-- The ruler jumps to a finger that lands on its slider, and goes back as soon as the page starts to scroll.
+- The ruler jumps to a finger that lands on its slider, and goes back as soon as the page starts to scroll. It also goes back if the finger only stopped the page coasting. On the map, such a finger is still a tap, so it picks an echo that's under it, which costs nothing.
 
 **If the browser resets its graphics, every picture comes back by itself, and a blank chart is never saved.**
 

@@ -1,4 +1,5 @@
 // One pass's picture of a contact, with a ruler to lay over its shadow.
+import browser
 import extra/gestures
 import widgets/range_slider { Range, Slider }
 import ./expedition
@@ -8,6 +9,11 @@ import ./look { Look }
 import ./pixels { Pixels }
 import ./ruler { notch, snap }
 import ./side_view { SideView }
+
+// The page counts as moving for this long after it has scrolled, and a finger that slides fewer
+// pixels than this hasn't dragged.
+const coasting_time = 100ms
+const shortest_drag = 10.0
 
 // `saved` is the contact's reading on this pass. `on.grab` is called as the ruler is taken up.
 pub view CloseUp(thing: Size, pass: Size, sight: Look, saved: Reading?, on.grab) {
@@ -22,6 +28,10 @@ pub view CloseUp(thing: Size, pass: Size, sight: Look, saved: Reading?, on.grab)
   // The slider jumps to a finger as it lands, before the browser knows whether she means to scroll.
   // If she does, it cancels the pointer, but the slider goes on hearing the finger until it lifts.
   var is_scrolling = false
+
+  // A finger may also land only to stop the page coasting. `stopped_at` is how far across it did.
+  var last_scroll = Clock.monotonic() - coasting_time
+  var stopped_at: F64? = none
 
   live bottom = finds.seabed_during(pass, expedition.log, expedition.bottom)
   live echoes = sight.picture(@bottom)
@@ -78,6 +88,15 @@ pub view CloseUp(thing: Size, pass: Size, sight: Look, saved: Reading?, on.grab)
     put_back()
   }
 
+  fn land(event: PointerEvent) {
+    is_coasting = event.touch and Clock.monotonic() - @last_scroll < coasting_time
+    @stopped_at = if is_coasting { event.client_x } else { none }
+  }
+
+  fn leave(event: PointerEvent) {
+    if @stopped_at is some(x) and (event.client_x - x).abs() < shortest_drag { put_back() }
+  }
+
   <div class="study" on.pointerdown={on.grab()} on.focusin={on.grab()}>
     <div
       class="close-up"
@@ -106,6 +125,9 @@ pub view CloseUp(thing: Size, pass: Size, sight: Look, saved: Reading?, on.grab)
       style.--before="{percent(sight, @ruler.low)}cqw"
       style.--length="{percent(sight, @ruler.high) - percent(sight, @ruler.low)}cqw"
       style.--after="{end - percent(sight, @ruler.high)}cqw"
+      on.mount={document.on_scroll(_ => @last_scroll = Clock.monotonic())}
+      on.pointerdown={land(event)}
+      on.pointerup={leave(event)}
       on.pointercancel={begin_scroll(event)}
       on.input={if @is_scrolling { put_back() }}
       on.touchend={@is_scrolling = false}
