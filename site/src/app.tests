@@ -1,5 +1,5 @@
-import test_tabs { BrowserTab, css, open_blank_tab }
-import ./playing { dive, finish_towing, map_canvas, open_game, text_of, tow }
+import test_tabs { BrowserTab, css }
+import ./playing { dive, draw_chart, finish_towing, map_canvas, open_game, text_of, tow }
 
 with test_tabs
 
@@ -10,8 +10,7 @@ test "nothing spills sideways, on a phone or a laptop" {
   tow(tab, 125.0, 95.0, 155.0, 95.0)
   dive(tab, 139.0, 80.0)
   expect not tab.overflows_horizontally(css("html, .contacts"))
-  tab.click("Draw the chart")
-  tab.click("End the search")
+  draw_chart(tab)
   expect not tab.overflows_horizontally(css("html"))
 }
 
@@ -28,12 +27,7 @@ const first_chart = `{"site":1,"is_closed":true,"dives":[{"thing":8,"passes_befo
 
 test "on a phone, the map is near the top, nothing covers it, and nothing scrolls sideways" {
   set_time_limit(120s)
-  tab = open_blank_tab()
-  if each(false, true) { tab.add_touch_screen() }
-  tab.store(:local, "logbook", first_chart)
-  tab.resize(390, 800)
-  tab.set_frame_rate(10)
-  tab.visit("/")
+  tab = open_game(saved: first_chart, window: (390, 800), has_touch: each(false, true))
   (chart, buttons) = (tab.bounding_box(css("#chart")), tab.bounding_box("Zoom in"))
   expect buttons.y >= chart.y + chart.height
   tab.click("Sail to the next wreck")

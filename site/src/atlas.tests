@@ -1,11 +1,12 @@
 import json
 import test_tabs { BrowserTab, css, wait }
-import ./playing { chart_color, dive, finish_towing, open_game, sail_on, text_of, tow }
+import ./playing {
+  atlas_wrecks, chart_color, dive, dive_offer, finish_towing, medal, open_game, red_cross, sail_on,
+  text_of, tow, towing_offer, wait_for_download,
+}
 
 with test_tabs
 
-const medal = (0xf0, 0xb9, 0x3a)
-const red_cross = (0xa5, 0x30, 0x1f)
 const first_row = "Wreck 1 Santa Marisol 2 of 3 28,000 0 28,000"
 
 fn rows(tab: BrowserTab) -> Text { text_of(tab, ".wrecks tbody tr") }
@@ -55,8 +56,8 @@ test "an old chart is as it was drawn, can be saved, and looking at it changes n
   tab = open_game(saved: json.encode(after_first_wreck()))
   expect sample(tab, "#chart") == [medal, medal, red_cross]
   tab.click("Sail to the next wreck")
-  for _ in 0..3 { tab.click("Buy 200 m for 1,000") }
-  for _ in 0..2 { tab.click("Buy a dive for 2,500") }
+  for _ in 0..3 { tab.click(towing_offer) }
+  for _ in 0..2 { tab.click(dive_offer) }
   sail_on(tab)
   tow(tab, 180.0, 100.0, 220.0, 100.0)
   tab.click("Next echo")
@@ -67,9 +68,7 @@ test "an old chart is as it was drawn, can be saved, and looking at it changes n
   tab.click("Santa Marisol: see the chart of wreck 1")
   expect sample(tab, "#old-chart") == [medal, medal, red_cross]
   tab.click("Save as a picture")
-
-  // The browser encodes the picture in real time, so no wait on the test's clock is sure to do.
-  while tab.downloads().is_empty() { wait(100ms) }
+  wait_for_download(tab)
   expect tab.downloads().map(it => it.name) == ["Santa Marisol.png"]
   tab.click("Back to the atlas")
   tab.click("Close")
@@ -102,8 +101,7 @@ test "after 51 charts, the atlas lists the last 50" {
 
   tab = open_game(saved: json.encode(trip))
   tab.click("Atlas")
-  expect tab.texts(css(".wrecks tbody tr > :first-child"))
-    == List.filled_by(50, it => "Wreck {51 - it}")
+  expect atlas_wrecks(tab) == List.filled_by(50, it => "Wreck {51 - it}")
   expect text_of(tab, "#purse") == "28,000"
 }
 

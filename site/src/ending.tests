@@ -1,6 +1,9 @@
-import test_tabs { BrowserTab, wait }
+import test_tabs { BrowserTab }
 import ./chart_layout
-import ./playing { chart_color, dive, finish_towing, is_swept, open_game, pick, text_of, tow }
+import ./playing {
+  chart_color, dive, draw_chart, finish_towing, is_swept, medal, open_game, pick, red_cross,
+  text_of, tow, wait_for_download,
+}
 import ./seabed { Seabed }
 
 with test_tabs
@@ -34,8 +37,7 @@ test "ending early asks first, and a reload doesn't bring the dives back" {
   expect tab.is_visible("Give up 5 dives?")
   tab.click("Keep searching")
   expect tab.is_visible("Tow a search line")
-  tab.click("Draw the chart")
-  tab.click("End the search")
+  draw_chart(tab)
   tab.reload()
   expect not tab.is_visible("Tow a search line") and tab.is_visible("You made no dives.")
   expect text_of(tab, "#verdict") == "The sea keeps her gold"
@@ -56,10 +58,7 @@ test "the next wreck starts with a clean map and its own allowances" {
 test "a question that's left open doesn't end a search that another tab has begun since" {
   (first, second) = (open_game(), open_game())
   first.click("Draw the chart")
-  for label in ["Draw the chart", "End the search", "Sail to the next wreck"] {
-    second.click(label)
-  }
-
+  playing.sail_on(second)
   first.click("End the search")
   expect first.is_visible("Tow a search line")
 }
@@ -68,13 +67,11 @@ test "the chart marks a find, a wasted dive and the gold that was missed, and ca
   set_time_limit(120s)
   tab = play_five_dives()
   tab.click("Draw the chart")
-  expect chart_color(tab, "#chart", 139.0 + 1.8, 79.8) == (0xf0, 0xb9, 0x3a)
+  expect chart_color(tab, "#chart", 139.0 + 1.8, 79.8) == medal
   expect chart_color(tab, "#chart", 121.1 + 1.8, 84.9) == (0xb9, 0xb9, 0xb9)
-  expect chart_color(tab, "#chart", 116.6, 85.5) == (0xa5, 0x30, 0x1f)
+  expect chart_color(tab, "#chart", 116.6, 85.5) == red_cross
   tab.click("Save the chart as a picture")
-
-  // The browser encodes the picture in real time, so no wait on the test's clock is sure to do.
-  while tab.downloads().is_empty() { wait(100ms) }
+  wait_for_download(tab)
   expect tab.downloads().size == 1
   file = tab.downloads()[0]
   expect file.name == "Santa Marisol.png" and file.body[1..4] == "PNG".bytes

@@ -1,6 +1,6 @@
 import json
 import test_tabs { open_tab, wait }
-import ./playing { finish_towing, open_game, pick, text_of }
+import ./playing { draw_chart, finish_towing, open_game, pick, text_of }
 
 with test_tabs
 
@@ -89,8 +89,8 @@ test "nothing that's done in a tab that's behind changes a later logbook, open o
   tab = open_game(saved: earlier_visit)
   wait(1s)
   tab.click("Study contact 2")
-  if control is "End the search" | "Sail to the next wreck" { tab.click("Draw the chart") }
-  if control == "Sail to the next wreck" { tab.click("End the search") }
+  if control == "End the search" { tab.click("Draw the chart") }
+  if control == "Sail to the next wreck" { draw_chart(tab) }
 
   var later = logbook.Logbook(4243)
   later.mark(8)

@@ -1,5 +1,5 @@
 import test_tabs { BrowserTab, wait }
-import ./playing { finish_towing, is_swept, map_canvas, open_game, plot, text_of, tow }
+import ./playing { draw_chart, finish_towing, is_swept, map_canvas, open_game, plot, text_of, tow }
 
 with test_tabs
 
@@ -144,11 +144,10 @@ test "no drag carries over to the next wreck, whether or not this tab sees the c
 test "a map that's just 300 pixels wide isn't stretched" {
   tab = open_game()
   tab.resize(332, 700)
-  for label in ["Draw the chart", "End the search", "Sail to the next wreck"] {
-    wait(1s)
-    tab.click(label)
-  }
-
+  wait(1s)
+  draw_chart(tab)
+  wait(1s)
+  tab.click("Sail to the next wreck")
   finish_towing()
   expect is_swept(tab, 80.0, 35.0)
 }

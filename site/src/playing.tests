@@ -2,15 +2,34 @@
 import test_tabs { BrowserTab, TestColor, css, open_blank_tab, wait }
 
 pub const map_canvas: Text = css("#map")
+pub const number_field = "Wreck number"
 
-// Opens the page at a low frame rate, so that whole passes are quick to sweep. `saved` is a logbook
-// that an earlier visit left.
-pub fn open_game(saved: Str? = none) -> BrowserTab {
+// These are the shop's buttons, since the same offer may also be beside the map or the contact.
+pub const towing_offer: Text = css(".shop button", text: "Buy 200 m for 1,000")
+pub const dive_offer: Text = css(".shop button", text: "Buy a dive for 2,500")
+
+// On a chart, these are the colors of a find and of a chest that was missed.
+pub const medal = (0xf0, 0xb9, 0x3a)
+pub const red_cross = (0xa5, 0x30, 0x1f)
+
+// Opens the page at a low frame rate, so that whole passes are quick to sweep. `saved` is what an
+// earlier visit left.
+pub fn open_game(
+  saved: Str? = none,
+  window: (Int, Int)? = none,
+  has_touch: Bool = false,
+) -> BrowserTab {
   tab = open_blank_tab()
+  if has_touch { tab.add_touch_screen() }
+  if window is some((width, height)) { tab.resize(width, height) }
   if saved is not none { tab.store(:local, "logbook", saved) }
   tab.set_frame_rate(10)
   tab.visit("/")
   tab
+}
+
+pub fn open_phone(width: Int, height: Int, saved: Str? = none) -> BrowserTab {
+  open_game(saved: saved, window: (width, height), has_touch: true)
 }
 
 // No pass takes longer than this.
@@ -83,9 +102,31 @@ pub fn on_second_wreck(purse: Int) -> Text {
     + `"passes":[{"from":{"x":15,"y":115},"to":{"x":135,"y":25},"tow":"low"}]}}`
 }
 
-// Gives up the dives that are left, and goes to the next wreck.
+// Gives up the dives that are left.
+pub fn draw_chart(tab: BrowserTab) {
+  tab.click("Draw the chart")
+  tab.click("End the search")
+}
+
+// Ends the search, and goes to the next wreck.
 pub fn sail_on(tab: BrowserTab) {
-  for label in ["Draw the chart", "End the search", "Sail to the next wreck"] { tab.click(label) }
+  draw_chart(tab)
+  tab.click("Sail to the next wreck")
+}
+
+pub fn sail_to(tab: BrowserTab, typed: Str) {
+  tab.type(number_field, typed)
+  tab.click("Sail there")
+}
+
+// The first column of the atlas, which has to be open.
+pub fn atlas_wrecks(tab: BrowserTab) -> List<Text> {
+  tab.texts(css(".wrecks tbody tr > :first-child"))
+}
+
+// The browser encodes a picture in real time, so no wait on the test's clock is sure to do.
+pub fn wait_for_download(tab: BrowserTab) {
+  while tab.downloads().is_empty() { wait(100ms) }
 }
 
 // A chart is 1,360 wide, and has the seabed at 5 to the meter from (80, 120).

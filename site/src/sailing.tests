@@ -1,12 +1,14 @@
 // Sailing to a wreck by its number.
 import json
-import test_tabs { BrowserTab, css, wait }
-import ./playing { chart_color, dive, finish_towing, open_game, text_of, tow }
+import test_tabs { BrowserTab, css }
+import ./playing {
+  atlas_wrecks, chart_color, dive, draw_chart, finish_towing, medal, number_field, open_game,
+  sail_on, sail_to, text_of, tow, wait_for_download,
+}
 import ./voyage
 
 with test_tabs
 
-const field = "Wreck number"
 const not_a_wreck = "A wreck's number is a whole number from 1 to 9,999."
 const behind = "That trip is off, because of what's been done in another tab."
 
@@ -15,18 +17,7 @@ const behind = "That trip is off, because of what's been done in another tab."
 const first_chart = `{"purse":10000,"left_behind":[],"log":{"site":1,"is_closed":true,`
   + `"dives":[{"thing":9,"passes_before":0}]}}`
 
-fn sail_to(tab: BrowserTab, typed: Str) {
-  tab.type(field, typed)
-  tab.click("Sail there")
-}
-
-fn draw_chart(tab: BrowserTab) {
-  for label in ["Draw the chart", "End the search"] { tab.click(label) }
-}
-
 fn arrival(tab: BrowserTab) -> Text { text_of(tab, "#ship, .gauges dd, .prize small") }
-
-fn atlas_column(tab: BrowserTab, cell: Str) -> Text { text_of(tab, ".wrecks tbody tr > {cell}") }
 
 test "she sails to wreck 500, on to 501 and back to 20, and the atlas has them in that order" {
   set_time_limit(180s)
@@ -34,12 +25,12 @@ test "she sails to wreck 500, on to 501 and back to 20, and the atlas has them i
   tow(tab, 125.0, 95.0, 155.0, 95.0)
   dive(tab, 139.0, 80.0)
   draw_chart(tab)
-  expect tab.is_visible(field) and tab.is_visible("Sail there")
+  expect tab.is_visible(number_field) and tab.is_visible("Sail there")
   sail_to(tab, "500")
   for _ in 0..2 {
     expect arrival(tab)
       == "Wreck 500: the Estrella del Sur, lost in 1660 | 450 m | 3 of 3 | 10,000 | ×4 190 kg"
-    expect not tab.is_visible(field) and not tab.is_visible("Sail there")
+    expect not tab.is_visible(number_field) and not tab.is_visible("Sail there")
     tab.reload()
   }
 
@@ -48,24 +39,24 @@ test "she sails to wreck 500, on to 501 and back to 20, and the atlas has them i
   dive(tab, 106.0, 61.0)
   draw_chart(tab)
   expect text_of(tab, "#purse, #total") == "30,000 | 20,000 doubloons of a possible 45,000"
-  expect tab.value(field) == "" and tab.count(css("#next-wreck")) == 0
+  expect tab.value(number_field) == "" and tab.count(css("#next-wreck")) == 0
   tab.click("Sail to the next wreck")
   expect text_of(tab, "#ship").starts_with("Wreck 501: the Vrouw Aleida,")
 
   tab.click("Buy 200 m for 1,000")
   draw_chart(tab)
-  tab.type(field, "20")
-  tab.press_in(field, "enter")
+  tab.type(number_field, "20")
+  tab.press_in(number_field, "enter")
   expect text_of(tab, "#ship").starts_with("Wreck 20: the São Telmo,")
   expect text_of(tab, ".gauges dd") == "450 m | 3 of 3 | 29,000"
   draw_chart(tab)
   tab.reload()
   tab.click("Atlas")
-  expect atlas_column(tab, ":first-child") == "Wreck 20 | Wreck 501 | Wreck 500 | Wreck 1"
-  expect atlas_column(tab, ":last-child") == "0 | −1,000 | 20,000 | 10,000"
+  expect atlas_wrecks(tab) == ["Wreck 20", "Wreck 501", "Wreck 500", "Wreck 1"]
+  expect text_of(tab, ".wrecks tbody tr > :last-child") == "0 | −1,000 | 20,000 | 10,000"
   tab.click("Estrella del Sur: see the chart of wreck 500")
   for (x, y) in [(94.0, 52.0), (106.0, 61.0)] {
-    expect chart_color(tab, "#old-chart", x + 1.8, y) == (0xf0, 0xb9, 0x3a)
+    expect chart_color(tab, "#old-chart", x + 1.8, y) == medal
   }
 }
 
@@ -73,11 +64,12 @@ test "what isn't a wreck's number is refused with a reason, and stays there to c
   set_time_limit(120s)
   tab = open_game(saved: first_chart)
   for typed in ["", "0", "10000", "-3", "2.5", "1e3", "five"] {
-    tab.type(field, typed)
+    tab.type(number_field, typed)
     expect text_of(tab, "#trip-refusal") == ""
     tab.click("Sail there")
     expect text_of(tab, "#trip-refusal, #purse") == "10,000 | {not_a_wreck}"
-    expect tab.value(field) == typed and tab.attribute(field, "aria-invalid") == "true"
+    expect tab.value(number_field) == typed
+      and tab.attribute(number_field, "aria-invalid") == "true"
     expect text_of(tab, "#ship").starts_with("Wreck 1:")
     expect tab.stored(:local, "logbook") == first_chart
   }
@@ -98,7 +90,7 @@ test "from the last wreck she can't go back to one in her atlas, and sailing on 
   for typed in ["1", "9999"] {
     sail_to(tab, typed)
     expect text_of(tab, "#trip-refusal") == "You have already charted wreck {typed}."
-    expect tab.value(field) == typed and tab.stored(:local, "logbook") == saved
+    expect tab.value(number_field) == typed and tab.stored(:local, "logbook") == saved
   }
 
   expect text_of(tab, "#next-wreck") == "The next that you haven't charted is wreck 2."
@@ -123,7 +115,7 @@ test "another tab follows her, and one that's behind doesn't sail" {
   for tab in [first, second] {
     expect text_of(tab, "#ship").starts_with("Wreck 500:")
     tab.click("Atlas")
-    expect atlas_column(tab, ":first-child")
+    expect atlas_wrecks(tab).join(" | ")
       == if charts == 0 { "Wreck 1" } else { "Wreck 500 | Wreck 1" }
   }
 }
@@ -146,7 +138,7 @@ test "a voyage that was saved before she could sail by number opens as it was" {
 
   expect tab.count(css(".restart")) == 0 and text_of(tab, "#purse") == "700"
   tab.click("Atlas")
-  expect atlas_column(tab, ":first-child") == "Wreck 2 | Wreck 1 | Wreck 9999"
+  expect atlas_wrecks(tab) == ["Wreck 2", "Wreck 1", "Wreck 9999"]
 }
 
 test "on a phone the field, its button and a refusal fit, and she arrives at the top of the page" {
@@ -155,7 +147,7 @@ test "on a phone the field, its button and a refusal fit, and she arrives at the
   tab.resize(390, 800)
   top = tab.bounding_box(css("h1")).y
   sail_to(tab, "five")
-  (next, input) = (tab.bounding_box("Sail to the next wreck"), tab.bounding_box(field))
+  (next, input) = (tab.bounding_box("Sail to the next wreck"), tab.bounding_box(number_field))
   (button, reason) = (tab.bounding_box("Sail there"), tab.bounding_box(css("#trip-refusal")))
   expect next.y + next.height < input.y and reason.y + reason.height <= 800.0
   expect 0.0 < input.x and input.x + input.width < button.x and button.x + button.width < 390.0
@@ -170,7 +162,7 @@ test "on a phone the field, its button and a refusal fit, and she arrives at the
 test "a refusal is brought into view if the field is at the bottom of the window" {
   tab = open_game(saved: first_chart)
   tab.resize(390, 800)
-  input = tab.bounding_box(field)
+  input = tab.bounding_box(number_field)
   height = (input.y + input.height).ceil().to_int_clamped()
   tab.resize(390, height)
   sail_to(tab, "five")
@@ -191,8 +183,7 @@ test "with a full atlas, sailing on passes over every chart, and 50 are still li
   tab.click("Sail to the next wreck")
   expect text_of(tab, "#ship").starts_with("Wreck 2:")
   tab.click("Atlas")
-  expect atlas_column(tab, ":first-child")
-    == List.filled_by(50, it => "Wreck {9940 + it}").join(" | ")
+  expect atlas_wrecks(tab) == List.filled_by(50, it => "Wreck {9940 + it}")
 }
 
 fn expect_closed(tab: BrowserTab, site: Int) {
@@ -204,7 +195,7 @@ fn expect_closed(tab: BrowserTab, site: Int) {
 
 // Draws the charts of this many wrecks in turn, and stays at the last one's ending.
 fn draw_charts(tab: BrowserTab, count: Int) {
-  for _ in 1..count { playing.sail_on(tab) }
+  for _ in 1..count { sail_on(tab) }
   draw_chart(tab)
 }
 
@@ -215,8 +206,7 @@ test "a wreck stays closed after its chart has left the atlas, and sailing on pa
   dive(tab, 139.0, 80.0)
   draw_charts(tab, 51)
   tab.click("Atlas")
-  expect atlas_column(tab, ":first-child")
-    == List.filled_by(50, it => "Wreck {51 - it}").join(" | ")
+  expect atlas_wrecks(tab) == List.filled_by(50, it => "Wreck {51 - it}")
   tab.click("Close")
   expect_closed(tab, 1)
   tab.reload()
@@ -241,8 +231,7 @@ test "a voyage that was saved with only its atlas opens as it was, and those wre
   expect text_of(tab, "#ship, #purse") == "Wreck 52: the Estrella del Sur, lost in 1656 | 10,000"
   expect tab.count(css(".restart")) == 0
   tab.click("Atlas")
-  expect atlas_column(tab, ":first-child")
-    == List.filled_by(50, it => "Wreck {51 - it}").join(" | ")
+  expect atlas_wrecks(tab) == List.filled_by(50, it => "Wreck {51 - it}")
   tab.click("Close")
   draw_charts(tab, 50)
   expect text_of(tab, "#ship").starts_with("Wreck 101:")
@@ -269,17 +258,15 @@ test "once she has charted every wreck, the ending says so and offers no trip" {
   draw_chart(tab)
   for _ in 0..2 {
     expect text_of(tab, "#next-wreck, #voyage-over") == "You have charted all 9,999 wrecks."
-    expect ["Sail to the next wreck", "Sail there", field].all(it => not tab.is_visible(it))
+    expect ["Sail to the next wreck", "Sail there", number_field].all(it => not tab.is_visible(it))
     tab.click("Atlas")
-    listed = tab.texts(css(".wrecks tbody tr > :first-child"))
+    listed = atlas_wrecks(tab)
     expect listed.size == 50 and listed[..3] == ["Wreck 7", "Wreck 500", "Wreck 1"]
     tab.click("Close")
     tab.reload()
   }
 
   tab.click("Save the chart as a picture")
-
-  // The browser encodes the picture in real time, so no wait on the test's clock is sure to do.
-  while tab.downloads().is_empty() { wait(100ms) }
+  wait_for_download(tab)
   expect tab.downloads().size == 1
 }

@@ -1,24 +1,15 @@
 // Scrolling the page on a phone.
 import json
 import random
-import test_tabs { BrowserTab, css, open_blank_tab, wait }
+import test_tabs { BrowserTab, css, wait }
 import ./helpers { line }
 import ./logbook { Logbook, Reading }
-import ./playing { finish_towing, map_canvas, text_of }
+import ./playing { finish_towing, map_canvas, open_phone, text_of }
 
 with test_tabs
 
 const page: Text = css("html")
 const close_up: Text = css(".close-up")
-
-fn open_phone(width: Int, height: Int) -> BrowserTab {
-  tab = open_blank_tab()
-  tab.add_touch_screen()
-  tab.resize(width, height)
-  tab.set_frame_rate(10)
-  tab.visit("/")
-  tab
-}
 
 fn scrolled(tab: BrowserTab) -> F64 { -tab.bounding_box(page).y }
 

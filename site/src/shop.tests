@@ -1,18 +1,17 @@
 import test_tabs { css, wait }
 import ./playing {
-  dive, finish_towing, on_second_wreck, open_game, pick, plot, sail_on, text_of, tow,
+  dive, dive_offer, draw_chart, finish_towing, on_second_wreck, open_game, pick, plot, sail_on,
+  text_of, tow, towing_offer,
 }
 
 with test_tabs
 
-const buy_towing: Text = css(".shop button", text: "Buy 200 m for 1,000")
-const buy_dive: Text = css(".shop button", text: "Buy a dive for 2,500")
 const limits = "A wreck allows 1,200 m in all. | A wreck allows 5 dives in all."
 
 test "a new player can buy nothing" {
   tab = open_game()
   expect text_of(tab, ".shop small") == limits
-  tab.click(each(buy_towing, buy_dive))
+  tab.click(each(towing_offer, dive_offer))
   expect text_of(tab, ".gauges dd") == "1,050 m | 5 of 5 | 0"
 }
 
@@ -20,21 +19,20 @@ test "she can buy up to 1,200 m and five dives, and what she doesn't use is lost
   set_time_limit(120s)
   tab = open_game(saved: on_second_wreck(28_000))
   expect text_of(tab, ".gauges dd, .shop small") == "450 m | 3 of 3 | 28,000"
-  for _ in 0..3 { tab.click(buy_towing) }
+  for _ in 0..3 { tab.click(towing_offer) }
   expect text_of(tab, ".gauges dd") == "1,050 m | 3 of 3 | 25,000"
-  for _ in 0..2 { tab.click(buy_dive) }
+  for _ in 0..2 { tab.click(dive_offer) }
   expect text_of(tab, ".gauges dd") == "1,050 m | 5 of 5 | 20,000"
 
   tow(tab, 100.0, 100.0, 200.0, 100.0)
-  for button in [buy_towing, buy_dive] { tab.click(button) }
+  for button in [towing_offer, dive_offer] { tab.click(button) }
   expect text_of(tab, ".shop small") == limits
   expect tab.is_visible("Nothing was bought. A wreck allows 1,200 m in all.")
   expect tab.is_visible("Nothing was bought. A wreck allows 5 dives in all.")
   tab.reload()
   expect text_of(tab, ".gauges dd") == "950 m | 5 of 5 | 20,000"
 
-  tab.click("Draw the chart")
-  tab.click("End the search")
+  draw_chart(tab)
   expect text_of(tab, "#total strong, #account li") == "0 doubloons | Spent 8,000 | Profit −8,000"
   tab.click("Sail to the next wreck")
   expect text_of(tab, ".gauges dd") == "450 m | 3 of 3 | 20,000"
@@ -47,17 +45,17 @@ test "two tabs don't spend a doubloon twice, and a find can be spent at once" {
   dive(first, 139.0, 92.0)
   sail_on(first)
   second = open_game()
-  for tab in [first, second] { tab.click(buy_dive) }
+  for tab in [first, second] { tab.click(dive_offer) }
   for tab in [first, second] { expect text_of(tab, ".gauges dd") == "450 m | 4 of 4 | 500" }
   expect second.is_visible("Nothing was bought. It costs 2,500, and you have 500.")
   second.close()
 
-  first.click(buy_towing)
+  first.click(towing_offer)
   expect first.is_visible("Nothing was bought. It costs 1,000, and you have 500.")
   tow(first, 85.0, 130.0, 105.0, 130.0)
   dive(first, 91.0, 117.0)
   expect text_of(first, ".gauges dd") == "430 m | 3 of 4 | 10,500"
-  first.click(buy_towing)
+  first.click(towing_offer)
   expect text_of(first, ".gauges dd") == "630 m | 3 of 4 | 9,500"
 }
 
@@ -72,7 +70,7 @@ test "a tab that missed the news buys nothing with spent money, or for a later w
   )
 
   tab.store(:local, "logbook", news, is_heard: false)
-  tab.click(buy_dive)
+  tab.click(dive_offer)
   expect tab.is_visible("Nothing was bought. {reason}")
   tab.reload()
   expect text_of(tab, "#dives-left") == "3 of 3"
@@ -82,16 +80,16 @@ test "a tab that missed the news buys nothing with spent money, or for a later w
 test "a refusal's toast doesn't cover the shop" {
   tab = open_game(saved: on_second_wreck(1500))
   finish_towing()
-  for target in ["Next echo", buy_dive, buy_dive, buy_towing] { tab.click(target) }
+  for target in ["Next echo", dive_offer, dive_offer, towing_offer] { tab.click(target) }
   expect text_of(tab, ".gauges dd") == "650 m | 3 of 3 | 500"
 }
 
 test "a double click, or Enter held down, buys once" {
   tab = open_game(saved: on_second_wreck(9000))
   if each(true, false) {
-    tab.double_click(buy_towing)
+    tab.double_click(towing_offer)
   } else {
-    tab.focus(buy_towing)
+    tab.focus(towing_offer)
     tab.key_down("enter")
     tab.key_repeat("enter")
     tab.key_up("enter")
