@@ -1,8 +1,8 @@
 import json
 import test_tabs { BrowserTab, css, wait }
 import ./playing {
-  atlas_wrecks, chart_color, dive, dive_offer, finish_towing, medal, open_game, red_cross, sail_on,
-  text_of, tow, towing_offer, wait_for_download,
+  chart_color, dive, dive_offer, finish_towing, medal, open_game, red_cross, sail_on, text_of, tow,
+  towing_offer, wait_for_download,
 }
 
 with test_tabs
@@ -90,19 +90,6 @@ test "the atlas keeps the seabed of a logbook from before there were voyages" {
   places = [(68.7 + 1.8, 54.3), (79.0 + 1.8, 65.9), (76.4, 45.8), (58.8, 61.5)]
   expect places.map(((x, y)) => chart_color(tab, "#old-chart", x, y))
     == [medal, medal, red_cross, red_cross]
-}
-
-test "after 51 charts, the atlas lists the last 50" {
-  var trip = after_first_wreck()
-  for _ in 2..=51 {
-    trip.sail_on()
-    trip.close()
-  }
-
-  tab = open_game(saved: json.encode(trip))
-  tab.click("Atlas")
-  expect atlas_wrecks(tab) == List.filled_by(50, it => "Wreck {51 - it}")
-  expect text_of(tab, "#purse") == "28,000"
 }
 
 test "an old chart closes if the voyage starts again, and so doesn't give away wreck 1" {

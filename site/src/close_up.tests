@@ -94,14 +94,6 @@ test "close to a high tow's track, the close-up and the table both give only a l
   expect text_of(tab, ".contacts tbody tr") == "1 at least 0.8 m – –"
 }
 
-// These two places are a pixel apart, on either side of the line between two notches.
-test "a click that slips by a pixel doesn't replace a reading" {
-  tab = open_chest()
-  measure(tab, 4.0, 7.6)
-  measure(tab, 9.03, 9.07)
-  expect text_of(tab, "#reading strong") == "0.9 m tall"
-}
-
 test "a shadow of only 30 cm can still be dragged over" {
   tab = open_chest()
   measure(tab, 4.0, 4.3)

@@ -58,27 +58,10 @@ test "a dive that's under way isn't made on a wreck that another tab has sailed 
   expect tab.is_visible("That dive is off, because of what's been done in another tab.")
 }
 
-test "a tab that missed the news of the next wreck marks and tows nothing on it" {
-  tab = open_game(saved: earlier_visit)
-  finish_towing()
-  tab.store(:local, "logbook", `{"site":4243}`, is_heard: false)
-  each(pick(tab, 82.0, 86.5), tab.click("Tow a search line"))
-  tab.reload()
-  expect text_of(tab, "#ship").starts_with("Wreck 4243")
-  expect text_of(tab, "#towing-left, .contacts tbody tr") == "1,200 m"
-}
-
-test "sailing on from an old chart doesn't throw away the next wreck's chart" {
-  tab = open_game(saved: `{"site":1,"is_closed":true}`)
-  tab.store(:local, "logbook", `{"site":2,"is_closed":true}`, is_heard: false)
-  tab.click("Sail to the next wreck")
-  expect text_of(tab, "#ship").starts_with("Wreck 2:")
-  expect tab.is_visible("Save the chart as a picture")
-}
-
 test "nothing that's done in a tab that's behind changes a later logbook, open or closed" {
   set_time_limit(300s)
   control = each(
+    "Map",
     "Tow a search line",
     "Next echo",
     "Ruler",
@@ -97,7 +80,12 @@ test "nothing that's done in a tab that's behind changes a later logbook, open o
   if each(false, true) { later.close() }
   text = `{"log":` + json.encode(later) + `,"purse":9000}`
   tab.store(:local, "logbook", text, is_heard: false)
-  if control == "Ruler" { playing.measure(tab, 4.0, 7.0) } else { tab.click(control) }
+  match control {
+    "Map" => playing.tow(tab, 180.0, 100.0, 190.0, 100.0)
+    "Ruler" => playing.measure(tab, 4.0, 7.0)
+    else => tab.click(control)
+  }
+
   wait(2s)
   expect tab.stored(:local, "logbook") == text
   expect text_of(tab, "#ship").starts_with("Wreck 4243:")

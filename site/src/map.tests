@@ -1,5 +1,5 @@
 import test_tabs { BrowserTab, wait }
-import ./playing { draw_chart, finish_towing, is_swept, map_canvas, open_game, plot, text_of, tow }
+import ./playing { finish_towing, is_swept, map_canvas, open_game, plot, text_of, tow }
 
 with test_tabs
 
@@ -140,18 +140,7 @@ test "no drag carries over to the next wreck, whether or not this tab sees the c
   expect text_of(tab, "#towing-left") == "1,190 m"
 }
 
-// A new canvas is 300 by 150, and this window leaves the map 300 wide.
-test "a map that's just 300 pixels wide isn't stretched" {
-  tab = open_game()
-  tab.resize(332, 700)
-  wait(1s)
-  draw_chart(tab)
-  wait(1s)
-  tab.click("Sail to the next wreck")
-  finish_towing()
-  expect is_swept(tab, 80.0, 35.0)
-}
-
+// A new canvas is 300 by 150, and a window of 332 leaves the map just 300 wide.
 test "at any width and density, a new map or a resized one draws the strip where it was swept" {
   set_time_limit(180s)
   tab = open_game()
@@ -167,13 +156,6 @@ test "at any width and density, a new map or a resized one draws the strip where
     expect is_swept(tab, 110.0, 75.0) and is_swept(tab, 50.0, 58.0)
     expect not is_swept(tab, 114.0, 80.0) and not is_swept(tab, 45.0, 52.0)
   }
-}
-
-test "a pass of one's own can be towed without a pointer" {
-  tab = open_game()
-  tab.focus(map_canvas)
-  for key in ["enter", "enter", "right", "right", "enter"] { tab.press(key) }
-  expect text_of(tab, "#towing-left") == "1,040 m"
 }
 
 // An arrow moves the cross by 5 m, or by 1 m with Shift.

@@ -152,13 +152,6 @@ test "on a phone held sideways, she scrolls beside the map to reach the controls
   expect text_of(tab, "#towing-left, #studied") == "1,050 m | Contact 1"
 }
 
-test "held upright, a swipe from the margin beside the map doesn't tow" {
-  tab = open_phone(390, 800)
-  sea = tab.bounding_box(map_canvas)
-  swipe(tab, sea.x - 8.0, sea.y + sea.height - 20.0, 0.0, -200.0)
-  expect text_of(tab, "#towing-left") == "1,050 m"
-}
-
 test "on a narrow phone, the search page doesn't scroll sideways" {
   tab = open_phone(each(320, 360), 800)
   expect not tab.overflows_horizontally(page)

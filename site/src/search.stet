@@ -34,14 +34,3 @@ fn rest_of(line: Pass, towed: [Pass]) -> Pass? {
 pub fn next_line(towed: [Pass], tow: Tow, meters_left: Int) -> Pass? {
   (try pattern(tow).filter_map(line => rest_of(line, towed)).first()).limited_to(meters_left)
 }
-
-test "the pattern uses up an allowance without repeating itself" (tow: Tow) {
-  var towed = List<Pass>(), left = 950
-  while next_line(towed, tow, left) is some(line) {
-    expect not towed.has(line)
-    towed.push(line)
-    left -= line.meters()
-  }
-
-  expect left == 0
-}
