@@ -1,5 +1,6 @@
 import test_tabs { BrowserTab, css }
 import ./playing { dive, draw_chart, finish_towing, map_canvas, open_game, text_of, tow }
+import ./saves { first_ending }
 
 with test_tabs
 
@@ -22,12 +23,13 @@ test "the page survives a player who does things at random" {
   tab.run_random_steps(60)
 }
 
-// A logbook that has raised two of wreck 1's chests, and drawn the chart.
-const first_chart = `{"site":1,"is_closed":true,"dives":[{"thing":8,"passes_before":0},{"thing":9,"passes_before":0}]}`
-
 test "on a phone, the map is near the top, nothing covers it, and nothing scrolls sideways" {
   set_time_limit(120s)
-  tab = open_game(saved: first_chart, window: (390, 800), has_touch: each(false, true))
+  tab = open_game(
+    saved: first_ending(dives: [8, 9]),
+    window: (390, 800),
+    has_touch: each(false, true),
+  )
   (chart, buttons) = (tab.bounding_box(css("#chart")), tab.bounding_box("Zoom in"))
   expect buttons.y >= chart.y + chart.height
   tab.click("Sail to the next wreck")
@@ -69,7 +71,7 @@ fn tab_to(tab: BrowserTab, label: Str) {
 
 test "buying, and opening and leaving an old chart, take only the keyboard" {
   set_time_limit(120s)
-  tab = open_game(saved: first_chart)
+  tab = open_game(saved: first_ending(dives: [8, 9]))
   tab.resize(390, 800)
   old_chart = "Santa Marisol: see the chart of wreck 1"
   for label in [
@@ -93,7 +95,7 @@ test "buying, and opening and leaving an old chart, take only the keyboard" {
 
 test "the page survives a player who does things at random, with a purse and an atlas" {
   set_time_limit(180s)
-  tab = open_game(saved: first_chart)
+  tab = open_game(saved: first_ending(dives: [8, 9]))
   tab.click("Sail to the next wreck")
   tab.run_random_steps(60)
 }

@@ -1,9 +1,9 @@
-import json
 import test_tabs { BrowserTab, css, wait }
 import ./playing {
   chart_color, dive, dive_offer, finish_towing, medal, open_game, red_cross, sail_on, text_of, tow,
   towing_offer, wait_for_download,
 }
+import ./saves { first_ending }
 
 with test_tabs
 
@@ -35,16 +35,7 @@ test "a wreck enters the atlas when its chart is drawn, and its finds are paid f
 }
 
 // She has raised two chests, a rock, the bell and some silver, and drawn the chart.
-fn after_first_wreck() -> voyage.Voyage {
-  var trip = voyage.Voyage()
-  for thing in [9, 8, 20, 10, 6] {
-    trip.mark(thing)
-    expect trip.dive(thing)
-  }
-
-  trip.close()
-  trip
-}
+fn after_five_dives() -> Text { first_ending(dives: [9, 8, 20, 10, 6]) }
 
 // The colors at a raised chest, the bell and the chest that was missed.
 fn sample(tab: BrowserTab, chart: Str) -> List<(Int, Int, Int)> {
@@ -53,7 +44,7 @@ fn sample(tab: BrowserTab, chart: Str) -> List<(Int, Int, Int)> {
 
 test "an old chart is as it was drawn, can be saved, and looking at it changes nothing" {
   set_time_limit(180s)
-  tab = open_game(saved: json.encode(after_first_wreck()))
+  tab = open_game(saved: after_five_dives())
   expect sample(tab, "#chart") == [medal, medal, red_cross]
   tab.click("Sail to the next wreck")
   for _ in 0..3 { tab.click(towing_offer) }
@@ -93,7 +84,7 @@ test "the atlas keeps the seabed of a logbook from before there were voyages" {
 }
 
 test "an old chart closes if the voyage starts again, and so doesn't give away wreck 1" {
-  tab = open_game(saved: json.encode(after_first_wreck()))
+  tab = open_game(saved: after_five_dives())
   tab.click("Atlas")
   tab.click("Santa Marisol: see the chart of wreck 1")
   expect tab.count(css("#old-chart")) == 1
@@ -102,7 +93,7 @@ test "an old chart closes if the voyage starts again, and so doesn't give away w
 }
 
 test "an old chart opens in the middle of the window" {
-  tab = open_game(saved: json.encode(after_first_wreck()))
+  tab = open_game(saved: after_five_dives())
   tab.resize(each(1280, 390), 800)
   tab.click("Atlas")
   tab.click("Santa Marisol: see the chart of wreck 1")

@@ -1,5 +1,7 @@
 import test_tabs { BrowserTab, css, wait }
+import ./helpers { line }
 import ./playing { drag_ruler, finish_towing, measure, open_game, pick, plot, text_of, tow }
+import ./saves { save_of }
 
 with test_tabs
 
@@ -158,15 +160,11 @@ test "a pass that reaches a contact in the middle of a drag doesn't take the rul
 // The passes are swept again after a reload, so they arrive just as they do when they're towed.
 test "once the ruler is in use, by any means, its close-up stays while later passes arrive" {
   set_time_limit(120s)
-  latest = each("null", `{"pass":1,"start":1100,"tip":1300}`)
-  tab = open_game(
-    saved: `{"site":1,"contacts":[{"thing":9,"reading":`
-      + latest
-      + `}],"passes":[`
-      + `{"from":{"x":135,"y":95},"to":{"x":145,"y":95},"tow":"low"},`
-      + `{"from":{"x":149,"y":140},"to":{"x":149,"y":75},"tow":"low"}]}`
-  )
-
+  var log = logbook.Logbook(1)
+  expect log.tow(line(135.0, 95.0, 145.0, 95.0)) and log.tow(line(149.0, 140.0, 149.0, 75.0))
+  log.mark(9)
+  if each(false, true) { log.measure(9, Reading { pass: 1, start: 1100, tip: 1300 }) }
+  tab = open_game(saved: save_of(log))
   wait(500ms)
   tab.click("Study contact 1")
   each(

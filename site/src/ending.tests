@@ -4,6 +4,7 @@ import ./playing {
   chart_color, dive, draw_chart, finish_towing, is_swept, medal, open_game, pick, red_cross,
   text_of, tow, wait_for_download,
 }
+import ./saves { charted, save_of }
 import ./seabed { Seabed }
 
 with test_tabs
@@ -80,7 +81,7 @@ test "the chart marks a find, a wasted dive and the gold that was missed, and ca
 // On wreck 2, the end of the gold's label lies over a reef, and the paper's red is over 220.
 test "the chart draws an arc through a piece's ring, and leaves a reef blank around a label" {
   set_time_limit(120s)
-  tab = open_game(saved: `{"site":2,"is_original":false,"is_closed":true}`)
+  tab = open_game(saved: save_of(charted(2)))
   tab.resize(1920, 1300)
   seabed = Seabed(2)
   for jar in seabed.things.filter(it => it.shape is :cargo(:jar)) {

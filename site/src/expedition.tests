@@ -1,6 +1,8 @@
-import json
 import test_tabs { open_tab, wait }
+import ./helpers { line }
+import ./logbook { Logbook }
 import ./playing { draw_chart, finish_towing, open_game, pick, text_of }
+import ./saves { on_wreck, save_of }
 
 with test_tabs
 
@@ -46,15 +48,22 @@ test "the first wreck follows the last" {
   expect text_of(tab, "#ship") == "Wreck 1: the Santa Marisol, lost in 1683"
 }
 
+// She has towed from (125, 95) to (155, 95) and marked thing 9, which on wreck 1 is a gold chest.
+fn marked_on(site: SiteNumber) -> Logbook {
+  var marked = Logbook(site)
+  expect marked.tow(line(125.0, 95.0, 155.0, 95.0))
+  marked.mark(9)
+  marked
+}
+
 // A browser may freeze a hidden tab in the middle of a descent, for as long as it likes.
 test "a dive that's under way isn't made on a wreck that another tab has sailed to since" {
-  tab = open_game(saved: earlier_visit)
-  finish_towing()
-  pick(tab, 82.0, 86.5)
+  tab = open_game(saved: save_of(marked_on(1)))
+  tab.click("Study contact 1")
   tab.click("Dive on it")
-  tab.store(:local, "logbook", `{"site":4243,"contacts":[{"thing":8}]}`)
+  tab.store(:local, "logbook", save_of(marked_on(2)))
   wait(2s)
-  expect text_of(tab, "#dives-left, #purse") == "5 of 5 | 0"
+  expect text_of(tab, "#dives-left, #purse") == "3 of 3 | 0"
   expect tab.is_visible("That dive is off, because of what's been done in another tab.")
 }
 
@@ -69,16 +78,15 @@ test "nothing that's done in a tab that's behind changes a later logbook, open o
     "End the search",
     "Sail to the next wreck",
   )
-  tab = open_game(saved: earlier_visit)
+  tab = open_game(saved: save_of(marked_on(1)))
   wait(1s)
-  tab.click("Study contact 2")
+  tab.click("Study contact 1")
   if control == "End the search" { tab.click("Draw the chart") }
   if control == "Sail to the next wreck" { draw_chart(tab) }
 
-  var later = logbook.Logbook(4243)
-  later.mark(8)
+  var later = marked_on(2)
   if each(false, true) { later.close() }
-  text = `{"log":` + json.encode(later) + `,"purse":9000}`
+  text = save_of(later, purse: 9000)
   tab.store(:local, "logbook", text, is_heard: false)
   match control {
     "Map" => playing.tow(tab, 180.0, 100.0, 190.0, 100.0)
@@ -88,7 +96,7 @@ test "nothing that's done in a tab that's behind changes a later logbook, open o
 
   wait(2s)
   expect tab.stored(:local, "logbook") == text
-  expect text_of(tab, "#ship").starts_with("Wreck 4243:")
+  expect text_of(tab, "#ship").starts_with("Wreck 2:")
 }
 
 const cut_off = `{"site":37,"passes":[{"fro`
@@ -110,7 +118,7 @@ test "a logbook that was cut off gets a notice, and its text is kept" {
 test "whatever can't be read is kept, and the notice stays just until it's dismissed" {
   set_time_limit(300s)
   twice_marked = `{"site":2,"contacts":[{"thing":8},{"thing":8}]}`
-  in_debt = `{"log":{"site":2},"purse":-500}`
+  in_debt = on_wreck(2, purse: -500)
   (text, does_tow) = (each(cut_off, "", `{"site":0}`, twice_marked, in_debt), each(false, true))
   tab = open_game(saved: text)
   if does_tow { tab.click("Tow a search line") }
@@ -172,7 +180,7 @@ test "a second unreadable logbook gets its own notice, and doesn't replace the f
 }
 
 test "a first visit and a logbook that can be read get no notice" {
-  tab = each(open_game(), open_game(saved: earlier_visit))
+  tab = each(open_game(), open_game(saved: on_wreck(2)), open_game(saved: earlier_visit))
   expect not tab.is_visible(notice)
   tab.click("Tow a search line")
   expect not tab.is_visible(notice) and tab.stored(:local, "logbook.unread") is none

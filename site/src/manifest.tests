@@ -1,5 +1,7 @@
 import test_tabs { css, wait }
+import ./logbook { Logbook }
 import ./playing { open_game, text_of }
+import ./saves { save_of }
 
 with test_tabs
 
@@ -14,9 +16,9 @@ test "the manifest runs from heavy to light, and shows what to look for" {
 }
 
 test "a later wreck has its own manifest, which the story and the divers follow" {
-  tab = open_game(
-    saved: `{"purse":0,"log":{"site":3,"is_original":false,"contacts":[{"thing":8}]}}`
-  )
+  var log = Logbook(3)
+  log.mark(8)
+  tab = open_game(saved: save_of(log))
   expect text_of(tab, "li :is(small, h3)")
     == "×1 2,460 kg | Anchor | ×1 1,480 kg | Cannon | ×4 1,010 kg | Gold chest | ×1 590 kg | "
       + "Ship's bell | ×3 380 kg | Silver bars | ×5 205 kg | Olive jar | ×2 70 kg | Tallow crate"

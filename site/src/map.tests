@@ -1,5 +1,8 @@
 import test_tabs { BrowserTab, wait }
+import ./helpers { line }
+import ./logbook { Logbook }
 import ./playing { finish_towing, is_swept, map_canvas, open_game, plot, text_of, tow }
+import ./saves { first_ending, on_wreck, save_of }
 
 with test_tabs
 
@@ -112,7 +115,7 @@ test "a drag with Shift pans, as the help says" {
 test "a finger that's down as the search ends doesn't stop the next wreck from being towed" {
   tab = open_game()
   tab.finger_down(map_canvas, 100.0, 100.0)
-  tab.store(:local, "logbook", `{"site":1,"is_closed":true}`)
+  tab.store(:local, "logbook", first_ending())
   tab.finger_up()
   tab.click("Sail to the next wreck")
   tab.finger_down(map_canvas, 100.0, 200.0, finger: 2)
@@ -132,12 +135,12 @@ test "no drag carries over to the next wreck, whether or not this tab sees the c
     plot(tab, 180.0, 100.0, 220.0, 100.0)
   }
 
-  if each(false, true) { tab.store(:local, "logbook", `{"site":1,"is_closed":true}`) }
-  tab.store(:local, "logbook", `{"site":2}`)
+  if each(false, true) { tab.store(:local, "logbook", first_ending()) }
+  tab.store(:local, "logbook", on_wreck(2))
   if is_touch { tab.finger_up() } else { tab.pointer_up() }
-  expect text_of(tab, "#towing-left") == "1,200 m"
+  expect text_of(tab, "#towing-left") == "450 m"
   tow(tab, 180.0, 100.0, 190.0, 100.0)
-  expect text_of(tab, "#towing-left") == "1,190 m"
+  expect text_of(tab, "#towing-left") == "440 m"
 }
 
 // A new canvas is 300 by 150, and a window of 332 leaves the map just 300 wide.
@@ -147,7 +150,7 @@ test "at any width and density, a new map or a resized one draws the strip where
   (width, density) = each((232, 1.5), (332, 1.0), (390, 3.0))
   tab.resize(width, 700, pixel_ratio: density)
   wait(300ms)
-  tab.store(:local, "logbook", `{"site":1,"is_closed":true}`)
+  tab.store(:local, "logbook", first_ending())
   tab.click("Sail to the next wreck")
   finish_towing()
   for next_width in [width, 1280, 333, 332] {
@@ -171,9 +174,10 @@ test "the keys write the same logbook as a pointer that's pressed and let go at 
   set_time_limit(180s)
   (x1, y1, x2, y2) =
     each((133, 91, 112, 74), (120, 12, 131, -9), (100, 80, 170, 83), (139, 80, 139, 80))
-  saved = `{"site":1,"passes":[{"from":{"x":135,"y":95},"to":{"x":145,"y":95},"tow":"low"}`
-    + `,{"from":{"x":0,"y":0},"to":{"x":230,"y":0},"tow":"low"}`.repeat(5)
-    + `]}`
+  var log = Logbook(1)
+  expect log.tow(line(135.0, 95.0, 145.0, 95.0))
+  for _ in 0..5 { expect log.tow(line(0.0, 0.0, 230.0, 0.0)) }
+  saved = save_of(log)
   tab = open_game(saved: saved)
   tab.click("High and wide")
   wait(300ms)

@@ -1,5 +1,7 @@
 import test_tabs { TestColor }
+import ./logbook { Logbook }
 import ./playing { map_canvas, map_color, open_game, pick, plot, tow }
+import ./saves { save_of }
 import ./seabed
 
 with test_tabs
@@ -41,7 +43,7 @@ test "a line that's being plotted shows the strip that it would sweep" {
 }
 
 test "the cross is drawn where it's steered, and a map that's zoomed in follows it" {
-  tab = open_game(saved: `{"site":1}`)
+  tab = open_game(saved: save_of(Logbook(1)))
   tab.press_in(map_canvas, "enter")
   for key in ["right", "right", "down"] { tab.press(key) }
   expect is_mark(map_color(tab, 130.0, 85.0)) and not is_mark(map_color(tab, 120.0, 80.0))
@@ -53,7 +55,7 @@ test "the cross is drawn where it's steered, and a map that's zoomed in follows 
 test "on a phone, neither the current's legend nor the scale covers the wreck's label" {
   set_time_limit(120s)
   site = each(3, 59)
-  tab = open_game(saved: `{"is_original":false,"site":` + "{site}}")
+  tab = open_game(saved: save_of(Logbook(site)))
   tab.resize(390, 800)
   bottom = seabed.Seabed(site)
   hull = bottom.sinking_point

@@ -93,15 +93,6 @@ pub fn dive(tab: BrowserTab, x: F64, y: F64) {
   tab.click("Back aboard")
 }
 
-// A saved voyage that has just reached wreck 2. There are gold chests at (91, 117), (97, 115) and
-// (103, 115).
-pub fn on_second_wreck(purse: Int) -> Text {
-  `{"purse":`
-    + "{purse}"
-    + `,"log":{"site":2,"is_original":false,`
-    + `"passes":[{"from":{"x":15,"y":115},"to":{"x":135,"y":25},"tow":"low"}]}}`
-}
-
 // Gives up the dives that are left.
 pub fn draw_chart(tab: BrowserTab) {
   tab.click("Draw the chart")

@@ -1,10 +1,13 @@
 // Sailing to a wreck by its number.
 import json
 import test_tabs { BrowserTab, css }
+import ./logbook { Logbook }
 import ./playing {
   atlas_wrecks, chart_color, dive, draw_chart, finish_towing, medal, number_field, open_game,
   sail_on, sail_to, text_of, tow, wait_for_download,
 }
+import ./saves { charted, first_ending, full_atlas, save_of }
+import ./seabed { SiteNumber }
 import ./voyage
 
 with test_tabs
@@ -12,10 +15,7 @@ with test_tabs
 const not_a_wreck = "A wreck's number is a whole number from 1 to 9,999."
 const behind = "That trip is off, because of what's been done in another tab."
 
-// This is written out as the page saved it before she could sail by number. She has raised the
-// chest at (139, 80), and drawn wreck 1's chart.
-const first_chart = `{"purse":10000,"left_behind":[],"log":{"site":1,"is_closed":true,`
-  + `"dives":[{"thing":9,"passes_before":0}]}}`
+fn one_chest_up() -> Text { first_ending(dives: [9]) }
 
 fn arrival(tab: BrowserTab) -> Text { text_of(tab, "#ship, .gauges dd, .prize small") }
 
@@ -62,7 +62,7 @@ test "she sails to wreck 500, on to 501 and back to 20, and the atlas has them i
 
 test "what isn't a wreck's number is refused with a reason, and stays there to correct" {
   set_time_limit(120s)
-  tab = open_game(saved: first_chart)
+  tab = open_game(saved: one_chest_up())
   for typed in ["", "0", "10000", "-3", "2.5", "1e3", "five"] {
     tab.type(number_field, typed)
     expect text_of(tab, "#trip-refusal") == ""
@@ -71,7 +71,7 @@ test "what isn't a wreck's number is refused with a reason, and stays there to c
     expect tab.value(number_field) == typed
       and tab.attribute(number_field, "aria-invalid") == "true"
     expect text_of(tab, "#ship").starts_with("Wreck 1:")
-    expect tab.stored(:local, "logbook") == first_chart
+    expect tab.stored(:local, "logbook") == one_chest_up()
   }
 
   sail_to(tab, " 1,234 ")
@@ -81,7 +81,7 @@ test "what isn't a wreck's number is refused with a reason, and stays there to c
 
 test "from the last wreck she can't go back to one in her atlas, and sailing on passes over it" {
   set_time_limit(120s)
-  tab = open_game(saved: first_chart)
+  tab = open_game(saved: one_chest_up())
   sail_to(tab, "9999")
   expect arrival(tab)
     == "Wreck 9999: the Estrella del Sur, lost in 1637 | 450 m | 3 of 3 | 10,000 | ×2 585 kg"
@@ -100,14 +100,14 @@ test "from the last wreck she can't go back to one in her atlas, and sailing on 
 
 test "another tab follows her, and one that's behind doesn't sail" {
   set_time_limit(120s)
-  (first, second) = (open_game(saved: first_chart), open_game())
+  (first, second) = (open_game(saved: one_chest_up()), open_game())
   sail_to(first, "500")
   expect text_of(second, "#ship").starts_with("Wreck 500:")
   if each(false, true) { draw_chart(first) }
   (news, charts) = (first.stored(:local, "logbook"), first.count(css("#chart")))
 
   // The second tab is taken back to wreck 1's ending, and doesn't hear the news again.
-  second.store(:local, "logbook", first_chart)
+  second.store(:local, "logbook", one_chest_up())
   second.store(:local, "logbook", news, is_heard: false)
   sail_to(second, "20")
   expect second.is_visible(behind) and second.stored(:local, "logbook") == news
@@ -121,13 +121,25 @@ test "another tab follows her, and one that's behind doesn't sail" {
 }
 
 test "a tab is behind even if the voyage has come round to the same wreck's ending" {
-  tab = open_game(saved: first_chart)
-  news = `{"purse":0,"log":{"site":1,"is_closed":true},"left_behind":[{"site":7,"is_closed":true}]}`
+  tab = open_game(saved: one_chest_up())
+  news = save_of(charted(1), left_behind: [charted(7)])
   tab.store(:local, "logbook", news, is_heard: false)
   sail_to(tab, "20")
   expect tab.is_visible(behind) and tab.stored(:local, "logbook") == news
   tab.click("Sail there")
   expect text_of(tab, "#ship").starts_with("Wreck 20:")
+}
+
+// This is written out as the page saved it before she could sail by number. She has raised the
+// chest at (139, 80), and drawn wreck 1's chart.
+const before_numbers = `{"purse":10000,"left_behind":[],"log":{"site":1,"is_closed":true,`
+  + `"dives":[{"thing":9,"passes_before":0}]}}`
+
+test "from a voyage that was saved before she could sail by number, she can" {
+  tab = open_game(saved: before_numbers)
+  expect_closed(tab, 1)
+  sail_to(tab, "500")
+  expect text_of(tab, "#ship, #purse") == "Wreck 500: the Estrella del Sur, lost in 1660 | 10,000"
 }
 
 test "a voyage that was saved before she could sail by number opens as it was" {
@@ -143,7 +155,7 @@ test "a voyage that was saved before she could sail by number opens as it was" {
 
 test "on a phone the field, its button and a refusal fit, and she arrives at the top of the page" {
   set_time_limit(120s)
-  tab = open_game(saved: first_chart)
+  tab = open_game(saved: one_chest_up())
   tab.resize(390, 800)
   top = tab.bounding_box(css("h1")).y
   sail_to(tab, "five")
@@ -160,7 +172,7 @@ test "on a phone the field, its button and a refusal fit, and she arrives at the
 }
 
 test "a refusal is brought into view if the field is at the bottom of the window" {
-  tab = open_game(saved: first_chart)
+  tab = open_game(saved: one_chest_up())
   tab.resize(390, 800)
   input = tab.bounding_box(number_field)
   height = (input.y + input.height).ceil().to_int_clamped()
@@ -219,15 +231,11 @@ test "a wreck stays closed after its chart has left the atlas, and sailing on pa
   expect text_of(tab, "#ship, #purse") == "Wreck 52: the Estrella del Sur, lost in 1656 | 10,000"
 }
 
-// This is written out as the page saved it when it kept no record beyond the atlas.
-fn at_wreck_52() -> Text {
-  charts = List.filled_by(50, it => `{"is_original":false,"is_closed":true,"site":` + "{51 - it}\}")
-  `{"log":{"site":52,"is_original":false},"purse":10000,"left_behind":[` + charts.join(",") + `]}`
-}
-
 test "a voyage that was saved with only its atlas opens as it was, and those wrecks stay closed" {
   set_time_limit(300s)
-  tab = open_game(saved: at_wreck_52())
+  tab = open_game(
+    saved: save_of(Logbook(52), purse: 10_000, left_behind: full_atlas(), long_ago: none)
+  )
   expect text_of(tab, "#ship, #purse") == "Wreck 52: the Estrella del Sur, lost in 1656 | 10,000"
   expect tab.count(css(".restart")) == 0
   tab.click("Atlas")
@@ -241,11 +249,8 @@ test "a voyage that was saved with only its atlas opens as it was, and those wre
 // She has charted every wreck but 7, and the last was 500.
 fn all_but_one() -> Text {
   sites = List.filled_by(9999, it => it + 1).filter(it => it != 7 and it != 500)
-  charts = sites[..50].map(it => `{"is_closed":true,"site":` + "{it}\}").join(",")
-  `{"log":{"site":500,"is_closed":true},"purse":0,"left_behind":[`
-    + charts
-    + `],"long_ago":`
-    + "{json.encode(sites[50..].map(it => it))}\}"
+  charts = sites[..50].map(it => charted(SiteNumber(it)))
+  save_of(charted(500), left_behind: charts, long_ago: sites[50..].map(it => it))
 }
 
 test "once she has charted every wreck, the ending says so and offers no trip" {

@@ -1,10 +1,10 @@
 // Scrolling the page on a phone.
-import json
 import random
 import test_tabs { BrowserTab, css, wait }
 import ./helpers { line }
 import ./logbook { Logbook, Reading }
 import ./playing { finish_towing, map_canvas, open_phone, text_of }
+import ./saves { save_of }
 
 with test_tabs
 
@@ -96,7 +96,7 @@ fn two_readings() -> Text {
   log.mark(9)
   log.measure(9, Reading { pass: 0, start: 1620, tip: 1960 })
   log.measure(9, Reading { pass: 1, start: 2000, tip: 2100 })
-  json.encode(log)
+  save_of(log)
 }
 
 // How far a swipe goes sideways for each pixel up. The last is only just steep enough to scroll.
@@ -104,8 +104,7 @@ const slants = [0.0, 0.5, 0.9, 0.99]
 
 test "wherever a swipe starts, and however it slants, it changes nothing if the page scrolls" {
   set_time_limit(400s)
-  tab = open_phone(390, 500)
-  tab.store(:local, "logbook", two_readings())
+  tab = open_phone(390, 500, saved: two_readings())
   wait(2s)
   tab.tap("Study contact 1")
   tab.tap("Pass 1 · 090°")
@@ -194,15 +193,14 @@ fn crowded() -> Text {
     expect log.dive(thing)
   }
 
-  `{"purse":123456789,"log":` + json.encode(log) + `}`
+  save_of(log, purse: 123_456_789)
 }
 
 const phones = [(320, 568), (340, 720), (360, 800), (375, 667), (390, 844), (440, 956), (411, 1096)]
 
 test "every phone fits the page, and held sideways it has the whole map with room beside it" {
   set_time_limit(400s)
-  tab = open_phone(390, 800)
-  tab.store(:local, "logbook", crowded())
+  tab = open_phone(390, 800, saved: crowded())
   finish_towing()
   tab.tap("Next echo")
   for (short, long) in phones {

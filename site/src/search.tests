@@ -1,7 +1,8 @@
 import test_tabs { BrowserTab }
 import ./helpers { line }
 import ./plane { point }
-import ./playing { on_second_wreck, open_game, text_of, towing_offer }
+import ./playing { open_game, text_of, towing_offer }
+import ./saves { on_wreck }
 import ./voyage { Voyage }
 
 // Presses the button, and gives the ends of the pass that's then the last to be saved.
@@ -15,7 +16,7 @@ fn press(tab: BrowserTab) -> Text {
 test "the next press tows the rest of a line that was cut short, even after a reload"
     with test_tabs {
   set_time_limit(120s)
-  tab = open_game(saved: on_second_wreck(10_000))
+  tab = open_game(saved: on_wreck(2, purse: 10_000))
   expect press(tab) == "(0, 133) to (240, 133)"
   expect press(tab) == "(0, 80) to (210, 80)"
   tab.click(towing_offer)
@@ -30,7 +31,7 @@ test "the next press tows the rest of a line that was cut short, even after a re
 
 test "each height keeps its own place in the pattern" with test_tabs {
   set_time_limit(120s)
-  tab = open_game(saved: on_second_wreck(10_000))
+  tab = open_game(saved: on_wreck(2, purse: 10_000))
   tab.click("High and wide")
   expect press(tab) == "(0, 120) to (240, 120)"
   expect press(tab) == "(0, 40) to (210, 40)"
@@ -87,10 +88,10 @@ test "however they're cut short, search lines tow each meter of the pattern once
 }
 
 test "a tab that missed another's search line doesn't tow it again" with test_tabs {
-  tab = open_game(saved: on_second_wreck(0))
+  tab = open_game(saved: on_wreck(2))
   expect press(tab) == "(0, 133) to (240, 133)"
   news = tab.stored(:local, "logbook")
-  tab.store(:local, "logbook", on_second_wreck(0))
+  tab.store(:local, "logbook", on_wreck(2))
   tab.store(:local, "logbook", news, is_heard: false)
   expect press(tab) == "(0, 80) to (210, 80)"
 }

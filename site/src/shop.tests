@@ -1,8 +1,9 @@
 import test_tabs { css, wait }
 import ./playing {
-  dive, dive_offer, draw_chart, finish_towing, on_second_wreck, open_game, pick, plot, sail_on,
-  text_of, tow, towing_offer,
+  dive, dive_offer, draw_chart, finish_towing, open_game, pick, plot, sail_on, text_of, tow,
+  towing_offer,
 }
+import ./saves { on_wreck }
 
 with test_tabs
 
@@ -17,7 +18,7 @@ test "a new player can buy nothing" {
 
 test "she can buy up to 1,200 m and five dives, and what she doesn't use is lost" {
   set_time_limit(120s)
-  tab = open_game(saved: on_second_wreck(28_000))
+  tab = open_game(saved: on_wreck(2, purse: 28_000))
   expect text_of(tab, ".gauges dd, .shop small") == "450 m | 3 of 3 | 28,000"
   for _ in 0..3 { tab.click(towing_offer) }
   expect text_of(tab, ".gauges dd") == "1,050 m | 3 of 3 | 25,000"
@@ -60,32 +61,28 @@ test "two tabs don't spend a doubloon twice, and a find can be spent at once" {
 }
 
 test "a tab that missed the news buys nothing with spent money, or for a later wreck" {
-  tab = open_game(saved: on_second_wreck(3000))
-  (news, reason) = each(
-    (on_second_wreck(500), "It costs 2,500, and you have 500."),
-    (
-      on_second_wreck(3000).replace(`"site":2`, `"site":3`),
-      "That search has been ended in another tab.",
-    ),
+  tab = open_game(saved: on_wreck(2, purse: 3000))
+  (site, purse, reason) = each(
+    (2, 500, "It costs 2,500, and you have 500."),
+    (3, 3000, "That search has been ended in another tab."),
   )
 
-  tab.store(:local, "logbook", news, is_heard: false)
+  tab.store(:local, "logbook", on_wreck(site, purse: purse), is_heard: false)
   tab.click(dive_offer)
   expect tab.is_visible("Nothing was bought. {reason}")
   tab.reload()
-  expect text_of(tab, "#dives-left") == "3 of 3"
-  expect news.starts_with(`{"purse":` + text_of(tab, "#purse").replace(",", "") + ",")
+  expect text_of(tab, "#dives-left, #purse") == "3 of 3 | {purse.with_commas()}"
 }
 
 test "a refusal's toast doesn't cover the shop" {
-  tab = open_game(saved: on_second_wreck(1500))
+  tab = open_game(saved: on_wreck(2, purse: 1500))
   finish_towing()
   for target in ["Next echo", dive_offer, dive_offer, towing_offer] { tab.click(target) }
   expect text_of(tab, ".gauges dd") == "650 m | 3 of 3 | 500"
 }
 
 test "a double click, or Enter held down, buys once" {
-  tab = open_game(saved: on_second_wreck(9000))
+  tab = open_game(saved: on_wreck(2, purse: 9000))
   if each(true, false) {
     tab.double_click(towing_offer)
   } else {
@@ -99,7 +96,7 @@ test "a double click, or Enter held down, buys once" {
 }
 
 test "when the towing runs out, more is offered beside the map" {
-  tab = open_game(saved: on_second_wreck(9000))
+  tab = open_game(saved: on_wreck(2, purse: 9000))
   offer = css(".sea .offer")
   tab.click("Tow a search line")
   expect tab.count(offer) == 0
@@ -115,7 +112,7 @@ test "when the towing runs out, more is offered beside the map" {
 
 test "when the dives run out, another is offered at the contact" {
   set_time_limit(120s)
-  tab = open_game(saved: on_second_wreck(0))
+  tab = open_game(saved: on_wreck(2))
   offer = css(".panel .offer")
   tow(tab, 85.0, 130.0, 115.0, 130.0)
   for (x, y) in [(91.0, 117.0), (97.0, 115.0), (96.0, 126.0)] {

@@ -1,4 +1,5 @@
 import ./helpers { line }
+import ./saves { charted, full_atlas, save_of }
 import ./seabed { Seabed }
 
 // Things are picked from a few, so that a second dive on one is likely. The last isn't on any site.
@@ -30,7 +31,7 @@ test "the purse, the allowances and the atlas agree with a ledger that's kept by
   var trip = Voyage(), ledger = List<Int>()
   var site = 1, is_open = true, dived = Set<Size>()
   var meters = 1200, towed = 150, dives = 5
-  var charted = List<Int>(), last_site = 1
+  var atlas = List<Int>(), last_site = 1
 
   // She raises a chest on the first wreck, so that there's money to spend on the second.
   opening: List<Step> = [:dive(3), :close, :sail_on]
@@ -62,17 +63,17 @@ test "the purse, the allowances and the atlas agree with a ledger that's kept by
       :buy_for_last(extra) => expect trip.buy(last_site, extra) == :search_over
       :close => {
         trip.close()
-        if is_open { charted.insert(0, site) }
+        if is_open { atlas.insert(0, site) }
         is_open = false
       }
       :sail_on => {
         trip.sail_on()
         upward = List.filled_by(60, it => (site + it) % 9999 + 1)
-        if not is_open { bound_for = upward.first_where(it => not charted.has(it)) }
+        if not is_open { bound_for = upward.first_where(it => not atlas.has(it)) }
       }
       :sail_to(pick) => {
         before = copy trip
-        if not is_open and not charted.has(ports[pick]) { bound_for = ports[pick] }
+        if not is_open and not atlas.has(ports[pick]) { bound_for = ports[pick] }
         expect trip.sail_to(ports[pick]) == (bound_for is not none)
         expect bound_for is not none or trip == before
       }
@@ -85,7 +86,7 @@ test "the purse, the allowances and the atlas agree with a ledger that's kept by
     }
 
     expect trip.purse == ledger.sum() and trip.log.site == site
-    expect trip.atlas().map(it => it.site) == charted
+    expect trip.atlas().map(it => it.site) == atlas
     expect (trip.log.meters_left(), trip.log.dives_left()) == (meters - towed, dives - dived.size)
   }
 }
@@ -99,9 +100,23 @@ test "a purchase may take the last doubloon, but there's no credit" {
   expect enough.buy(2, extra) is none and enough.purse == 0
 }
 
+test "a field that an earlier page didn't save takes the value that it had then" {
+  (text, is_original, purse) = each(
+    (`{"site":2}`, true, 0),
+    (`{"site":2,"is_original":false}`, false, 0),
+    (`{"log":{"site":2},"purse":700}`, true, 700),
+    (`{"log":{"site":2,"is_original":false},"purse":700}`, false, 700),
+  )
+
+  read = Voyage.read(text) else panic("an earlier page saved it")
+  expect read.log.seabed() == seabed.lay_out(2, is_original)
+  expect read.log.meters_left() == if is_original { 1200 } else { 600 }
+  expect read.purse == purse and read.atlas().is_empty()
+}
+
 test "a saved voyage that's in debt isn't read" {
-  expect Voyage.read(`{"log":{"site":2},"purse":0}`) is not none
-  expect Voyage.read(`{"log":{"site":2},"purse":-1}`) is none
+  expect Voyage.read(save_of(Logbook(2))) is not none
+  expect Voyage.read(save_of(Logbook(2), purse: -1)) is none
   expect Voyage.read(`{"site":2,"is_original":false,"dives_bought":1}`) is none
 }
 
@@ -121,7 +136,7 @@ test "the atlas keeps the last 50 charts, and dropping one leaves the purse alon
 }
 
 test "the atlas carries on from the last wreck to the first" {
-  var trip = Voyage.read(`{"site":9999}`) else panic("it's a logbook")
+  var trip = Voyage { log: arrive_at(9999), purse: 0 }
   for _ in 0..2 {
     trip.close()
     trip.sail_on()
@@ -131,20 +146,14 @@ test "the atlas carries on from the last wreck to the first" {
 }
 
 test "a saved voyage whose atlas has an open search, or the wreck that she's on, isn't read" {
-  (past, is_read) = each(
-    (`{"site":4,"is_closed":true}`, true),
-    (`{"site":4}`, false),
-    (`{"site":5,"is_closed":true}`, false),
-  )
-
-  text = `{"log":{"site":5},"purse":0,"left_behind":[` + past + `]}`
+  (past, is_read) = each((charted(4), true), (Logbook(4), false), (charted(5), false))
+  text = save_of(Logbook(5), left_behind: [past])
   expect (Voyage.read(text) is not none) == is_read
 }
 
 test "a saved voyage may have its charts in any order, but not two of one wreck" {
   (oldest, is_read) = each((9, true), (700, false))
-  charts = [700, 2, oldest].map(it => `{"is_closed":true,"site":` + "{it}" + `}`).join(",")
-  text = `{"log":{"site":5},"purse":0,"left_behind":[` + charts + `]}`
+  text = save_of(Logbook(5), left_behind: [charted(700), charted(2), charted(oldest)])
   expect (Voyage.read(text) is not none) == is_read
 }
 
@@ -204,8 +213,8 @@ test "a wreck is still closed at the moment that its chart leaves the atlas, and
 
 // At an ending, an earlier page's save has one wreck more than its atlas shows.
 test "of a voyage that was saved without `long_ago`, just the wrecks that it names are closed" {
-  charts = List.filled_by(50, it => `{"is_closed":true,"site":` + "{51 - it}\}").join(",")
-  text = `{"log":{"site":52,"is_closed":true},"purse":0,"left_behind":[` + charts + `]}`
+  text = save_of(charted(52), left_behind: full_atlas(), long_ago: none)
+  expect not text.contains("long_ago")
   var trip = Voyage.read(text) else panic("it's a voyage")
   for site in 2..=52 { expect not trip.sail_to(site) }
   expect trip.sail_to(1)
