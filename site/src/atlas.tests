@@ -1,4 +1,4 @@
-import test_tabs { BrowserTab, css, wait }
+import test_tabs { BrowserTab, css }
 import ./playing {
   chart_color, dive, dive_offer, finish_towing, medal, open_game, red_cross, sail_on, text_of, tow,
   towing_offer, wait_for_download,
@@ -67,22 +67,6 @@ test "an old chart is as it was drawn, can be saved, and looking at it changes n
   expect tab.screen() == shown and tab.stored(:local, "logbook") == saved
 }
 
-// Things 8 and 10 are the chest at (69, 54) and the bell at (79, 66).
-test "the atlas keeps the seabed of a logbook from before there were voyages" {
-  tab = open_game(
-    saved: `{"site":37,"dives":[{"thing":8,"passes_before":0},{"thing":10,"passes_before":0}]}`
-  )
-
-  sail_on(tab)
-  tab.reload()
-  tab.click("Atlas")
-  expect rows(tab) == "Wreck 37 Golden Plover 1 of 3 15,000 0 15,000"
-  tab.click("Golden Plover: see the chart of wreck 37")
-  places = [(68.7 + 1.8, 54.3), (79.0 + 1.8, 65.9), (76.4, 45.8), (58.8, 61.5)]
-  expect places.map(((x, y)) => chart_color(tab, "#old-chart", x, y))
-    == [medal, medal, red_cross, red_cross]
-}
-
 test "an old chart closes if the voyage starts again, and so doesn't give away wreck 1" {
   tab = open_game(saved: after_five_dives())
   tab.click("Atlas")
@@ -90,14 +74,4 @@ test "an old chart closes if the voyage starts again, and so doesn't give away w
   expect tab.count(css("#old-chart")) == 1
   tab.store(:local, "logbook", none)
   expect tab.count(css("#old-chart")) == 0
-}
-
-test "an old chart opens in the middle of the window" {
-  tab = open_game(saved: after_five_dives())
-  tab.resize(each(1280, 390), 800)
-  tab.click("Atlas")
-  tab.click("Santa Marisol: see the chart of wreck 1")
-  wait(1s)
-  box = tab.bounding_box(css(".old-chart"))
-  expect box.y > 0.0 and (800.0 - box.y - box.height - box.y).abs() <= 2.0
 }

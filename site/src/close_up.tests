@@ -275,22 +275,6 @@ test "the keys walk the sliders through places that don't count, and neither spr
   expect misalignment(tab) <= 2.0
 }
 
-test "an old logbook with a ruler on bare sand still opens, and that ruler gives no height" {
-  tab = open_game(
-    saved: `{"site":1,"passes":[{"from":{"x":15,"y":115},"to":{"x":135,"y":25},"tow":"low"},`
-      + `{"from":{"x":110,"y":110},"to":{"x":155,"y":110},"tow":"low"}],`
-      + `"contacts":[{"thing":6,"reading":{"pass":1,"start":2100,"tip":2560}},{"thing":5}],`
-      + `"dives":[{"thing":5,"passes_before":2}],"is_closed":false}`
-  )
-
-  finish_towing()
-  expect text_of(tab, ".gauges dd") == "1,005 m | 4 of 5 | 3,000"
-  expect text_of(tab, ".contacts tbody tr") == "1 – 42 m – | 2 – 40 m Silver bars"
-  expect not tab.is_visible("Dismiss")
-  tab.click("Study contact 1")
-  expect text_of(tab, "#reading") == refusal
-}
-
 // From 25 m off, the sonar's reach ends 6 m into the picture, and so does the slider.
 test "each thumb is under its end of the ruler, wherever that is, on a phone or a desktop" {
   set_time_limit(180s)

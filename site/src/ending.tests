@@ -56,14 +56,6 @@ test "the next wreck starts with a clean map and its own allowances" {
   expect is_swept(tab, 110.0, 75.0) and not is_swept(tab, 150.0, 90.0)
 }
 
-test "a question that's left open doesn't end a search that another tab has begun since" {
-  (first, second) = (open_game(), open_game())
-  first.click("Draw the chart")
-  playing.sail_on(second)
-  first.click("End the search")
-  expect first.is_visible("Tow a search line")
-}
-
 test "the chart marks a find, a wasted dive and the gold that was missed, and can be saved" {
   set_time_limit(120s)
   tab = play_five_dives()

@@ -1,6 +1,7 @@
 // The steps that page tests share. Places on the map are in meters.
 import test_tabs { BrowserTab, TestColor, css, open_blank_tab, wait }
 
+pub const page: Text = css("html")
 pub const map_canvas: Text = css("#map")
 pub const number_field = "Wreck number"
 
@@ -110,6 +111,23 @@ pub fn sail_to(tab: BrowserTab, typed: Str) {
   tab.click("Sail there")
 }
 
+// The wreck's name, the gauges and the gold on the manifest.
+pub fn wreck_summary(tab: BrowserTab) -> Text { text_of(tab, "#ship, .gauges dd, .prize small") }
+
+// Checks that a trip to this wreck is refused, and saves nothing.
+pub fn expect_closed(tab: BrowserTab, site: Int) {
+  saved = tab.stored(:local, "logbook")
+  sail_to(tab, "{site}")
+  expect tab.stored(:local, "logbook") == saved
+  expect text_of(tab, "#trip-refusal") == "You have already charted wreck {site}."
+}
+
+// Draws the charts of this many wrecks in turn, and stays at the last one's ending.
+pub fn draw_charts(tab: BrowserTab, count: Int) {
+  for _ in 1..count { sail_on(tab) }
+  draw_chart(tab)
+}
+
 // The first column of the atlas, which has to be open.
 pub fn atlas_wrecks(tab: BrowserTab) -> List<Text> {
   tab.texts(css(".wrecks tbody tr > :first-child"))
@@ -125,4 +143,11 @@ pub fn chart_color(tab: BrowserTab, chart: Str, x: F64, y: F64) -> (Int, Int, In
   scale = tab.bounding_box(css(chart)).width / 1360.0
   color = tab.color_at(css(chart), (80.0 + 5.0 * x) * scale, (120.0 + 5.0 * y) * scale)
   (color.r, color.g, color.b)
+}
+
+pub fn scrolled(tab: BrowserTab) -> F64 { -tab.bounding_box(page).y }
+
+// Turns the wheel over the gauges, which are always in view.
+pub fn scroll_to(tab: BrowserTab, top: F64) {
+  tab.scroll_by(css(".gauges"), 0.0, top - scrolled(tab))
 }

@@ -41,6 +41,9 @@ pub fn first_ending(dives: [Size] = []) -> Text {
   save_of(log, purse: finds.haul(log, log.seabed()))
 }
 
+// She has raised the chest at (139, 80), for 10,000.
+pub fn one_chest_up() -> Text { first_ending(dives: [9]) }
+
 // She has just reached a wreck, and the boat has towed its first pass. Wreck 2 has gold chests at
 // (91, 117), (97, 115) and (103, 115).
 pub fn on_wreck(site: SiteNumber, purse: Int = 0) -> Text {

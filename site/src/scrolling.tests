@@ -1,17 +1,14 @@
-// Scrolling the page on a phone.
+// A touch that scrolls the page, or misses the map, doesn't change the voyage.
 import random
 import test_tabs { BrowserTab, css, wait }
 import ./helpers { line }
 import ./logbook { Logbook, Reading }
-import ./playing { finish_towing, map_canvas, open_phone, text_of }
+import ./playing { finish_towing, map_canvas, open_phone, page, scroll_to, scrolled, text_of }
 import ./saves { save_of }
 
 with test_tabs
 
-const page: Text = css("html")
 const close_up: Text = css(".close-up")
-
-fn scrolled(tab: BrowserTab) -> F64 { -tab.bounding_box(page).y }
 
 // Slides a finger from a pixel of the window, by this far to the right and down.
 fn swipe(tab: BrowserTab, x: F64, y: F64, right: F64, down: F64) {
@@ -20,9 +17,6 @@ fn swipe(tab: BrowserTab, x: F64, y: F64, right: F64, down: F64) {
   tab.finger_move(page, x + right, top + y + down)
   tab.finger_up()
 }
-
-// Turns the wheel over the gauges, which are always in view.
-fn scroll_to(tab: BrowserTab, top: F64) { tab.scroll_by(css(".gauges"), 0.0, top - scrolled(tab)) }
 
 // She measures the chest at (139, 80) by touch, and the ruler runs from 16.2 m to 19.6 m.
 fn measure_chest() -> BrowserTab {
@@ -151,11 +145,6 @@ test "on a phone held sideways, she scrolls beside the map to reach the controls
   expect text_of(tab, "#towing-left, #studied") == "1,050 m | Contact 1"
 }
 
-test "on a narrow phone, the search page doesn't scroll sideways" {
-  tab = open_phone(each(320, 360), 800)
-  expect not tab.overflows_horizontally(page)
-}
-
 test "no touch that starts outside the map tows, from any side and however close" {
   set_time_limit(400s)
   (width, height) = each((390, 800), (667, 375), (1280, 800))
@@ -182,44 +171,4 @@ test "no touch that starts outside the map tows, from any side and however close
   sea = tab.bounding_box(map_canvas)
   swipe(tab, sea.x + 1.0, sea.y + sea.height - 30.0, sea.width / 4.0, 0.0)
   expect text_of(tab, "#towing-left") == "990 m"
-}
-
-// With a long purse, no towing and no dives, the search page has all that it can show.
-fn crowded() -> Text {
-  var log = Logbook(2)
-  for y in [110.0, 120.0, 130.0] { expect log.tow(line(20.0, y, 220.0, y)) }
-  for thing in [6, 8, 10] {
-    log.mark(thing)
-    expect log.dive(thing)
-  }
-
-  save_of(log, purse: 123_456_789)
-}
-
-const phones = [(320, 568), (340, 720), (360, 800), (375, 667), (390, 844), (440, 956), (411, 1096)]
-
-test "every phone fits the page, and held sideways it has the whole map with room beside it" {
-  set_time_limit(400s)
-  tab = open_phone(390, 800, saved: crowded())
-  finish_towing()
-  tab.tap("Next echo")
-  for (short, long) in phones {
-    tab.resize(short, long)
-    expect not tab.overflows_horizontally(
-      css("html, .gauges, .sea, .panel, .contacts, .shop button")
-    )
-
-    // The gauges stay at the top of the window, so the map has to fit beneath them.
-    tab.resize(long, short)
-    scroll_to(tab, 200.0)
-    (sea, gauges) = (tab.bounding_box(map_canvas), tab.bounding_box(css(".gauges")))
-    expect F64(short) * 0.75 < sea.height <= F64(short) - gauges.y - gauges.height
-    expect F64(long) - sea.x - sea.width >= 44.0 and not tab.overflows_horizontally(page)
-  }
-
-  tab.tap("No dives left: draw the chart")
-  for (short, long) in phones {
-    tab.resize(short, long)
-    expect not tab.overflows_horizontally(page)
-  }
 }

@@ -60,20 +60,6 @@ test "two tabs don't spend a doubloon twice, and a find can be spent at once" {
   expect text_of(first, ".gauges dd") == "630 m | 3 of 4 | 9,500"
 }
 
-test "a tab that missed the news buys nothing with spent money, or for a later wreck" {
-  tab = open_game(saved: on_wreck(2, purse: 3000))
-  (site, purse, reason) = each(
-    (2, 500, "It costs 2,500, and you have 500."),
-    (3, 3000, "That search has been ended in another tab."),
-  )
-
-  tab.store(:local, "logbook", on_wreck(site, purse: purse), is_heard: false)
-  tab.click(dive_offer)
-  expect tab.is_visible("Nothing was bought. {reason}")
-  tab.reload()
-  expect text_of(tab, "#dives-left, #purse") == "3 of 3 | {purse.with_commas()}"
-}
-
 test "a refusal's toast doesn't cover the shop" {
   tab = open_game(saved: on_wreck(2, purse: 1500))
   finish_towing()

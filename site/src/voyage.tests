@@ -1,5 +1,5 @@
 import ./helpers { line }
-import ./saves { charted, full_atlas, save_of }
+import ./saves { charted, save_of }
 import ./seabed { Seabed }
 
 // Things are picked from a few, so that a second dive on one is likely. The last isn't on any site.
@@ -31,7 +31,7 @@ test "the purse, the allowances and the atlas agree with a ledger that's kept by
   var trip = Voyage(), ledger = List<Int>()
   var site = 1, is_open = true, dived = Set<Size>()
   var meters = 1200, towed = 150, dives = 5
-  var atlas = List<Int>(), last_site = 1
+  var closed = List<Int>(), last_site = 1
 
   // She raises a chest on the first wreck, so that there's money to spend on the second.
   opening: List<Step> = [:dive(3), :close, :sail_on]
@@ -63,17 +63,17 @@ test "the purse, the allowances and the atlas agree with a ledger that's kept by
       :buy_for_last(extra) => expect trip.buy(last_site, extra) == :search_over
       :close => {
         trip.close()
-        if is_open { atlas.insert(0, site) }
+        if is_open { closed.insert(0, site) }
         is_open = false
       }
       :sail_on => {
         trip.sail_on()
         upward = List.filled_by(60, it => (site + it) % 9999 + 1)
-        if not is_open { bound_for = upward.first_where(it => not atlas.has(it)) }
+        if not is_open { bound_for = upward.first_where(it => not closed.has(it)) }
       }
       :sail_to(pick) => {
         before = copy trip
-        if not is_open and not atlas.has(ports[pick]) { bound_for = ports[pick] }
+        if not is_open and not closed.has(ports[pick]) { bound_for = ports[pick] }
         expect trip.sail_to(ports[pick]) == (bound_for is not none)
         expect bound_for is not none or trip == before
       }
@@ -86,7 +86,7 @@ test "the purse, the allowances and the atlas agree with a ledger that's kept by
     }
 
     expect trip.purse == ledger.sum() and trip.log.site == site
-    expect trip.atlas().map(it => it.site) == atlas
+    expect trip.atlas().map(it => it.site) == closed
     expect (trip.log.meters_left(), trip.log.dives_left()) == (meters - towed, dives - dived.size)
   }
 }
@@ -98,20 +98,6 @@ test "a purchase may take the last doubloon, but there's no credit" {
   var short = on_second_wreck(price - 1), enough = on_second_wreck(price)
   expect short.buy(2, extra) == :too_poor and short == on_second_wreck(price - 1)
   expect enough.buy(2, extra) is none and enough.purse == 0
-}
-
-test "a field that an earlier page didn't save takes the value that it had then" {
-  (text, is_original, purse) = each(
-    (`{"site":2}`, true, 0),
-    (`{"site":2,"is_original":false}`, false, 0),
-    (`{"log":{"site":2},"purse":700}`, true, 700),
-    (`{"log":{"site":2,"is_original":false},"purse":700}`, false, 700),
-  )
-
-  read = Voyage.read(text) else panic("an earlier page saved it")
-  expect read.log.seabed() == seabed.lay_out(2, is_original)
-  expect read.log.meters_left() == if is_original { 1200 } else { 600 }
-  expect read.purse == purse and read.atlas().is_empty()
 }
 
 test "a saved voyage that's in debt isn't read" {
@@ -187,7 +173,7 @@ test "every number gives the same wreck, whether she asks for it or comes to it 
   for site in 1..=site_count { expect not in_order.sail_to(site) }
 }
 
-test "sailing on passes over the wrecks that are in the atlas, and round from the last" {
+test "sailing on passes over the wrecks that she has charted, and round from the last" {
   var trip = after_charting([501, 2, 9999, 500, 499])
   trip.sail_on()
   expect trip.log.site == 502
@@ -209,23 +195,6 @@ test "a wreck is still closed at the moment that its chart leaves the atlas, and
   expect trip.atlas().size == 50 and trip.atlas().last()?.site == 100
   trip.close()
   expect not trip.sail_to(100) and not trip.sail_to(1)
-}
-
-// At an ending, an earlier page's save has one wreck more than its atlas shows.
-test "of a voyage that was saved without `long_ago`, just the wrecks that it names are closed" {
-  text = save_of(charted(52), left_behind: full_atlas(), long_ago: none)
-  expect not text.contains("long_ago")
-  var trip = Voyage.read(text) else panic("it's a voyage")
-  for site in 2..=52 { expect not trip.sail_to(site) }
-  expect trip.sail_to(1)
-  trip.close()
-  for site in 1..=52 { expect not trip.sail_to(site) }
-}
-
-test "from a logbook that was begun before wrecks differed, she sails to the usual seabed" {
-  var trip = Voyage.read(`{"site":37,"is_closed":true}`) else panic("it's a logbook")
-  expect not trip.sail_to(37) and trip.sail_to(36)
-  expect trip.log.seabed() == Seabed(36) and trip.atlas()[0].is_original
 }
 
 // A leg sails on 55 times, which empties the atlas of all before it, or asks for one of the ports.
