@@ -1,9 +1,9 @@
 import test_tabs { BrowserTab, css }
 import ./playing {
-  chart_color, dive, dive_offer, finish_towing, medal, open_game, red_cross, sail_on, text_of, tow,
-  towing_offer, wait_for_download,
+  chart_color, dive, dive_offer, draw_chart, finish_towing, medal, open_game, red_cross, sail_on,
+  text_of, tow, towing_offer, wait_for_download,
 }
-import ./saves { first_ending }
+import ./saves { first_ending, on_wreck }
 
 with test_tabs
 
@@ -74,4 +74,20 @@ test "an old chart closes if the voyage starts again, and so doesn't give away w
   expect tab.count(css("#old-chart")) == 1
   tab.store(:local, "logbook", none)
   expect tab.count(css("#old-chart")) == 0
+}
+
+test "the atlas sorts losses by their amounts, and a second press reverses them" {
+  set_time_limit(120s)
+  tab = open_game(saved: on_wreck(2, purse: 10_000))
+  for offer in [dive_offer, towing_offer] {
+    tab.click(offer)
+    sail_on(tab)
+  }
+
+  draw_chart(tab)
+  tab.click("Atlas")
+  for profits in ["−2,500 | −1,000 | 0", "0 | −1,000 | −2,500"] {
+    tab.click(css(".wrecks th button", text: "Profit"))
+    expect text_of(tab, ".wrecks tbody tr > :last-child") == profits
+  }
 }

@@ -311,3 +311,15 @@ test "either thumb can be dragged, even if they overlap or the other one has the
   tab.pointer_up()
   expect sliders(tab) == moved
 }
+
+test "a close-up and its table follow the ruler that's laid in another tab" {
+  set_time_limit(120s)
+  (first, second) = (open_chest(), open_game())
+  finish_towing()
+  pick(second, 139.0, 80.0)
+  measure(first, 4.0, 7.6)
+  expect text_of(second, "#reading strong") == "0.9 m tall"
+  measure(first, 4.0, 9.0)
+  expect text_of(second, "#reading") == "A shadow of 5.0 m, so it stands 1.2 m tall"
+  expect text_of(second, ".contacts tbody tr") == "1 1.2 m – –"
+}

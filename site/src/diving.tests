@@ -60,3 +60,28 @@ test "two tabs that dive on one chest at once raise it once" {
   expect second.is_visible("That dive is off, because of what's been done in another tab.")
   for tab in [first, second] { expect text_of(tab, gauges) == "4 of 5 | 10,000" }
 }
+
+test "a diver says why a rock wasn't cargo, and the last dive is asked about in the singular" {
+  set_time_limit(120s)
+  tab = open_game()
+  tow(tab, 125.0, 95.0, 155.0, 95.0)
+  for (x, y, report) in [
+    (132.0, 100.0, "It's split as square as a chest, but it stands 1.4 m tall."),
+    (
+      120.0,
+      68.0,
+      "Only a boulder, furred with weed. Cargo has straight edges, or is perfectly round.",
+    ),
+  ] {
+    pick(tab, x, y)
+    tab.click("Dive on it")
+    wait(2s)
+    expect tab.is_visible(report)
+    tab.click("Back aboard")
+  }
+
+  for y in [80.0, 92.0] { dive(tab, 139.0, y) }
+  expect text_of(tab, gauges) == "1 of 5 | 13,000"
+  tab.click("Draw the chart")
+  expect tab.is_visible("Give up 1 dive?")
+}

@@ -4,7 +4,7 @@ import test_tabs { css }
 import ./logbook { Logbook }
 import ./playing {
   atlas_wrecks, chart_color, dive, draw_charts, expect_closed, finish_towing, medal, open_game,
-  page, pick, red_cross, sail_on, sail_to, text_of,
+  page, pick, red_cross, sail_on, sail_to, text_of, wreck_summary,
 }
 import ./saves { charted, full_atlas, save_of }
 import ./seabed { Seabed }
@@ -102,10 +102,18 @@ test "from a logbook that was begun before wrecks differed, she sails to the usu
   expect trip.log.seabed() == Seabed(36) and trip.atlas()[0].is_original
 }
 
-test "the first wreck follows the last" {
+test "from an old logbook of the last wreck she comes to the first, where there's nothing to buy" {
+  set_time_limit(120s)
   tab = open_game(saved: `{"site":9999,"is_closed":true}`)
   tab.click("Sail to the next wreck")
-  expect text_of(tab, "#ship") == "Wreck 1: the Santa Marisol, lost in 1683"
+  expect wreck_summary(tab)
+    == "Wreck 1: the Santa Marisol, lost in 1683 | 1,050 m | 5 of 5 | 0 | ×3 600 kg"
+  last_step = ".panel ol > :last-child"
+  expect text_of(tab, last_step) == "Dive on your best 5, and then draw the chart of your finds."
+  sail_on(tab)
+  expect text_of(tab, "#ship").starts_with("Wreck 2:")
+  expect text_of(tab, last_step)
+    .ends_with("Your purse can buy more dives and towing, for this wreck only.")
 }
 
 // She has raised the chest at (139, 80), and drawn wreck 1's chart.

@@ -2,10 +2,12 @@
 import test_tabs { css, wait }
 import ./helpers { line }
 import ./logbook { Logbook }
-import ./playing { atlas_wrecks, dive_offer, draw_chart, open_game, text_of }
-import ./saves { charted, on_wreck, one_chest_up, save_of }
+import ./playing { atlas_wrecks, dive_offer, draw_chart, open_game, pick, text_of }
+import ./saves { charted, first_ending, on_wreck, one_chest_up, save_of }
 
 with test_tabs
+
+const toast: Text = css(".toast")
 
 // She has towed from (125, 95) to (155, 95) and marked thing 9, which on wreck 1 is a gold chest.
 fn marked_on(site: SiteNumber) -> Logbook {
@@ -56,6 +58,30 @@ test "nothing that's done in a tab that's behind changes a later logbook, open o
   wait(2s)
   expect tab.stored(:local, "logbook") == text
   expect text_of(tab, "#ship").starts_with("Wreck 2:")
+}
+
+test "a tab that only missed another's pass on the same wreck still makes its dive" {
+  tab = open_game()
+  playing.tow(tab, 125.0, 95.0, 155.0, 95.0)
+  pick(tab, 139.0, 80.0)
+  seen = tab.stored(:local, "logbook")
+  tab.click("Tow a search line")
+  news = tab.stored(:local, "logbook")
+  tab.store(:local, "logbook", seen)
+  tab.store(:local, "logbook", news, is_heard: false)
+  expect text_of(tab, "#towing-left") == "1,020 m"
+  tab.click("Dive on it")
+  wait(2s)
+  expect text_of(tab, ".gauges dd") == "780 m | 4 of 5 | 10,000"
+}
+
+test "sailing on from an ending that she has left only catches the tab up, with no toast" {
+  tab = open_game(saved: first_ending())
+  news = save_of(Logbook(500), left_behind: [charted(1)])
+  tab.store(:local, "logbook", news, is_heard: false)
+  tab.click("Sail to the next wreck")
+  expect text_of(tab, "#ship").starts_with("Wreck 500:")
+  expect tab.count(toast) == 0 and tab.stored(:local, "logbook") == news
 }
 
 test "a question that's left open doesn't end a search that another tab has begun since" {
@@ -109,7 +135,8 @@ test "a tab is behind even if the voyage has come round to the same wreck's endi
   news = save_of(charted(1), left_behind: [charted(7)])
   tab.store(:local, "logbook", news, is_heard: false)
   playing.sail_to(tab, "20")
-  expect tab.is_visible(behind) and tab.stored(:local, "logbook") == news
+  expect tab.is_visible(behind) and tab.count(toast) == 1
+  expect tab.stored(:local, "logbook") == news
   tab.click("Sail there")
   expect text_of(tab, "#ship").starts_with("Wreck 20:")
 }

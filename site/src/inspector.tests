@@ -1,5 +1,8 @@
 import test_tabs { css, role }
-import ./playing { open_game, pick, text_of, tow }
+import ./helpers { line }
+import ./logbook { Logbook, Reading }
+import ./playing { finish_towing, open_game, pick, text_of, tow }
+import ./saves { save_of }
 
 with test_tabs
 
@@ -44,4 +47,25 @@ test "the hull isn't a contact, and Next echo passes it by" {
   tab.click("Next echo")
   expect text_of(tab, "#studied") == "Contact 2"
   expect tab.texts(role(:tab)) == ["Pass 2 · 090°"] and tab.is_visible("◂ sonar, 4 m")
+}
+
+test "a reef isn't a contact, and picking it saves nothing" {
+  tab = open_game()
+  finish_towing()
+  pick(tab, 71.0, 90.0)
+  expect tab.is_visible("That's a reef. Tow on its far side to see what its shadow hides.")
+  expect text_of(tab, "#studied, .contacts tbody tr") == "Find the gold"
+  expect tab.stored(:local, "logbook") is none
+}
+
+test "a contact opens on the pass that she measured last" {
+  var log = Logbook(1)
+  for y in [95.0, 97.0, 99.0] { expect log.tow(line(135.0, y, 145.0, y)) }
+  log.mark(9)
+  (first, last) = each((0, 1), (2, 0))
+  for pass in [last, first, last] { log.measure(9, Reading { pass, start: 1900, tip: 2000 }) }
+  tab = open_game(saved: save_of(log))
+  finish_towing()
+  tab.click("Study contact 1")
+  expect text_of(tab, "[role=tab][aria-selected=true]") == "Pass {last + 1} · 090°"
 }

@@ -42,6 +42,18 @@ test "each height keeps its own place in the pattern" with test_tabs {
   expect press(tab) == "(0, 133) to (240, 133)" and text_of(tab, "#towing-left") == "170 m"
 }
 
+test "once one height's pattern is finished, only the other height has a line to tow"
+    with test_tabs {
+  set_time_limit(120s)
+  tab = open_game()
+  tab.click("High and wide")
+  for _ in 0..4 { _ = press(tab) }
+  expect press(tab) == "(200, 160) to (200, 0)"
+  expect text_of(tab, "#towing-left") == "90 m" and tab.is_disabled("Tow a search line")
+  tab.click("Low and sharp")
+  expect press(tab) == "(0, 133) to (90, 133)"
+}
+
 // Each meter of a pass that runs along a row or a column, by where it begins and ends.
 fn stretches(pass: Pass) -> List<Pass> {
   List.filled_by(pass.meters(), it => {
