@@ -14,13 +14,14 @@ import ./helm
 import ./inspector { Inspector }
 import ./manifest { Manifest }
 import ./map { MapTools, SeaMap }
+import ./saving { RestartNotice }
 import ./ship
 import ./shop { Shop }
 
 view Page() {
   <div class="page dark" on.keydown.escape={helm.drop_gesture()}>
     <Masthead/>
-    if expedition.shows_restart { <RestartNotice/> }
+    <RestartNotice/>
     if expedition.log.is_closed { <Ending key={expedition.site}/> } else { <Search/> }
     <dialog.ConfirmDialog/>
     <DiveDialog/>
@@ -42,13 +43,6 @@ view Search() {
     </div>
     <Manifest/>
   </main>
-}
-
-view RestartNotice() {
-  <div class="alert warning restart" role="alert">
-    <p>"The saved expedition couldn't be read, so it has started again."</p>
-    <button class="small" on.click={expedition.dismiss_restart()}>"Dismiss"</button>
-  </div>
 }
 
 view Masthead() {

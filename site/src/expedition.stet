@@ -1,61 +1,27 @@
-// The voyage that's under way. It's kept in the browser, and shared by every tab.
-import json { Json }
-import storage
+// The voyage that's under way, and the moves that the player makes in it.
 import ./finds
 import ./logbook { Extra, Reading }
 import ./pass { Pass, Tow }
+import ./saving
 import ./search
 import ./seabed { SiteNumber }
 import ./voyage { Refusal, Voyage }
 
-live saved = storage.slot("logbook", Voyage(), from_text: Voyage.read)
-
-// A voyage that can't be read stays until the first change is saved, and its notice stays until
-// it's dismissed. Either may come first, so this has the one that's happened without the other.
-type Restart = neither | replaced | dismissed
-Restart is Json
-
-live restart = storage.slot("restart", Restart.neither)
-
-pub live shows_restart = match @restart.value {
-  :neither => @saved.is_unreadable
-  :replaced => true
-  :dismissed => false
-}
-
-pub live log = @saved.value.log
-pub live purse = @saved.value.purse
-pub live atlas = @saved.value.atlas()
+pub live log = saving.known.log
+pub live purse = saving.known.purse
+pub live atlas = saving.known.atlas()
 pub live site = @log.site
-pub live next_site = @saved.value.next_site()
+pub live next_site = saving.known.next_site()
 pub live is_original = @log.is_original
 pub live bottom = seabed.lay_out(@site, @is_original)
 pub live manifest = @bottom.manifest
 pub live raised = finds.raised(@log, @bottom)
 pub live haul = finds.haul(@log, @bottom)
 
-// The slot copies text that it can't read to "logbook.unread" before it saves over it. This tab may
-// not have heard of that text yet.
-fn save<R: Owned>(change: pure fn(edit Voyage) -> R) -> R {
-  @saved.read_again()
-  was_unreadable = @saved.is_unreadable
-  outcome = @saved.change(change)
-  if was_unreadable and not @saved.is_unreadable {
-    @restart.set(if @restart.value == :dismissed { :neither } else { :replaced })
-  }
-
-  outcome
-}
-
-pub fn dismiss_restart() {
-  @saved.read_again()
-  @restart.set(if @saved.is_unreadable { :dismissed } else { :neither })
-}
-
 // Another tab may have moved on to the next site, where a thing's number means something else. So
 // each change names the site that it was meant for, and does nothing on any other.
 fn change_on(number: SiteNumber, change: fn(edit Voyage)) {
-  save(trip => if trip.log.site == number { change(edit trip) })
+  saving.change(trip => if trip.log.site == number { change(edit trip) })
 }
 
 pub fn tow(line: Pass) { change_on(@site, (edit trip) => trip.tow(line)) }
@@ -76,15 +42,15 @@ pub fn measure(thing: Size, reading: Reading) {
 
 // Returns false if the dive is refused.
 pub fn dive(number: SiteNumber, thing: Size) -> Bool {
-  save(trip => trip.log.site == number and trip.dive(thing))
+  saving.change(trip => trip.log.site == number and trip.dive(thing))
 }
 
-pub fn refusal(extra: Extra) -> Refusal? { @saved.value.refusal(@site, extra) }
+pub fn refusal(extra: Extra) -> Refusal? { saving.known.refusal(@site, extra) }
 
 // Returns the reason if the purchase is refused.
 pub fn buy(extra: Extra) -> Refusal? {
   number = @site
-  save(trip => trip.buy(number, extra))
+  saving.change(trip => trip.buy(number, extra))
 }
 
 pub fn close(number: SiteNumber) { change_on(number, (edit trip) => trip.close()) }
@@ -95,6 +61,12 @@ pub type Trip = made | charted | behind
 
 // A voyage can start again, so a wreck's number doesn't tell whether this tab is behind.
 pub fn sail_to(number: SiteNumber) -> Trip {
-  seen = @saved.value
-  save(trip => if trip != seen { :behind } else if trip.sail_to(number) { :made } else { :charted })
+  seen = saving.known
+  saving.change(trip => if trip != seen {
+    :behind
+  } else if trip.sail_to(number) {
+    :made
+  } else {
+    :charted
+  })
 }
