@@ -7,7 +7,7 @@ import ./playing {
 }
 import ./saves { charted, one_chest_up, save_of }
 import ./seabed { SiteNumber }
-import ./voyage
+import ./voyage { Voyage }
 
 with test_tabs
 
@@ -31,14 +31,14 @@ test "from the last wreck she can't go back to one that she has charted, and sai
 }
 
 test "with a full atlas, sailing on passes over every chart, and 50 are still listed" {
-  var trip = voyage.Voyage()
+  var voyage = Voyage()
   for site in reverse 9940..=9999 {
-    trip.close()
-    expect trip.sail_to(site)
+    voyage.close()
+    expect voyage.sail_to(site)
   }
 
-  trip.close()
-  tab = open_game(saved: json.encode(trip))
+  voyage.close()
+  tab = open_game(saved: json.encode(voyage))
   expect text_of(tab, "#next-wreck") == "The next that you haven't charted is wreck 2."
   tab.click("Sail to the next wreck")
   expect text_of(tab, "#ship").starts_with("Wreck 2:")

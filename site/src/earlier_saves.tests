@@ -97,9 +97,9 @@ test "the atlas keeps the seabed of a logbook from before there were voyages" {
 }
 
 test "from a logbook that was begun before wrecks differed, she sails to the usual seabed" {
-  var trip = Voyage.read(`{"site":37,"is_closed":true}`) else panic("it's a logbook")
-  expect not trip.sail_to(37) and trip.sail_to(36)
-  expect trip.log.seabed() == Seabed(36) and trip.atlas()[0].is_original
+  var voyage = Voyage.read(`{"site":37,"is_closed":true}`) else panic("it's a logbook")
+  expect not voyage.sail_to(37) and voyage.sail_to(36)
+  expect voyage.log.seabed() == Seabed(36) and voyage.atlas()[0].is_original
 }
 
 test "from an old logbook of the last wreck she comes to the first, where there's nothing to buy" {
@@ -142,11 +142,11 @@ test "a voyage that was saved before she could sail by number opens as it was" {
 test "of a voyage that was saved without `long_ago`, just the wrecks that it names are closed" {
   text = save_of(charted(52), left_behind: full_atlas(), long_ago: none)
   expect not text.contains("long_ago")
-  var trip = Voyage.read(text) else panic("it's a voyage")
-  for site in 2..=52 { expect not trip.sail_to(site) }
-  expect trip.sail_to(1)
-  trip.close()
-  for site in 1..=52 { expect not trip.sail_to(site) }
+  var voyage = Voyage.read(text) else panic("it's a voyage")
+  for site in 2..=52 { expect not voyage.sail_to(site) }
+  expect voyage.sail_to(1)
+  voyage.close()
+  for site in 1..=52 { expect not voyage.sail_to(site) }
 }
 
 test "a voyage that was saved with only its atlas opens as it was, and those wrecks stay closed" {

@@ -8,8 +8,8 @@ import ./voyage { Voyage }
 // Presses the button, and gives the ends of the pass that's then the last to be saved.
 fn press(tab: BrowserTab) -> Text {
   tab.click("Tow a search line")
-  trip = Voyage.read(tab.stored(:local, "logbook") else "") else panic("a voyage is saved")
-  Pass { from, to, .. } = trip.log.passes.last() else panic("a pass has been towed")
+  voyage = Voyage.read(tab.stored(:local, "logbook") else "") else panic("a voyage is saved")
+  Pass { from, to, .. } = voyage.log.passes.last() else panic("a pass has been towed")
   "({from.x}, {from.y}) to ({to.x}, {to.y})"
 }
 

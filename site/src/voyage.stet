@@ -106,6 +106,29 @@ pub fn Voyage.atlas(self) -> List<Logbook> {
   charts
 }
 
+// The voyage that one move leaves, and that move's outcome. Only the claim below calls this.
+fn after<R: Owned>(before: Voyage, move: pure fn(edit Voyage) -> R) -> (Voyage, R) {
+  var moved = before
+  outcome = move(edit moved)
+  (moved, outcome)
+}
+
+// Makes a move if she's on the wreck that it's meant for, and gives its outcome. On any other wreck
+// a thing's number means something else, so there it changes nothing.
+pub fn make_move<R: Owned>(
+  edit voyage: Voyage,
+  meant_for: SiteNumber,
+  move: pure fn(edit Voyage) -> R,
+) -> R? {
+  claim (result is not none) == (old voyage.log.site == meant_for)
+  claim if result is none { identical(voyage, old voyage) }
+  claim if after(old voyage, move) returns expected {
+    if result is some(outcome) { identical((voyage, outcome), expected) }
+  }
+
+  if voyage.log.site == meant_for { some(move(edit voyage)) } else { none }
+}
+
 pub fn Voyage.tow(edit self, pass: Pass) { _ = @log.tow(pass) }
 
 pub fn Voyage.mark(edit self, thing: Size) { @log.mark(thing) }
@@ -127,23 +150,21 @@ pub fn Voyage.dive(edit self, thing: Size) -> Bool {
 
 pub type Refusal = search_over | at_limit | too_poor
 
-// Why something can't be bought for a wreck, or none if it can. A tab that's behind may ask for a
-// wreck that she has left.
-pub fn Voyage.refusal(self, site: SiteNumber, extra: Extra) -> Refusal? {
-  if @log.site != site or @log.is_closed { return :search_over }
+// Why something can't be bought, or none if it can.
+pub fn Voyage.refusal(self, extra: Extra) -> Refusal? {
+  if @log.is_closed { return :search_over }
   if not @log.has_room_for(extra) { return :at_limit }
   if @purse < extra.price { :too_poor } else { none }
 }
 
 // Returns the reason if the purchase is refused.
-pub fn Voyage.buy(edit self, site: SiteNumber, extra: Extra) -> Refusal? {
+pub fn Voyage.buy(edit self, extra: Extra) -> Refusal? {
   spec was = old @log
   spec meters = if extra == :towing { 200 } else { 0 }
   spec dives = if extra == :dive { 1 } else { 0 }
   spec price = if extra == :towing { 1000 } else { 2500 }
   claim (result is none)
-    == (was.site == site
-      and not was.is_closed
+    == (not was.is_closed
       and was.tow_allowance() + meters <= 1200
       and was.dive_allowance() + dives <= 5
       and old @purse >= price)
@@ -156,7 +177,7 @@ pub fn Voyage.buy(edit self, site: SiteNumber, extra: Extra) -> Refusal? {
     identical(self, old self)
   }
 
-  if @refusal(site, extra) is some(reason) { return reason }
+  if @refusal(extra) is some(reason) { return reason }
   @log.buy(extra)
   @purse -= extra.price
   none

@@ -28,7 +28,7 @@ const worths: List<Int> = [100, 800, 3000, 10_000, 5000, 20, 200]
 test "the purse, the allowances and the atlas agree with a ledger that's kept by hand" (
   steps: Steps,
 ) {
-  var trip = Voyage(), ledger = List<Int>()
+  var voyage = Voyage(), ledger = List<Int>()
   var site = 1, is_open = true, dived = Set<Size>()
   var meters = 1200, towed = 150, dives = 5
   var closed = List<Int>(), last_site = 1
@@ -39,14 +39,14 @@ test "the purse, the allowances and the atlas agree with a ledger that's kept by
     var bound_for: Int? = none
     match step {
       :tow(length) => {
-        trip.tow(line(0.0, 9.0, F64(length), 9.0))
+        voyage.tow(line(0.0, 9.0, F64(length), 9.0))
         if is_open and towed + length <= meters { towed += length }
       }
       :dive(pick) => {
         thing = picks[pick]
-        trip.mark(thing)
+        voyage.mark(thing)
         is_made = is_open and dived.size < dives and dived.add(thing)
-        expect trip.dive(thing) == is_made
+        expect voyage.dive(thing) == is_made
         if is_made and Seabed(site).things.get(thing)?.shape is some(:cargo(cargo)) {
           ledger.push(worths[Int(cargo)])
         }
@@ -54,30 +54,30 @@ test "the purse, the allowances and the atlas agree with a ledger that's kept by
       :buy(extra) => {
         (price, has_room) = if extra == :dive { (2500, dives < 5) } else { (1000, meters < 1200) }
         is_sold = is_open and has_room and ledger.sum() >= price
-        expect (trip.buy(site, extra) is none) == is_sold
+        expect (make_move(edit voyage, site, it => it.buy(extra)) is some(none)) == is_sold
         if is_sold {
           ledger.push(-price)
           if extra == :dive { dives += 1 } else { meters += 200 }
         }
       }
-      :buy_for_last(extra) => expect trip.buy(last_site, extra) == :search_over
+      :buy_for_last(extra) => expect make_move(edit voyage, last_site, it => it.buy(extra)) is none
       :close => {
-        trip.close()
+        voyage.close()
         if is_open { closed.insert(0, site) }
         is_open = false
       }
       :sail_on => {
-        trip.sail_on()
+        voyage.sail_on()
         upward = List.filled_by(60, it => (site + it) % 9999 + 1)
         if not is_open { bound_for = upward.first_where(it => not closed.has(it)) }
       }
       :sail_to(pick) => {
-        before = copy trip
+        before = copy voyage
         if not is_open and not closed.has(ports[pick]) { bound_for = ports[pick] }
-        expect trip.sail_to(ports[pick]) == (bound_for is not none)
-        expect bound_for is not none or trip == before
+        expect voyage.sail_to(ports[pick]) == (bound_for is not none)
+        expect bound_for is not none or voyage == before
       }
-      :reload => trip = Voyage.read(json.encode(trip)) else panic("a voyage has to read back")
+      :reload => voyage = Voyage.read(json.encode(voyage)) else panic("a voyage has to read back")
     }
 
     if bound_for is some(next) {
@@ -85,9 +85,10 @@ test "the purse, the allowances and the atlas agree with a ledger that's kept by
       (meters, towed, dives) = (600, 150, 3)
     }
 
-    expect trip.purse == ledger.sum() and trip.log.site == site
-    expect trip.atlas().map(it => it.site) == closed
-    expect (trip.log.meters_left(), trip.log.dives_left()) == (meters - towed, dives - dived.size)
+    expect voyage.purse == ledger.sum() and voyage.log.site == site
+    expect voyage.atlas().map(it => it.site) == closed
+    expect (voyage.log.meters_left(), voyage.log.dives_left())
+      == (meters - towed, dives - dived.size)
   }
 }
 
@@ -96,8 +97,8 @@ fn on_second_wreck(purse: Size) -> Voyage { Voyage { log: arrive_at(2), purse } 
 test "a purchase may take the last doubloon, but there's no credit" {
   (extra, price) = each((Extra.towing, 1000), (Extra.dive, 2500))
   var short = on_second_wreck(price - 1), enough = on_second_wreck(price)
-  expect short.buy(2, extra) == :too_poor and short == on_second_wreck(price - 1)
-  expect enough.buy(2, extra) is none and enough.purse == 0
+  expect short.buy(extra) == :too_poor and short == on_second_wreck(price - 1)
+  expect enough.buy(extra) is none and enough.purse == 0
 }
 
 test "a saved voyage that's in debt isn't read" {
@@ -107,28 +108,28 @@ test "a saved voyage that's in debt isn't read" {
 }
 
 test "the atlas keeps the last 50 charts, and dropping one leaves the purse alone" {
-  var trip = Voyage()
-  expect trip.atlas().is_empty()
-  trip.mark(8)
-  expect trip.dive(8)
+  var voyage = Voyage()
+  expect voyage.atlas().is_empty()
+  voyage.mark(8)
+  expect voyage.dive(8)
   for site in 1..=53 {
-    trip.close()
+    voyage.close()
     listed = List.filled_by(min(site, 50), index => site - index)
-    expect trip.atlas().map(it => it.site) == listed
-    trip.sail_on()
-    trip = Voyage.read(json.encode(trip)) else panic("a voyage has to read back")
-    expect trip.atlas().map(it => it.site) == listed and trip.purse == 10_000
+    expect voyage.atlas().map(it => it.site) == listed
+    voyage.sail_on()
+    voyage = Voyage.read(json.encode(voyage)) else panic("a voyage has to read back")
+    expect voyage.atlas().map(it => it.site) == listed and voyage.purse == 10_000
   }
 }
 
 test "the atlas carries on from the last wreck to the first" {
-  var trip = Voyage { log: arrive_at(9999), purse: 0 }
+  var voyage = Voyage { log: arrive_at(9999), purse: 0 }
   for _ in 0..2 {
-    trip.close()
-    trip.sail_on()
+    voyage.close()
+    voyage.sail_on()
   }
 
-  expect Voyage.read(json.encode(trip))?.atlas().map(it => it.site) == [1, 9999]
+  expect Voyage.read(json.encode(voyage))?.atlas().map(it => it.site) == [1, 9999]
 }
 
 test "a saved voyage whose atlas has an open search, or the wreck that she's on, isn't read" {
@@ -145,14 +146,14 @@ test "a saved voyage may have its charts in any order, but not two of one wreck"
 
 // She has drawn wreck 1's chart, and then each of these.
 fn after_charting(sites: [SiteNumber]) -> Voyage {
-  var trip = Voyage()
-  trip.close()
+  var voyage = Voyage()
+  voyage.close()
   for site in sites {
-    expect trip.sail_to(site)
-    trip.close()
+    expect voyage.sail_to(site)
+    voyage.close()
   }
 
-  trip
+  voyage
 }
 
 test "every number gives the same wreck, whether she asks for it or comes to it in order" {
@@ -174,45 +175,45 @@ test "every number gives the same wreck, whether she asks for it or comes to it 
 }
 
 test "sailing on passes over the wrecks that she has charted, and round from the last" {
-  var trip = after_charting([501, 2, 9999, 500, 499])
-  trip.sail_on()
-  expect trip.log.site == 502
-  trip.close()
-  expect trip.sail_to(9998)
-  trip.close()
-  trip.sail_on()
-  expect trip.log.site == 3
-  expect trip.atlas().map(it => it.site) == [9998, 502, 499, 500, 9999, 2, 501, 1]
+  var voyage = after_charting([501, 2, 9999, 500, 499])
+  voyage.sail_on()
+  expect voyage.log.site == 502
+  voyage.close()
+  expect voyage.sail_to(9998)
+  voyage.close()
+  voyage.sail_on()
+  expect voyage.log.site == 3
+  expect voyage.atlas().map(it => it.site) == [9998, 502, 499, 500, 9999, 2, 501, 1]
 }
 
 test "a wreck is still closed at the moment that its chart leaves the atlas, and afterward" {
-  var trip = after_charting(List.filled_by(49, it => SiteNumber(100 - it)))
-  expect not trip.sail_to(1) and trip.sail_to(9999)
-  trip.close()
-  expect not trip.sail_to(100) and not trip.sail_to(1)
-  trip.sail_on()
-  expect trip.log.site == 2 and Voyage.read(json.encode(trip)) == trip
-  expect trip.atlas().size == 50 and trip.atlas().last()?.site == 100
-  trip.close()
-  expect not trip.sail_to(100) and not trip.sail_to(1)
+  var voyage = after_charting(List.filled_by(49, it => SiteNumber(100 - it)))
+  expect not voyage.sail_to(1) and voyage.sail_to(9999)
+  voyage.close()
+  expect not voyage.sail_to(100) and not voyage.sail_to(1)
+  voyage.sail_on()
+  expect voyage.log.site == 2 and Voyage.read(json.encode(voyage)) == voyage
+  expect voyage.atlas().size == 50 and voyage.atlas().last()?.site == 100
+  voyage.close()
+  expect not voyage.sail_to(100) and not voyage.sail_to(1)
 }
 
 // A leg sails on 55 times, which empties the atlas of all before it, or asks for one of the ports.
 type Legs = List<Pick?> where it.size <= 8
 
 test "however long the voyage is, she never comes to a wreck twice" (legs: Legs) {
-  var trip = Voyage(), visited = Set.of([1])
+  var voyage = Voyage(), visited = Set.of([1])
   for leg in legs {
     for _ in 0..(if leg is none { 55 } else { 1 }) {
-      trip.close()
+      voyage.close()
       if leg is some(pick) {
-        expect trip.sail_to(ports[pick]) == visited.add(ports[pick])
+        expect voyage.sail_to(ports[pick]) == visited.add(ports[pick])
       } else {
-        trip.sail_on()
-        expect visited.add(trip.log.site)
+        voyage.sail_on()
+        expect visited.add(voyage.log.site)
       }
     }
 
-    trip = Voyage.read(json.encode(trip)) else panic("a voyage has to read back")
+    voyage = Voyage.read(json.encode(voyage)) else panic("a voyage has to read back")
   }
 }
