@@ -1,4 +1,4 @@
-import ./seabed { SiteNumber, lay_out, site_count }
+import ./seabed { Layout, SiteNumber, lay_out, site_count }
 
 fn distance_to_line(place: Point, line: [Point]) -> F64 {
   var least = F64.infinity()
@@ -12,11 +12,8 @@ fn distance_to_line(place: Point, line: [Point]) -> F64 {
 }
 
 // A pixel of the chart is 20 cm.
-test "each weight's arc runs through every one of its pieces" (
-  site: SiteNumber,
-  is_original: Bool,
-) {
-  seabed = lay_out(site, is_original)
+test "each weight's arc runs through every one of its pieces" (site: SiteNumber, layout: Layout) {
+  seabed = lay_out(site, layout)
   for thing in seabed.things {
     :cargo(cargo) = thing.shape else continue
     expect distance_to_line(thing.at, arc(seabed, cargo)) < 0.1
@@ -37,9 +34,9 @@ fn is_on_chart(place: Point) -> Bool {
 
 test "on every site, each label is on the chart, and clear of the cargo and the other labels" {
   set_time_limit(120s)
-  is_original = each(false, true)
+  layout = each(Layout.original, Layout.varied)
   for site in 1..=site_count {
-    seabed = lay_out(site, is_original)
+    seabed = lay_out(site, layout)
     labels = weight_labels(seabed) + [current_label(seabed)]
     for label in labels {
       expect corners(label).all(is_on_chart)

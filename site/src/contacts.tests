@@ -1,4 +1,4 @@
-import ./helpers { line, seabed_with }
+import ./helpers { line, seabed_of, seabed_with }
 import ./logbook { Reading }
 import ./pass { Tow }
 import ./plane { direction, point }
@@ -28,7 +28,7 @@ test "on a real site, pointing at any part of a piece of cargo picks that piece"
   angle: u8,
   slack: u8,
 ) {
-  seabed = Seabed(site)
+  seabed = seabed_of(site)
   everything = List.filled_by(seabed.things.size, thing => Sighting { thing, pass: 0 })
   for id, thing in seabed.things {
     :cargo(cargo) = thing.shape else continue
@@ -38,7 +38,7 @@ test "on a real site, pointing at any part of a piece of cargo picks that piece"
 }
 
 test "the next echo goes through all the cargo and small rocks, once each" (site: SiteNumber) {
-  seabed = Seabed(site)
+  seabed = seabed_of(site)
   everything = List.filled_by(seabed.things.size, thing => Sighting { thing, pass: 0 })
   var log = Logbook(site)
   while next_echo(log, seabed, everything, point(0.0, 0.0)) is some(thing) {

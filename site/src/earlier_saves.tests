@@ -7,22 +7,22 @@ import ./playing {
   page, pick, red_cross, sail_on, sail_to, text_of, wreck_summary,
 }
 import ./saves { charted, full_atlas, save_of }
-import ./seabed { Seabed }
+import ./seabed { Layout, lay_out }
 import ./voyage { Voyage }
 
 with test_tabs
 
 test "a field that an earlier page didn't save takes the value that it had then" {
-  (text, is_original, purse) = each(
-    (`{"site":2}`, true, 0),
-    (`{"site":2,"is_original":false}`, false, 0),
-    (`{"log":{"site":2},"purse":700}`, true, 700),
-    (`{"log":{"site":2,"is_original":false},"purse":700}`, false, 700),
+  (text, layout, meters, purse) = each(
+    (`{"site":2}`, Layout.original, 1200, 0),
+    (`{"site":2,"is_original":false}`, Layout.varied, 600, 0),
+    (`{"log":{"site":2},"purse":700}`, Layout.original, 1200, 700),
+    (`{"log":{"site":2,"is_original":false},"purse":700}`, Layout.varied, 600, 700),
   )
 
   read = Voyage.read(text) else panic("an earlier page saved it")
-  expect read.log.seabed() == seabed.lay_out(2, is_original)
-  expect read.log.meters_left() == if is_original { 1200 } else { 600 }
+  expect read.log.seabed() == lay_out(2, layout)
+  expect read.log.meters_left() == meters
   expect read.purse == purse and read.atlas().is_empty()
 }
 
@@ -99,7 +99,7 @@ test "the atlas keeps the seabed of a logbook from before there were voyages" {
 test "from a logbook that was begun before wrecks differed, she sails to the usual seabed" {
   var voyage = Voyage.read(`{"site":37,"is_closed":true}`) else panic("it's a logbook")
   expect not voyage.sail_to(37) and voyage.sail_to(36)
-  expect voyage.log.seabed() == Seabed(36) and voyage.atlas()[0].is_original
+  expect voyage.log.seabed() == lay_out(36, :varied) and voyage.atlas()[0].layout() == :original
 }
 
 test "from an old logbook of the last wreck she comes to the first, where there's nothing to buy" {

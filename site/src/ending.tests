@@ -1,11 +1,11 @@
 import test_tabs { BrowserTab }
 import ./chart_layout
+import ./helpers { seabed_of }
 import ./playing {
   chart_color, dive, draw_chart, finish_towing, is_swept, medal, open_game, pick, red_cross,
   text_of, tow, wait_for_download,
 }
 import ./saves { charted, save_of }
-import ./seabed { Seabed }
 
 with test_tabs
 
@@ -75,7 +75,7 @@ test "the chart draws an arc through a piece's ring, and leaves a reef blank aro
   set_time_limit(120s)
   tab = open_game(saved: save_of(charted(2)))
   tab.resize(1920, 1300)
-  seabed = Seabed(2)
+  seabed = seabed_of(2)
   for jar in seabed.things.filter(it => it.shape is :cargo(:jar)) {
     expect [-0.2, 0.0, 0.2].any(
       south => chart_color(tab, "#chart", jar.at.x, jar.at.y + south).0 < 210

@@ -12,10 +12,10 @@ pub live purse = saving.known.purse
 pub live atlas = saving.known.atlas()
 pub live site = @log.site
 pub live next_site = saving.known.next_site()
-pub live is_original = @log.is_original
+pub live layout = @log.layout()
 
 // This doesn't call `Logbook.seabed`, so that the seabed isn't laid out again after each move.
-pub live bottom = seabed.lay_out(@site, @is_original)
+pub live bottom = seabed.lay_out(@site, @layout)
 pub live manifest = @bottom.manifest
 pub live raised = finds.raised(@log, @bottom)
 pub live haul = finds.haul(@log, @bottom)

@@ -1,4 +1,4 @@
-import ./helpers { seabed_with }
+import ./helpers { seabed_of, seabed_with }
 import ./seabed { SiteNumber }
 import ./shapes { Stone }
 
@@ -23,7 +23,7 @@ test "a second dive on a chest, a rock and a thing that isn't there add nothing 
 }
 
 test "the best haul is what diving on a site's most valuable things raises" (site: SiteNumber) {
-  seabed = Seabed(site)
+  seabed = seabed_of(site)
   ids: List<Size> = List.filled_by(seabed.things.size, id => id)
   best_first = ids.sorted_by(id => -worth(seabed.things[id].shape))
   expect haul(dived_on(best_first), seabed) == best_haul(seabed.manifest)
@@ -50,7 +50,7 @@ test "the first wreck's divers give their hints" {
 test "the possible haul and the verdict follow the wreck's own manifest" {
   var tried = Set<Int>()
   for site in 2..=101 {
-    manifest = Seabed(site).manifest
+    manifest = seabed_of(site).manifest
     (chests, silver) = (manifest.gold().count, manifest.lots[manifest.place_of(:silver)].count)
     if chests == 4 or (chests == 2 and silver >= 2) {
       expect best_haul(manifest) == if chests == 4 { 45_000 } else { 31_000 }
@@ -67,7 +67,7 @@ test "the possible haul and the verdict follow the wreck's own manifest" {
 // This goes by where the things really lie, and not by the manifest.
 test "what a diver says is true of the wreck that she's on" {
   for site in 1..=300 {
-    seabed = Seabed(site)
+    seabed = seabed_of(site)
     trail = seabed.things
       .filter(it => it.shape is :cargo(_))
       .sorted_by(it => (it.at - seabed.sinking_point).length())

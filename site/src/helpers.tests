@@ -1,9 +1,10 @@
-// Small seabeds and passes, for the tests of the rules.
+// Seabeds and passes, for the tests of the rules.
 import ./cargo { Manifest }
+import ./logbook { Logbook }
 import ./pass { Pass, Tow }
 import ./picture { Picture }
 import ./plane { point }
-import ./seabed { Seabed, Thing }
+import ./seabed { Seabed, SiteNumber, Thing }
 import ./shapes { Shape }
 
 // A seabed with just these things on it, each at (x, y) and lying from west to east.
@@ -17,6 +18,9 @@ pub fn seabed_with(things: [(Shape, F64, F64)]) -> Seabed {
     things: things.map(((shape, x, y)) => Thing { shape, at: point(x, y), facing: east }),
   }
 }
+
+// A wreck's seabed, as a player who sails there finds it.
+pub fn seabed_of(site: SiteNumber) -> Seabed { Logbook(site).seabed() }
 
 pub fn line(x1: F64, y1: F64, x2: F64, y2: F64, tow: Tow = :low) -> Pass {
   Pass.between(point(x1, y1), point(x2, y2), tow) else panic("a line needs two ends")

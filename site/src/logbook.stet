@@ -1,7 +1,7 @@
 // All that the player has done on one site. Everything on the page is worked out from this.
 import json { Json }
 import ./pass { Pass }
-import ./seabed { Seabed, SiteNumber }
+import ./seabed { Layout, Seabed, SiteNumber }
 
 // No wreck allows more than this, with all that can be bought for it.
 pub const most_meters = 1200
@@ -41,10 +41,13 @@ pub fn Contact.reading_on(self, pass: Size) -> Reading? {
 pub data Dive { thing: Size, passes_before: Size }
 pub Dive is Json
 
-// `is_original` holds for wreck 1, and for a logbook that was begun before wrecks differed.
+// A search that `is_original` is as they all were before wrecks differed: it's on the original
+// layout, and comes with the whole allowance. The saved form has this one flag for both, so other
+// modules ask for the layout or an allowance instead. It defaults to true because a logbook that
+// was saved back then doesn't have it.
 pub type Logbook {
   pub readonly site: SiteNumber,
-  pub readonly is_original: Bool = true,
+  is_original: Bool = true,
   pub readonly passes: List<Pass> = [],
   pub readonly contacts: List<Contact> = [],
   pub readonly dives: List<Dive> = [],
@@ -104,9 +107,10 @@ spec fn keeps_readings(before: Logbook, after: Logbook) -> Bool {
   }
 }
 
+// Of the searches that begin today, only wreck 1's is original.
 pub fn Logbook.new(site: SiteNumber) -> Logbook {
   claim result.site == site and result.contacts.is_empty() and not result.is_closed
-  claim result.is_original == (site == 1)
+  claim result.layout() == (if site == 1 { :original } else { :varied })
   claim result.meters_left() == (if site == 1 { 1200 } else { 600 })
   claim result.dives_left() == (if site == 1 { 5 } else { 3 })
   claim result.dives.is_empty() and result.spent() == 0
@@ -114,7 +118,11 @@ pub fn Logbook.new(site: SiteNumber) -> Logbook {
   Logbook { site, is_original: site == 1 }
 }
 
-pub fn Logbook.seabed(self) -> Seabed { seabed.lay_out(@site, @is_original) }
+pub fn Logbook.layout(self) -> Layout {
+  if @is_original { :original } else { :varied }
+}
+
+pub fn Logbook.seabed(self) -> Seabed { seabed.lay_out(@site, @layout()) }
 
 pub fn Logbook.tow_allowance(self) -> Int { meters_allowed(@is_original, @tows_bought) }
 

@@ -1,10 +1,10 @@
 import ./cargo { Cargo }
 import ./contacts
-import ./helpers { line, seabed_with, shade_at }
+import ./helpers { line, seabed_of, seabed_with, shade_at }
 import ./logbook { Logbook }
 import ./pass { Tow }
 import ./plane { direction, point }
-import ./seabed { SiteNumber, lay_out }
+import ./seabed { Layout, SiteNumber, lay_out }
 import ./shapes { Shape, Stone }
 
 // Does what a careful player would: lays the ruler along the dotted line, over the longest shadow
@@ -125,7 +125,7 @@ fn label_of(seabed: Seabed, id: Size, pass: Pass) -> Text {
 }
 
 test "near a high tow's track, the first wreck's bell isn't said to be a chest's height" {
-  seabed = Seabed(1)
+  seabed = seabed_of(1)
   expect seabed.things[10].shape is :cargo(:bell)
   expect label_of(seabed, 10, line(110.0, 81.0, 140.0, 81.0, :high)) == "at least 0.8 m"
   expect label_of(seabed, 10, line(110.0, 57.0, 140.0, 57.0, :low)) == "1.1 m"
@@ -182,7 +182,7 @@ test "along the dotted line, each pixel begins at its step, and is black just if
   out: Percent,
   tow: Tow,
 ) {
-  seabed = Seabed(site)
+  seabed = seabed_of(site)
   id = Int(choice) % seabed.things.size
   thing = seabed.things[id]
   look = look_from(seabed, id, F64(angle), out, tow) else return
@@ -252,10 +252,10 @@ test "on a real site, from either tow at any range, a careful player isn't misle
   angle: u8,
   out: Percent,
   tow: Tow,
-  is_original: Bool,
+  layout: Layout,
 ) {
   set_time_limit(120s)
-  seabed = lay_out(site, is_original)
+  seabed = lay_out(site, layout)
   for id, thing in seabed.things {
     tall = height_of(thing.shape) else continue
 
@@ -313,7 +313,7 @@ test "a crate that a pass stops beside isn't said to be a chest's height" {
 
 // The shorter pass stops 30 cm before the dotted line.
 test "a gold chest isn't said to be at least a meter tall" {
-  seabed = lay_out(1149, is_original: true)
+  seabed = lay_out(1149, :original)
   expect seabed.things[8].shape is :cargo(:gold)
   (shorter, longer) = (line(135.0, 65.0, 120.0, 65.0), line(135.0, 65.0, 119.0, 65.0))
   expect labels_on(seabed, 8, longer) == Set.of(["0.9 m"])
@@ -369,7 +369,7 @@ test "on a real site, a ruler gives a height just when its midpoint is in the co
   notches: Percent,
 ) {
   set_time_limit(120s)
-  seabed = Seabed(site)
+  seabed = seabed_of(site)
   for id in site % 40..seabed.things.size by 40 {
     for past in [15.0, 0.0] {
       look = look_from(seabed, id, F64(angle), (out + 7 * id) % 101, tow, past) else continue

@@ -1,8 +1,8 @@
 import test_tabs { TestColor }
+import ./helpers { seabed_of }
 import ./logbook { Logbook }
 import ./playing { map_canvas, map_color, open_game, pick, plot, tow }
 import ./saves { save_of }
-import ./seabed
 
 with test_tabs
 
@@ -57,7 +57,7 @@ test "on a phone, neither the current's legend nor the scale covers the wreck's 
   site = each(3, 59)
   tab = open_game(saved: save_of(Logbook(site)))
   tab.resize(390, 800)
-  bottom = seabed.Seabed(site)
+  bottom = seabed_of(site)
   hull = bottom.sinking_point
   tow(tab, hull.x - 15.0, hull.y - 15.0, hull.x + 15.0, hull.y - 15.0)
   middle = (hull - bottom.current * 14.0) * (tab.bounding_box(map_canvas).width / 240.0)

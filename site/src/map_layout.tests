@@ -1,5 +1,6 @@
 import extra/zoomable/zoom { Zoom }
-import ./seabed { Seabed }
+import ./helpers { seabed_of }
+import ./seabed
 
 const size = point(78.0, 17.0)
 
@@ -25,7 +26,7 @@ fn leaves_all_legible(lens: Lens, label: Area) -> Bool {
 test "on every wreck, the label is all on the map, under no legend and over no chest" {
   set_time_limit(120s)
   for site in 1..=seabed.site_count {
-    bottom = Seabed(site)
+    bottom = seabed_of(site)
     for width in [358.0, 828.0] {
       lens = Lens { width }
       label = wreck_label(lens, bottom.sinking_point, bottom.current, size)

@@ -32,12 +32,13 @@ pub fn Thing.height_at(self, spot: Point) -> F64 {
 
 pub fn Thing.summit(self) -> Point { @at + @shape.summit().rotate(@facing) }
 
-pub fn Seabed.new(site: SiteNumber) -> Seabed { lay_out(site, is_original: site == 1) }
+// In the original layout every site has the same manifest, and in the varied one each has its own.
+// A saved logbook names things by their places in one of them, so neither may ever change.
+pub type Layout = original | varied
 
-// An original site is as it was before wrecks differed. Logbooks from then still name its things.
-pub fn lay_out(site: SiteNumber, is_original: Bool) -> Seabed {
+pub fn lay_out(site: SiteNumber, layout: Layout) -> Seabed {
   var rng = random.new(site)
-  manifest = if is_original { Manifest.original() } else { Manifest.draw(edit rng) }
+  manifest = if layout == :original { Manifest.original() } else { Manifest.draw(edit rng) }
   flow = direction(rng.float() * tau)
   current = Current { east: percent(flow.x), south: percent(flow.y) }
   pieces = trail.lay(manifest, current, edit rng)
@@ -49,7 +50,7 @@ pub fn lay_out(site: SiteNumber, is_original: Bool) -> Seabed {
   }
 
   // Some of the blocks lie among the gold, so that a chest can't be known by its place alone.
-  if not is_original {
+  if layout == :varied {
     chests = things.filter(it => it.shape is :cargo(:gold)).map(it => it.at)
     for _ in 0..=chests.size { add_decoy(edit things, chests, sinking_point, edit rng) }
   }

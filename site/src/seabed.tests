@@ -1,9 +1,10 @@
 import crc
 import ./cargo { Cargo }
+import ./helpers { seabed_of }
 
 test "a site is the same each time, and differs from the next" {
-  expect Seabed(7) == Seabed(7)
-  expect Seabed(7).sinking_point != Seabed(8).sinking_point
+  expect seabed_of(7) == seabed_of(7)
+  expect seabed_of(7).sinking_point != seabed_of(8).sinking_point
 }
 
 // Each piece of cargo, nearest to the hull first.
@@ -16,9 +17,9 @@ fn cargo_outward(seabed: Seabed) -> List<Cargo> {
 
 test "on every site, the whole cargo lies in order of weight, in the area and clear of all else" {
   set_time_limit(120s)
-  is_original = each(false, true)
+  layout = each(Layout.original, Layout.varied)
   for site in 1..=site_count {
-    seabed = lay_out(site, is_original)
+    seabed = lay_out(site, layout)
     lots = seabed.manifest.lots.sorted_by(it => -it.weight)
     expect cargo_outward(seabed) == lots.flat_map(it => List.filled(it.count, it.cargo))
     for index, thing in seabed.things {
@@ -32,16 +33,16 @@ test "on every site, the whole cargo lies in order of weight, in the area and cl
 
 test "no squared block is within a quarter of a meter of a gold chest's height" (
   site: SiteNumber,
-  is_original: Bool,
+  layout: Layout,
 ) {
-  blocks = lay_out(site, is_original).things.filter(it => it.shape is :block(_))
+  blocks = lay_out(site, layout).things.filter(it => it.shape is :block(_))
   expect blocks.size >= 8
   for block in blocks {
     expect (block.height_at(block.at) - Cargo.gold.height).abs() > 0.25
   }
 }
 
-expect Seabed(1) == lay_out(1, is_original: true)
+expect seabed_of(1) == lay_out(1, :original)
 
 fn places_of_gold(seabed: Seabed) -> List<Point> {
   seabed.things.filter(it => it.shape is :cargo(:gold)).map(it => it.at)
@@ -50,7 +51,7 @@ fn places_of_gold(seabed: Seabed) -> List<Point> {
 test "every later wreck has every kind, two to four chests, and three squared rocks among them" {
   set_time_limit(120s)
   for site in 2..=site_count {
-    seabed = Seabed(site)
+    seabed = seabed_of(site)
     (lots, chests) = (seabed.manifest.lots, places_of_gold(seabed))
     expect lots.map(it => Int(it.cargo)).sorted() == [0, 1, 2, 3, 4, 5, 6]
     expect lots[0].cargo == :anchor
@@ -71,19 +72,19 @@ test "every later wreck has every kind, two to four chests, and three squared ro
 
 test "among wrecks 2 to 101, the chests differ in number and in how far they drifted" {
   drifts = List.filled_by(100, index => {
-    seabed = Seabed(index + 2)
+    seabed = seabed_of(index + 2)
     places_of_gold(seabed).map(chest => (chest - seabed.sinking_point).length())
   })
 
   for count in 2..=4 { expect drifts.any(it => it.size == count) }
   expect drifts.count(it => it.all(meters => meters < 48.0)) >= 15
   expect drifts.count(it => it.all(meters => meters > 60.0)) >= 15
-  expect Set.of(List.filled_by(100, index => Seabed(index + 2).manifest.lots)).size == 100
+  expect Set.of(List.filled_by(100, index => seabed_of(index + 2).manifest.lots)).size == 100
 }
 
 // All that a saved logbook relies on: which thing has each place in the list, where it lies, and
 // the heights that its readings were taken from. Lengths are rounded to the millimeter.
-fn layout(seabed: Seabed) -> List<u8> {
+fn fingerprint(seabed: Seabed) -> List<u8> {
   var bytes = List<u8>()
   for thing in seabed.things {
     (kind, stone): (Str, Stone?) = match thing.shape {
@@ -113,7 +114,7 @@ test "all the sites are as they were when logbooks were first saved under the pr
   set_time_limit(120s)
   var checksum: u32 = 0
   for site in 1..=site_count {
-    checksum = crc.crc32(checksum, layout(lay_out(site, is_original: true)))
+    checksum = crc.crc32(checksum, fingerprint(lay_out(site, :original)))
   }
 
   expect checksum == 2_929_185_671
@@ -124,9 +125,9 @@ test "all the later wrecks are as they were when voyages were first saved" {
   set_time_limit(120s)
   var checksum: u32 = 0
   for site in 2..=site_count {
-    seabed = Seabed(site)
+    seabed = seabed_of(site)
     weights = seabed.manifest.lots.map(lot => "{lot.weight}").join(" ")
-    checksum = crc.crc32(checksum, concat([layout(seabed), weights]))
+    checksum = crc.crc32(checksum, concat([fingerprint(seabed), weights]))
   }
 
   expect checksum == 3_071_299_470

@@ -1,4 +1,4 @@
-import ./helpers { seabed_with }
+import ./helpers { seabed_of, seabed_with }
 import ./plane { direction, point }
 import ./seabed { SiteNumber }
 
@@ -43,7 +43,7 @@ test "a step is dark just if a ray from the sonar hits the true bottom first" (
   angle: u8,
   tow: Tow,
 ) {
-  seabed = Seabed(site)
+  seabed = seabed_of(site)
   outward = direction(F64(angle))
   target = seabed.things[Int(choice) % seabed.things.size]
   beam = Beam { sonar: target.at - outward * 14.0, outward, tow, step: 0.2 }

@@ -1,4 +1,4 @@
-import ./helpers { Shade, line, seabed_with, shade_at }
+import ./helpers { Shade, line, seabed_of, seabed_with, shade_at }
 import ./pass { Pass, Tow }
 import ./plane { direction, point }
 import ./seabed { SiteNumber }
@@ -59,7 +59,7 @@ test "a thing that's wholly in another's shadow isn't sighted" {
 
 test "passes along the edges and into the corners stay inside the mosaic" {
   var survey =
-    surveyed(Seabed(1), [line(0.0, 0.0, 240.0, 160.0, :high), line(240.0, 0.0, 0.0, 0.0)])
+    surveyed(seabed_of(1), [line(0.0, 0.0, 240.0, 160.0, :high), line(240.0, 0.0, 0.0, 0.0)])
   patch = survey.take_changes() else panic("nothing was swept")
   expect (patch.left, patch.top, patch.picture.width, patch.picture.height) == (0, 0, 1200, 800)
   expect survey.take_changes() is none
@@ -95,7 +95,7 @@ test "on any heading, a pass sights just what echoes, and its shadows lie where 
   aside: Aside,
   tow: Tow,
 ) {
-  seabed = Seabed(site)
+  seabed = seabed_of(site)
   pass = pass_by(seabed.things[Int(choice) % seabed.things.size].at, angle, aside, tow) else return
   var survey = surveyed(seabed, [pass])
   patch = survey.take_changes() else panic("nothing was swept")

@@ -22,7 +22,7 @@ pub var restorations = 0
 var is_wiped = false
 
 task follow_logbook {
-  restart on expedition.site, expedition.is_original
+  restart on expedition.site, expedition.layout
 
   loop { await sweep_afresh() }
 }

@@ -38,7 +38,7 @@ pub type Voyage {
   // again.
   claim every method except [sail_on, sail_to] {
     @log.site == old @log.site
-      and @log.is_original == old @log.is_original
+      and @log.layout() == (old @log).layout()
       and @log.dives.starts_with((old @log).dives)
   }
   // Nothing that's done on one wreck touches the record of another.
@@ -194,7 +194,7 @@ fn Voyage.has_charted(self, site: SiteNumber) -> Bool {
 // She has just come to a wreck, which is as every player finds it.
 spec fn is_fresh(log: Logbook, site: SiteNumber) -> Bool {
   log.site == site
-    and log.is_original == (site == 1)
+    and log.layout() == (if site == 1 { :original } else { :varied })
     and not log.is_closed
     and log.contacts.is_empty()
     and log.dives.is_empty()

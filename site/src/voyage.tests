@@ -1,6 +1,6 @@
 import ./helpers { line }
 import ./saves { charted, save_of }
-import ./seabed { Seabed }
+import ./seabed { Layout, lay_out }
 
 // Things are picked from a few, so that a second dive on one is likely. The last isn't on any site.
 const picks: List<Size> = [2, 4, 6, 8, 10, 12, 18, 40, 900]
@@ -30,7 +30,7 @@ test "the purse, the allowances and the atlas agree with a ledger that's kept by
 ) {
   var voyage = Voyage(), ledger = List<Int>()
   var site = 1, is_open = true, dived = Set<Size>()
-  var meters = 1200, towed = 150, dives = 5
+  var layout = Layout.original, meters = 1200, towed = 150, dives = 5
   var closed = List<Int>(), last_site = 1
 
   // She raises a chest on the first wreck, so that there's money to spend on the second.
@@ -47,7 +47,7 @@ test "the purse, the allowances and the atlas agree with a ledger that's kept by
         voyage.mark(thing)
         is_made = is_open and dived.size < dives and dived.add(thing)
         expect voyage.dive(thing) == is_made
-        if is_made and Seabed(site).things.get(thing)?.shape is some(:cargo(cargo)) {
+        if is_made and lay_out(site, layout).things.get(thing)?.shape is some(:cargo(cargo)) {
           ledger.push(worths[Int(cargo)])
         }
       }
@@ -82,7 +82,7 @@ test "the purse, the allowances and the atlas agree with a ledger that's kept by
 
     if bound_for is some(next) {
       (last_site, site, is_open, dived) = (site, next, true, Set())
-      (meters, towed, dives) = (600, 150, 3)
+      (layout, meters, towed, dives) = (:varied, 600, 150, 3)
     }
 
     expect voyage.purse == ledger.sum() and voyage.log.site == site
