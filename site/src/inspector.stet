@@ -54,7 +54,8 @@ view Outcome(entry: Entry) {
 
 // A tab for each pass that has seen the contact.
 view Looks(entry: Entry) {
-  var chosen: Size? = entry.contact.reading?.pass
+  // It opens on the pass that she measured last.
+  var chosen: Size? = entry.contact.last_reading()?.pass
 
   // The pass whose ruler is in use. It stays up while others arrive, until the player tows again.
   var held: Size? = none

@@ -28,13 +28,28 @@ fn dives_allowed(is_original: Bool, bought: u8) -> Int {
 pub data Reading { pass: Size, start: u16, tip: u16 } where start <= tip
 pub Reading is Json
 
-// `thing` is a place in the seabed's list of things. `reading` is the latest one, and `earlier` has
-// those on other passes, by pass.
-pub data Contact { thing: Size, reading: Reading? = none, earlier: Map<Size, Reading> = Map() }
+// `thing` is a place in the seabed's list of things. A contact has a reading for each pass that
+// she has measured on. The first saves had just one, in `reading`, so that's where the saved form
+// still has the last to be taken, and `earlier` has the rest, by pass. Only the three methods below
+// know of that split.
+pub type Contact {
+  pub readonly thing: Size,
+  reading: Reading? = none,
+  earlier: Map<Size, Reading> = Map(),
+}
+
 pub Contact is Json
 
 pub fn Contact.reading_on(self, pass: Size) -> Reading? {
   if @reading?.pass == pass { @reading } else { @earlier.get(pass) }
+}
+
+// The reading that she took last, whichever pass it's on.
+pub fn Contact.last_reading(self) -> Reading? { @reading }
+
+fn Contact.record(edit self, reading: Reading) {
+  if replace(edit @reading, reading) is some(last) { @earlier[last.pass] = last }
+  _ = @earlier.swap_remove(reading.pass)
 }
 
 // `passes_before` is how many passes had been towed when the diver went down.
@@ -164,7 +179,7 @@ pub fn Logbook.mark(edit self, thing: Size) {
   claim if old @is_closed or old @has_contact(thing) {
     identical(self, old self)
   } else {
-    @contacts == old @contacts + [Contact { thing, reading: none }]
+    @contacts == old @contacts + [Contact { thing }]
   }
 
   claim @passes == old @passes and @dives == old @dives and @is_closed == old @is_closed
@@ -176,7 +191,7 @@ pub fn Logbook.mark(edit self, thing: Size) {
 pub fn Logbook.measure(edit self, thing: Size, reading: Reading) {
   claim @contacts.size == old @contacts.size
   claim every at, was in old @contacts {
-    if was.thing == thing { @contacts[at].reading == reading } else { @contacts[at] == was }
+    if was.thing == thing { @contacts[at].last_reading() == reading } else { @contacts[at] == was }
   }
 
   claim every at, was in old @contacts {
@@ -190,9 +205,7 @@ pub fn Logbook.measure(edit self, thing: Size, reading: Reading) {
   claim @passes == old @passes and @dives == old @dives and @is_closed == old @is_closed
 
   index = @contacts.find_where(it => it.thing == thing) else return
-  edit contact = @contacts[index]
-  if replace(edit contact.reading, reading) is some(last) { contact.earlier[last.pass] = last }
-  _ = contact.earlier.swap_remove(reading.pass)
+  @contacts[index].record(reading)
 }
 
 // Returns false if the dive is refused, and then it costs nothing.
