@@ -16,4 +16,8 @@ await withGame(async (tab) => {
   const [chart] = await expectRecovery(tab, 1);
   await tab.click("Save the chart as a picture");
   await expectSaved(tab, chart);
+
+  // The last wreck's search line doesn't come back on the next one's map.
+  await tab.click("Sail to the next wreck");
+  await expectRecovery(tab, 8);
 });

@@ -12,11 +12,18 @@ pub fn image_of(pixels: Picture) -> ImageData {
 
 // A browser that resets its graphics wipes every canvas, and its pen's settings. So this paints
 // again each time that it has recovered, and never returns.
-pub fn keep_painted(surface: HTMLCanvasElement, paint: fn()) {
+pub fn keep_painted(surface: EventTarget, paint: fn()) {
   loop {
     paint()
-    _ = await surface.next_contextrestored()
+    _ = await next_recovery(surface)
   }
+}
+
+// The browser has a type for a canvas on the page, and another for one that's off it.
+fn next_recovery(surface: EventTarget) -> Event {
+  if surface.as<OffscreenCanvas>() is some(sheet) { return await sheet.next_contextrestored() }
+  on_page = surface.as<HTMLCanvasElement>() else panic("only a canvas is painted")
+  await on_page.next_contextrestored()
 }
 
 // A picture on a canvas of its own, from which it can be scaled and blended. It's kept off the GPU,

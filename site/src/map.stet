@@ -8,6 +8,7 @@ import ./desk
 import ./expedition
 import ./helm
 import ./map_drawing { Scene }
+import ./mosaic_sheet
 import ./pass { Tow }
 import ./shop { Offer }
 import ./sweep
@@ -28,7 +29,7 @@ pub view SeaMap() {
   }
 
   task repaint {
-    restart on @scene, sweep.restorations
+    restart on @scene, mosaic_sheet.revision
 
     await next_draw()
     surface = document.element("canvas#map")
@@ -116,5 +117,5 @@ fn paint(surface: HTMLCanvasElement, scene: Scene) {
 
   pen = surface.get_context("2d") else return
   pen.set_transform(density, 0, 0, density, 0, 0)
-  map_drawing.draw(pen, scene, sweep.sheet)
+  map_drawing.draw(pen, scene, mosaic_sheet.surface)
 }

@@ -27,16 +27,14 @@ pub data Scene {
   current: Point,
 }
 
-pub fn draw(pen: Pen, scene: Scene, mosaic: OffscreenCanvas?) {
+pub fn draw(pen: Pen, scene: Scene, mosaic: OffscreenCanvas) {
   lens = scene.lens
   pen.font = label_font
   pen.text_baseline = :middle
   draw_sea(pen, lens)
-  if mosaic is some(sheet) {
-    (corner, scale) = (lens.pixel(point(0.0, 0.0)), lens.pixels_per_meter())
-    pen.image_smoothing_quality = :medium
-    pen.draw_image(sheet, corner.x, corner.y, plane.width * scale, plane.height * scale)
-  }
+  (corner, scale) = (lens.pixel(point(0.0, 0.0)), lens.pixels_per_meter())
+  pen.image_smoothing_quality = :medium
+  pen.draw_image(mosaic, corner.x, corner.y, plane.width * scale, plane.height * scale)
 
   size = tag_size(pen, wreck_name)
   label = scene.wreck.map(wreck => map_layout.wreck_label(lens, wreck, scene.current, size))

@@ -50,10 +50,6 @@ fn Mosaic.add_to_cell(edit self, cell: Int, strength: F64?, weight: F64) {
   }
 }
 
-pub fn Mosaic.mark_all_changed(edit self) {
-  @changed = Area { left: 0, top: 0, right: columns - 1, bottom: rows - 1 }
-}
-
 // A picture of what has changed since the last call.
 pub fn Mosaic.take_changes(edit self) -> Patch? {
   Area { left, top, right, bottom } = try @changed.take()

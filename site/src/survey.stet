@@ -59,6 +59,4 @@ fn Survey.listen(edit self, seabed: Seabed, beam: Beam) {
   }
 }
 
-pub fn Survey.mark_all_changed(edit self) { @mosaic.mark_all_changed() }
-
 pub fn Survey.take_changes(edit self) -> Patch? { @mosaic.take_changes() }

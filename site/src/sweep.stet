@@ -1,9 +1,7 @@
 // Plays the logbook's passes out over time. The mosaic is never saved: after a reload, it's simply
 // swept again.
-import browser
-import ./canvas
 import ./expedition
-import ./mosaic
+import ./mosaic_sheet
 import ./pass { Pass }
 import ./survey { Sighting, Survey }
 
@@ -15,11 +13,6 @@ pub data Towing { pass: Pass, along: F64 }
 
 pub var towing: Towing? = none
 pub var sightings: List<Sighting> = []
-pub var sheet: OffscreenCanvas? = none
-
-// How often the sheet has been painted again after a reset of the browser's graphics.
-pub var restorations = 0
-var is_wiped = false
 
 task follow_logbook {
   restart on expedition.site, expedition.layout
@@ -28,11 +21,10 @@ task follow_logbook {
 }
 
 // This returns only if a pass that it has begun leaves the logbook, as when the storage is cleared.
+// The survey is a local because it's large, and a var would be copied on each frame.
 fn sweep_afresh() {
-  blank = OffscreenCanvas(mosaic.columns, mosaic.rows)
-  pen = blank.get_context("2d") else panic("a new canvas has a 2D context")
-  (@sheet, @sightings) = (blank, [])
-  blank.on_contextrestored(_ => @is_wiped = true)
+  mosaic_sheet.clear()
+  @sightings = []
   var work = Survey(), passes = List<Pass>()
   var last_frame = await Window.next_frame()
   loop {
@@ -40,25 +32,27 @@ fn sweep_afresh() {
     if not expedition.log.passes.starts_with(passes) { return }
     passes = expedition.log.passes
 
-    // A hidden tab gets no frames, so a long gap counts as a short one.
-    seconds = min(now - last_frame, 100.0) / 1000.0
+    meters = meters_in_frame(now - last_frame, is_hurried: work.passes_done + 1 < passes.size)
     last_frame = now
-    speed = if work.passes_done + 1 < passes.size { hurried_speed } else { towing_speed }
-    work.advance(expedition.bottom, expedition.log, speed * seconds)
-    if @is_wiped {
-      work.mark_all_changed()
-      (@is_wiped, @restorations) = (false, @restorations + 1)
-    }
+    work.advance(expedition.bottom, expedition.log, meters)
+    if work.take_changes() is some(patch) { mosaic_sheet.paint(patch) }
+    publish(work, passes)
 
-    if work.take_changes() is some(patch) {
-      pen.put_image_data(canvas.image_of(patch.picture), patch.left, patch.top)
-    }
-
-    if @sightings != work.sightings { @sightings = work.sightings }
-    @towing = passes.get(work.passes_done).map(pass => Towing { pass, along: work.along() })
     if @towing is none {
-      await until expedition.log.passes != passes or @is_wiped
+      await until expedition.log.passes != passes
       last_frame = await Window.next_frame()
     }
   }
+}
+
+// A hidden tab gets no frames, so a long gap counts as a short one.
+fn meters_in_frame(milliseconds: F64, is_hurried: Bool) -> F64 {
+  seconds = min(milliseconds, 100.0) / 1000.0
+  (if is_hurried { hurried_speed } else { towing_speed }) * seconds
+}
+
+// Tells the page what the sonar has heard, and where the boat is.
+fn publish(work: Survey, passes: [Pass]) {
+  if @sightings != work.sightings { @sightings = work.sightings }
+  @towing = passes.get(work.passes_done).map(pass => Towing { pass, along: work.along() })
 }
