@@ -1,8 +1,27 @@
-import test_tabs { BrowserTab, css }
-import ./playing { open_game, text_of, tow }
+import test_tabs { BrowserTab, css, wait }
+import ./playing { finish_towing, is_dark, measure, open_game, pick, text_of, tow }
 import ./saves { first_ending }
 
 with test_tabs
+
+// She can't drag exactly where README.md says, so this is also 2 m off to either side.
+test "README.md's example measures and raises a first chest" {
+  set_time_limit(120s)
+  slip = each(-2.0, 0.0, 2.0)
+  tab = open_game()
+  finish_towing()
+  tow(tab, 120.0 + slip, 95.0 + slip, 160.0 + slip, 95.0 + slip)
+  pick(tab, 140.0, 80.0)
+  expect text_of(tab, "#studied") == "Contact 1"
+  shadow = List.filled_by(80, it => 3.05 + F64(it) / 10.0).filter(it => is_dark(tab, it))
+  measure(tab, shadow[0] - 0.05, shadow[shadow.size - 1] + 0.05)
+  expect text_of(tab, "#reading strong") == "0.9 m tall"
+  tab.click("Dive on it")
+  wait(2s)
+  expect text_of(tab, "#dive-report h2") == "Gold chest"
+  tab.click("Back aboard")
+  expect text_of(tab, "#dives-left, #purse") == "4 of 5 | 10,000"
+}
 
 test "the page survives a player who does things at random" {
   set_time_limit(180s)

@@ -1,6 +1,8 @@
 import test_tabs { BrowserTab, css, wait }
 import ./helpers { line }
-import ./playing { drag_ruler, finish_towing, measure, open_game, pick, plot, text_of, tow }
+import ./playing {
+  drag_ruler, finish_towing, is_dark, measure, open_game, pick, plot, text_of, tow,
+}
 import ./saves { save_of }
 
 with test_tabs
@@ -24,11 +26,6 @@ fn open_silver() -> BrowserTab {
   tow(tab, 110.0, 110.0, 155.0, 110.0)
   pick(tab, 139.0, 92.0)
   tab
-}
-
-fn is_dark(tab: BrowserTab, meters: F64) -> Bool {
-  box = tab.bounding_box(css(".close-up"))
-  tab.color_at(css(".close-up canvas"), meters / 14.0 * box.width, box.height / 2.0).r < 15
 }
 
 // 4.9 m × 3.6 ÷ 19.6 is 0.9 m.

@@ -73,6 +73,12 @@ pub fn pick(tab: BrowserTab, x: F64, y: F64) {
   tab.pointer_up()
 }
 
+// Whether the close-up's dotted line is in shadow, this far from its left.
+pub fn is_dark(tab: BrowserTab, meters: F64) -> Bool {
+  box = tab.bounding_box(css(".close-up"))
+  tab.color_at(css(".close-up canvas"), meters / 14.0 * box.width, box.height / 2.0).r < 15
+}
+
 // Drags the ruler between two places, in meters from the left of the close-up, which is 14 m wide.
 // It leaves the button held down.
 pub fn drag_ruler(tab: BrowserTab, from: F64, to: F64) {
