@@ -52,12 +52,13 @@ function connect(chromium) {
   };
 }
 
-export async function until(what, condition) {
+// If it gives up, `explain` can add what it last saw.
+export async function until(what, condition, explain = () => "") {
   for (const end = Date.now() + 60_000; Date.now() < end; await sleep(100)) {
     if (await condition()) return;
   }
 
-  throw new Error(`Gave up waiting until ${what}.`);
+  throw new Error(`Gave up waiting until ${what}. ${explain()}`);
 }
 
 // Calls `play` with a new player's tab, and then stops the browser.

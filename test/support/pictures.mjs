@@ -34,6 +34,19 @@ function looksLike(one, other, slack = 3) {
 
 const isPainted = (picture) => picture.some((level) => level > 0);
 
+// For a failure's message, which has to tell a lost picture from one that's shaded differently.
+function describe(pictures, expected) {
+  if (pictures.length !== expected.length) return `The page has ${pictures.length} canvases.`;
+  return pictures.map((picture, index) => {
+    if (!isPainted(picture)) return `Picture ${index + 1} is blank.`;
+    const gaps = picture.map((level, at) => Math.abs(level - expected[index][at]));
+    const widest = Math.max(...gaps);
+    const part = Math.floor(gaps.indexOf(widest) / 4);
+    const place = `column ${part % 20}, row ${Math.floor(part / 20)}`;
+    return `Picture ${index + 1} is off by up to ${widest.toFixed(1)}, in ${place}.`;
+  }).join(" ");
+}
+
 // Waits until this many canvases are painted and the boat has stopped, and measures them.
 export async function settle(tab, count) {
   let last = [];
@@ -60,10 +73,11 @@ export async function reset(tab) {
 }
 
 export async function expectPictures(tab, expected) {
+  let now;
   await until("every picture is back", async () => {
-    const now = await tab.run(measure);
+    now = await tab.run(measure);
     return now.length === expected.length && now.every((it, at) => looksLike(it, expected[at]));
-  });
+  }, () => describe(now, expected));
 }
 
 // Resets the graphics on a page of this many canvases, and returns them as they were.
@@ -79,5 +93,5 @@ export async function expectRecovery(tab, count) {
 // A saved chart is painted off the GPU, which shades the hull's tiny dots differently by about 5.
 export async function expectSaved(tab, chart) {
   const [saved] = await tab.run(measure, await tab.takeDownload());
-  assert(looksLike(saved, chart, 7), "The saved picture isn't the chart.");
+  assert(looksLike(saved, chart, 7), `The saved chart is wrong. ${describe([saved], [chart])}`);
 }
