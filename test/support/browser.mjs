@@ -20,6 +20,9 @@ const flags = [
   "--ignore-gpu-blocklist",
   "--enable-gpu-rasterization",
   "--disable-gpu-process-crash-limit",
+  // This turns multisampling off. With it, the shade of the hull's tiny dots on the chart depends
+  // on where the GPU breaks off its work, so two paintings of one chart can be 3.6 in 255 apart.
+  "--msaa_is_slow",
   // Root can't have Chromium's sandbox.
   ...(process.getuid?.() === 0 ? ["--no-sandbox"] : []),
 ];

@@ -28,8 +28,8 @@ async function measure(saved) {
 }
 
 // A GPU and a processor smooth edges a little differently, so a mean may be off by 3 in 255.
-function looksLike(one, other, slack = 3) {
-  return one.every((level, at) => Math.abs(level - other[at]) <= slack);
+function looksLike(one, other) {
+  return one.every((level, at) => Math.abs(level - other[at]) <= 3);
 }
 
 const isPainted = (picture) => picture.some((level) => level > 0);
@@ -90,8 +90,7 @@ export async function expectRecovery(tab, count) {
   return pictures;
 }
 
-// A saved chart is painted off the GPU, which shades the hull's tiny dots differently by about 5.
 export async function expectSaved(tab, chart) {
   const [saved] = await tab.run(measure, await tab.takeDownload());
-  assert(looksLike(saved, chart, 7), `The saved chart is wrong. ${describe([saved], [chart])}`);
+  assert(looksLike(saved, chart), `The saved chart is wrong. ${describe([saved], [chart])}`);
 }
